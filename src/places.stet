@@ -1,0 +1,38 @@
+// A place is a path below the top of the storage, such as data/mice, with no links in it.
+
+pub const top = "."
+
+// The top is its own parent.
+pub fn parent(place: Str) -> Str {
+  (folder, name) = place.cut_last('/')
+  if name is none { top } else { folder }
+}
+
+// Whether `place` is `branch` itself, or is below it.
+pub fn is_within(place: Str, branch: Str) -> Bool {
+  if branch == top { return true }
+  rest = place.strip_prefix(branch) else return false
+  rest.is_empty() or rest.starts_with("/")
+}
+
+// Returns the first match on the way up from `place`, starting with `place` itself.
+pub fn nearest(place: Str, matches: fn(Str) -> Bool) -> Str? {
+  var at = place
+  while not matches(at) {
+    if at == top { return none }
+    at = parent(at)
+  }
+
+  at
+}
+
+pub fn common_branch(first: Str, second: Str) -> Text {
+  nearest(first, branch => is_within(second, branch)) else panic("the top holds every place")
+}
+
+expect parent("a/b/c") == "a/b" and parent("a") == top and parent(top) == top
+expect is_within("a/b", "a") and is_within("a", "a") and is_within("a", top)
+expect not is_within("ab", "a") and not is_within(top, "a")
+expect nearest("a/b/c", place => place.size <= 3) == "a/b"
+expect nearest("a/b", place => place == "b") is none
+expect common_branch("a/b/c", "a/bc") == "a" and common_branch("a", "b") == top
