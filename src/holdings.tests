@@ -1,5 +1,6 @@
 import ./helpers { date }
 import ./markers { Marker }
+import ./surveys { Gap }
 
 // Two projects, and a dataset with a folder inside it.
 fn lab(links: [(Text, Text)]) -> Survey {
@@ -12,9 +13,13 @@ fn lab(links: [(Text, Text)]) -> Survey {
   }
 }
 
+// A ~ marks a size that's estimated.
 fn listing(survey: Survey) -> Text {
   of(survey)
-    .map(held => "{held.place} {held.bytes} [{held.users.keys().sorted().join(" ")}]")
+    .map(held => {
+      mark = if held.is_unreadable { "~" } else { "" }
+      "{held.place} {mark}{held.bytes} [{held.users.keys().sorted().join(" ")}]"
+    })
     .join(", ")
 }
 
@@ -54,4 +59,44 @@ test "a file with several names counts once, for each project that reaches one" 
   var survey = lab([("b/x", "data/set/f")])
   survey.linked_files.push(LinkedFile { inode: 1, names: ["a/f", "a/g", "data/set/f"], bytes: 7 })
   expect listing(survey) == "data/set 120 [], data/set 7 [a b]"
+}
+
+const locked = Gap { is_whole_branch: true, reason: "denied" }
+
+test "a gap that was never read is listed for whoever links into it" {
+  var survey = Survey { ..lab([("a/x", "data/set/part")]), folders: Map() }
+  survey.gaps["data/set"] = locked
+  expect listing(survey) == "data/set ~0 [], data/set ~0 [a]"
+}
+
+test "a gap keeps its last known size, and stays an estimate from survey to survey" {
+  var earlier = lab([("a/x", "data/set")])
+  for _ in 0..2 {
+    var survey = Survey { ..earlier, folders: Map.of_pairs([("data/set", 90)]) }
+    survey.gaps["data/set/part"] = locked
+    survey.fill_gaps(earlier)
+    expect listing(survey) == "data/set 90 [a], data/set/part ~20 [a]"
+    earlier = survey
+  }
+}
+
+test "unreadable files don't make the folders beside them estimates" {
+  var survey = Survey { ..lab([]), folders: Map.of_pairs([("data/set", 5), ("data/set/part", 3)]) }
+  survey.gaps["data/set"] = Gap { ..locked, is_whole_branch: false }
+  survey.fill_gaps(lab([]))
+  expect listing(survey) == "data/set ~100 [], data/set/part 3 []"
+}
+
+test "a locked project keeps its marker and links, and its hard links aren't counted again" {
+  var earlier = lab([("a/x", "data/set")])
+  earlier.linked_files = [
+    LinkedFile { inode: 1, names: ["a/f", "b/f"], bytes: 7 },
+    LinkedFile { inode: 2, names: ["a/g", "b/since-removed"], bytes: 4 },
+  ]
+  var survey = lab([])
+  _ = survey.markers.swap_remove("a")
+  survey.linked_files = [LinkedFile { inode: 1, names: ["b/renamed"], bytes: 8 }]
+  survey.gaps["a"] = locked
+  survey.fill_gaps(earlier)
+  expect listing(survey) == "data/set 120 [a], a ~8 [a b], a ~4 [a]"
 }

@@ -1,12 +1,17 @@
 // What a survey found on one day. Who uses the data is worked out later, from these facts.
 import time { Date }
 import ./markers { Marker }
+import ./places
 
 pub type ByteCount = Int where it >= 0
 
 // A file that has hard links, or that a symbolic link leads to, and so may have other users than
 // the rest of its folder.
 pub data LinkedFile { inode: Int, names: List<Text>, bytes: ByteCount } where names.size > 0
+
+// A folder that couldn't be read: either its whole branch, or just some of the files directly in
+// it.
+pub data Gap { is_whole_branch: Bool, reason: Text }
 
 // The names of files, the keys of the maps and the targets of links are all places.
 pub data Survey {
@@ -16,4 +21,50 @@ pub data Survey {
   links: Map<Text, Text> = Map(),         // where each symbolic link ends up
   folders: Map<Text, ByteCount> = Map(),  // the files directly in each, apart from linked ones
   linked_files: List<LinkedFile> = [],
+  gaps: Map<Text, Gap> = Map(),
+}
+
+// Returns the place of the gap that hides this folder's files, if one does.
+pub fn Survey.gap_over(self, folder: Str) -> Str? {
+  places.nearest(folder, at => @gaps.get(at) is some(gap) and (gap.is_whole_branch or at == folder))
+}
+
+pub fn Survey.hides_file(self, name: Str) -> Bool { @gap_over(places.parent(name)) is not none }
+
+// Estimates what's in the gaps, by assuming that it's what another survey has there.
+pub fn Survey.fill_gaps(edit self, other: Survey) {
+  // Estimating a gap never passes it off as read.
+  claim identical(@gaps, old @gaps)
+
+  for folder, bytes in other.folders {
+    if @gap_over(folder) is none { continue }
+    @folders[folder] = max(bytes, @folders.get(folder) else 0)
+  }
+
+  for folder, marker in other.markers {
+    was_read = @markers.get(folder) is some(found) and found.fault is none
+    if @gap_over(folder) is not none and not was_read { @markers[folder] = marker }
+  }
+
+  for link, target in other.links {
+    if @hides_file(link) and not @links.has(link) { @links[link] = target }
+  }
+
+  @restore_hidden_names(other.linked_files)
+}
+
+// A hidden file may have been counted under a name that can still be read. It's recognized by its
+// inode alone, since device numbers can change when the machine restarts.
+fn Survey.restore_hidden_names(edit self, files: [LinkedFile]) {
+  var positions = Map<Int, Size>()
+  for at, file in @linked_files { positions[file.inode] = at }
+  for file in files {
+    hidden = file.names.filter(name => @hides_file(name))
+    if hidden.is_empty() { continue }
+    if positions.get(file.inode) is some(at) {
+      for name in hidden { _ = @linked_files[at].names.push_unique(name) }
+    } else {
+      @linked_files.push(LinkedFile { ..file, names: hidden })
+    }
+  }
 }
