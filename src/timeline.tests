@@ -1,0 +1,62 @@
+import ./helpers { date, january, survey_of }
+
+const all_year = "A 2026-01-01 2026-12-31"
+
+fn Timeline.only_usage(self, day: Str) -> Usage {
+  [only] = @usage_on(date(day)) else panic("expected one share")
+  only
+}
+
+test "a day has the sizes of the nearest survey, or the earlier of two" {
+  timeline = january([
+    survey_of("2026-02-10", [("p", all_year, 3)]),
+    survey_of("2025-06-01", [("p", all_year, 9)]),
+    survey_of("2025-12-31", [("p", all_year, 1)]),
+    survey_of("2026-01-10", [("p", all_year, 2)]),
+  ])
+  for (day, bytes) in [
+    ("01", 1),
+    ("05", 1),
+    ("06", 2),
+    ("10", 2),
+    ("25", 2),
+    ("26", 3),
+    ("31", 3),
+  ] {
+    held = timeline.only_usage("2026-01-{day}")
+    expect held.bytes == bytes
+    expect held.share.basis == if day == "10" { :measured } else { :no_survey }
+  }
+}
+
+test "a grant that's cut short doesn't pay beyond its end, though a survey only learns it later" {
+  timeline = january([
+    survey_of("2026-01-01", [("p", all_year, 1)]),
+    survey_of("2026-02-01", [("p", all_year, 1)]),
+    survey_of("2026-06-01", [("p", "A 2026-01-01 2026-01-05", 1)]),
+  ])
+  expect timeline.only_usage("2026-01-05").share.payer == :grant("A")
+  expect timeline.only_usage("2026-01-06").share.payer == :unclaimed(:outside_dates)
+}
+
+test "a finished grant pays for its last days, though the nearest survey no longer has it" {
+  timeline = january([
+    survey_of("2026-01-01", [("p", "A 2025-01-01 2026-01-25", 1)]),
+    survey_of("2026-01-31", [("p", "B 2026-01-26 2026-12-31", 1)]),
+  ])
+  expect timeline.only_usage("2026-01-25").share.payer == :grant("A")
+  expect timeline.only_usage("2026-01-26").share.payer == :grant("B")
+}
+
+test "a new marker takes its branch in an earlier survey only if its dates go back that far" {
+  (start, grant) = each(("2026-01-01", "B"), ("2026-03-01", "A"))
+  var before = survey_of("2026-01-15", [("p/new", "", 1)])
+  before.markers = survey_of("2026-01-15", [("p", all_year, 0)]).markers
+  after = survey_of("2026-03-01", [("p/new", "B {start} 2026-12-31", 1)])
+  expect january([before, after]).only_usage("2026-01-02").share.payer == :grant(grant)
+}
+
+test "a faulty marker's branch is unclaimed" {
+  timeline = january([survey_of("2026-01-01", [("p", "A", 1)])])
+  expect timeline.only_usage("2026-01-01").share.payer == :unclaimed(:faulty_marker)
+}
