@@ -1,0 +1,35 @@
+import ./helpers { january, survey_of }
+
+fn Bill.summary(self) -> Text {
+  @lines.map(line => "{line.use.share.payer} {line.use.days} {line.charge}").join(", ")
+}
+
+test "a bill is divided by space and time" {
+  projects = [("a", "A 2026-01-01 2026-01-10", 100), ("b", "B 2026-01-01 2026-12-31", 300)]
+  expect Bill(124.00, january([survey_of("2026-01-31", projects)])).summary()
+    == `grant("A") 10 10.00, grant("B") 1 3.00, grant("B") 30 90.00, `
+      + `unclaimed(outside_dates) 1 1.00, unclaimed(outside_dates) 20 20.00`
+}
+
+test "even a single byte is shared equally" {
+  var survey = survey_of("2025-12-31", [
+    ("a", "A 2026-01-01 2026-12-31", 1),
+    ("b", "B 2026-01-01 2026-12-31", 0),
+    ("c", "C 2025-01-01 2025-12-31", 0),
+  ])
+  survey.links = Map.of_pairs([("b/x", "a"), ("c/x", "a")])
+  expect Bill(9.00, january([survey])).lines.map(line => line.charge)
+    == [3.00, 3.00, 0.00, 3.00, 0.00]
+}
+
+test "nobody is charged for empty storage" {
+  bill = Bill(5.00, january([survey_of("2025-12-31", [("a", "A 2026-01-01 2026-12-31", 0)])]))
+  expect bill.summary() == `grant("A") 31 0.00`
+  expect bill.unused == 5.00
+}
+
+test "the largest sizes don't overflow" {
+  projects = [("a", "A 2026-01-01 2026-12-31", Int.max_value()), ("b", "", Int.max_value())]
+  expect Bill(5.00, january([survey_of("2025-12-31", projects)])).lines.map(line => line.charge)
+    == [2.50, 2.50]
+}

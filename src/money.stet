@@ -1,0 +1,61 @@
+import big { Nat }
+
+pub type Money = Decimal(2)
+pub type Amount = Money where it >= 0, "can't be negative"
+
+pub spec fn total_weight(weights: [Nat]) -> Int { weights.sum(weight => weight.value()) }
+
+// Divides an amount in proportion to the weights. It rounds the running total and not each part, so
+// that any run of neighboring parts, such as one grant's lines, is also within a cent of exact.
+pub fn divide(amount: Amount, weights: [Nat]) -> List<Money>? {
+  spec exact_whole = total_weight(weights)
+  claim (result is none) == (exact_whole == 0)
+  claim if result is some(parts) {
+    parts.size == weights.size and parts.sum(part => part.units) == amount.units
+  }
+
+  // Nobody is paid for using storage, or charged for using none.
+  claim if result is some(parts) {
+    every i in 0..parts.size { parts[i] >= 0 and (weights[i].value() > 0 or parts[i] == 0) }
+  }
+
+  // Each part is less than a cent from exact.
+  claim if result is some(parts) {
+    every i in 0..parts.size {
+      -exact_whole < parts[i].units * exact_whole - amount.units * weights[i].value() < exact_whole
+    }
+  }
+
+  var whole = Nat.zero()
+  for weight in weights { whole = whole.add(weight) }
+  if whole.is_zero() { return none }
+
+  var parts = List<Money>(), weight_so_far = Nat.zero(), cents_so_far = 0
+  for at, weight in weights {
+    invariant weight_so_far.value() == total_weight(weights[..at])
+    invariant parts.size == at and parts.sum(part => part.units) == cents_so_far
+    invariant is_nearest(cents_so_far, amount.units * weight_so_far.value(), exact_whole)
+    invariant every i in 0..at {
+      -exact_whole < parts[i].units * exact_whole - amount.units * weights[i].value() < exact_whole
+    }
+
+    weight_so_far = weight_so_far.add(weight)
+    cents = nearest_cents(amount, weight_so_far, whole)
+    parts.push(Money.units(cents - cents_so_far))
+    cents_so_far = cents
+  }
+
+  parts
+}
+
+spec fn is_nearest(rounded: Int, numerator: Int, denominator: Int) -> Bool {
+  -denominator < 2 * (rounded * denominator - numerator) <= denominator
+}
+
+fn nearest_cents(amount: Amount, part: Nat, whole: Nat) -> Int {
+  claim is_nearest(result, amount.units * part.value(), whole.value())
+
+  exact = Nat.from_u64(u64(amount.units)).mul(part).div_rem(whole) else panic("the whole isn't 0")
+  cents = Int(exact.quotient.to_u64() else panic("a part is at most the whole"))
+  if exact.remainder.add(exact.remainder).compare(whole) >= 0 { cents + 1 } else { cents }
+}
