@@ -30,9 +30,17 @@ pub fn common_branch(first: Str, second: Str) -> Text {
   nearest(first, branch => is_within(second, branch)) else panic("the top holds every place")
 }
 
+// Returns the place of a full path, or none if it's outside `root`.
+pub fn below(root: Str, path: Str) -> Text? {
+  if path == root { return top }
+  try path.strip_prefix("{root.trim_suffix("/")}/")
+}
+
 expect parent("a/b/c") == "a/b" and parent("a") == top and parent(top) == top
 expect is_within("a/b", "a") and is_within("a", "a") and is_within("a", top)
 expect not is_within("ab", "a") and not is_within(top, "a")
 expect nearest("a/b/c", place => place.size <= 3) == "a/b"
 expect nearest("a/b", place => place == "b") is none
 expect common_branch("a/b/c", "a/bc") == "a" and common_branch("a", "b") == top
+expect below("/lab", "/lab/a/b") == "a/b" and below("/", "/a") == "a" and below("/", "/") == top
+expect below("/lab", "/lab") == top and below("/lab", "/labs/a") is none

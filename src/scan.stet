@@ -1,0 +1,159 @@
+// Surveys the storage. It takes two walks, so that memory doesn't grow with the number of files:
+// the first finds the markers and links, and the second then knows which files to list one by one.
+import file_details
+import file_trees { WalkAction, WalkEntry }
+import io
+import system { FsError }
+import time { Date }
+import ./markers { Marker }
+import ./places
+import ./surveys { ByteCount, Gap, LinkedFile, Survey }
+import ./symlinks
+
+const block_bytes = 512
+const max_marker_bytes = 1 << 20  // Anyone may write a marker, so one mustn't exhaust memory.
+
+data FileId { device: Int, inode: Int }
+
+pub type Scan {
+  pub readonly survey: Survey,
+  pub readonly skipped_mounts: Set<Text> = Set(),
+  only_device: Int?,
+  folder_places: Map<FileId, Text> = Map(),
+  aliases: Map<Text, Text> = Map(),           // folders that were met before, through a bind mount
+  file_positions: Map<FileId, Size> = Map(),  // in `survey.linked_files`
+}
+
+// What can't be read is estimated from `other`. This only fails if `root` itself can't be opened.
+pub fn run(root: Path, date: Date, crosses_mounts: Bool, other: Survey?) -> Scan {
+  top: Path = "{root}/."  // This lets `root` be a link.
+  device = file_details.metadata_of(io.Folder.open_to_read(root)).device
+  var scan = Scan {
+    survey: Survey { date, root: io.real_path(root) },
+    only_device: if crosses_mounts { none } else { device },
+  }
+
+  scan.walk(top, (edit state, entry, place) => state.explore(entry, place))
+  scan.link_aliases()
+
+  // Links that are hidden now may be restored, and then their targets' sizes are needed too.
+  var targets = Set.of(scan.survey.links.values())
+  if other is some(known) { targets.extend(known.links.values()) }
+  scan.walk(top, (edit state, entry, place) => state.measure(entry, place, targets))
+
+  if other is some(known) { scan.survey.fill_gaps(known) }
+  scan
+}
+
+// Any failure at an entry becomes a gap, unless the entry has just been removed.
+fn Scan.walk(
+  edit self,
+  top: Path,
+  visit: fn(edit Scan, WalkEntry, Str) -> WalkAction fails io.Error,
+) {
+  file_trees.walk(top, entry => {
+    place = place_of(entry)
+    if entry.event is :failed(reason) {
+      @add_gap(place, reason, is_whole_branch: true)
+      return :skip
+    }
+
+    visit(edit self, entry, place) catch e {
+      is_folder = entry.event is :found(:folder)
+      @add_gap(if is_folder { place } else { places.parent(place) }, e.reason, is_folder)
+      :skip
+    }
+  })
+}
+
+fn place_of(entry: WalkEntry) -> Text {
+  if entry.relative_path.is_empty() {
+    places.top
+  } else {
+    system.decode_file_name(entry.relative_path)
+  }
+}
+
+fn Scan.add_gap(edit self, folder: Str, reason: FsError, is_whole_branch: Bool) {
+  if reason is :missing { return }
+  if is_whole_branch or not @survey.gaps.has(folder) {
+    @survey.gaps[folder] = Gap { is_whole_branch, reason: "{reason}" }
+  }
+}
+
+fn Scan.explore(edit self, entry: WalkEntry, place: Str) -> WalkAction {
+  :found(kind) = entry.event else return :enter
+  if entry.name == markers.file_name.bytes and read_marker(entry) is some(marker) {
+    @survey.markers[places.parent(place)] = marker
+  }
+
+  if kind is :link { @add_link(place, file_trees.link_target_of(entry)) }
+  if kind is not :folder { return :skip }
+  found = file_trees.metadata_of(entry) else return :skip
+  @meet_folder(place, FileId { device: found.device, inode: found.inode })
+}
+
+fn read_marker(entry: WalkEntry) -> Marker? {
+  if entry.event is not :found(:file) { return Marker { fault: "it isn't a regular file" } }
+  {
+    file = try file_trees.open_entry(entry)
+    markers.parse(file.read_all(max_marker_bytes))
+  } catch e {
+    Marker { fault: "it can't be read: {e.reason}" }
+  }
+}
+
+fn Scan.add_link(edit self, place: Str, text: [u8]) {
+  path = symlinks.resolve("{@survey.root}/{places.parent(place)}", text) else return
+  if places.below(@survey.root, path) is some(target) { @survey.links[place] = target }
+}
+
+fn Scan.meet_folder(edit self, place: Str, id: FileId) -> WalkAction {
+  if @only_device is some(device) and device != id.device {
+    _ = @skipped_mounts.add(place)
+    :skip
+  } else if @folder_places.get(id) is some(first) {
+    @aliases[place] = first
+    :skip
+  } else {
+    @folder_places[id] = place
+    :enter
+  }
+}
+
+// Treats each alias as a link to the place where its folder was first met.
+fn Scan.link_aliases(edit self) {
+  for _, edit target in @survey.links {
+    while places.nearest(target, at => @aliases.has(at)) is some(alias) {
+      target = @aliases[alias] + target[alias.size..]
+    }
+  }
+
+  for alias, first in @aliases { @survey.links[alias] = first }
+}
+
+// Only regular files count. If a folder or a symbolic link did, adding a link could raise a share.
+fn Scan.measure(edit self, entry: WalkEntry, place: Str, link_targets: Set<Text>) -> WalkAction {
+  if @skipped_mounts.has(place) or @aliases.has(place) { return :skip }
+  if entry.event is not :found(:file) { return :enter }
+  found = file_trees.metadata_of(entry) else return :skip
+  bytes = size_of(found.blocks) else fail file_trees.error_at(entry, :too_large)
+  if found.links > 1 or link_targets.has(place) {
+    @add_linked_file(place, FileId { device: found.device, inode: found.inode }, bytes)
+  } else if bytes > 0 {
+    @survey.folders.get_or_insert(places.parent(place), 0) += bytes
+  }
+
+  :skip
+}
+
+fn size_of(blocks: Int) -> ByteCount? { ByteCount.of(try blocks.checked_mul(block_bytes)) }
+
+fn Scan.add_linked_file(edit self, name: Str, id: FileId, bytes: ByteCount) {
+  if @file_positions.get(id) is some(at) {
+    @survey.linked_files[at].names.push(name)
+  } else {
+    @file_positions[id] = @survey.linked_files.size
+    @survey.linked_files.push(LinkedFile { inode: id.inode, names: [name], bytes })
+  }
+}

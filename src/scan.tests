@@ -1,0 +1,89 @@
+import system { FakeDisk }
+import ./helpers { date }
+
+fn lab_disk() -> FakeDisk {
+  var disk = FakeDisk.new()
+  disk.write_file("lab/a/.grant", "A 2026-01-01 2026-12-31")
+  disk.write_file("lab/data/set/one", List.filled(8192, u8(1)))
+  disk.write_file("lab/data/set/two", List.filled(4096, u8(1)))
+  disk
+}
+
+with Fs, Disk, FileInfo, FileControl = lab_disk()
+
+fn survey_lab(other: Survey? = none) -> Survey {
+  run("lab", date("2026-01-01"), false, other).survey
+}
+
+test "a survey has each marker, and the space in each folder" {
+  survey = survey_lab()
+  expect survey.root == "/here/lab"
+  expect survey.markers == Map.of_pairs([("a", markers.parse("A 2026-01-01 2026-12-31"))])
+  expect survey.folders.get("data/set") == 12288
+  expect survey.gaps.is_empty()
+}
+
+test "a link is followed however it's spelled, even out of the storage and back" {
+  file_details.make_symlink("lab/data", "shortcut")
+  target = each("../data/set", "/here/lab/data//set/", "./../../shortcut/../data/set")
+  file_details.make_symlink(system.any_path(target), "lab/a/x")
+  expect survey_lab().links == Map.of_pairs([("a/x", "data/set")])
+}
+
+test "a link to nothing, to itself or out of the storage is left out" {
+  file_details.make_symlink(system.any_path(each("gone", "x", "/tmp", ".grant/x")), "lab/a/x")
+  expect survey_lab().links.is_empty() and survey_lab().gaps.is_empty()
+}
+
+test "linked files are listed apart from their folders, once each" {
+  file_details.make_symlink("../data/set/one", "lab/a/x")
+  file_details.make_hard_link("lab/data/set/two", "lab/a/y")
+  survey = survey_lab()
+  expect not survey.folders.has("data/set")
+  expect survey.linked_files.map(file => "{file.names.join(" ")} {file.bytes}")
+    == ["a/y data/set/two 4096", "data/set/one 8192"]
+}
+
+test "a folder that can't be listed or searched is a gap, and a link into it still counts" {
+  file_details.make_symlink("../data/set/one", "lab/a/x")
+  before = survey_lab()
+  file_details.chmod("lab/data/set", each(0o000, 0o100, 0o400))
+  after = survey_lab(before)
+  expect after.gaps.keys() == ["data/set"]
+  expect Survey { ..after, gaps: Map() } == before
+  expect survey_lab().links == before.links
+}
+
+test "a locked project keeps its link to a single file" {
+  file_details.make_symlink("../data/set/one", "lab/a/x")
+  before = survey_lab()
+  file_details.chmod("lab/a", each(0o000, 0o400))
+  expect Survey { ..survey_lab(before), gaps: Map() } == before
+}
+
+test "a marker that can't be read, is too large or isn't a file is faulty" {
+  file_details.chmod("lab/a/.grant", 0)
+  file_details.make_symlink("../a/.grant", "lab/data/.grant")
+  io.save("lab/.grant", "\n".repeat(max_marker_bytes + 1))
+  survey = survey_lab()
+  expect survey.markers.size == 3 and survey.markers.all((_, marker) => marker.fault is not none)
+}
+
+test "another file system is only entered on request" {
+  Fs.folders["lab/scratch"] = true
+  Fs.mount("lab/scratch")
+  io.save("lab/scratch/file", "x")
+  crosses_mounts = each(false, true)
+  scan = run("lab", date("2026-01-01"), crosses_mounts, none)
+  expect scan.survey.folders.has("scratch") == crosses_mounts
+  expect scan.skipped_mounts.has("scratch") != crosses_mounts
+}
+
+test "a folder that's met twice is a link to where it was first met" {
+  var scan = Scan { survey: Survey { date: date("2026-01-01"), root: "/lab" }, only_device: 1 }
+  scan.survey.links["b/x"] = "data/set/part"
+  expect scan.meet_folder("a/mounted", FileId { device: 1, inode: 7 }) is :enter
+  expect scan.meet_folder("data/set", FileId { device: 1, inode: 7 }) is :skip
+  scan.link_aliases()
+  expect scan.survey.links == Map.of_pairs([("b/x", "a/mounted/part"), ("data/set", "a/mounted")])
+}
