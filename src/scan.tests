@@ -87,3 +87,16 @@ test "a folder that's met twice is a link to where it was first met" {
   scan.link_aliases()
   expect scan.survey.links == Map.of_pairs([("b/x", "a/mounted/part"), ("data/set", "a/mounted")])
 }
+
+test "whatever a failing disk hides is in a gap" {
+  file_details.make_symlink("../data/set", "lab/a/x")
+  whole = survey_lab()
+  simulate(() => {
+    survey = survey_lab() catch _ { return }  // The top couldn't be opened, so nothing is saved.
+    for folder, bytes in whole.folders {
+      expect survey.folders.get(folder) == bytes or survey.gap_over(folder) is not none
+    }
+
+    expect survey.links == whole.links or survey.hides_file("a/x")
+  })
+}

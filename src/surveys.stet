@@ -1,4 +1,5 @@
 // What a survey found on one day. Who uses the data is worked out later, from these facts.
+import json { Json }
 import time { Date }
 import ./markers { Marker }
 import ./places
@@ -22,6 +23,15 @@ pub data Survey {
   folders: Map<Text, ByteCount> = Map(),  // the files directly in each, apart from linked ones
   linked_files: List<LinkedFile> = [],
   gaps: Map<Text, Gap> = Map(),
+}
+
+pub Survey is Json { is_saved = true }
+
+pub fn Survey.total_bytes(self) -> i128 {
+  var total = i128(0)
+  for _, bytes in @folders { total += bytes }
+  for file in @linked_files { total += file.bytes }
+  total
 }
 
 // Returns the place of the gap that hides this folder's files, if one does.

@@ -16,12 +16,14 @@ pub fn resolve(folder: Str, target: [u8]) -> Text? {
       continue
     }
 
-    match look_up(full_path(resolved + [name])) {
+    resolved.push(name)
+    match look_up(full_path(resolved)) {
       :nothing => return none
-      :not_a_link => resolved.push(name)
+      :not_a_link => {}
       :link(next) => {
         followed += 1
         if followed > max_links { return none }
+        _ = resolved.pop()
         follow(edit resolved, edit remaining, next)
       }
     }
