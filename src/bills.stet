@@ -1,6 +1,7 @@
 // Adds up a month's usage, and divides the bill in proportion to it.
 import big { Integer, Nat }
 import time { Date }
+import ./markers { Grant }
 import ./money { Amount, Money }
 import ./timeline { Timeline }
 import ./usage { Share }
@@ -31,6 +32,15 @@ pub fn Bill.new(amount: Amount, timeline: Timeline) -> Bill {
   var lines = List<Line>()
   for at, charge in charges { lines.push(Line { use: uses[at], charge }) }
   Bill { amount, lines, unused: 0.00 }
+}
+
+pub fn Bill.grants(self) -> List<Grant> {
+  Set.of(@lines.filter_map(line => line.use.share.payer.grant_name())).keys()
+}
+
+// With no grant, this returns the unclaimed lines.
+pub fn Bill.lines_of(self, grant: Grant?) -> List<Line> {
+  @lines.filter(line => line.use.share.payer.grant_name() == grant)
 }
 
 fn uses_in(timeline: Timeline) -> List<Use> {

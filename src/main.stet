@@ -1,19 +1,25 @@
 import cli
 import io
 import system
-import time { Date }
+import time { Date, YearMonth }
 import zone
+import ./bills { Bill }
+import ./daily
 import ./history { History }
-import ./markers
+import ./markers { Grant }
+import ./money { Amount }
 import ./scan { Scan }
-import ./timeline
+import ./statements
+import ./timeline { Timeline }
 
 // Divides a storage bill among grants, by the space and time that their projects used.
 //
 // A project is a folder with a file named .grant, whose lines are like this one:
 //   NIH-R01-4471 2026-07-01 2027-06-30
 type Command =
-  | survey(root: cli.File, SurveyOptions)  // measure the storage, and save the survey
+  | survey(root: cli.File, SurveyOptions)                // measure the storage, and save the survey
+  | bill(month: YearMonth, amount: Amount, BillOptions)  // print a statement for each grant
+  | daily(month: YearMonth, DailyOptions)                // print the bytes held on each day, as CSV
 
 data SurveyOptions {
   surveys: cli.File,   // the folder that surveys are kept in
@@ -22,10 +28,29 @@ data SurveyOptions {
   cross_mounts: Bool,  // include other file systems that are mounted below ROOT
 }
 
+data BillOptions {
+  surveys: cli.File,  // the folder that surveys are kept in
+  as_of: Date?,       // leave out later surveys, to print a bill as it was then
+  grant: Grant?,      // print only this grant's statement
+}
+
+data DailyOptions {
+  surveys: cli.File,  // the folder that surveys are kept in
+  as_of: Date?,       // leave out later surveys
+}
+
 Command is cli.Cli
 
 SurveyOptions is cli.Cli {
   surveys as "-s --surveys FOLDER", date as "--date YYYY-MM-DD"
+}
+
+BillOptions is cli.Cli {
+  surveys as "-s --surveys FOLDER", as_of as "--as-of YYYY-MM-DD", grant as "--grant NAME"
+}
+
+DailyOptions is cli.Cli {
+  surveys as "-s --surveys FOLDER", as_of as "--as-of YYYY-MM-DD"
 }
 
 const exit_failed = 1
@@ -34,6 +59,8 @@ const exit_needs_attention = 3
 table Refusal      | message: LogLine {
   future_date      | "that date is in the future"
   already_surveyed | "there's already a survey for that day. To redo it, add --replace"
+  no_surveys       | "there's no survey to go by"
+  grant_not_billed | "that grant pays for nothing in that month"
 }
 
 Refusal is Shown {
@@ -82,13 +109,42 @@ fn report_scan(found: Scan) -> u8 {
   exit_code
 }
 
+fn load_timeline(folder: Path, month: YearMonth, as_of: Date?) -> Timeline {
+  history = History { folder }
+  var dates = history.dates()
+  if as_of is some(last) { dates.retain(date => date <= last) }
+  if dates.is_empty() { fail Refusal.no_surveys }
+  Timeline(month, dates, date => history.load(date))
+}
+
+fn print_bill(month: YearMonth, amount: Amount, options: BillOptions) {
+  claim never uses files except [files.read]
+
+  days = load_timeline(options.surveys.path(), month, options.as_of)
+  bill = Bill(amount, days)
+  grant = options.grant else return io.write_stdout(statements.whole_bill(bill, days))
+  if not bill.grants().has(grant) { fail Refusal.grant_not_billed }
+  io.write_stdout(statements.one_grant(bill, days, grant))
+}
+
+fn print_daily(month: YearMonth, options: DailyOptions) {
+  claim never uses files except [files.read]
+
+  days = load_timeline(options.surveys.path(), month, options.as_of)
+  io.with_stdout(add => daily.write(days, add))
+}
+
 fn run(command: Command) -> u8 {
   // Files are only read, apart from the folder of surveys.
   claim never uses files except [files.read, History.lock, History.save]
 
   match command {
-    :survey(root, options) => take_survey(root.path(), options)
+    :survey(root, options) => return take_survey(root.path(), options)
+    :bill(month, amount, options) => print_bill(month, amount, options)
+    :daily(month, options) => print_daily(month, options)
   }
+
+  0
 }
 
 fn main() -> u8 {

@@ -6,6 +6,7 @@ import server/scenarios {
 }
 
 const block = 512
+const january_bill: [u8] = embed "../test/january.out"
 
 // Each marker takes a block too.
 fn with_lab(scene: fn()) {
@@ -87,5 +88,89 @@ test "two surveys at once act as if one ran after the other" with scenarios {
       "survey lab/old -s saved --date 2026-01-15",
       "survey lab/data -s saved --date {each("2026-01-15", "2026-01-16")}",
     )
+  })
+}
+
+// The lab holds 10 blocks for 31 days, so at this price a block costs 1.00 a day.
+const bill_january = "bill 2026-01 310 -s saved"
+
+test "a bill has a summary, a statement for each grant, and the unclaimed space" with scenarios {
+  with_lab(() => {
+    _ = survey_on("2025-12-31")
+    lock_out("lab/data")
+    _ = survey_on("2026-01-31")
+    expect run_command(bill_january) == CommandResult { stdout: january_bill.utf8_lossy() }
+  })
+}
+
+test "one grant's statement names no other" with scenarios {
+  with_lab(() => {
+    _ = survey_on("2026-01-15")
+    statement = run_command("{bill_january} --grant NSF").stdout
+    expect statement.contains("Grant NSF: 93.00\n") and not statement.contains("NIH")
+  })
+}
+
+test "a corrected marker corrects the bill, and --as-of prints it as it was" with scenarios {
+  with_lab(() => {
+    _ = survey_on("2026-01-15")
+    original = run_command(bill_january)
+    expect original.stdout.contains("Grant NIH: 100.00\n")
+    write_file("lab/mice/.grant", "NIH 2025-07-01 2026-01-10")
+    _ = survey_on("2026-03-15")
+    expect run_command(bill_january).stdout.contains("Grant NIH: 50.00\n")
+    expect run_command("{bill_january} --as-of 2026-01-15") == original
+  })
+}
+
+test "a folder that was never read is shown with an unknown size" with scenarios {
+  with_lab(() => {
+    lock_out("lab/data")
+    _ = survey_on("2026-01-15")
+    lines = run_command(bill_january).stdout.lines().map(line => line.words().list().join(" "))
+    expect lines.has("flies data Jan 1-31 31 unknown 1/2 0.000 0.00 estimated: unreadable")
+  })
+}
+
+test "the bill for empty storage is all unclaimed" with scenarios {
+  with_lab(() => {
+    write_file("empty/file", "")
+    _ = run_command("survey empty -s saved")
+    expect run_command(bill_january).stdout
+      .ends_with("Unclaimed: 310.00\nNo data was found, so the whole bill is unclaimed.\n")
+  })
+}
+
+test "a bill is refused rather than guessed" with scenarios {
+  with_lab(() => {
+    expect run_command(bill_january) == failure(`"saved": no such file or folder`)
+    _ = survey_on("2026-01-15")
+    expect run_command("{bill_january} --as-of 2026-01-14") == failure("there's no survey to go by")
+    expect run_command("{bill_january} --grant DOE")
+      == failure("that grant pays for nothing in that month")
+    for operands in ["2026-13 1", "2026-01 -1", "2026-01 1.005", "2026-01 1,200"] {
+      expect run_command("bill {operands} -s saved").exit_code == 2
+    }
+
+    write_file("saved/2026-02-15.json", "")
+    damaged = run_command(bill_january)
+    expect damaged.exit_code == 1 and damaged.stdout == "" and damaged.stderr.contains("is damaged")
+  })
+}
+
+test "the daily figures have a row for each share on each day" with scenarios {
+  with_lab(() => {
+    _ = survey_on("2026-01-31")
+    rows = run_command("daily 2026-01 -s saved").stdout.lines().map(row => copy row)
+    expect rows.size == 1 + 31 * 5
+    expect rows[0] == "day,grant,project,data,bytes,sharers,basis,survey"
+    expect rows.has("2026-01-20,NIH,mice,data/genome,2048,2,estimated: no survey,2026-01-31")
+    expect rows.last_items(5) == [
+      "2026-01-31,NSF,flies,data/genome,2048,2,measured,2026-01-31",
+      "2026-01-31,,mice,data/genome,2048,2,measured,2026-01-31",
+      "2026-01-31,NSF,flies,flies,512,1,measured,2026-01-31",
+      "2026-01-31,,mice,mice,1536,1,measured,2026-01-31",
+      "2026-01-31,,,old,1024,1,measured,2026-01-31",
+    ]
   })
 }

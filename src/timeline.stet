@@ -6,7 +6,13 @@ import ./surveys { Survey }
 import ./usage { Share }
 
 // What a bill needs of one survey. `markers` includes the corrections of every later survey.
-pub data Snapshot { date: Date, root: Text, holdings: List<Holding>, markers: Map<Text, Marker> }
+pub data Snapshot {
+  date: Date,
+  root: Text,
+  total_bytes: i128,
+  holdings: List<Holding>,
+  markers: Map<Text, Marker>,
+}
 
 // The snapshots are in the order of their dates.
 pub data Timeline { month: YearMonth, snapshots: List<Snapshot> } where snapshots.size > 0
@@ -39,6 +45,7 @@ pub fn Timeline.new<E>(
     snapshots.push(Snapshot {
       date: survey.date,
       root: survey.root,
+      total_bytes: survey.total_bytes(),
       holdings: holdings.of(survey),
       markers,
     })

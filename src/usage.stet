@@ -5,6 +5,10 @@ import ./markers { Grant, Marker }
 
 pub type Payer = grant(Grant) | unclaimed(Reason)
 
+pub fn Payer.grant_name(self) -> Grant? {
+  if self is :grant(name) { name } else { none }
+}
+
 pub table Reason | label: Str {
   no_project     | "no project uses it"
   outside_dates  | "no grant for these days"

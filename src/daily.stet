@@ -1,0 +1,27 @@
+// The figures behind a bill, as CSV that an auditor can add up: a row for each share on each day.
+import csv
+import io
+import ./timeline { Timeline }
+
+pub fn write(timeline: Timeline, add: fn([u8]) fails io.Error) {
+  var writer = csv.Writer.for_people(',', line_ending: :lf)
+  writer.write_row(["day", "grant", "project", "data", "bytes", "sharers", "basis", "survey"])
+  for day in timeline.days() {
+    surveyed = timeline.source_of(day).date
+    for held in timeline.usage_on(day) {
+      share = held.share
+      writer.write_row([
+        "{day}",
+        share.payer.grant_name() else "",
+        share.project else "",
+        share.place,
+        "{held.bytes}",
+        "{share.sharers}",
+        share.basis.label,
+        "{surveyed}",
+      ])
+    }
+
+    add(writer.take_text())
+  }
+}

@@ -1,0 +1,145 @@
+// Lays a bill out for people: a summary, a statement for each grant, and the unclaimed space.
+import time { Date }
+import unicode
+import ./bills { Bill, Line, Use }
+import ./markers { Grant }
+import ./money { Money }
+import ./timeline { Timeline }
+import ./usage { Basis }
+
+pub fn whole_bill(bill: Bill, timeline: Timeline) -> Text {
+  unit = unit_for(bill)
+  var parts: List<Text> = [heading(bill, timeline, unit), summary(bill)]
+  for grant in bill.grants() { parts.push(grant_statement(bill, grant, unit)) }
+  parts.push(unclaimed_statement(bill, unit))
+  parts.join("\n")
+}
+
+// This names no other grant, so it can be sent to the funder.
+pub fn one_grant(bill: Bill, timeline: Timeline, grant: Grant) -> Text {
+  unit = unit_for(bill)
+  "{heading(bill, timeline, unit)}\n{grant_statement(bill, grant, unit)}"
+}
+
+fn heading(bill: Bill, timeline: Timeline, unit: Unit) -> Text {
+  days = timeline.days()
+  measured = days.count(day => timeline.source_of(day).date == day)
+  var rows: List<List<Text>> = [["Days", "Nearest survey", "Folder", unit.label]], held = i128(0)
+  for run in days.chunks_by(day => timeline.source_of(day).date) {
+    source = timeline.source_of(run[0])
+    held += source.total_bytes * run.size
+    rows.push([
+      day_range(run[0], run[run.size - 1]),
+      "{source.date}",
+      source.root,
+      unit.format(source.total_bytes),
+    ])
+  }
+
+  "Storage bill for {timeline.month}: {cash(bill.amount)} for {unit.format(held)} {unit.label}-days\n"
+    + "Days measured: {measured}. Days estimated from the nearest survey: {days.size - measured}.\n\n"
+    + unicode.format_table(rows, [:left, :left, :left, :right])
+}
+
+fn summary(bill: Bill) -> Text {
+  var rows: List<List<Text>> = [
+    ["Payer", "Measured", "Estimated: no survey", "Estimated: unreadable", "Charge"],
+  ]
+  for grant in bill.grants() {
+    rows.push(summary_row("Grant {grant}", bill.lines_of(grant)))
+  }
+
+  rows.push(summary_row("Unclaimed", bill.lines_of(none), bill.unused))
+  rows.push(summary_row("Total", bill.lines, bill.unused))
+  unicode.format_table(rows, [:left, :right, :right, :right, :right])
+}
+
+fn summary_row(payer: Str, lines: [Line], unused: Money = 0.00) -> List<Text> {
+  var row: List<Text> = [payer]
+  for basis in Basis.all {
+    row.push(cash(total(lines.filter(line => line.use.share.basis == basis))))
+  }
+
+  row + [cash(total(lines) + unused)]
+}
+
+fn grant_statement(bill: Bill, grant: Grant, unit: Unit) -> Text {
+  lines = bill.lines_of(grant)
+  "Grant {grant}: {cash(total(lines))}\n{itemized(lines, unit)}"
+}
+
+fn unclaimed_statement(bill: Bill, unit: Unit) -> Text {
+  lines = bill.lines_of(none)
+  var text = "Unclaimed: {cash(total(lines) + bill.unused)}\n"
+  if bill.unused > 0 {
+    text.add("No data was found, so the whole bill is unclaimed.\n")
+  }
+
+  if not lines.is_empty() { text.add(itemized(lines, unit, last_heading: "Why")) }
+  text
+}
+
+fn itemized(lines: [Line], unit: Unit, last_heading: Str? = none) -> Text {
+  var headings: List<Text> = [
+    "Project",
+    "Data",
+    "Dates",
+    "Days",
+    "Mean {unit.label}",
+    "Share",
+    "{unit.label}-days",
+    "Charge",
+    "Basis",
+  ]
+  if last_heading is some(last) { headings.push(last) }
+  var rows: List<List<Text>> = [headings]
+  for line in lines { rows.push(item_row(line, unit)) }
+  unicode.format_table(rows, [:left, :left, :left, :right, :right, :right, :right, :right])
+}
+
+fn item_row(line: Line, unit: Unit) -> List<Text> {
+  Use { share, first, last, days, byte_days } = line.use
+  is_unknown = share.basis is :unreadable and byte_days == 0
+  var row: List<Text> = [
+    share.project else "-",
+    share.place,
+    day_range(first, last),
+    "{days}",
+    if is_unknown { "unknown" } else { unit.format(byte_days, divided_by: days) },
+    if share.sharers == 1 { "all" } else { "1/{share.sharers}" },
+    unit.format(byte_days, divided_by: share.sharers),
+    cash(line.charge),
+    share.basis.label,
+  ]
+  if share.payer is :unclaimed(reason) { row.push(reason.label) }
+  row
+}
+
+fn total(lines: [Line]) -> Money { lines.sum(line => line.charge) }
+
+fn cash(amount: Money) -> Text { amount.text().with_commas() }
+
+// Both days are in one month.
+fn day_range(first: Date, last: Date) -> Text {
+  start = "{time.month_names[first.month - 1][..3]} {first.day}"
+  if first == last { start } else { "{start}-{last.day}" }
+}
+
+table Unit | label: Str | bytes: Int {
+  gigabyte | "GB"       | 1_000_000_000
+  megabyte | "MB"       | 1_000_000
+  kilobyte | "kB"       | 1_000
+}
+
+// A bill has one unit throughout, so that a reader can add up its columns.
+fn unit_for(bill: Bill) -> Unit {
+  Unit.all.first_where(
+    unit => bill.lines.any(line => line.use.byte_days / line.use.days >= unit.bytes)
+  ) else :kilobyte
+}
+
+fn Unit.format(self, bytes: i128, divided_by: Int = 1) -> Text {
+  thousandths = (bytes * 1000).div_round(i128(@bytes) * divided_by, :half_up)
+    else panic("days and sharers are never 0")
+  "{(thousandths / 1000).text().with_commas()}.{Int(thousandths % 1000).zero_pad(3)}"
+}
