@@ -1,0 +1,208 @@
+// Builds generated labs on a fake disk, surveys them twice, and compares their bills with a model
+// that works file by file and day by day. The model calls none of the program's code.
+import file_details
+import io
+import system { FakeDisk }
+import ./bills { Bill }
+import ./helpers { date, january }
+import ./money { Money }
+import ./scan
+import ./surveys { Survey }
+
+with Fs, Disk, FileInfo, FileControl = FakeDisk.new()
+
+table Folder | path: Str {
+  mice       | "/here/lab/mice"
+  pilot      | "/here/lab/mice/pilot"
+  flies      | "/here/lab/flies"
+  datasets   | "/here/lab/data"
+  genome     | "/here/lab/data/genome"
+  genome_v2  | "/here/lab/data/genome-v2"
+}
+
+type Funder = nih | nsf
+type Day = Int where 1 <= it <= 31
+type Blocks = Int where 0 <= it <= 9
+data Project { folder: Folder, funder: Funder, one_end: Day, other_end: Day }
+
+type Step =
+  | file(Folder, Blocks)
+  | folder_link(Folder, target: Folder)
+  | file_link(Folder, choice: u8)
+  | hard_link(Folder, choice: u8)
+
+data File { names: List<Text>, blocks: Int }
+
+data Lab {
+  projects: Map<Text, Project> = Map(),
+  files: List<File> = [],
+  links: List<(Text, Text)> = [],
+  names_made: Int = 0,
+}
+
+fn Lab.new(projects: [Project]) -> Lab {
+  for folder in Folder.all { io.make_folders(system.any_path(folder.path)) }
+  var lab = Lab { projects: Map.of(projects, project => (copy project.folder.path, project)) }
+  for folder, project in lab.projects {
+    (first, last) = project.days()
+    line = "{project.funder.name} 2026-01-{first.zero_pad(2)} 2026-01-{last.zero_pad(2)}"
+    io.save(system.any_path("{folder}/.grant"), line)
+    lab.files.push(File { names: ["{folder}/.grant"], blocks: 1 })
+  }
+
+  lab.apply(:file(:genome, 7))
+  lab
+}
+
+fn Project.days(self) -> (Int, Int) { (min(@one_end, @other_end), max(@one_end, @other_end)) }
+
+fn Lab.new_name(edit self, folder: Folder) -> Text {
+  @names_made += 1
+  "{folder.path}/{@names_made}"
+}
+
+fn Lab.apply(edit self, step: Step) {
+  match step {
+    :file(folder, blocks) => {
+      name = @new_name(folder)
+      io.save(system.any_path(name), "x".repeat(512 * blocks))
+      @files.push(File { names: [name], blocks })
+    }
+    :folder_link(folder, target) => @link(folder, target.path)
+    :file_link(folder, choice) => @link(folder, copy @files[Int(choice) % @files.size].names[0])
+    :hard_link(folder, choice) => {
+      name = @new_name(folder)
+      edit names = @files[Int(choice) % @files.size].names
+      file_details.make_hard_link(system.any_path(names[0]), system.any_path(name))
+      names.push(name)
+    }
+  }
+}
+
+fn Lab.link(edit self, folder: Folder, target: Str) {
+  name = @new_name(folder)
+  file_details.make_symlink(system.any_path(target), system.any_path(name))
+  @links.push((name, target))
+}
+
+fn is_under(path: Str, branch: Str) -> Bool { "{path}/".starts_with("{branch}/") }
+
+fn Lab.branch_has(self, branch: Str, path: Str) -> Bool {
+  is_under(path, branch)
+    and @projects.all((inner, _) => is_under(branch, inner) or not is_under(path, inner))
+}
+
+fn Lab.is_user(self, project: Str, file: File) -> Bool {
+  var branches: List<Text> = [project], done = 0
+  while done < branches.size {
+    for (link, target) in @links {
+      if @branch_has(branches[done], link) and not is_under(link, target) {
+        _ = branches.push_unique(target)
+      }
+    }
+
+    done += 1
+  }
+
+  file.names.any(name => branches.any(branch => @branch_has(branch, name)))
+}
+
+const parts_of_block = 60  // Any number of the six folders can share this evenly.
+
+fn Lab.add_usage(self, first_day: Int, last_day: Int, edit usage: Map<Text, Int>) {
+  for file in @files {
+    users = @projects.values().filter(project => @is_user(project.folder.path, file))
+    for day in first_day..=last_day {
+      if users.is_empty() { usage["unclaimed"] += file.blocks * parts_of_block }
+      for user in users {
+        (first, last) = user.days()
+        payer = if first <= day <= last { user.funder.name } else { "unclaimed" }
+        usage[payer] += file.blocks * parts_of_block / users.size
+      }
+    }
+  }
+}
+
+fn survey_on(day: Str, other: Survey? = none) -> Survey {
+  scan.run("lab", date(day), false, other).survey
+}
+
+test "every charge is within a cent of the model's" (
+  projects: List<Project>,
+  before: List<Step>,
+  after: List<Step>,
+  cents: u32,
+) {
+  var lab = Lab(projects)
+  var usage: Map<Text, Int> = Map.of_pairs([("nih", 0), ("nsf", 0), ("unclaimed", 0)])
+  for step in before { lab.apply(step) }
+  first = survey_on("2026-01-03")
+  lab.add_usage(1, 11, edit usage)
+  for step in after { lab.apply(step) }
+  second = survey_on("2026-01-19")
+  lab.add_usage(12, 31, edit usage)
+
+  whole = usage.values().sum()
+  for amount in [Int(cents), 100_000_000] {
+    bill = Bill(Money.units(amount), january([first, second]))
+    for payer, used in usage {
+      lines = bill.lines_of(if payer == "unclaimed" { none } else { payer })
+      expect (lines.sum(line => line.charge.units) * whole - amount * used).abs() < whole
+    }
+  }
+}
+
+fn charges_by_project(cents: u32) -> Map<Text, Int> {
+  var charges = Map<Text, Int>()
+  for line in Bill(Money.units(cents), january([survey_on("2026-01-15")])).lines {
+    share = line.use.share
+    charges.get_or_insert("{share.payer} {share.project else ""}", 0) += line.charge.units
+  }
+
+  charges
+}
+
+test "linking to a dataset again, in any way, doesn't move a cent" (
+  others: List<Project>,
+  steps: List<Step>,
+  cents: u32,
+) {
+  var lab = Lab(others + [Project { folder: :flies, funder: :nsf, one_end: 1, other_end: 20 }])
+  genome_file = u8(lab.files.size - 1)
+  for step in steps { lab.apply(step) }
+  lab.apply(:folder_link(:flies, :genome))
+  charges = charges_by_project(cents)
+  for again in [
+    Step.folder_link(:flies, :genome),
+    :file_link(:flies, genome_file),
+    :hard_link(:flies, genome_file),
+  ] {
+    lab.apply(again)
+    expect charges_by_project(cents) == charges
+  }
+}
+
+test "locking a folder changes no charge, and labels exactly its files as estimated" (
+  projects: List<Project>,
+  steps: List<Step>,
+  locked: Folder,
+  is_listable: Bool,
+) {
+  var lab = Lab(projects)
+  for step in steps { lab.apply(step) }
+  price_of_block = 31 * parts_of_block  // This leaves nothing to round.
+  amount = Money.units(price_of_block * lab.files.sum(file => file.blocks))
+  readable = survey_on("2026-01-01")
+  file_details.chmod(system.any_path(locked.path), if is_listable { 0o400 } else { 0 })
+
+  expected = Bill(amount, january([readable]))
+  bill = Bill(amount, january([survey_on("2026-01-02", readable)]))
+  for funder in Funder.all {
+    expect bill.lines_of(funder.name).sum(line => line.charge)
+      == expected.lines_of(funder.name).sum(line => line.charge)
+  }
+
+  hidden = lab.files.filter(file => file.names.any(name => is_under(name, locked.path)))
+  labeled = bill.lines.filter(line => line.use.share.basis is :unreadable)
+  expect labeled.sum(line => line.charge.units) == price_of_block * hidden.sum(file => file.blocks)
+}
