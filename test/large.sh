@@ -1,0 +1,30 @@
+#!/bin/sh
+# Bills a lab of 100 projects, which share 20,000 files by folder links, file links and hard links.
+set -eu
+. "$(dirname "$0")/helpers.sh"
+
+for set in $(seq 20); do
+  mkdir -p "lab/data/$set"
+  seq 1000 | split -l 1 -a 3 - "lab/data/$set/"
+done
+
+for project in $(seq 100); do
+  set=$((project % 20 + 1))
+  mkdir "lab/$project"
+  echo "G$((project % 10)) 2025-01-01 2026-12-31" > "lab/$project/.grant"
+  ln -s "$PWD"/lab/data/* "lab/$project"
+  cp -al "lab/data/$set" "lab/$project/hard"
+  cp -as "$PWD/lab/data/$set" "lab/$project/soft"
+done
+
+for day in 2025-12-31 2026-01-31; do
+  expect_exit 0 "$PROGRAM" survey lab -s saved --date $day
+done
+
+expect_exit 0 "$PROGRAM" bill 2026-01 1000000 -s saved
+for grant in $(seq 0 9); do expect_text out "Grant G$grant: 100,000.00"; done
+expect_text out 'Unclaimed: 0.00'
+
+# Each project has its own files and 20 datasets, on each of 31 days.
+expect_exit 0 "$PROGRAM" daily 2026-01 -s saved
+[ "$(wc -l < out)" = $((1 + 100 * 21 * 31)) ]
