@@ -61,15 +61,15 @@ fn uses_in(timeline: Timeline) -> List<Use> {
   uses.values()
 }
 
-// Keeping each grant's and each project's lines together makes their totals depend only on how
-// much each has used, and not on how that is itemized. See `money.divide`.
-fn order(share: Share) -> (Bool, Str, Str, Str, Int, Int) {
+// Lines that are together have a total that depends only on what they used, and not on how it's
+// itemized (see `money.divide`). That matters for a grant, a project and a project's estimates.
+fn order(share: Share) -> (Bool, Str, Str, Int, Str, Int) {
   (is_unclaimed, grant) = match share.payer {
     :grant(name) => (false, name[..])
     :unclaimed(_) => (true, "")
   }
 
-  (is_unclaimed, grant, share.project else "", share.place, share.sharers, Int(share.basis))
+  (is_unclaimed, grant, share.project else "", Int(share.basis), share.place, share.sharers)
 }
 
 // Byte-days are multiplied by this, so that dividing them among sharers needs no rounding.

@@ -33,3 +33,14 @@ test "the largest sizes don't overflow" {
   expect Bill(5.00, january([survey_of("2025-12-31", projects)])).lines.map(line => line.charge)
     == [2.50, 2.50]
 }
+
+test "rounding many small lines doesn't move money from the estimates to the measured day" {
+  var survey = survey_of("2026-01-31", [("a", "A 2026-01-01 2026-12-31", 0)])
+  for dataset in 0..31 {
+    survey.folders["data/{dataset}"] = 1
+    survey.links["a/{dataset}"] = "data/{dataset}"
+  }
+
+  measured = Bill(6.20, january([survey])).lines.filter(line => line.use.share.basis is :measured)
+  expect measured.sum(line => line.charge) == 0.20
+}
