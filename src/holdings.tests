@@ -95,8 +95,17 @@ test "a locked project keeps its marker and links, and its hard links aren't cou
   ]
   var survey = lab([])
   _ = survey.markers.swap_remove("a")
-  survey.linked_files = [LinkedFile { inode: 1, names: ["b/renamed"], bytes: 8 }]
+  survey.linked_files = [LinkedFile { inode: 1, names: ["b/renamed"], bytes: 8, link_count: 2 }]
   survey.gaps["a"] = locked
   survey.fill_gaps(earlier)
   expect listing(survey) == "data/set 120 [a], a ~8 [a b], a ~4 [a]"
+}
+
+test "a file whose names were all seen isn't taken for a hidden one that had its inode" {
+  earlier = Survey { ..lab([]), inodes: Map.of_pairs([("data/set", [1])]) }
+  var survey = Survey { ..lab([]), folders: Map() }
+  survey.linked_files = [LinkedFile { inode: 1, names: ["a/f", "a/g"], bytes: 8, link_count: 2 }]
+  survey.gaps["data"] = locked
+  survey.fill_gaps(earlier)
+  expect listing(survey) == "data ~120 [], a 8 [a]"
 }

@@ -85,9 +85,8 @@ fn take_survey(root: Path, options: SurveyOptions) -> u8 {
 fn report_scan(found: Scan) -> u8 {
   survey = found.survey
   projects = survey.markers.size.with_noun("project", "projects")
-  Console.print(
-    "Saved the survey for {survey.date}: {survey.total_bytes().text().with_commas()} bytes, {projects}."
-  )
+  size = survey.total_bytes().text().with_commas()
+  Console.print("Saved the survey for {survey.date}: {size} bytes, {projects}.")
 
   var exit_code: u8 = 0
   for place in found.skipped_mounts {

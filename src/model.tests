@@ -206,3 +206,23 @@ test "locking a folder changes no charge, and labels exactly its files as estima
   labeled = bill.lines.filter(line => line.use.share.basis is :unreadable)
   expect labeled.sum(line => line.charge.units) == price_of_block * hidden.sum(file => file.blocks)
 }
+
+test "a second link doesn't raise a share, even if the dataset is locked before the next survey" {
+  var lab = Lab([
+    Project { folder: :mice, funder: :nih, one_end: 1, other_end: 31 },
+    Project { folder: :flies, funder: :nsf, one_end: 1, other_end: 31 },
+  ])
+  genome_file = u8(lab.files.size - 1)
+  for step in [Step.folder_link(:mice, :genome), :folder_link(:flies, :genome), :file(:genome, 3)] {
+    lab.apply(step)
+  }
+
+  var survey = survey_on("2026-01-01")
+  lab.apply(:hard_link(:mice, genome_file))
+  file_details.chmod("lab/data", 0)
+  for day in ["2026-01-02", "2026-01-03"] {
+    survey = survey_on(day, survey)
+    expect survey.total_bytes() == 12 * 512
+    expect Bill(100.00, january([survey])).lines_of("nih").sum(line => line.charge) == 50.00
+  }
+}

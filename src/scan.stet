@@ -1,10 +1,11 @@
-// Surveys the storage. It takes two walks, so that memory doesn't grow with the number of files:
+// Surveys the storage. It takes two walks, so that it needn't keep the name of every file:
 // the first finds the markers and links, and the second then knows which files to list one by one.
 import file_details
 import file_trees { WalkAction, WalkEntry }
 import io
 import system { FsError }
 import time { Date }
+import unix { Metadata }
 import ./markers { Marker }
 import ./places
 import ./surveys { ByteCount, Gap, LinkedFile, Survey }
@@ -139,9 +140,11 @@ fn Scan.measure(edit self, entry: WalkEntry, place: Str, link_targets: Set<Text>
   found = file_trees.metadata_of(entry) else return :skip
   bytes = size_of(found.blocks) else fail file_trees.error_at(entry, :too_large)
   if found.links > 1 or link_targets.has(place) {
-    @add_linked_file(place, FileId { device: found.device, inode: found.inode }, bytes)
+    @add_linked_file(place, found, bytes)
   } else if bytes > 0 {
-    @survey.folders.get_or_insert(places.parent(place), 0) += bytes
+    folder = places.parent(place)
+    @survey.folders.get_or_insert(folder, 0) += bytes
+    @survey.inodes.get_or_insert(folder, []).push(found.inode)
   }
 
   :skip
@@ -149,11 +152,17 @@ fn Scan.measure(edit self, entry: WalkEntry, place: Str, link_targets: Set<Text>
 
 fn size_of(blocks: Int) -> ByteCount? { ByteCount.of(try blocks.checked_mul(block_bytes)) }
 
-fn Scan.add_linked_file(edit self, name: Str, id: FileId, bytes: ByteCount) {
+fn Scan.add_linked_file(edit self, name: Str, file: Metadata, bytes: ByteCount) {
+  id = FileId { device: file.device, inode: file.inode }
   if @file_positions.get(id) is some(at) {
     @survey.linked_files[at].names.push(name)
   } else {
     @file_positions[id] = @survey.linked_files.size
-    @survey.linked_files.push(LinkedFile { inode: id.inode, names: [name], bytes })
+    @survey.linked_files.push(LinkedFile {
+      inode: id.inode,
+      names: [name],
+      bytes,
+      link_count: file.links,
+    })
   }
 }

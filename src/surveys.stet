@@ -8,7 +8,12 @@ pub type ByteCount = Int where it >= 0
 
 // A file that has hard links, or that a symbolic link leads to, and so may have other users than
 // the rest of its folder.
-pub data LinkedFile { inode: Int, names: List<Text>, bytes: ByteCount } where names.size > 0
+pub data LinkedFile {
+  inode: Int,
+  names: List<Text>,
+  bytes: ByteCount,
+  link_count: Int = 1,  // how many names it has, including any that weren't seen
+} where names.size > 0
 
 // A folder that couldn't be read: either its whole branch, or just some of the files directly in
 // it.
@@ -21,6 +26,7 @@ pub data Survey {
   markers: Map<Text, Marker> = Map(),     // by the folder that each is in
   links: Map<Text, Text> = Map(),         // where each symbolic link ends up
   folders: Map<Text, ByteCount> = Map(),  // the files directly in each, apart from linked ones
+  inodes: Map<Text, List<Int>> = Map(),   // those same files, in case they're linked to later
   linked_files: List<LinkedFile> = [],
   gaps: Map<Text, Gap> = Map(),
 }
@@ -46,11 +52,6 @@ pub fn Survey.fill_gaps(edit self, other: Survey) {
   // Estimating a gap never passes it off as read.
   claim identical(@gaps, old @gaps)
 
-  for folder, bytes in other.folders {
-    if @gap_over(folder) is none { continue }
-    @folders[folder] = max(bytes, @folders.get(folder) else 0)
-  }
-
   for folder, marker in other.markers {
     was_read = @markers.get(folder) is some(found) and found.fault is none
     if @gap_over(folder) is not none and not was_read { @markers[folder] = marker }
@@ -60,18 +61,50 @@ pub fn Survey.fill_gaps(edit self, other: Survey) {
     if @hides_file(link) and not @links.has(link) { @links[link] = target }
   }
 
-  @restore_hidden_names(other.linked_files)
+  counted = @partly_hidden_files()
+  @restore_hidden_folders(other, counted)
+  @restore_hidden_names(other.linked_files, counted)
 }
 
-// A hidden file may have been counted under a name that can still be read. It's recognized by its
-// inode alone, since device numbers can change when the machine restarts.
-fn Survey.restore_hidden_names(edit self, files: [LinkedFile]) {
+// Returns the position of each file that has been counted but may have a name in a gap. They're
+// known by their inodes alone, since device numbers can change when the machine restarts.
+fn Survey.partly_hidden_files(self) -> Map<Int, Size> {
   var positions = Map<Int, Size>()
-  for at, file in @linked_files { positions[file.inode] = at }
+  for at, file in @linked_files {
+    if file.link_count > file.names.size or file.names.any(name => @hides_file(name)) {
+      positions[file.inode] = at
+    }
+  }
+
+  positions
+}
+
+fn Survey.restore_hidden_folders(edit self, other: Survey, counted: Map<Int, Size>) {
+  for folder, known_bytes in other.folders {
+    if @gap_over(folder) is none { continue }
+    var bytes: Int = known_bytes, inodes = List<Int>()
+    for inode in other.inodes.get(folder) else [] {
+      if counted.get(inode) is some(at) {
+        // It has been linked to since. Its name here wasn't saved, but only the folder matters.
+        @linked_files[at].names.push("{folder}/?")
+        bytes -= @linked_files[at].bytes
+      } else {
+        inodes.push(inode)
+      }
+    }
+
+    if bytes > (@folders.get(folder) else 0) {
+      @folders[folder] = bytes
+      @inodes[folder] = inodes
+    }
+  }
+}
+
+fn Survey.restore_hidden_names(edit self, files: [LinkedFile], counted: Map<Int, Size>) {
   for file in files {
     hidden = file.names.filter(name => @hides_file(name))
     if hidden.is_empty() { continue }
-    if positions.get(file.inode) is some(at) {
+    if counted.get(file.inode) is some(at) {
       for name in hidden { _ = @linked_files[at].names.push_unique(name) }
     } else {
       @linked_files.push(LinkedFile { ..file, names: hidden })
