@@ -20,3 +20,39 @@ SPEC.md doesn't settle these. Each has the answer that the program gives today.
 5. Every byte is counted once, however many names it has.
 6. Nobody pays a cent or more above their exact share.
 7. A survey changes nothing in the storage, and a saved survey is never lost or half written.
+
+## Other rules
+**Space**
+- A file weighs its allocated blocks, so a sparse file's holes are free. Only regular files count.
+- A folder that's met twice, through a bind mount, is a link to where it was first met.
+- A symbolic link to nothing, out of the storage, or to a folder above itself is ignored.
+- Links inside linked data are followed too. A link to a folder stops at any project inside it.
+- Shares are by project, so a grant with two projects on one dataset pays two shares.
+- If nothing at all is stored, the whole bill is unclaimed.
+
+**Markers**
+- A grant's name is one word, and its case matters. Its dates are those in each branch's marker.
+- A marker is faulty if it has a bad line, can't be read, isn't a regular file or is over 1 MiB. Its
+  branch is then unclaimed.
+- A marker that's copied or hard-linked along with a dataset makes the copy a project.
+- For a grant's dates, the newest survey that names it in that marker wins. So to renew a grant,
+  move its last day or add a line, and don't move its first day.
+- A grant whose line is removed keeps its old dates until the first survey without it, except for
+  days that a newer line takes.
+- A new marker applies to an earlier survey if it has a grant for that survey's date.
+
+**Surveys**
+- A survey is dated by the local day on which it starts. A future date is refused.
+- A day that's midway between two surveys goes by the earlier. Any month can be billed, however far
+  it is from a survey, and even if it isn't over.
+- An unreadable folder gets the sizes, markers and links that the nearest saved survey has for it.
+  A file with one name in such a folder is estimated. Readable data that it links to isn't.
+- Surveys in one folder are taken to be of the same storage, even if their roots differ, as those of
+  snapshots do. A bill lists the root of each.
+- A new folder of surveys is private to its user. Surveys into one folder take turns.
+- A damaged survey stops any command that needs it, until it's restored or removed.
+
+**Money**
+- An amount has at most two decimal places and no currency, and can't be negative.
+- Two equal uses can be charged a cent apart. Each line, and each total of a grant or of one of its
+  projects, is less than a cent from exact. The summary's middle columns just add up lines.
