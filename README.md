@@ -47,7 +47,7 @@ The proofs are about calls that return, and don't rule out a crash.
 | Proved | Only tested |
 |-|-|
 | A bill's lines and its unclaimed remainder add up to the amount, to the cent, and no line is negative. | Totaling and printing the statements. |
-| Money is divided to less than a cent from each weight's exact share, and no weight means no charge. | Working out the weights from the days. That a grant's total is as close. |
+| Money is divided to less than a cent from each weight's exact share, and no weight means no charge. | Working out the weights from the days, and putting each part on its line. That a grant's total is as close. |
 | A day's share goes to a grant only if the project's marker has that grant for that day, and is unclaimed only if it has none. When a marker is corrected, a grant that the correction names keeps none of its old dates. | Reading markers, and choosing which surveys' markers apply to a day. |
 | Shared data is cut into as many parts as it has users, and each project gets exactly one. | Following links to find those users, and counting each file once. So that a second link moves no money is tested. |
 | A share of data that's marked unreadable is always labeled so, and a share is only labeled measured on its survey's own day. | Noticing, marking and sizing what can't be read, and printing the label. |
