@@ -1,4 +1,5 @@
 import ./helpers { january, survey_of }
+import ./surveys { LinkedFile }
 
 fn Bill.summary(self) -> Text {
   @lines.map(line => "{line.use.share.payer} {line.use.days} {line.charge}").join(", ")
@@ -20,6 +21,17 @@ test "even a single byte is shared equally" {
   survey.links = Map.of_pairs([("b/x", "a"), ("c/x", "a")])
   expect Bill(9.00, january([survey])).lines.map(line => line.charge)
     == [3.00, 3.00, 0.00, 3.00, 0.00]
+}
+
+test "two holdings on one line count each day once" {
+  var survey =
+    survey_of("2025-12-31", [("a", "A 2026-01-01 2026-12-31", 0), ("b", "", 0), ("c", "", 0)])
+  survey.linked_files = [
+    LinkedFile { inode: 1, names: ["a/f", "b/f", "data/f"], bytes: 10 },
+    LinkedFile { inode: 2, names: ["a/g", "c/g", "data/g"], bytes: 20 },
+  ]
+  lines = Bill(1.00, january([survey])).lines_of("A").filter(line => line.use.share.place == "data")
+  expect lines.map(line => "{line.use.days} {line.use.byte_days} {line.charge}") == ["31 930 0.50"]
 }
 
 test "nobody is charged for empty storage" {

@@ -87,6 +87,16 @@ test "unreadable files don't make the folders beside them estimates" {
   expect listing(survey) == "data/set ~100 [], data/set/part 3 []"
 }
 
+test "a marker that was just read isn't replaced, though files beside it are estimated" {
+  var earlier = lab([]), survey = lab([])
+  earlier.markers["a"] = markers.parse("A 2026-01-01 2026-12-31")
+  just_read = markers.parse(each("A 2026-01-01 2026-01-05", ""))
+  survey.markers["a"] = just_read
+  survey.gaps["a"] = Gap { ..locked, is_whole_branch: each(false, true) }
+  survey.fill_gaps(earlier)
+  expect survey.markers["a"] == just_read
+}
+
 test "a locked project keeps its marker and links, and its hard links aren't counted again" {
   var earlier = lab([("a/x", "data/set")])
   earlier.linked_files = [

@@ -64,6 +64,20 @@ test "a survey is saved despite gaps and faulty markers, and says so" with scena
   })
 }
 
+test "a locked folder is estimated from the nearest survey, before or after" with scenarios {
+  (day, bytes) = each(("02", "5,632"), ("09", "6,144"), ("15", "6,144"), ("16", "6,656"))
+  with_lab(() => {
+    for at, readable_day in ["01", "10", "20"] {
+      write_file("lab/data/growing", "x".repeat((at + 1) * block))
+      _ = survey_on("2026-01-{readable_day}")
+    }
+
+    lock_out("lab/data")
+    expect survey_on("2026-01-{day}").stdout
+      == "Saved the survey for 2026-01-{day}: {bytes} bytes, 2 projects.\n"
+  })
+}
+
 test "a survey of nothing, or of the future, is refused" with scenarios {
   with_lab(() => {
     expect run_command("survey gone -s saved") == failure(`"gone": no such file or folder`)

@@ -39,6 +39,15 @@ test "a grant that's cut short doesn't pay beyond its end, though a survey only 
   expect timeline.only_usage("2026-01-06").share.payer == :unclaimed(:outside_dates)
 }
 
+test "a correction counts however many surveys come before it" {
+  surveys = List.filled_by(12, at => {
+    marker = if at == 11 { "A 2026-01-01 2026-01-05" } else { all_year }
+    survey_of("2026-{(at + 1).zero_pad(2)}-01", [("p", marker, 1)])
+  })
+
+  expect january(surveys).only_usage("2026-01-06").share.payer == :unclaimed(:outside_dates)
+}
+
 test "a finished grant pays for its last days, though the nearest survey no longer has it" {
   timeline = january([
     survey_of("2026-01-01", [("p", "A 2025-01-01 2026-01-25", 1)]),
