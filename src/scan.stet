@@ -34,7 +34,7 @@ pub fn run(root: Path, date: Date, crosses_mounts: Bool, other: Survey?) -> Scan
     only_device: if crosses_mounts { none } else { device },
   }
 
-  scan.walk(top, (edit state, entry, place) => state.explore(entry, place))
+  scan.walk(top, (edit state, entry, place) => state.explore(entry, place, other))
   scan.link_aliases()
 
   // Links that are hidden now may be restored, and then their targets' sizes are needed too.
@@ -82,13 +82,13 @@ fn Scan.add_gap(edit self, folder: Str, reason: FsError, is_whole_branch: Bool) 
   }
 }
 
-fn Scan.explore(edit self, entry: WalkEntry, place: Str) -> WalkAction {
+fn Scan.explore(edit self, entry: WalkEntry, place: Str, other: Survey?) -> WalkAction {
   :found(kind) = entry.event else return :enter
   if entry.name == markers.file_name.bytes and read_marker(entry) is some(marker) {
     @survey.markers[places.parent(place)] = marker
   }
 
-  if kind is :link { @add_link(place, file_trees.link_target_of(entry)) }
+  if kind is :link { @add_link(place, file_trees.link_target_of(entry), other) }
   if kind is not :folder { return :skip }
   found = file_trees.metadata_of(entry) else return :skip
   @meet_folder(place, FileId { device: found.device, inode: found.inode })
@@ -104,9 +104,17 @@ fn read_marker(entry: WalkEntry) -> Marker? {
   }
 }
 
-fn Scan.add_link(edit self, place: Str, text: [u8]) {
-  path = symlinks.resolve("{@survey.root}/{places.parent(place)}", text) else return
+fn Scan.add_link(edit self, place: Str, text: [u8], other: Survey?) {
+  folder = "{@survey.root}/{places.parent(place)}"
+  path = symlinks.resolve(folder, text, hidden => @known_target(hidden, other)) else return
   if places.below(@survey.root, path) is some(target) { @survey.links[place] = target }
+}
+
+// Both paths are full ones under this survey's root, which may not be the other survey's.
+fn Scan.known_target(self, path: Str, other: Survey?) -> Text? {
+  known = try other
+  target = try known.links.get(try places.below(@survey.root, path))
+  "{@survey.root}/{target}"
 }
 
 fn Scan.meet_folder(edit self, place: Str, id: FileId) -> WalkAction {

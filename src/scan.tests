@@ -54,6 +54,17 @@ test "a folder that can't be listed or searched is a gap, and a link into it sti
   expect survey_lab().links == before.links
 }
 
+test "a link that passes through another, in a locked folder, still ends where it did" {
+  file_details.make_symlink("set", "lab/data/latest")
+  target = each("../data/latest", "../data/latest/one")
+  file_details.make_symlink(system.any_path(target), "lab/a/x")
+  before = Survey { ..survey_lab(), root: each("/here/lab", "/a/snapshot") }
+  file_details.chmod("lab/data", each(0o000, 0o100, 0o400))
+  after = survey_lab(before)
+  expect after.links == before.links
+  expect survey_lab(after).links == before.links
+}
+
 test "a locked project keeps its link to a single file" {
   file_details.make_symlink("../data/set/one", "lab/a/x")
   before = survey_lab()

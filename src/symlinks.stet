@@ -6,8 +6,9 @@ import system
 const max_links = 40  // Linux's own limit, beyond which it reports a loop.
 
 // Returns the full path where a link in `folder` ends up, or none if it leads nowhere. `folder` is
-// a full path with no links in it. Inside a locked folder, names are taken as they're written.
-pub fn resolve(folder: Str, target: [u8]) -> Text? {
+// a full path with no links in it. Inside a locked folder, `known_target` says whether a full path
+// used to be a link, and where to. Other names there are taken as they're written.
+pub fn resolve(folder: Str, target: [u8], known_target: fn(Str) -> Text?) -> Text? {
   var resolved = names_in(folder), remaining = List<Text>(), followed = 1
   follow(edit resolved, edit remaining, target)
   while remaining.pop() is some(name) {
@@ -17,7 +18,7 @@ pub fn resolve(folder: Str, target: [u8]) -> Text? {
     }
 
     resolved.push(name)
-    match look_up(full_path(resolved)) {
+    match look_up(full_path(resolved), known_target) {
       :nothing => return none
       :not_a_link => {}
       :link(next) => {
@@ -47,9 +48,10 @@ fn full_path(names: [Text]) -> Text { "/{names.join("/")}" }
 type Found = nothing | not_a_link | link(List<u8>)
 
 // A link may pass through any folder on its way back into the storage. Nothing there is opened.
-fn look_up(path: Str) -> Found {
+fn look_up(path: Str, known_target: fn(Str) -> Text?) -> Found {
   target = file_details.link_target(system.any_path(path)) catch e {
     if e.reason is :missing | :not_folder { return :nothing }
+    if e.reason is :denied and known_target(path) is some(known) { return :link(known.bytes) }
     if e.reason is :invalid | :denied { return :not_a_link }
     fail e
   }
