@@ -11,6 +11,9 @@ SPEC.md doesn't settle these. Each has the answer that the program gives today.
   is nearly every day.
 - **How large is a folder that no survey could read?** It's listed as estimated, with an unknown
   size, and weighs nothing. So its cost is spread over all the space that is known.
+- **Should adding an older snapshot redo a later survey's estimates?** It doesn't. If that later
+  survey couldn't read a project, its copy of a still older marker wins, and a grant can pay beyond
+  the dates that the snapshot has. `survey` warns of this. A newer survey that reads it mends it.
 
 ## Rules that must always hold
 1. The charges and the unclaimed share add up to the bill, to the cent.

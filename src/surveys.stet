@@ -47,6 +47,16 @@ pub fn Survey.gap_over(self, folder: Str) -> Str? {
 
 pub fn Survey.hides_file(self, name: Str) -> Bool { @gap_over(places.parent(name)) is not none }
 
+// Returns the projects for which `later` has other terms, in a folder that it couldn't read. Those
+// may have been copied from a survey that's older than this one, and yet a bill goes by them.
+pub fn Survey.overruled_by(self, later: Survey) -> List<Text> {
+  later.markers.keys().filter(project => {
+    later.gap_over(project) is not none
+      and @markers.get(project) is some(marker)
+      and marker.terms != later.markers[project].terms
+  })
+}
+
 // Estimates what's in the gaps, by assuming that it's what another survey has there.
 pub fn Survey.fill_gaps(edit self, other: Survey) {
   // Estimating a gap never passes it off as read.
