@@ -1,122 +1,24 @@
 // Builds generated labs on a fake disk, surveys them twice, and compares their bills with a model
 // that works file by file and day by day. The model calls none of the program's code.
 import file_details
-import io
 import system { FakeDisk }
 import ./bills { Bill }
 import ./helpers { date, january }
+import ./labs { Folder, Funder, Lab, Project, Step, parts_of_block }
 import ./money { Money }
 import ./scan
 import ./surveys { Survey }
 
 with Fs, Disk, FileInfo, FileControl = FakeDisk.new()
 
-table Folder | path: Str {
-  mice       | "/here/lab/mice"
-  pilot      | "/here/lab/mice/pilot"
-  flies      | "/here/lab/flies"
-  datasets   | "/here/lab/data"
-  genome     | "/here/lab/data/genome"
-  genome_v2  | "/here/lab/data/genome-v2"
-}
-
-type Funder = nih | nsf
-type Day = Int where 1 <= it <= 31
-type Blocks = Int where 0 <= it <= 9
-data Project { folder: Folder, funder: Funder, one_end: Day, other_end: Day }
-
-type Step =
-  | file(Folder, Blocks)
-  | folder_link(Folder, target: Folder)
-  | file_link(Folder, choice: u8)
-  | hard_link(Folder, choice: u8)
-
-data File { names: List<Text>, blocks: Int }
-
-data Lab {
-  projects: Map<Text, Project> = Map(),
-  files: List<File> = [],
-  links: List<(Text, Text)> = [],
-  names_made: Int = 0,
-}
-
-fn Lab.new(projects: [Project]) -> Lab {
-  for folder in Folder.all { io.make_folders(system.any_path(folder.path)) }
-  var lab = Lab { projects: Map.of(projects, project => (copy project.folder.path, project)) }
-  for folder, project in lab.projects {
-    (first, last) = project.days()
-    line = "{project.funder.name} 2026-01-{first.zero_pad(2)} 2026-01-{last.zero_pad(2)}"
-    io.save(system.any_path("{folder}/.grant"), line)
-    lab.files.push(File { names: ["{folder}/.grant"], blocks: 1 })
-  }
-
-  lab.apply(:file(:genome, 7))
-  lab
-}
-
-fn Project.days(self) -> (Int, Int) { (min(@one_end, @other_end), max(@one_end, @other_end)) }
-
-fn Lab.new_name(edit self, folder: Folder) -> Text {
-  @names_made += 1
-  "{folder.path}/{@names_made}"
-}
-
-fn Lab.apply(edit self, step: Step) {
-  match step {
-    :file(folder, blocks) => {
-      name = @new_name(folder)
-      io.save(system.any_path(name), "x".repeat(512 * blocks))
-      @files.push(File { names: [name], blocks })
-    }
-    :folder_link(folder, target) => @link(folder, target.path)
-    :file_link(folder, choice) => @link(folder, copy @files[Int(choice) % @files.size].names[0])
-    :hard_link(folder, choice) => {
-      name = @new_name(folder)
-      edit names = @files[Int(choice) % @files.size].names
-      file_details.make_hard_link(system.any_path(names[0]), system.any_path(name))
-      names.push(name)
-    }
-  }
-}
-
-fn Lab.link(edit self, folder: Folder, target: Str) {
-  name = @new_name(folder)
-  file_details.make_symlink(system.any_path(target), system.any_path(name))
-  @links.push((name, target))
-}
-
-fn is_under(path: Str, branch: Str) -> Bool { "{path}/".starts_with("{branch}/") }
-
-fn Lab.branch_has(self, branch: Str, path: Str) -> Bool {
-  is_under(path, branch)
-    and @projects.all((inner, _) => is_under(branch, inner) or not is_under(path, inner))
-}
-
-fn Lab.is_user(self, project: Str, file: File) -> Bool {
-  var branches: List<Text> = [project], done = 0
-  while done < branches.size {
-    for (link, target) in @links {
-      if @branch_has(branches[done], link) and not is_under(link, target) {
-        _ = branches.push_unique(target)
-      }
-    }
-
-    done += 1
-  }
-
-  file.names.any(name => branches.any(branch => @branch_has(branch, name)))
-}
-
-const parts_of_block = 60  // Any number of the six folders can share this evenly.
-
-fn Lab.add_usage(self, first_day: Int, last_day: Int, edit usage: Map<Text, Int>) {
-  for file in @files {
-    users = @projects.values().filter(project => @is_user(project.folder.path, file))
+fn add_usage(lab: Lab, first_day: Int, last_day: Int, edit usage: Map<Text, Int>) {
+  for file in lab.files {
+    users = lab.users_of(file.names)
     for day in first_day..=last_day {
       if users.is_empty() { usage["unclaimed"] += file.blocks * parts_of_block }
       for user in users {
-        (first, last) = user.days()
-        payer = if first <= day <= last { user.funder.name } else { "unclaimed" }
+        term = lab.markers[user][0]
+        payer = if term.first <= day <= term.last { term.funder.name } else { "unclaimed" }
         usage[payer] += file.blocks * parts_of_block / users.size
       }
     }
@@ -137,10 +39,10 @@ test "every charge is within a cent of the model's" (
   var usage: Map<Text, Int> = Map.of_pairs([("nih", 0), ("nsf", 0), ("unclaimed", 0)])
   for step in before { lab.apply(step) }
   first = survey_on("2026-01-03")
-  lab.add_usage(1, 11, edit usage)
+  add_usage(lab, 1, 11, edit usage)
   for step in after { lab.apply(step) }
   second = survey_on("2026-01-19")
-  lab.add_usage(12, 31, edit usage)
+  add_usage(lab, 12, 31, edit usage)
 
   whole = usage.values().sum()
   for amount in [Int(cents), 100_000_000] {
@@ -202,7 +104,7 @@ test "locking a folder changes no charge, and labels exactly its files as estima
       == expected.lines_of(funder.name).sum(line => line.charge)
   }
 
-  hidden = lab.files.filter(file => file.names.any(name => is_under(name, locked.path)))
+  hidden = lab.files.filter(file => file.has_name_in(locked))
   labeled = bill.lines.filter(line => line.use.share.basis is :unreadable)
   expect labeled.sum(line => line.charge.units) == price_of_block * hidden.sum(file => file.blocks)
 }

@@ -1,0 +1,146 @@
+// A generated lab, which is built on the fake disk and also kept as a plain model that works file
+// by file. The model calls none of the program's code.
+import file_details
+import io
+import system
+import time { Date }
+
+pub table Folder | path: Str {
+  mice           | "/here/lab/mice"
+  pilot          | "/here/lab/mice/pilot"
+  flies          | "/here/lab/flies"
+  datasets       | "/here/lab/data"
+  genome         | "/here/lab/data/genome"
+  genome_v2      | "/here/lab/data/genome-v2"
+}
+
+pub const parts_of_block = 60  // Any number of the six folders can share this evenly.
+
+// Day 1 is the first of January 2026, and day 0 is the one before.
+pub fn date_of(day: Int) -> Date {
+  Date.of(2025, 12, 31)?.plus_days(day) else panic("a test's date is valid")
+}
+
+pub type Funder = nih | nsf
+
+// A line of a marker.
+pub data Term { funder: Funder, first: Int, last: Int }
+
+type Day = Int where 1 <= it <= 31
+type Blocks = Int where 0 <= it <= 9
+pub data Project { folder: Folder, funder: Funder, one_end: Day, other_end: Day }
+
+pub type Step =
+  | file(Folder, Blocks)
+  | folder_link(Folder, target: Folder)
+  | file_link(Folder, choice: u8)
+  | hard_link(Folder, choice: u8)
+  | indirect_link(Folder, via: Folder, target: Folder)
+
+pub data File { names: List<Text>, blocks: Int }
+
+// `target` is where it ends up, as long as the link that it passes `through` is still there.
+pub data Link { name: Text, target: Text, through: Text? = none }
+
+pub data Lab {
+  markers: Map<Text, List<Term>> = Map(),
+  files: List<File> = [],
+  links: List<Link> = [],
+  names_made: Int = 0,
+}
+
+pub fn Lab.new(projects: [Project]) -> Lab {
+  for folder in Folder.all { io.make_folders(system.any_path(folder.path)) }
+  var lab = Lab {}
+  for _, project in Map.of(projects, project => (project.folder, project)) {
+    Project { folder, funder, one_end, other_end } = project
+    (first, last) = (min(one_end, other_end), max(one_end, other_end))
+    lab.mark(folder, [Term { funder, first, last }])
+  }
+
+  lab.apply(:file(:genome, 7))
+  lab
+}
+
+pub fn Lab.mark(edit self, folder: Folder, terms: [Term]) {
+  lines = terms.map(term => "{term.funder.name} {date_of(term.first)} {date_of(term.last)}")
+  @write("{folder.path}/.grant", lines.join("\n"))
+  @markers[folder.path] = terms
+}
+
+pub fn Lab.apply(edit self, step: Step) {
+  match step {
+    :file(folder, blocks) => @write(@new_name(folder), "x".repeat(512 * blocks))
+    :folder_link(folder, target) => _ = @link(folder, target.path)
+    :file_link(folder, choice) => _ = @link(folder, @files[Int(choice) % @files.size].names[0])
+    :hard_link(folder, choice) => {
+      name = @new_name(folder)
+      edit names = @files[Int(choice) % @files.size].names
+      file_details.make_hard_link(system.any_path(names[0]), system.any_path(name))
+      names.push(name)
+    }
+    :indirect_link(folder, via, target) => {
+      (parent, child) = target.path.cut_last('/')
+      through = @link(via, parent)
+      name = @new_name(folder)
+      make_symlink(name, "{through}/{child else ""}")
+      @links.push(Link { name, target: target.path, through })
+    }
+  }
+}
+
+fn Lab.new_name(edit self, folder: Folder) -> Text {
+  @names_made += 1
+  "{folder.path}/{@names_made}"
+}
+
+fn Lab.write(edit self, name: Str, contents: Str) {
+  io.save(system.any_path(name), contents)
+  @files.push(File { names: [name], blocks: contents.size.ceil_div(512) })
+}
+
+// Returns the new link's name.
+fn Lab.link(edit self, folder: Folder, target: Str) -> Text {
+  name = @new_name(folder)
+  make_symlink(name, target)
+  @links.push(Link { name, target })
+  name
+}
+
+fn make_symlink(name: Str, target: Str) {
+  file_details.make_symlink(system.any_path(target), system.any_path(name))
+}
+
+fn is_under(path: Str, branch: Str) -> Bool { "{path}/".starts_with("{branch}/") }
+
+pub fn File.has_name_in(self, folder: Folder) -> Bool {
+  @names.any(name => is_under(name, folder.path))
+}
+
+fn Lab.branch_has(self, branch: Str, path: Str) -> Bool {
+  is_under(path, branch)
+    and @markers.all((inner, _) => is_under(branch, inner) or not is_under(path, inner))
+}
+
+fn Lab.is_followed(self, link: Link) -> Bool {
+  not is_under(link.name, link.target)
+    and (link.through is none or @links.any(other => other.name == link.through))
+}
+
+// Returns the projects that reach any of these paths.
+pub fn Lab.users_of(self, paths: [Text]) -> List<Text> {
+  @markers.keys().filter(project => {
+    var branches: List<Text> = [project], done = 0
+    while done < branches.size {
+      for link in @links {
+        if @branch_has(branches[done], link.name) and @is_followed(link) {
+          _ = branches.push_unique(link.target)
+        }
+      }
+
+      done += 1
+    }
+
+    paths.any(path => branches.any(branch => @branch_has(branch, path)))
+  })
+}
