@@ -119,3 +119,14 @@ test "a file whose names were all seen isn't taken for a hidden one that had its
   survey.fill_gaps(earlier)
   expect listing(survey) == "data ~120 [], a 8 [a]"
 }
+
+test "a file that was read despite a gap isn't estimated too, though it has since lost a name" {
+  var earlier = Survey { ..lab([]), folders: Map() }, survey = copy earlier
+  earlier.linked_files = [LinkedFile { inode: 1, names: ["a/f", "data/f"], bytes: 8 }]
+  earlier.folders["data"] = 3
+  survey.folders["data"] = 8
+  survey.inodes["data"] = [1]
+  survey.gaps["data"] = Gap { ..locked, is_whole_branch: each(false, true) }
+  survey.fill_gaps(earlier)
+  expect listing(survey) == "data ~11 []"
+}

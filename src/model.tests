@@ -84,6 +84,68 @@ test "linking to a dataset again, in any way, doesn't move a cent" (
   }
 }
 
+type FewSteps = List<Step> where 1 <= it.size <= 3
+
+// Returns the folder that a step makes one link in, and the names of what it links to.
+fn ends_of(step: Step, lab: Lab) -> (Folder, List<Text>)? {
+  match step {
+    :folder_link(folder, target) => (folder, [target.path])
+    :file_link(folder, choice) | :hard_link(folder, choice) =>
+      (folder, lab.files[Int(choice) % lab.files.size].names)
+    :file(_, _) | :indirect_link(_, _, _) => none
+  }
+}
+
+// In sixtieths of a byte, so that nothing is rounded.
+fn shares_by_project(survey: Survey) -> Map<Text, i128> {
+  var shares = Map.of(Folder.all, folder => (copy folder.path, i128(0)))
+  for held in january([survey]).usage_on(survey.date) {
+    project = held.share.project else continue
+    shares["/here/lab/{project}"] += held.bytes * parts_of_block / held.share.sharers
+  }
+
+  shares
+}
+
+test "no link, from anywhere, raises the share of a project that already uses its target" (
+  projects: List<Project>,
+  steps: List<Step>,
+  links: FewSteps,
+) {
+  set_time_limit(120s)
+  var lab = Lab(projects)
+  for step in steps { lab.apply(step) }
+  var before = shares_by_project(survey_on("2026-01-15"))
+  for step in links + links {
+    (folder, target) = ends_of(step, lab) else continue
+    users = lab.users_of(target)
+    is_repeat = lab.users_of([folder.path]).all(project => users.has(project))
+    lab.apply(step)
+    after = shares_by_project(survey_on("2026-01-15"))
+    for project in users { expect after[project] <= before[project] }
+    if is_repeat { expect after == before }
+    before = after
+  }
+}
+
+test "a locked folder's files count once, whatever links to them were made since it was read" (
+  steps: List<Step>,
+  since: List<Step>,
+  locked: Folder,
+  is_listable: Bool,
+) {
+  set_time_limit(120s)
+  var lab = Lab([])
+  for step in steps { lab.apply(step) }
+  var survey = survey_on("2026-01-01")
+  for step in since.filter(step => step is not :file(_, _)) { lab.apply(step) }
+  file_details.chmod(system.any_path(locked.path), if is_listable { 0o400 } else { 0 })
+  for day in ["2026-01-02", "2026-01-03"] {
+    survey = survey_on(day, survey)
+    expect survey.total_bytes() == 512 * lab.files.sum(file => file.blocks)
+  }
+}
+
 test "locking a folder changes no charge, and labels exactly its files as estimated" (
   projects: List<Project>,
   steps: List<Step>,

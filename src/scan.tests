@@ -111,3 +111,16 @@ test "whatever a failing disk hides is in a gap" {
     expect survey.links == whole.links or survey.hides_file("a/x")
   })
 }
+
+test "whatever a failing disk hides, an earlier survey makes up for it exactly" {
+  file_details.make_symlink("../data/set/one", "lab/a/x")
+  file_details.make_hard_link("lab/data/set/two", "lab/data/set/spare")
+  io.save("lab/data/set/three", "x")
+  whole = survey_lab()
+  if each(false, true) { io.remove("lab/data/set/spare") }
+  simulate(() => {
+    survey = survey_lab(whole) catch _ { return }
+    expect survey.total_bytes() == whole.total_bytes()
+    expect survey.links == whole.links
+  })
+}

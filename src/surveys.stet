@@ -72,8 +72,23 @@ pub fn Survey.fill_gaps(edit self, other: Survey) {
   }
 
   counted = @partly_hidden_files()
-  @restore_hidden_folders(other, counted)
-  @restore_hidden_names(other.linked_files, counted)
+  unlinked = @unlinked_since(other)
+  @restore_hidden_folders(other, counted, unlinked)
+  for file in other.linked_files {
+    if not unlinked.has(file.inode) { @restore_hidden_names(file, counted) }
+  }
+}
+
+// After a passing disk error, some of a gap's files are in their folders' sizes already. This
+// returns the old sizes of those that `other` lists apart, by their inodes.
+fn Survey.unlinked_since(self, other: Survey) -> Map<Int, ByteCount> {
+  var measured = Set<Int>()
+  for folder, inodes in @inodes {
+    if @gap_over(folder) is not none { measured.extend(inodes) }
+  }
+
+  files = other.linked_files.filter(file => measured.has(file.inode))
+  Map.of(files, file => (file.inode, file.bytes))
 }
 
 // Returns the position of each file that has been counted but may have a name in a gap. They're
@@ -89,7 +104,12 @@ fn Survey.partly_hidden_files(self) -> Map<Int, Size> {
   positions
 }
 
-fn Survey.restore_hidden_folders(edit self, other: Survey, counted: Map<Int, Size>) {
+fn Survey.restore_hidden_folders(
+  edit self,
+  other: Survey,
+  counted: Map<Int, Size>,
+  unlinked: Map<Int, ByteCount>,
+) {
   for folder, known_bytes in other.folders {
     if @gap_over(folder) is none { continue }
     var bytes: Int = known_bytes, inodes = List<Int>()
@@ -103,6 +123,11 @@ fn Survey.restore_hidden_folders(edit self, other: Survey, counted: Map<Int, Siz
       }
     }
 
+    for inode in @inodes.get(folder) else [] {
+      bytes += unlinked.get(inode) else continue
+      inodes.push(inode)
+    }
+
     if bytes > (@folders.get(folder) else 0) {
       @folders[folder] = bytes
       @inodes[folder] = inodes
@@ -110,14 +135,12 @@ fn Survey.restore_hidden_folders(edit self, other: Survey, counted: Map<Int, Siz
   }
 }
 
-fn Survey.restore_hidden_names(edit self, files: [LinkedFile], counted: Map<Int, Size>) {
-  for file in files {
-    hidden = file.names.filter(name => @hides_file(name))
-    if hidden.is_empty() { continue }
-    if counted.get(file.inode) is some(at) {
-      for name in hidden { _ = @linked_files[at].names.push_unique(name) }
-    } else {
-      @linked_files.push(LinkedFile { ..file, names: hidden })
-    }
+fn Survey.restore_hidden_names(edit self, file: LinkedFile, counted: Map<Int, Size>) {
+  hidden = file.names.filter(name => @hides_file(name))
+  if hidden.is_empty() { return }
+  if counted.get(file.inode) is some(at) {
+    for name in hidden { _ = @linked_files[at].names.push_unique(name) }
+  } else {
+    @linked_files.push(LinkedFile { ..file, names: hidden })
   }
 }
