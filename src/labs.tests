@@ -21,7 +21,7 @@ pub fn date_of(day: Int) -> Date {
   Date.of(2025, 12, 31)?.plus_days(day) else panic("a test's date is valid")
 }
 
-pub type Funder = nih | nsf
+pub type Funder = nih | nsf | doe
 
 // A line of a marker.
 pub data Term { funder: Funder, first: Int, last: Int }
@@ -37,20 +37,36 @@ pub type Step =
   | hard_link(Folder, choice: u8)
   | indirect_link(Folder, via: Folder, target: Folder)
 
+// From a little before January to well after it.
+type Start = Int where -5 <= it <= 45
+type Length = Int where 0 <= it <= 60
+pub data Line { funder: Funder, start: Start, length: Length }
+
+pub type Change =
+  | add(Step)
+  | rewrite_marker(Folder, Line)
+  | add_line(Folder, Line)
+  | remove_line(Folder)
+  | spoil_marker(Folder)
+  | remove_marker(Folder)
+  | move(choice: u8, to: Folder)
+  | delete(choice: u8)
+  | swap_with_flies(Folder)
+
 pub data File { names: List<Text>, blocks: Int }
 
 // `target` is where it ends up, as long as the link that it passes `through` is still there.
 pub data Link { name: Text, target: Text, through: Text? = none }
 
 pub data Lab {
-  markers: Map<Text, List<Term>> = Map(),
+  markers: Map<Text, List<Term>> = Map(),  // A faulty one has no terms.
   files: List<File> = [],
   links: List<Link> = [],
   names_made: Int = 0,
 }
 
 pub fn Lab.new(projects: [Project]) -> Lab {
-  for folder in Folder.all { io.make_folders(system.any_path(folder.path)) }
+  make_folders()
   var lab = Lab {}
   for _, project in Map.of(projects, project => (project.folder, project)) {
     Project { folder, funder, one_end, other_end } = project
@@ -62,10 +78,81 @@ pub fn Lab.new(projects: [Project]) -> Lab {
   lab
 }
 
-pub fn Lab.mark(edit self, folder: Folder, terms: [Term]) {
-  lines = terms.map(term => "{term.funder.name} {date_of(term.first)} {date_of(term.last)}")
-  @write("{folder.path}/.grant", lines.join("\n"))
-  @markers[folder.path] = terms
+fn Lab.mark(edit self, folder: Folder, terms: [Term], bad_line: Str = "") {
+  lines = terms.map(term => "{term.funder.name} {date_of(term.first)} {date_of(term.last)}\n")
+  @delete("{folder.path}/.grant")
+  @write("{folder.path}/.grant", lines.join("") + bad_line)
+  has_overlap = terms.any(one => terms.any(other => {
+    one.funder != other.funder and one.first <= other.first <= one.last
+  }))
+
+  @markers[folder.path] = if has_overlap or bad_line != "" { [] } else { terms }
+}
+
+fn Line.term(self) -> Term {
+  Term { funder: @funder, first: @start, last: @start + @length }
+}
+
+fn Lab.terms_in(self, folder: Folder) -> List<Term> { @markers.get(folder.path) else [] }
+
+pub fn Lab.change(edit self, change: Change) {
+  match change {
+    :add(step) => if step is :file(_, _) or not @files.is_empty() { @apply(step) }
+    :rewrite_marker(folder, line) => @mark(folder, [line.term()])
+    :add_line(folder, line) => @mark(folder, @terms_in(folder) + [line.term()])
+    :remove_line(folder) => {
+      terms = @terms_in(folder)
+      if not terms.is_empty() { @mark(folder, terms[1..]) }
+    }
+    :spoil_marker(folder) => @mark(folder, @terms_in(folder), bad_line: "nih soon 2026-12-31")
+    :remove_marker(folder) => {
+      @delete("{folder.path}/.grant")
+      _ = @markers.swap_remove(folder.path)
+    }
+    :move(choice, folder) => if @choose_name(choice) is some(name) {
+      @move(name, @new_name(folder))
+    }
+    :delete(choice) => if @choose_name(choice) is some(name) { @delete(name) }
+    :swap_with_flies(folder) => if folder != :flies {
+      @move(Folder.flies.path, "/here/lab/spare")
+      @move(folder.path, Folder.flies.path)
+      @move("/here/lab/spare", folder.path)
+      make_folders()
+    }
+  }
+}
+
+// Chooses a file or a link, other than a marker.
+fn Lab.choose_name(self, choice: u8) -> Text? {
+  names = (@files.flat_map(file => file.names) + @links.map(link => link.name)).filter(
+    name => not name.ends_with("/.grant")
+  )
+  if names.is_empty() { none } else { names[Int(choice) % names.size] }
+}
+
+fn Lab.delete(edit self, name: Str) {
+  io.remove(system.any_path(name), durable: false)
+  for edit file in @files { file.names.retain(other => other != name) }
+  @files.retain(file => not file.names.is_empty())
+  @links.retain(link => link.name != name)
+}
+
+// Links to what's moved still lead to its old path.
+fn Lab.move(edit self, from: Str, to: Str) {
+  io.rename(system.any_path(from), system.any_path(to), durable: false)
+  for edit file in @files { file.names = file.names.map(name => moved(name, from, to)) }
+  for edit link in @links { link.name = moved(link.name, from, to) }
+  @markers = Map.of_pairs(@markers.map((folder, terms) => (moved(folder, from, to), terms)))
+}
+
+fn moved(path: Str, from: Str, to: Str) -> Text {
+  if is_under(path, from) { to + path[from.size..] } else { path }
+}
+
+fn make_folders() {
+  for folder in Folder.all {
+    io.make_folders(system.any_path(folder.path), durable: false)
+  }
 }
 
 pub fn Lab.apply(edit self, step: Step) {
@@ -95,7 +182,7 @@ fn Lab.new_name(edit self, folder: Folder) -> Text {
 }
 
 fn Lab.write(edit self, name: Str, contents: Str) {
-  io.save(system.any_path(name), contents)
+  io.save(system.any_path(name), contents, durable: false)
   @files.push(File { names: [name], blocks: contents.size.ceil_div(512) })
 }
 

@@ -36,7 +36,8 @@ test "every charge is within a cent of the model's" (
   cents: u32,
 ) {
   var lab = Lab(projects)
-  var usage: Map<Text, Int> = Map.of_pairs([("nih", 0), ("nsf", 0), ("unclaimed", 0)])
+  var usage = Map.of(Funder.all, funder => (copy funder.name, 0))
+  usage["unclaimed"] = 0
   for step in before { lab.apply(step) }
   first = survey_on("2026-01-03")
   add_usage(lab, 1, 11, edit usage)

@@ -1,0 +1,132 @@
+// Changes a generated lab between surveys, runs the real commands on it, and compares the daily
+// figures for January with a model of the rules in NOTES.md.
+import csv
+import file_details
+import system
+import server/scenarios { main_host, run_command }
+import ./labs { Change, Folder, Lab, Project, date_of, parts_of_block }
+import ./main
+
+// The lab changes and is surveyed. With `then_locked`, it's also surveyed on the next day, while
+// that folder can't be read.
+data Round { changes: Changes, days_later: Pause, then_locked: Folder? }
+type Changes = List<Change> where 2 <= it.size <= 6
+type Pause = Int where 1 <= it <= 25
+type Rounds = List<Round> where 1 <= it.size <= 7
+type Projects = List<Project> where it.size <= 4
+
+data Seen { day: Int, lab: Lab, locked: Folder? = none }
+
+fn survey_through(projects: [Project], rounds: [Round]) -> List<Seen> {
+  var lab = main_host().run_function(() => Lab(projects)), history = List<Seen>(), day = -10
+  for round in rounds {
+    main_host().run_function(() => for change in round.changes { lab.change(change) })
+    day += round.days_later
+    expect survey_on(day) is 0 | 3
+    history.push(Seen { day, lab })
+
+    locked = round.then_locked else continue
+    day += 1
+    set_mode(locked, 0)
+    expect survey_on(day) == 3
+    set_mode(locked, 0o700)
+    history.push(Seen { day, lab, locked })
+  }
+
+  history
+}
+
+fn survey_on(day: Int) -> Int {
+  run_command("survey lab -s saved --date {date_of(day)}").exit_code
+}
+
+fn set_mode(folder: Folder, mode: Int) {
+  main_host().run_function(() => file_details.chmod(system.any_path(folder.path), mode))
+}
+
+// Returns the grant that these surveys give a project for a day, or "" for none. A grant has the
+// dates in the newest marker that names it, and the newer of two lines takes a day.
+fn grant_for(project: Str, day: Int, surveys: [Seen]) -> Text {
+  var named_later = List<labs.Funder>()
+  for seen in reverse surveys {
+    terms = seen.lab.markers.get(project) else continue
+    for term in terms {
+      if term.first <= day <= term.last and not named_later.has(term.funder) {
+        return term.funder.name
+      }
+    }
+
+    named_later.append(terms.map(term => term.funder))
+  }
+
+  ""
+}
+
+// Returns the lab as the first of these surveys saw it, with the projects that the others backdate.
+fn with_backdated_projects(surveys: [Seen]) -> Lab {
+  var lab = surveys[0].lab
+  for project in surveys.flat_map(seen => seen.lab.markers.keys()) {
+    if grant_for(project, surveys[0].day, surveys) != "" { lab.markers[project] = [] }
+  }
+
+  lab
+}
+
+// The weight of each day, grant, project and basis, in sixtieths of a byte.
+fn expected_weights(history: [Seen]) -> Map<Text, Int> {
+  var weights = Map<Text, Int>()
+  for at, seen in history {
+    days = List
+      .filled_by(31, index => index + 1)
+      .filter(day => history.find_min_by(other => (other.day - day).abs()) == at)
+    if days.is_empty() { continue }
+    lab = with_backdated_projects(history[at..])
+    for file in lab.files.filter(file => file.blocks > 0) {
+      var users = lab.users_of(file.names)
+      if users.is_empty() { users.push("") }
+      for day in days {
+        since = history.find_last_where(other => other.day <= day) else 0
+        for user in users {
+          grant = grant_for(user, day, history[since..])
+          project = user.trim_prefix("/here/lab/")
+          key = "{date_of(day)} {grant} {project} {seen.basis(file, day)} {date_of(seen.day)}"
+          weights.get_or_insert(key, 0) += file.blocks * 512 * parts_of_block / users.size
+        }
+      }
+    }
+  }
+
+  weights
+}
+
+fn Seen.basis(self, file: labs.File, day: Int) -> Str {
+  if @locked is some(folder) and file.has_name_in(folder) { return "estimated: unreadable" }
+  if day == @day { "measured" } else { "estimated: no survey" }
+}
+
+fn printed_weights(daily: Str) -> Map<Text, Int> {
+  var weights = Map<Text, Int>()
+  for row in csv.rows(daily, ',')[1..] {
+    [day, grant, project, _, bytes, sharers, basis, survey] = row else panic("a row has 8 cells")
+    weight = number(bytes) * parts_of_block / number(sharers)
+    if weight > 0 {
+      weights.get_or_insert("{day} {grant} {project} {basis} {survey}", 0) += weight
+    }
+  }
+
+  weights
+}
+
+fn number(text: Str) -> Int { text.to_int() else panic("expected a number") }
+
+test "whatever happens to a lab, each day is charged as the model says" (
+  projects: Projects,
+  rounds: Rounds,
+) with scenarios {
+  set_time_limit(120s)
+  scenarios.run(main.main, autostart: false, () => {
+    history = survey_through(projects, rounds)
+    daily = run_command("daily 2026-01 -s saved").stdout
+    expect printed_weights(daily) == expected_weights(history)
+  })
+}
