@@ -1,9 +1,9 @@
 // Changes a generated lab between surveys, runs the real commands on it, and compares the daily
-// figures for January with a model of the rules in NOTES.md.
-import csv
+// figures for January with a model of the rules in NOTES.md, and the bill with those figures.
 import file_details
 import system
 import server/scenarios { main_host, run_command }
+import ./audit { DailyRow }
 import ./labs { Change, Folder, Lab, Project, date_of, parts_of_block }
 import ./main
 
@@ -104,20 +104,19 @@ fn Seen.basis(self, file: labs.File, day: Int) -> Str {
   if day == @day { "measured" } else { "estimated: no survey" }
 }
 
-fn printed_weights(daily: Str) -> Map<Text, Int> {
+fn printed_daily() -> List<DailyRow> {
+  audit.read_daily(run_command("daily 2026-01 -s saved").stdout)
+}
+
+fn printed_weights() -> Map<Text, Int> {
   var weights = Map<Text, Int>()
-  for row in csv.rows(daily, ',')[1..] {
-    [day, grant, project, _, bytes, sharers, basis, survey] = row else panic("a row has 8 cells")
-    weight = number(bytes) * parts_of_block / number(sharers)
-    if weight > 0 {
-      weights.get_or_insert("{day} {grant} {project} {basis} {survey}", 0) += weight
-    }
+  for row in printed_daily().filter(row => row.bytes > 0) {
+    key = "{row.day} {row.grant} {row.project} {row.basis} {row.survey}"
+    weights.get_or_insert(key, 0) += row.weight()
   }
 
   weights
 }
-
-fn number(text: Str) -> Int { text.to_int() else panic("expected a number") }
 
 test "whatever happens to a lab, each day is charged as the model says" (
   projects: Projects,
@@ -126,7 +125,30 @@ test "whatever happens to a lab, each day is charged as the model says" (
   set_time_limit(120s)
   scenarios.run(main.main, autostart: false, () => {
     history = survey_through(projects, rounds)
-    daily = run_command("daily 2026-01 -s saved").stdout
-    expect printed_weights(daily) == expected_weights(history)
+    expect printed_weights() == expected_weights(history)
+  })
+}
+
+test "a printed bill adds up to the cent, and follows from the daily figures" (
+  projects: Projects,
+  rounds: Rounds,
+  cents: u32,
+) with scenarios {
+  set_time_limit(120s)
+  scenarios.run(main.main, autostart: false, () => {
+    _ = survey_through(projects, rounds)
+    rows = printed_daily()
+    for amount in [Int(cents), 123_456_789] {
+      command = "bill 2026-01 {amount / 100}.{(amount % 100).zero_pad(2)} -s saved"
+      bill = run_command(command).stdout
+      audit.check_bill(bill, amount, rows)
+
+      parts = bill.split_text("\n\n").list()
+      for statement in parts[3..parts.size - 1] {
+        (title, _) = statement.cut(':')
+        expect run_command("{command} --grant {title.trim_prefix("Grant ")}").stdout
+          == "{parts[0]}\n\n{parts[1]}\n\n{statement}\n"
+      }
+    }
   })
 }
