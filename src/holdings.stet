@@ -57,10 +57,12 @@ fn add(edit groups: Map<Group, Holding>, regions: Regions, take part: Holding) {
 // It stops below the top, so that unclaimed space is listed in parts that someone can look into.
 fn area_of(folder: Str, regions: Regions) -> Text {
   users = regions.users_of(folder)
-  places.nearest(folder, branch => {
-    above = places.parent(branch)
-    above == places.top or regions.users_of(above) != users
-  }) else panic("every place is below the top")
+  var area = folder
+  loop {
+    above = places.parent(area)
+    if above == places.top or regions.users_of(above) != users { return area }
+    area = above
+  }
 }
 
 // Chooses the name that a file is listed under. A hidden name comes first, as the file is then an

@@ -4,6 +4,9 @@ pub const top = "."
 
 // The top is its own parent.
 pub fn parent(place: Str) -> Str {
+  claim result == top or result.size < place.size
+  claim if place == top { result == top }
+
   (folder, name) = place.cut_last('/')
   if name is none { top } else { folder }
 }
@@ -15,10 +18,27 @@ pub fn is_within(place: Str, branch: Str) -> Bool {
   rest.is_empty() or rest.starts_with("/")
 }
 
+// This shrinks with each step up, so it shows that a spec which climbs to the top ends.
+pub spec fn distance_from_top(place: Str) -> Int {
+  if place == top { 0 } else { place.size + 1 }
+}
+
+pub spec fn first_match(place: Str, matches: fn(Str) -> Bool) -> Str? {
+  claim if result is some(found) { found.size <= max(place.size, 1) }
+  decreases distance_from_top(place)
+
+  if matches(place) { return place }
+  if place == top { none } else { first_match(parent(place), matches) }
+}
+
 // Returns the first match on the way up from `place`, starting with `place` itself.
 pub fn nearest(place: Str, matches: fn(Str) -> Bool) -> Str? {
+  claim result == first_match(place, matches)
+
   var at = place
   while not matches(at) {
+    invariant first_match(at, matches) == first_match(place, matches)
+
     if at == top { return none }
     at = parent(at)
   }

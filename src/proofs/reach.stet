@@ -1,0 +1,271 @@
+// Shows that following routes between regions finds just the users that `is_user` describes.
+part of reach
+
+proof fn connected_in(routes: Routes, start: Str, end: Str, steps: Steps) {
+  require routes.lead(start, end, steps.count)
+  claim routes.connect(start, end)
+}
+
+proof fn one_more_route(routes: Routes, start: Str, from: Str, to: Str) {
+  require routes.connect(start, from), routes.has(from, to)
+  claim routes.connect(start, to)
+
+  prove every steps: Steps {
+    if routes.lead(start, from, steps.count) { routes.connect(start, to) }
+  } by {
+    connected_in(routes, start, to, Steps { count: max(steps.count, 0) + 1 })
+  }
+}
+
+spec fn Routes.stay_in(self, regions: Set<Text>) -> Bool {
+  every from in regions {
+    every to: Str {
+      if @has(from, to) { regions.has(to) }
+    }
+  }
+}
+
+proof fn closed_set_has(routes: Routes, start: Str, regions: Set<Text>, end: Str, steps: Int) {
+  require regions.has(start), routes.stay_in(regions), routes.lead(start, end, steps)
+  claim regions.has(end)
+  decreases steps
+
+  if steps > 0 {
+    prove every from, _ in routes.onward {
+      if routes.lead(start, from, steps - 1) { regions.has(from) }
+    } by {
+      closed_set_has(routes, start, regions, from, steps - 1)
+    }
+  }
+}
+
+proof fn closed_set_has_all(routes: Routes, start: Str, regions: Set<Text>) {
+  require regions.has(start), routes.stay_in(regions)
+  claim every end: Str {
+    if routes.connect(start, end) { regions.has(end) }
+  } by {
+    prove every steps: Steps {
+      if routes.lead(start, end, steps.count) { regions.has(end) }
+    } by {
+      closed_set_has(routes, start, regions, end, steps.count)
+    }
+  }
+}
+
+proof fn user_in(survey: Survey, project: Str, place: Str, steps: Steps) {
+  require survey.markers.has(project), gets_to(survey, project, place, steps.count)
+  claim is_user(survey, project, place)
+}
+
+proof fn one_more_step(survey: Survey, project: Str, from: Str, to: Str) {
+  require is_user(survey, project, from)
+  require (from == places.parent(to) and not survey.markers.has(to))
+    or (survey.links.get(from) == to and not places.is_within(from, to))
+  claim is_user(survey, project, to)
+
+  prove every steps: Steps {
+    if gets_to(survey, project, from, steps.count) { is_user(survey, project, to) }
+  } by {
+    user_in(survey, project, to, Steps { count: max(steps.count, 0) + 1 })
+  }
+}
+
+spec fn are_starts(starts: [Text], survey: Survey) -> Bool {
+  starts.has(places.top)
+    and (every project, _ in survey.markers { starts.has(project) })
+    and every _, target in survey.links { starts.has(target) }
+}
+
+proof fn start_is_listed(starts: [Text], place: Str) {
+  require starts.has(places.top)
+  claim starts.has(start_of(starts, place))
+  decreases places.distance_from_top(place)
+
+  if not starts.has(place) { start_is_listed(starts, places.parent(place)) }
+}
+
+proof fn uses_whole_region(survey: Survey, starts: [Text], project: Str, place: Str) {
+  require are_starts(starts, survey), is_user(survey, project, start_of(starts, place))
+  claim is_user(survey, project, place)
+  decreases places.distance_from_top(place)
+
+  if not starts.has(place) {
+    uses_whole_region(survey, starts, project, places.parent(place))
+    one_more_step(survey, project, places.parent(place), place)
+  }
+}
+
+proof fn route_passes_use_on(
+  routes: Routes,
+  survey: Survey,
+  starts: [Text],
+  project: Str,
+  from: Str,
+  to: Str,
+) {
+  require are_starts(starts, survey), routes.are_of(survey, starts)
+  require is_user(survey, project, from), routes.has(from, to)
+  claim is_user(survey, project, to)
+
+  if is_step_down(survey, starts, from, to) {
+    uses_whole_region(survey, starts, project, places.parent(to))
+    one_more_step(survey, project, places.parent(to), to)
+  } else {
+    prove every link, target in survey.links {
+      if target == to and not places.is_within(link, target) and from == start_of(starts, link) {
+        is_user(survey, project, to)
+      }
+    } by {
+      uses_whole_region(survey, starts, project, link)
+      one_more_step(survey, project, link, to)
+    }
+  }
+}
+
+proof fn reached_is_used(
+  routes: Routes,
+  survey: Survey,
+  starts: [Text],
+  project: Str,
+  end: Str,
+  steps: Int,
+) {
+  require are_starts(starts, survey), routes.are_of(survey, starts)
+  require survey.markers.has(project), routes.lead(project, end, steps)
+  claim is_user(survey, project, end)
+  decreases steps
+
+  if steps <= 0 {
+    user_in(survey, project, end, Steps { count: 0 })
+  } else {
+    prove every from, regions in routes.onward {
+      if regions.has(end) and routes.lead(project, from, steps - 1) {
+        is_user(survey, project, end)
+      }
+    } by {
+      reached_is_used(routes, survey, starts, project, from, steps - 1)
+      route_passes_use_on(routes, survey, starts, project, from, end)
+    }
+  }
+}
+
+proof fn used_is_reached(
+  routes: Routes,
+  survey: Survey,
+  starts: [Text],
+  project: Str,
+  place: Str,
+  steps: Int,
+) {
+  require are_starts(starts, survey), routes.are_of(survey, starts)
+  require survey.markers.has(project), gets_to(survey, project, place, steps)
+  claim routes.connect(project, start_of(starts, place))
+  decreases steps
+
+  above = places.parent(place)
+  if steps <= 0 {
+    connected_in(routes, project, project, Steps { count: 0 })
+  } else if not survey.markers.has(place) and gets_to(survey, project, above, steps - 1) {
+    used_is_reached(routes, survey, starts, project, above, steps - 1)
+    if starts.has(place) {
+      one_more_route(routes, project, start_of(starts, above), place)
+    }
+  } else {
+    prove every link, target in survey.links {
+      if target == place
+          and not places.is_within(link, target)
+          and gets_to(survey, project, link, steps - 1) {
+        routes.connect(project, place)
+      }
+    } by {
+      used_is_reached(routes, survey, starts, project, link, steps - 1)
+      one_more_route(routes, project, start_of(starts, link), place)
+    }
+  }
+}
+
+proof fn routes_find_user(
+  routes: Routes,
+  survey: Survey,
+  starts: [Text],
+  project: Str,
+  place: Str,
+) {
+  require are_starts(starts, survey), routes.are_of(survey, starts), survey.markers.has(project)
+  claim routes.connect(project, start_of(starts, place)) == is_user(survey, project, place)
+
+  region = start_of(starts, place)
+  prove every steps: Steps {
+    if gets_to(survey, project, place, steps.count) { routes.connect(project, region) }
+  } by {
+    used_is_reached(routes, survey, starts, project, place, steps.count)
+  }
+
+  prove every steps: Steps {
+    if routes.lead(project, region, steps.count) { is_user(survey, project, place) }
+  } by {
+    reached_is_used(routes, survey, starts, project, region, steps.count)
+    uses_whole_region(survey, starts, project, place)
+  }
+}
+
+proof fn routes_find_the_users(routes: Routes, survey: Survey, starts: [Text]) {
+  require are_starts(starts, survey), routes.are_of(survey, starts)
+  claim every place: Str { starts.has(start_of(starts, place)) } by {
+    start_is_listed(starts, place)
+  }
+
+  claim every place: Str {
+    every project: Str {
+      if survey.markers.has(project) {
+        routes.connect(project, start_of(starts, place)) == is_user(survey, project, place)
+      }
+    }
+  } by {
+    routes_find_user(routes, survey, starts, project, place)
+  }
+}
+
+// Whether `second` gives a project all that the links in `first` do.
+spec fn has_links_of(first: Survey, second: Survey, project: Str) -> Bool {
+  identical(first.markers, second.markers) and every link, target in first.links {
+    second.links.get(link) == target or is_user(second, project, target)
+  }
+}
+
+proof fn steps_carry_over(first: Survey, second: Survey, project: Str, place: Str, steps: Int) {
+  require has_links_of(first, second, project)
+  require first.markers.has(project), gets_to(first, project, place, steps)
+  claim is_user(second, project, place)
+  decreases steps
+
+  above = places.parent(place)
+  if steps <= 0 {
+    user_in(second, project, place, Steps { count: 0 })
+  } else if not first.markers.has(place) and gets_to(first, project, above, steps - 1) {
+    steps_carry_over(first, second, project, above, steps - 1)
+    one_more_step(second, project, above, place)
+  } else {
+    prove every link, target in first.links {
+      if target == place
+          and not places.is_within(link, target)
+          and gets_to(first, project, link, steps - 1) {
+        is_user(second, project, place)
+      }
+    } by {
+      steps_carry_over(first, second, project, link, steps - 1)
+      if second.links.get(link) == target { one_more_step(second, project, link, place) }
+    }
+  }
+}
+
+proof fn use_carries_over(first: Survey, second: Survey, project: Str, place: Str) {
+  require has_links_of(first, second, project), is_user(first, project, place)
+  claim is_user(second, project, place)
+
+  prove every steps: Steps {
+    if gets_to(first, project, place, steps.count) { is_user(second, project, place) }
+  } by {
+    steps_carry_over(first, second, project, place, steps.count)
+  }
+}
