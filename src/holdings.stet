@@ -1,6 +1,8 @@
 // Groups a survey's space by the projects that use it.
+part proofs/holdings
+
 import ./places
-import ./reach { Regions }
+import ./reach { Regions, is_user }
 import ./surveys { ByteCount, LinkedFile, Survey }
 
 // Data that the same projects use.
@@ -14,27 +16,121 @@ pub data Holding {
 // Data is listed as one holding if all of this is the same.
 data Group { area: Text, users: List<Text>, is_unreadable: Bool }
 
+// All that decides how data is charged and labeled.
+pub spec data Kind { users: Set<Text>, is_unreadable: Bool }
+
+pub spec fn Kind.fits(self, holding: Holding) -> Bool {
+  @is_unreadable == holding.is_unreadable
+    and every project: Str { @users.has(project) == holding.users.has(project) }
+}
+
+pub spec fn Kind.fits_folder(self, survey: Survey, folder: Str) -> Bool {
+  @is_unreadable == survey.is_in_gap(folder)
+    and every project: Str { @users.has(project) == is_user(survey, project, folder) }
+}
+
+pub spec fn Kind.fits_file(self, survey: Survey, file: LinkedFile) -> Bool {
+  @is_unreadable == (any name in file.names { survey.is_in_gap(places.parent(name)) })
+    and every project: Str {
+      @users.has(project) == any name in file.names { is_user(survey, project, name) }
+    }
+}
+
+pub spec fn Kind.bytes_of(self, holding: Holding) -> Int {
+  if @fits(holding) { holding.bytes } else { 0 }
+}
+
+pub spec fn Kind.bytes_held(self, holdings: [Holding]) -> Int {
+  holdings.sum(holding => @bytes_of(holding))
+}
+
+pub spec fn Kind.bytes_in_folders(
+  self,
+  survey: Survey,
+  folders: [MapEntry<Text, ByteCount>],
+) -> Int {
+  folders.sum(folder => if @fits_folder(survey, folder.key) { folder.value } else { 0 })
+}
+
+pub spec fn Kind.bytes_in_files(self, survey: Survey, files: [LinkedFile]) -> Int {
+  files.sum(file => if @fits_file(survey, file) { file.bytes } else { 0 })
+}
+
 pub fn of(survey: Survey) -> List<Holding> {
-  regions = Regions(survey)
-  var groups = Map<Group, Holding>()
-  for folder, bytes in survey.folders {
-    add(edit groups, regions, held_in(survey, folder, bytes, regions.users_of(folder)))
+  // Every byte is held once, by just the projects that use it, and is marked if it's in a gap.
+  claim result.sum(holding => holding.bytes) == survey.all_bytes()
+  claim every kind: Kind {
+    kind.bytes_held(result)
+      == kind.bytes_in_folders(survey, survey.folders.entry_list())
+        + kind.bytes_in_files(survey, survey.linked_files)
   }
 
-  for file in survey.linked_files {
-    var users = Set<Text>()
-    for name in file.names { users.add_all(regions.users_of(name)) }
-    folder = places.parent(main_name(file, survey))
-    add(edit groups, regions, held_in(survey, folder, file.bytes, users))
+  regions = Regions(survey)
+  spec folders = survey.folders.entry_list()
+  spec var done = 0
+  var groups = Map<Group, Holding>()
+  for folder, bytes in survey.folders {
+    invariant are_grouped(groups)
+    invariant done == folders.size - _rest.size()
+    invariant groups.values().sum(holding => holding.bytes) == survey.folders.values()[..done].sum()
+    invariant every kind: Kind {
+      kind.bytes_held(groups.values()) == kind.bytes_in_folders(survey, folders[..done])
+    }
+
+    add(edit groups, regions, folder_holding(survey, regions, folder, bytes))
+    spec done += 1
+  }
+
+  for at, file in survey.linked_files {
+    invariant are_grouped(groups)
+    invariant groups.values().sum(holding => holding.bytes)
+      == survey.folders.values().sum() + survey.linked_files[..at].sum(file => file.bytes)
+    invariant every kind: Kind {
+      kind.bytes_held(groups.values())
+        == kind.bytes_in_folders(survey, folders)
+          + kind.bytes_in_files(survey, survey.linked_files[..at])
+    }
+
+    add(edit groups, regions, file_holding(survey, regions, file))
   }
 
   // Each project that reaches into a gap is told of it, even if nothing is known of its size.
+  spec sized = groups.values()
   for place in survey.gaps.keys() + survey.links.values() {
+    invariant are_grouped(groups)
+    invariant groups.values().sum(holding => holding.bytes) == survey.all_bytes()
+    invariant every kind: Kind { kind.bytes_held(groups.values()) == kind.bytes_held(sized) }
+
     if survey.gap_over(place) is none { continue }
-    add(edit groups, regions, held_in(survey, place, 0, regions.users_of(place)))
+    add(edit groups, regions, folder_holding(survey, regions, place, 0))
   }
 
   groups.values()
+}
+
+fn folder_holding(survey: Survey, regions: Regions, folder: Str, bytes: ByteCount) -> Holding {
+  proved require regions.are_of(survey)
+  claim result.bytes == bytes
+  claim every kind: Kind { kind.fits(result) == kind.fits_folder(survey, folder) }
+
+  held_in(survey, folder, bytes, regions.users_of(folder))
+}
+
+fn file_holding(survey: Survey, regions: Regions, file: LinkedFile) -> Holding {
+  proved require regions.are_of(survey)
+  claim result.bytes == file.bytes
+  claim every kind: Kind { kind.fits(result) == kind.fits_file(survey, file) }
+
+  var users = Set<Text>()
+  for at, name in file.names {
+    invariant every project: Str {
+      users.has(project) == any seen in file.names[..at] { is_user(survey, project, seen) }
+    }
+
+    users.add_all(regions.users_of(name))
+  }
+
+  held_in(survey, places.parent(main_name(file, survey)), file.bytes, users)
 }
 
 fn held_in(survey: Survey, folder: Str, bytes: ByteCount, users: Set<Text>) -> Holding {
@@ -43,6 +139,15 @@ fn held_in(survey: Survey, folder: Str, bytes: ByteCount, users: Set<Text>) -> H
 }
 
 fn add(edit groups: Map<Group, Holding>, regions: Regions, take part: Holding) {
+  proved require are_grouped(groups)
+  claim are_grouped(groups)
+  claim groups.values().sum(holding => holding.bytes)
+    == (old groups).values().sum(holding => holding.bytes) + old part.bytes
+  claim every kind: Kind {
+    kind.bytes_held(groups.values())
+      == kind.bytes_held((old groups).values()) + kind.bytes_of(old part)
+  }
+
   area = if part.is_unreadable { part.place } else { area_of(part.place, regions) }
   group = Group { area, users: part.users.keys().sorted(), is_unreadable: part.is_unreadable }
   if edit groups.get(group) is some(holding) {
@@ -50,6 +155,17 @@ fn add(edit groups: Map<Group, Holding>, regions: Regions, take part: Holding) {
     holding.bytes += part.bytes
   } else {
     groups[group] = part
+  }
+
+  prove every kind: Kind {
+    kind.bytes_held(groups.values())
+      == kind.bytes_held((old groups).values()) + kind.bytes_of(old part)
+  } by {
+    if (old groups).position(group) is some(at) {
+      merging_adds(kind, (old groups).values(), groups.values(), at, old part)
+    } else {
+      prove identical(groups.values(), (old groups).values() + [old part])
+    }
   }
 }
 
@@ -68,6 +184,9 @@ fn area_of(folder: Str, regions: Regions) -> Text {
 // Chooses the name that a file is listed under. A hidden name comes first, as the file is then an
 // estimate. After that, a name outside every project is likely to be the dataset's own.
 fn main_name(file: LinkedFile, survey: Survey) -> Str {
+  claim survey.is_in_gap(places.parent(result))
+    == any name in file.names { survey.is_in_gap(places.parent(name)) }
+
   file.names.first_where(name => survey.hides_file(name))
     else file.names.first_where(name => places.nearest(name, at => survey.markers.has(at)) is none)
     else file.names[0]

@@ -138,12 +138,14 @@ pub spec fn Regions.has_user(self, place: Str, project: Str) -> Bool {
   @users.get(start_of(@users.keys(), place)) is some(users) and users.has(project)
 }
 
-pub fn Regions.new(survey: Survey) -> Regions {
-  claim every place: Str {
-    every project: Str {
-      result.has_user(place, project) == is_user(survey, project, place)
-    }
+pub spec fn Regions.are_of(self, survey: Survey) -> Bool {
+  every place: Str {
+    every project: Str { @has_user(place, project) == is_user(survey, project, place) }
   }
+}
+
+pub fn Regions.new(survey: Survey) -> Regions {
+  claim result.are_of(survey)
 
   projects = survey.markers.keys().sorted()
   starts = projects + survey.links.values() + [places.top]
@@ -153,16 +155,12 @@ pub fn Regions.new(survey: Survey) -> Regions {
   prove are_starts(keys, survey)
   for at, project in projects {
     invariant regions.users.keys() == keys
-    invariant every region, users in regions.users {
-      every user: Str {
-        users.has(user) == (projects[..at].has(user) and routes.connect(user, region))
-      }
-    }
+    invariant regions.follow(routes, projects[..at])
 
     regions.add_user(project, routes.reached_from(project))
   }
 
-  proof routes_find_the_users(routes, survey, keys)
+  proof routes_find_the_users(regions, routes, survey, projects)
   regions
 }
 

@@ -33,15 +33,31 @@ pub data Survey {
 
 pub Survey is Json { is_saved = true }
 
+pub spec fn Survey.all_bytes(self) -> Int {
+  @folders.values().sum() + @linked_files.sum(file => file.bytes)
+}
+
 pub fn Survey.total_bytes(self) -> i128 {
+  claim result == @all_bytes()
+
   var total = i128(0)
   for _, bytes in @folders { total += bytes }
   for file in @linked_files { total += file.bytes }
   total
 }
 
+// A folder's files couldn't be read if it's a gap itself, or is in a branch that's one.
+pub spec fn Survey.is_in_gap(self, folder: Str) -> Bool {
+  places.first_match(
+    folder,
+    at => @gaps.get(at) is some(gap) and (gap.is_whole_branch or at == folder),
+  ) is not none
+}
+
 // Returns the place of the gap that hides this folder's files, if one does.
 pub fn Survey.gap_over(self, folder: Str) -> Str? {
+  claim (result is not none) == @is_in_gap(folder)
+
   places.nearest(folder, at => @gaps.get(at) is some(gap) and (gap.is_whole_branch or at == folder))
 }
 

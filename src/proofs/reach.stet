@@ -209,20 +209,28 @@ proof fn routes_find_user(
   }
 }
 
-proof fn routes_find_the_users(routes: Routes, survey: Survey, starts: [Text]) {
-  require are_starts(starts, survey), routes.are_of(survey, starts)
-  claim every place: Str { starts.has(start_of(starts, place)) } by {
-    start_is_listed(starts, place)
+spec fn Regions.follow(self, routes: Routes, projects: [Text]) -> Bool {
+  every region, users in @users {
+    every user: Str {
+      users.has(user) == (projects.has(user) and routes.connect(user, region))
+    }
   }
+}
 
-  claim every place: Str {
+proof fn routes_find_the_users(regions: Regions, routes: Routes, survey: Survey, projects: [Text]) {
+  require are_starts(regions.users.keys(), survey), routes.are_of(survey, regions.users.keys())
+  require regions.follow(routes, projects)
+  require every project: Str { projects.has(project) == survey.markers.has(project) }
+  claim regions.are_of(survey)
+
+  starts = regions.users.keys()
+  prove every place: Str {
     every project: Str {
-      if survey.markers.has(project) {
-        routes.connect(project, start_of(starts, place)) == is_user(survey, project, place)
-      }
+      regions.has_user(place, project) == is_user(survey, project, place)
     }
   } by {
-    routes_find_user(routes, survey, starts, project, place)
+    start_is_listed(starts, place)
+    if survey.markers.has(project) { routes_find_user(routes, survey, starts, project, place) }
   }
 }
 
