@@ -45,6 +45,10 @@ pub fn Marker.revised_by(self, later: Marker) -> Marker {
       or (@terms.has(term) and every newer in later.terms { newer.grant != term.grant })
   }
 
+  claim every term in @terms {
+    any kept in result.terms { kept.grant == term.grant }
+  }
+
   kept = @terms.filter(term => later.terms.all(newer => newer.grant != term.grant))
   Marker { terms: later.terms + kept, fault: if later.fault is none { none } else { @fault } }
 }

@@ -1,7 +1,9 @@
 // Turns occasional surveys into the bytes that were held on each day of a month.
+part proofs/timeline
+
 import time { Date, YearMonth }
 import ./holdings { Holding }
-import ./markers { Marker }
+import ./markers { Grant, Marker, Term }
 import ./surveys { Survey }
 import ./usage { Share }
 
@@ -14,8 +16,40 @@ pub data Snapshot {
   markers: Map<Text, Marker>,
 }
 
-// The snapshots are in the order of their dates.
-pub data Timeline { month: YearMonth, snapshots: List<Snapshot> } where snapshots.size > 0
+// A survey's markers as they were saved, before any correction.
+pub spec data Reading { date: Date, markers: Map<Text, Marker> }
+
+pub spec fn has_term(markers: Map<Text, Marker>, project: Str, term: Term) -> Bool {
+  markers.get(project) is some(marker) and marker.terms.has(term)
+}
+
+pub spec fn names(markers: Map<Text, Marker>, project: Str, grant: Grant) -> Bool {
+  markers.get(project) is some(marker) and any term in marker.terms { term.grant == grant }
+}
+
+// Whether a term is in the newest reading that names its grant for this project.
+pub spec fn is_current(readings: [Reading], project: Str, term: Term) -> Bool {
+  any at in 0..readings.size {
+    has_term(readings[at].markers, project, term)
+      and every newer in 0..at { not names(readings[newer].markers, project, term.grant) }
+  }
+}
+
+pub spec fn are_current(readings: [Reading], markers: Map<Text, Marker>) -> Bool {
+  every project: Str {
+    every term: Term {
+      if has_term(markers, project, term) { is_current(readings, project, term) }
+    }
+  }
+}
+
+pub type Timeline {
+  pub readonly month: YearMonth,
+  snapshots: List<Snapshot>,                        // oldest first
+  pub readonly readings: ProofOnly<List<Reading>>,  // newest first
+} where snapshots.size > 0
+  // No dates are kept that a later survey has corrected.
+  claim every snapshot in @snapshots { are_current(@readings, snapshot.markers) }
 
 // `bytes` is the size of the whole holding, of which this is one share.
 pub data Usage { share: Share, bytes: i128 } where bytes >= 0
@@ -33,13 +67,31 @@ pub fn Timeline.new<E>(
 ) -> Timeline {
   require not survey_dates.is_empty()
 
+  // It starts at the newest survey and skips none, so it misses no correction.
+  claim if succeeds {
+    result.readings.size <= survey_dates.size and every age, reading in result.readings {
+      reading.date == survey_dates.sorted()[survey_dates.size - 1 - age]
+    }
+  }
+
   dates = survey_dates.sorted()
   first = dates.find_last_where(date => date <= month.first_day()) else 0
   last = dates.find_where(date => date >= month.last_day()) else (dates.size - 1)
   var snapshots = List<Snapshot>(), markers = Map<Text, Marker>()
+  spec var readings: List<Reading> = []
   for at in reverse first..dates.size {
+    invariant readings.size == dates.size - at
+    invariant every age, reading in readings { reading.date == dates[dates.size - 1 - age] }
+    invariant are_current(readings, markers) and has_every_grant(readings, markers)
+    invariant every snapshot in snapshots { are_current(readings, snapshot.markers) }
+
     var survey = load(dates[at])
+    spec reading = Reading { date: dates[at], markers: survey.markers }
+    spec later = markers
     add_earlier_markers(edit markers, survey)
+    proof older_reading_keeps_terms(readings, reading)
+    proof merging_keeps_current(readings, reading, later, markers)
+    spec readings += [reading]
     if at > last { continue }
     add_backdated_projects(edit survey, markers)
     snapshots.push(Snapshot {
@@ -52,11 +104,21 @@ pub fn Timeline.new<E>(
   }
 
   snapshots.reverse()
-  Timeline { month, snapshots }
+  Timeline { month, snapshots, readings: proof_only(readings) }
 }
 
 fn add_earlier_markers(edit markers: Map<Text, Marker>, earlier: Survey) {
+  claim every project: Str { is_merged(earlier.markers, old markers, markers, project) }
+
   for project, marker in earlier.markers {
+    invariant every other: Str {
+      if _rest.has(other) {
+        markers.get(other) == (old markers).get(other)
+      } else {
+        is_merged(earlier.markers, old markers, markers, other)
+      }
+    }
+
     markers[project] = if markers.get(project) is some(later) {
       marker.revised_by(later)
     } else {
@@ -89,6 +151,17 @@ fn Timeline.markers_on(self, day: Date) -> read Map<Text, Marker> {
 }
 
 pub fn Timeline.usage_on(self, day: Date) -> List<Usage> {
+  // No grant pays for a day outside its dates, as the newest survey that names it has them.
+  claim every held in result {
+    if held.share.payer is :grant(grant) {
+      held.share.project is some(project) and any term: Term {
+        is_current(@readings, project, term)
+          and term.grant == grant
+          and term.first <= day <= term.last
+      }
+    }
+  }
+
   source = @source_of(day)
   markers = @markers_on(day)
   source.holdings.flat_map(holding => {
