@@ -1,4 +1,6 @@
 // Adds up a month's usage, and divides the bill in proportion to it.
+part proofs/bills
+
 import big { Integer, Nat }
 import time { Date }
 import ./markers { Grant }
@@ -20,17 +22,68 @@ pub type Bill {
   // The charges and the unclaimed share add up to the bill.
   claim @lines.sum(line => line.charge.units) + @unused.units == @amount.units
 
+// A number that each line's count of sharers divides, so that claims needn't use fractions.
+pub spec data Scale { value: Int }
+
+pub spec fn Scale.weigh(self, lines: [Line]) -> Int {
+  lines.sum(line => line.use.byte_days * (@value / line.use.share.sharers))
+}
+
+// Whether each line, and each run of lines, is less than a cent from its exact part of the bill.
+pub spec fn is_fair(lines: [Line], amount: Amount, scale: Scale) -> Bool {
+  (every line in lines { scale.value % line.use.share.sharers == 0 })
+    and every end in 0..=lines.size {
+      every start in 0..=end {
+        money.is_within_a_cent(
+          lines[start..end].sum(line => line.charge.units),
+          amount.units * scale.weigh(lines[start..end]),
+          scale.weigh(lines),
+        )
+      }
+    }
+}
+
+pub spec fn stays_in_run(first: Share, between: Share, last: Share) -> Bool {
+  if first.payer is :grant(_) and first.payer == last.payer {
+    between.payer == first.payer
+  } else {
+    true
+  }
+}
+
 pub fn Bill.new(amount: Amount, timeline: Timeline) -> Bill {
   claim result.amount == amount
   claim every line in result.lines { line.charge >= 0 }
+  claim if any line in result.lines { line.use.byte_days > 0 } {
+    any scale: Scale { is_fair(result.lines, amount, scale) }
+  } else {
+    result.unused == amount
+  }
 
-  uses = uses_in(timeline).sorted_by(use => order(use.share))
+  // A grant's lines make one run, so its total is within a cent too.
+  claim every last in 0..result.lines.size {
+    every at in 0..last {
+      every first in 0..at {
+        stays_in_run(
+          result.lines[first].use.share,
+          result.lines[at].use.share,
+          result.lines[last].use.share,
+        )
+      }
+    }
+  }
+
+  uses = in_order(uses_in(timeline))
   scale = common_scale(uses)
-  charges = money.divide(amount, uses.map(use => use.weight(scale)))
+  weights = uses.map(use => use.weight(scale))
+  spec exact = Scale { value: scale.value() }
+  proof only_use_has_weight(uses, weights, exact)
+  charges = money.divide(amount, weights)
     else return Bill { amount, lines: uses.map(use => Line { use, charge: 0.00 }), unused: amount }
 
   var lines = List<Line>()
   for at, charge in charges { lines.push(Line { use: uses[at], charge }) }
+  proof lines_are_fair(lines, charges, weights, amount, exact)
   Bill { amount, lines, unused: 0.00 }
 }
 
@@ -61,6 +114,18 @@ fn uses_in(timeline: Timeline) -> List<Use> {
   uses.values()
 }
 
+fn in_order(uses: [Use]) -> List<Use> {
+  claim every last in 0..result.size {
+    every at in 0..last {
+      every first in 0..at {
+        stays_in_run(result[first].share, result[at].share, result[last].share)
+      }
+    }
+  }
+
+  uses.sorted_by(use => order(use.share))
+}
+
 // Lines that are together have a total that depends only on what they used, and not on how it's
 // itemized (see `money.divide`). That matters for a grant, a project and a project's estimates.
 fn order(share: Share) -> (Bool, Str, Str, Int, Str, Int) {
@@ -74,18 +139,36 @@ fn order(share: Share) -> (Bool, Str, Str, Int, Str, Int) {
 
 // Byte-days are multiplied by this, so that dividing them among sharers needs no rounding.
 fn common_scale(uses: [Use]) -> Nat {
+  claim result.value() > 0
+  claim every use in uses { result.value() % use.share.sharers == 0 }
+
   var scale = natural(1)
-  for sharers in Set.of(uses.map(use => use.share.sharers)) { scale = scale.mul(natural(sharers)) }
+  counts = Set.of(uses.map(use => use.share.sharers)).keys()
+  for at, sharers in counts {
+    invariant scale.value() > 0
+    invariant every count in counts[..at] { scale.value() % count == 0 }
+
+    prove every count in counts[..at] { (scale.value() * sharers) % count == 0 } by {
+      multiple_divides(scale.value(), sharers, count)
+    }
+
+    proof multiple_divides(sharers, scale.value(), sharers)
+    scale = scale.mul(natural(sharers))
+  }
+
   scale
 }
 
 fn Use.weight(self, scale: Nat) -> Nat {
+  claim result.value() == @byte_days * (scale.value() / @share.sharers)
+
   part = scale.div_rem(natural(@share.sharers)) else panic("a holding has a sharer")
   natural(@byte_days).mul(part.quotient)
 }
 
 fn natural(number: i128) -> Nat {
   require number >= 0
+  claim result.value() == number
 
   Integer.from_i128(number).magnitude
 }

@@ -5,6 +5,22 @@ pub type Amount = Money where it >= 0, "can't be negative"
 
 pub spec fn total_weight(weights: [Nat]) -> Int { weights.sum(weight => weight.value()) }
 
+pub spec fn is_within_a_cent(cents: Int, numerator: Int, denominator: Int) -> Bool {
+  -denominator < cents * denominator - numerator < denominator
+}
+
+pub spec fn are_runs_fair(amount: Amount, weights: [Nat], parts: [Money]) -> Bool {
+  parts.size == weights.size and every end in 0..=parts.size {
+    every start in 0..=end {
+      is_within_a_cent(
+        parts[start..end].sum(part => part.units),
+        amount.units * total_weight(weights[start..end]),
+        total_weight(weights),
+      )
+    }
+  }
+}
+
 // Divides an amount in proportion to the weights. It rounds the running total and not each part, so
 // that any run of neighboring parts, such as one grant's lines, is also within a cent of exact.
 pub fn divide(amount: Amount, weights: [Nat]) -> List<Money>? {
@@ -26,6 +42,9 @@ pub fn divide(amount: Amount, weights: [Nat]) -> List<Money>? {
     }
   }
 
+  // So is each run of parts.
+  claim if result is some(parts) { are_runs_fair(amount, weights, parts) }
+
   var whole = Nat.zero()
   for weight in weights { whole = whole.add(weight) }
   if whole.is_zero() { return none }
@@ -35,6 +54,7 @@ pub fn divide(amount: Amount, weights: [Nat]) -> List<Money>? {
     invariant weight_so_far.value() == total_weight(weights[..at])
     invariant parts.size == at and parts.sum(part => part.units) == cents_so_far
     invariant is_nearest(cents_so_far, amount.units * weight_so_far.value(), exact_whole)
+    invariant are_totals_nearest(amount, weights, parts)
     invariant every i in 0..at {
       -exact_whole < parts[i].units * exact_whole - amount.units * weights[i].value() < exact_whole
     }
@@ -45,7 +65,39 @@ pub fn divide(amount: Amount, weights: [Nat]) -> List<Money>? {
     cents_so_far = cents
   }
 
+  proof runs_are_fair(amount, weights, parts)
   parts
+}
+
+spec fn are_totals_nearest(amount: Amount, weights: [Nat], parts: [Money]) -> Bool {
+  parts.size <= weights.size and every end in 0..=parts.size {
+    is_nearest(
+      parts[..end].sum(part => part.units),
+      amount.units * total_weight(weights[..end]),
+      total_weight(weights),
+    )
+  }
+}
+
+// A run is the difference between two running totals, which are each within half a cent.
+proof fn runs_are_fair(amount: Amount, weights: [Nat], parts: [Money]) {
+  require parts.size == weights.size, are_totals_nearest(amount, weights, parts)
+  claim are_runs_fair(amount, weights, parts)
+
+  prove every end in 0..=parts.size {
+    every start in 0..=end {
+      is_within_a_cent(
+        parts[start..end].sum(part => part.units),
+        amount.units * total_weight(weights[start..end]),
+        total_weight(weights),
+      )
+    }
+  } by {
+    prove parts[start..end].sum(part => part.units)
+      == parts[..end].sum(part => part.units) - parts[..start].sum(part => part.units)
+    prove total_weight(weights[start..end])
+      == total_weight(weights[..end]) - total_weight(weights[..start])
+  }
 }
 
 spec fn is_nearest(rounded: Int, numerator: Int, denominator: Int) -> Bool {
