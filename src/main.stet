@@ -68,6 +68,12 @@ Refusal is Shown {
 }
 
 fn take_survey(root: Path, options: SurveyOptions) -> u8 {
+  // A survey is only replaced on request, going by a listing that was made after taking the lock.
+  claim before History.dates(_) { History.lock returned _ }
+  claim before History.save(_, survey) {
+    last History.dates returned saved and (options.replace or not saved.has(survey.date))
+  }
+
   today = zone.local(system.time_zone()).to_local(Clock.now()).date
   date = options.date else today
   if date > today { fail Refusal.future_date }

@@ -72,6 +72,15 @@ fn parse_term(line: Str) -> Term {
 
 // One bad line spoils the whole marker, since it may have been meant to limit the others.
 pub fn parse(contents: [u8]) -> Marker {
+  claim result.fault is none or result.terms.is_empty()
+
+  // Two grants never pay for one day.
+  claim every one in result.terms {
+    every other in result.terms {
+      one.grant == other.grant or one.last < other.first or other.last < one.first
+    }
+  }
+
   text = contents.utf8() else return Marker { fault: "it isn't UTF-8 text" }
   var terms = List<Term>()
   for index, line in text.trim_prefix("\u{feff}").lines() {

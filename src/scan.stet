@@ -27,6 +27,8 @@ pub type Scan {
 
 // What can't be read is estimated from `other`. This only fails if `root` itself can't be opened.
 pub fn run(root: Path, date: Date, crosses_mounts: Bool, other: Survey?) -> Scan {
+  claim if succeeds { result.survey.date == date }
+
   top: Path = "{root}/."  // This lets `root` be a link.
   device = file_details.metadata_of(io.Folder.open_to_read(root)).device
   var scan = Scan {

@@ -78,6 +78,25 @@ pub fn Survey.fill_gaps(edit self, other: Survey) {
   // Estimating a gap never passes it off as read.
   claim identical(@gaps, old @gaps)
 
+  // An estimate never replaces a sound marker or a link that was read, or adds one outside a gap.
+  claim every folder: Str {
+    if not @is_in_gap(folder)
+        or ((old @markers).get(folder) is some(found) and found.fault is none) {
+      @markers.get(folder) == (old @markers).get(folder)
+    }
+  }
+
+  claim every link: Str {
+    if not @is_in_gap(places.parent(link)) or (old @links).has(link) {
+      @links.get(link) == (old @links).get(link)
+    }
+  }
+
+  // A folder that isn't labeled as estimated keeps the size that was measured.
+  claim every folder: Str {
+    @is_in_gap(folder) or @folders.get(folder) == (old @folders).get(folder)
+  }
+
   for folder, marker in other.markers {
     was_read = @markers.get(folder) is some(found) and found.fault is none
     if @gap_over(folder) is not none and not was_read { @markers[folder] = marker }
@@ -126,6 +145,10 @@ fn Survey.restore_hidden_folders(
   counted: Map<Int, Size>,
   unlinked: Map<Int, ByteCount>,
 ) {
+  claim every folder: Str {
+    @is_in_gap(folder) or @folders.get(folder) == (old @folders).get(folder)
+  }
+
   for folder, known_bytes in other.folders {
     if @gap_over(folder) is none { continue }
     var bytes: Int = known_bytes, inodes = List<Int>()
