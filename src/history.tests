@@ -1,3 +1,4 @@
+import file_details
 import system { FakeDisk }
 import server/scenarios { check_all_or_nothing, write_file }
 import ./helpers { date, survey_of }
@@ -38,4 +39,9 @@ test "a survey that's cut short, impossible or misnamed is refused"
     each(copy whole[..30], whole.replace("77", "-1"), whole.replace("-15", "-16")),
   )
   expect History { folder: "." }.load(date("2026-01-15")) fails DamagedSurvey { .. }
+}
+
+test "a new folder of surveys is private" with Fs, Disk, FileInfo, FileControl = FakeDisk.new() {
+  _lock = History { folder: "saved" }.lock()
+  expect (file_details.metadata_of(io.Folder.open_to_read("saved")).mode & 0o777) == 0o700
 }

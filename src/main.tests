@@ -86,6 +86,32 @@ test "a survey of nothing, or of the future, is refused" with scenarios {
   })
 }
 
+// The simulated clock starts on 2027-03-01, just after 09:00 UTC.
+test "a survey is dated by the local day, and the next day is refused" with scenarios {
+  (time_zone, today, tomorrow) =
+    each(("HST10", "2027-02-28", "2027-03-01"), ("JST-9", "2027-03-01", "2027-03-02"))
+  scenarios.run(main, autostart: false, settings: ["TZ={time_zone}"], () => {
+    write_file("lab/file", "x")
+    expect run_command("survey lab -s saved").stdout
+      == "Saved the survey for {today}: 512 bytes, 0 projects.\n"
+    expect survey_on(tomorrow) == failure("that date is in the future")
+  })
+}
+
+test "a survey says which file systems it left out, unless it's told to include them"
+    with scenarios {
+  with_lab(() => {
+    main_host().edit_disk(disk => disk.mount("lab/old"))
+    expect survey_on("2026-01-01") == CommandResult {
+      stdout: "Saved the survey for 2026-01-01: 4,096 bytes, 2 projects.\n",
+      stderr: "grantbill: left out old, which is another file system\n",
+    }
+
+    expect survey_on("2026-01-02 --cross-mounts")
+      == CommandResult { stdout: "Saved the survey for 2026-01-02: 5,120 bytes, 2 projects.\n" }
+  })
+}
+
 // A failed read rightly gives a third outcome, which is a survey with a gap. So disk errors are
 // tried on the two halves, in scan.tests and history.tests.
 test "after a kill or a power cut, a survey is saved whole or not at all" with scenarios {
@@ -129,11 +155,13 @@ test "a corrected marker corrects the bill, and --as-of prints it as it was" wit
   with_lab(() => {
     _ = survey_on("2026-01-15")
     original = run_command(bill_january)
+    figures = run_command("daily 2026-01 -s saved")
     expect original.stdout.contains("Grant NIH: 100.00\n")
     write_file("lab/mice/.grant", "NIH 2025-07-01 2026-01-10")
     _ = survey_on("2026-03-15")
     expect run_command(bill_january).stdout.contains("Grant NIH: 50.00\n")
     expect run_command("{bill_january} --as-of 2026-01-15") == original
+    expect run_command("daily 2026-01 -s saved --as-of 2026-01-15") == figures
   })
 }
 

@@ -15,6 +15,7 @@ test "a marker with a mistake has no terms, and says where it is" {
     ("B 2026-02-01", "expected GRANT FIRST-DAY LAST-DAY"),
     ("B\u{1b} 2026-02-01 2026-02-02", "the grant's name can't be printed"),
     ("B 2026-02-01 2026-02-30", "expected a real date, written as YYYY-MM-DD"),
+    ("B soon 2026-02-01", "expected a real date, written as YYYY-MM-DD"),
     ("B 2026-02-02 2026-02-01", "the last day is before the first"),
     ("B 2026-01-31 2026-02-01", "another grant already pays for some of these days"),
     ("B 2025-01-01 2026-01-01", "another grant already pays for some of these days"),

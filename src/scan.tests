@@ -99,6 +99,25 @@ test "a folder that's met twice is a link to where it was first met" {
   expect scan.survey.links == Map.of_pairs([("b/x", "a/mounted/part"), ("data/set", "a/mounted")])
 }
 
+test "a removed entry leaves no gap, and one bad file doesn't narrow a branch's gap" {
+  var scan = Scan { survey: Survey { date: date("2026-01-01"), root: "/lab" }, only_device: none }
+  scan.add_gap("gone", :missing, is_whole_branch: true)
+  for is_whole_branch in each([true, false], [false, true]) {
+    scan.add_gap("data", :denied, is_whole_branch)
+  }
+
+  expect scan.survey.gaps.keys() == ["data"]
+  expect scan.survey.gap_over("data/set") == "data"
+}
+
+test "files on two file systems aren't taken for one that has two names" {
+  var scan = Scan { survey: Survey { date: date("2026-01-01"), root: "/lab" }, only_device: none }
+  file = file_details.metadata_of(io.Folder.open_to_read("lab"))
+  scan.add_linked_file("a/f", file, 1)
+  scan.add_linked_file("scratch/f", Metadata { ..file, device: file.device + 1 }, 2)
+  expect scan.survey.total_bytes() == 3
+}
+
 test "whatever a failing disk hides is in a gap" {
   file_details.make_symlink("../data/set", "lab/a/x")
   whole = survey_lab()
