@@ -77,7 +77,6 @@ pub fn Bill.new(amount: Amount, timeline: Timeline) -> Bill {
   scale = common_scale(uses)
   weights = uses.map(use => use.weight(scale))
   spec exact = Scale { value: scale.value() }
-  proof only_use_has_weight(uses, weights, exact)
   charges = money.divide(amount, weights)
     else return Bill { amount, lines: uses.map(use => Line { use, charge: 0.00 }), unused: amount }
 
@@ -145,14 +144,8 @@ fn common_scale(uses: [Use]) -> Nat {
   var scale = natural(1)
   counts = Set.of(uses.map(use => use.share.sharers)).keys()
   for at, sharers in counts {
-    invariant scale.value() > 0
     invariant every count in counts[..at] { scale.value() % count == 0 }
 
-    prove every count in counts[..at] { (scale.value() * sharers) % count == 0 } by {
-      multiple_divides(scale.value(), sharers, count)
-    }
-
-    proof multiple_divides(sharers, scale.value(), sharers)
     scale = scale.mul(natural(sharers))
   }
 

@@ -70,7 +70,6 @@ pub fn of(survey: Survey) -> List<Holding> {
   spec var done = 0
   var groups = Map<Group, Holding>()
   for folder, bytes in survey.folders {
-    invariant are_grouped(groups)
     invariant done == folders.size - _rest.size()
     invariant groups.values().sum(holding => holding.bytes) == survey.folders.values()[..done].sum()
     invariant every kind: Kind {
@@ -82,7 +81,6 @@ pub fn of(survey: Survey) -> List<Holding> {
   }
 
   for at, file in survey.linked_files {
-    invariant are_grouped(groups)
     invariant groups.values().sum(holding => holding.bytes)
       == survey.folders.values().sum() + survey.linked_files[..at].sum(file => file.bytes)
     invariant every kind: Kind {
@@ -97,7 +95,6 @@ pub fn of(survey: Survey) -> List<Holding> {
   // Each project that reaches into a gap is told of it, even if nothing is known of its size.
   spec sized = groups.values()
   for place in survey.gaps.keys() + survey.links.values() {
-    invariant are_grouped(groups)
     invariant groups.values().sum(holding => holding.bytes) == survey.all_bytes()
     invariant every kind: Kind { kind.bytes_held(groups.values()) == kind.bytes_held(sized) }
 

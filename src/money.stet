@@ -54,10 +54,9 @@ pub fn divide(amount: Amount, weights: [Nat]) -> List<Money>? {
     invariant weight_so_far.value() == total_weight(weights[..at])
     invariant parts.size == at and parts.sum(part => part.units) == cents_so_far
     invariant is_nearest(cents_so_far, amount.units * weight_so_far.value(), exact_whole)
+
+    // Each earlier running total was rounded to the nearest cent too.
     invariant are_totals_nearest(amount, weights, parts)
-    invariant every i in 0..at {
-      -exact_whole < parts[i].units * exact_whole - amount.units * weights[i].value() < exact_whole
-    }
 
     weight_so_far = weight_so_far.add(weight)
     cents = nearest_cents(amount, weight_so_far, whole)

@@ -81,7 +81,8 @@ pub fn Timeline.new<E>(
   spec var readings: List<Reading> = []
   for at in reverse first..dates.size {
     invariant readings.size == dates.size - at
-    invariant every age, reading in readings { reading.date == dates[dates.size - 1 - age] }
+
+    // `markers` forgets no grant, so an older survey can't bring back dates that were corrected.
     invariant are_current(readings, markers) and has_every_grant(readings, markers)
     invariant every snapshot in snapshots { are_current(readings, snapshot.markers) }
 

@@ -108,6 +108,7 @@ proof fn route_passes_use_on(
   claim is_user(survey, project, to)
 
   if is_step_down(survey, starts, from, to) {
+    // It goes down through the region to the parent, and then one step more.
     uses_whole_region(survey, starts, project, places.parent(to))
     one_more_step(survey, project, places.parent(to), to)
   } else {
@@ -117,6 +118,8 @@ proof fn route_passes_use_on(
       }
     } by {
       uses_whole_region(survey, starts, project, link)
+
+      // It uses the link, and so the target.
       one_more_step(survey, project, link, to)
     }
   }
@@ -136,6 +139,7 @@ proof fn reached_is_used(
   decreases steps
 
   if steps <= 0 {
+    // A project uses its own folder.
     user_in(survey, project, end, Steps { count: 0 })
   } else {
     prove every from, regions in routes.onward {
@@ -164,6 +168,7 @@ proof fn used_is_reached(
 
   above = places.parent(place)
   if steps <= 0 {
+    // A project's folder starts a region.
     connected_in(routes, project, project, Steps { count: 0 })
   } else if not survey.markers.has(place) and gets_to(survey, project, above, steps - 1) {
     used_is_reached(routes, survey, starts, project, above, steps - 1)
@@ -179,6 +184,8 @@ proof fn used_is_reached(
       }
     } by {
       used_is_reached(routes, survey, starts, project, link, steps - 1)
+
+      // The link's region has a route to the target.
       one_more_route(routes, project, start_of(starts, link), place)
     }
   }
@@ -205,6 +212,8 @@ proof fn routes_find_user(
     if routes.lead(project, region, steps.count) { is_user(survey, project, place) }
   } by {
     reached_is_used(routes, survey, starts, project, region, steps.count)
+
+    // No marker lies between a region's start and a place in it.
     uses_whole_region(survey, starts, project, place)
   }
 }
@@ -249,6 +258,7 @@ proof fn steps_carry_over(first: Survey, second: Survey, project: Str, place: St
 
   above = places.parent(place)
   if steps <= 0 {
+    // Both surveys have the project.
     user_in(second, project, place, Steps { count: 0 })
   } else if not first.markers.has(place) and gets_to(first, project, above, steps - 1) {
     steps_carry_over(first, second, project, above, steps - 1)
@@ -262,6 +272,8 @@ proof fn steps_carry_over(first: Survey, second: Survey, project: Str, place: St
       }
     } by {
       steps_carry_over(first, second, project, link, steps - 1)
+
+      // If `second` lacks the link, the project uses the target there anyway.
       if second.links.get(link) == target { one_more_step(second, project, link, place) }
     }
   }

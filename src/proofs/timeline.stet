@@ -48,7 +48,4 @@ proof fn merging_keeps_current(
   require every project: Str { is_merged(older.markers, later, merged, project) }
   claim are_current(readings + [older], merged)
   claim has_every_grant(readings + [older], merged)
-
-  older_reading_keeps_terms(readings, older)
-  prove identical((readings + [older])[readings.size], older)
 }
