@@ -14,6 +14,10 @@ SPEC.md doesn't settle these. Each has the answer that the program gives today.
 - **Should adding an older snapshot redo a later survey's estimates?** It doesn't. If that later
   survey couldn't read a project, its copy of a still older marker wins, and a grant can pay beyond
   the dates that the snapshot has. `survey` warns of this. A newer survey that reads it mends it.
+- **Does a correction follow a project that's moved?** No. A project is known by its path, so the
+  surveys from before the move keep the dates that were last read there.
+- **Should an estimate leave out a file that was moved away before its folder was locked?** It
+  doesn't. Despite rule 5, that file is both measured and estimated until the folder is read again.
 
 ## Rules that must always hold
 1. The charges and the unclaimed share add up to the bill, to the cent.
@@ -42,6 +46,7 @@ SPEC.md doesn't settle these. Each has the answer that the program gives today.
   move its last day or add a line, and don't move its first day.
 - A grant whose line is removed keeps its old dates until the first survey without it, except for
   days that a newer line takes.
+- Once a marker is removed, its branch is no project on the days that go by a survey without it.
 - A new marker applies to an earlier survey if it has a grant for that survey's date.
 
 **Surveys**

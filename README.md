@@ -48,14 +48,19 @@ The proofs are about calls that return, and don't rule out a crash.
 | Proved | Only tested |
 |-|-|
 | A bill's lines and its unclaimed remainder add up to the amount, to the cent, and no line is negative. | Totaling and printing the statements. |
-| Money is divided to less than a cent from each weight's exact share, and no weight means no charge. | Working out the weights from the days, and putting each part on its line. That a grant's total is as close. |
-| A day's share goes to a grant only if the project's marker has that grant for that day, and is unclaimed only if it has none. When a marker is corrected, a grant that the correction names keeps none of its old dates. | Reading markers, and choosing which surveys' markers apply to a day. |
-| Shared data is cut into as many parts as it has users, and each project gets exactly one. | Following links to find those users, and counting each file once. So that a second link moves no money is tested. |
-| A share of data that's marked unreadable is always labeled so, and a share is only labeled measured on its survey's own day. | Noticing, marking and sizing what can't be read, and printing the label. |
+| Each line, and each grant's lines together, are less than a cent from their exact share, going by the lines' byte-days and sharers. With no byte-days at all, the whole bill is unclaimed. | Choosing the nearest survey for a day, and adding the days up into lines. That a project's total is as close. |
+| A day's share goes to a grant only within the dates in the newest survey that names it in that project's marker. Two grants never have the same day in a marker as it's read. | Listing the saved surveys, and reading the dates in a marker. Which older lines still apply, and so that a grant pays for all the days that it should. |
+| Each byte that a survey lists is held once, by just the projects whose branches and links lead to it. Shared data is cut into as many parts as it has users, and each gets exactly one. | Walking the disk, finding where a link ends and listing each file once. Taking paths apart. |
+| If a survey gains a symbolic link to a place that a project already uses, that project uses no more places, and shares them with no fewer others. | A second hard link, and that a second link of either kind on the disk moves no money. |
+| The bytes that are labeled unreadable are just those of files with a name in a folder that the survey noted as unreadable. An estimate replaces no sound marker or link that was read, and no size of a readable folder. A share is only labeled measured on its survey's own day. | Noticing and sizing what can't be read, listing a folder whose size is unknown, and printing the label. |
+| Without `--replace`, a survey is only saved if its date wasn't among those listed after taking the lock. | That the lock keeps other surveys out, and that a survey is saved whole. |
 
 The compiler checks that nothing writes to a file except the code that locks and saves surveys, and
 the runtime refuses any write outside the folder of surveys.
 
-The tests compare the bills of generated labs with a plain model (src/model.tests), and try kills,
-power cuts, disk errors and two surveys at once. The scripts in test/ run the built program on a real
-disk. Other file systems and bind mounts are only tested with fakes.
+The tests build generated labs (src/labs.tests), change their markers, files and links between
+surveys, and lock their folders. They compare what `daily` prints with a plain model
+(src/histories.tests), and work the printed bill out again from those figures (src/audit.tests).
+src/model.tests tries second links on such labs. Others try kills, power cuts, disk errors and two
+surveys at once. The scripts in test/ run the built program on a real disk. Other file systems and
+bind mounts are only tested with fakes.
