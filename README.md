@@ -43,7 +43,8 @@ found an unreadable folder, a faulty marker, or one that a later survey's estima
 [NOTES.md](NOTES.md) has the finer rules.
 
 ## What's proved, and what's only tested
-The proofs are about calls that return, and don't rule out a crash.
+The proofs are about calls that return, and don't rule out a crash. Those about bytes, shares and
+labels each cover one stage. That one stage's figures all reach the next is only tested.
 
 | Proved | Only tested |
 |-|-|
