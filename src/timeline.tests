@@ -65,6 +65,12 @@ test "a new marker takes its branch in an earlier survey only if its dates go ba
   expect january([before, after]).only_usage("2026-01-02").share.payer == :grant(grant)
 }
 
+test "a grant that starts between two surveys pays from its first day" {
+  after = survey_of("2026-01-31", [("p", all_year, 1)])
+  before = Survey { ..after, date: date("2025-12-31"), markers: Map() }
+  expect january([before, after]).only_usage("2026-01-01").share.payer == :grant("A")
+}
+
 test "a faulty marker's branch is unclaimed" {
   timeline = january([survey_of("2026-01-01", [("p", "A", 1)])])
   expect timeline.only_usage("2026-01-01").share.payer == :unclaimed(:faulty_marker)
