@@ -4,7 +4,7 @@ import file_details
 import system { FakeDisk }
 import ./bills { Bill }
 import ./helpers { date, january }
-import ./labs { Folder, Funder, Lab, Project, Step, parts_of_block }
+import ./labs { Folder, Funder, Lab, Project, Step, date_of, parts_of_block }
 import ./money { Money }
 import ./scan
 import ./surveys { Survey }
@@ -53,6 +53,33 @@ test "every charge is within a cent of the model's" (
       expect (lines.sum(line => line.charge.units) * whole - amount * used).abs() < whole
     }
   }
+}
+
+type SurveyDay = Int where -20 <= it <= 40
+
+test "a grant pays for the same days and data, however late its marker was written" (
+  others: List<Project>,
+  late: Project,
+  steps: List<Step>,
+  first_day: SurveyDay,
+) {
+  var lab = Lab(others + [late])
+  for step in steps { lab.apply(step) }
+  project = late.folder.path.trim_prefix("/here/lab/")
+  (first, second) = (survey_on("{date_of(first_day)}"), survey_on("2026-02-15"))
+  var unmarked = copy first
+  _ = unmarked.markers.swap_remove(project)
+  expect paid_by(project, [unmarked, second]) == paid_by(project, [first, second])
+}
+
+// What a project's grants pay for on each day, in sixtieths of a byte.
+fn paid_by(project: Str, surveys: [Survey]) -> List<i128> {
+  timeline = january(surveys)
+  timeline.days().map(day => {
+    timeline.usage_on(day)
+      .filter(held => held.share.project == project and held.share.payer is :grant(_))
+      .sum(held => held.bytes * parts_of_block / held.share.sharers)
+  })
 }
 
 fn charges_by_project(cents: u32) -> Map<Text, Int> {
