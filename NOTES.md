@@ -47,7 +47,8 @@ SPEC.md doesn't settle these. Each has the answer that the program gives today.
 - A grant whose line is removed keeps its old dates until the first survey without it, except for
   days that a newer line takes.
 - Once a marker is removed, its branch is no project on the days that go by a survey without it.
-- A new marker applies to an earlier survey if it has a grant for that survey's date.
+- A new marker applies to an earlier survey on the days that it has a grant for. If it has one for
+  that survey's own date, it applies on all the days that go by that survey.
 
 **Surveys**
 - A survey is dated by the local day on which it starts. A future date is refused.

@@ -63,10 +63,12 @@ fn grant_for(project: Str, day: Int, surveys: [Seen]) -> Text {
 }
 
 // Returns the lab as the first of these surveys saw it, with the projects that the others backdate.
-fn with_backdated_projects(surveys: [Seen]) -> Lab {
+fn with_backdated_projects(surveys: [Seen], day: Int) -> Lab {
   var lab = surveys[0].lab
   for project in surveys.flat_map(seen => seen.lab.markers.keys()) {
-    if grant_for(project, surveys[0].day, surveys) != "" { lab.markers[project] = [] }
+    if [surveys[0].day, day].any(paid => grant_for(project, paid, surveys) != "") {
+      lab.markers[project] = []
+    }
   }
 
   lab
@@ -75,23 +77,19 @@ fn with_backdated_projects(surveys: [Seen]) -> Lab {
 // The weight of each day, grant, project and basis, in sixtieths of a byte.
 fn expected_weights(history: [Seen]) -> Map<Text, Int> {
   var weights = Map<Text, Int>()
-  for at, seen in history {
-    days = List
-      .filled_by(31, index => index + 1)
-      .filter(day => history.find_min_by(other => (other.day - day).abs()) == at)
-    if days.is_empty() { continue }
-    lab = with_backdated_projects(history[at..])
+  for day in 1..=31 {
+    at = history.find_min_by(other => (other.day - day).abs()) else panic("there is a survey")
+    since = history.find_last_where(other => other.day <= day) else 0
+    seen = history[at]
+    lab = with_backdated_projects(history[at..], day)
     for file in lab.files.filter(file => file.blocks > 0) {
       var users = lab.users_of(file.names)
       if users.is_empty() { users.push("") }
-      for day in days {
-        since = history.find_last_where(other => other.day <= day) else 0
-        for user in users {
-          grant = grant_for(user, day, history[since..])
-          project = user.trim_prefix("/here/lab/")
-          key = "{date_of(day)} {grant} {project} {seen.basis(file, day)} {date_of(seen.day)}"
-          weights.get_or_insert(key, 0) += file.blocks * 512 * parts_of_block / users.size
-        }
+      for user in users {
+        grant = grant_for(user, day, history[since..])
+        project = user.trim_prefix("/here/lab/")
+        key = "{date_of(day)} {grant} {project} {seen.basis(file, day)} {date_of(seen.day)}"
+        weights.get_or_insert(key, 0) += file.blocks * 512 * parts_of_block / users.size
       }
     }
   }

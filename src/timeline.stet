@@ -12,7 +12,7 @@ pub data Snapshot {
   date: Date,
   root: Text,
   total_bytes: i128,
-  holdings: List<Holding>,
+  holdings: Map<Date, Frozen<List<Holding>>>,  // for each day that goes by this survey
   markers: Map<Text, Marker>,
 }
 
@@ -86,7 +86,7 @@ pub fn Timeline.new<E>(
     invariant are_current(readings, markers) and has_every_grant(readings, markers)
     invariant every snapshot in snapshots { are_current(readings, snapshot.markers) }
 
-    var survey = load(dates[at])
+    survey = load(dates[at])
     spec reading = Reading { date: dates[at], markers: survey.markers }
     spec later = markers
     add_earlier_markers(edit markers, survey)
@@ -94,12 +94,12 @@ pub fn Timeline.new<E>(
     proof merging_keeps_current(readings, reading, later, markers)
     spec readings += [reading]
     if at > last { continue }
-    add_backdated_projects(edit survey, markers)
+    days = days_of(month).filter(day => nearest_date(dates, day) == survey.date)
     snapshots.push(Snapshot {
       date: survey.date,
       root: survey.root,
       total_bytes: survey.total_bytes(),
-      holdings: holdings.of(survey),
+      holdings: holdings_by_day(survey, markers, days),
       markers,
     })
   }
@@ -128,15 +128,35 @@ fn add_earlier_markers(edit markers: Map<Text, Marker>, earlier: Survey) {
   }
 }
 
-// A marker that was written after a survey still claims its branch there, if its dates go back
-// that far.
-fn add_backdated_projects(edit survey: Survey, markers: Map<Text, Marker>) {
-  for project, marker in markers {
-    if marker.grant_on(survey.date) is not none { survey.markers[project] = marker }
+// A marker that was written after a survey still claims its branch there: on the days that it has a
+// grant for, and on all of them if it has one for the survey's own date.
+fn holdings_by_day(
+  take survey: Survey,
+  markers: Map<Text, Marker>,
+  days: [Date],
+) -> Map<Date, Frozen<List<Holding>>> {
+  surveyed = Set.of(survey.markers.keys())
+  var by_day = Map<Date, Frozen<List<Holding>>>(), held = Frozen.of(List<Holding>())
+  for day in days {
+    var projects = markers
+    projects.retain((project, marker) => {
+      surveyed.has(project) or [survey.date, day].any(date => marker.grant_on(date) is not none)
+    })
+
+    if by_day.is_empty() or projects != survey.markers {
+      survey.markers = projects
+      held = Frozen.of(holdings.of(survey))
+    }
+
+    by_day[day] = held
   }
+
+  by_day
 }
 
-pub fn Timeline.days(self) -> List<Date> { @month.first_day().through(@month.last_day()) }
+fn days_of(month: YearMonth) -> List<Date> { month.first_day().through(month.last_day()) }
+
+pub fn Timeline.days(self) -> List<Date> { days_of(@month) }
 
 // Returns the snapshot that a day's sizes come from.
 pub fn Timeline.source_of(self, day: Date) -> read Snapshot {
@@ -165,7 +185,7 @@ pub fn Timeline.usage_on(self, day: Date) -> List<Usage> {
 
   source = @source_of(day)
   markers = @markers_on(day)
-  source.holdings.flat_map(holding => {
+  source.holdings[day].flat_map(holding => {
     usage.shares(holding, source.date, markers, day)
       .map(share => Usage { share, bytes: holding.bytes })
   })
