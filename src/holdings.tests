@@ -97,6 +97,15 @@ test "a marker that was just read isn't replaced, though files beside it are est
   expect survey.markers["a"] == just_read
 }
 
+test "a marker with a mistake stays faulty, though files beside it are estimated" {
+  var earlier = lab([]), survey = lab([])
+  earlier.markers["a"] = markers.parse("A 2026-01-01 2026-12-31")
+  survey.markers["a"] = markers.parse("A 2026-01-01 2026-01-5")
+  survey.gaps["a"] = Gap { ..locked, is_whole_branch: false }
+  survey.fill_gaps(earlier)
+  expect survey.markers["a"].fault is not none
+}
+
 test "a locked project keeps its marker and links, and its hard links aren't counted again" {
   var earlier = lab([("a/x", "data/set")])
   earlier.linked_files = [
