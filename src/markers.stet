@@ -16,6 +16,14 @@ pub data Term { grant: Grant, first: Date, last: Date }
 // branch's cost to the grant of a folder above it.
 pub data Marker { terms: List<Term> = [], fault: Text? = none }
 
+const unreadable_prefix = "it can't be read: "
+
+pub fn unreadable(reason: Str) -> Marker { Marker { fault: unreadable_prefix + reason } }
+
+pub fn Marker.was_read(self) -> Bool {
+  not (@fault is some(fault) and fault.starts_with(unreadable_prefix))
+}
+
 pub fn Term.covers(self, day: Date) -> Bool { @first <= day <= @last }
 
 fn Term.conflicts_with(self, other: Term) -> Bool {

@@ -25,6 +25,7 @@ test "a marker with a mistake has no terms, and says where it is" {
 
 expect parse([0xff]) == Marker { fault: "it isn't UTF-8 text" }
 expect parse("") == Marker {}
+expect parse("").was_read() and parse("A").was_read() and not unreadable("denied").was_read()
 expect parse("A 2026-01-01 2026-01-31\nA 2026-01-15 2026-02-15").fault is none
 
 test "a grant that is cut short stops paying" {

@@ -102,7 +102,7 @@ fn read_marker(entry: WalkEntry) -> Marker? {
     file = try file_trees.open_entry(entry)
     markers.parse(file.read_all(max_marker_bytes))
   } catch e {
-    Marker { fault: "it can't be read: {e.reason}" }
+    markers.unreadable("{e.reason}")
   }
 }
 

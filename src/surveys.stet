@@ -78,10 +78,9 @@ pub fn Survey.fill_gaps(edit self, other: Survey) {
   // Estimating a gap never passes it off as read.
   claim identical(@gaps, old @gaps)
 
-  // An estimate never replaces a sound marker or a link that was read, or adds one outside a gap.
+  // An estimate never replaces a marker or a link that was read, or adds one outside a gap.
   claim every folder: Str {
-    if not @is_in_gap(folder)
-        or ((old @markers).get(folder) is some(found) and found.fault is none) {
+    if not @is_in_gap(folder) or ((old @markers).get(folder) is some(found) and found.was_read()) {
       @markers.get(folder) == (old @markers).get(folder)
     }
   }
