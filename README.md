@@ -53,7 +53,7 @@ labels each cover one stage. That one stage's figures all reach the next is only
 | A day's share goes to a grant only within the dates in the newest survey that names it in that project's marker. Two grants never have the same day in a marker as it's read. | Listing the saved surveys, and reading the dates in a marker. Which older lines still apply, and so that a grant pays for all the days that it should. |
 | Each byte that a survey lists is held once, by just the projects whose branches and links lead to it. Shared data is cut into as many parts as it has users, and each gets exactly one. | Walking the disk, finding where a link ends and listing each file once. Taking paths apart. |
 | If a survey gains a symbolic link to a place that a project already uses, that project uses no more places, and shares them with no fewer others. | A second hard link, and that a second link of either kind on the disk moves no money. |
-| The bytes that are labeled unreadable are just those of files with a name in a folder that the survey noted as unreadable. An estimate replaces no sound marker or link that was read, and no size of a readable folder. A share is only labeled measured on its survey's own day. | Noticing and sizing what can't be read, listing a folder whose size is unknown, and printing the label. |
+| The bytes that are labeled unreadable are just those of files with a name in a folder that the survey noted as unreadable. An estimate replaces no marker or link that was read, and no size of a readable folder. A share is only labeled measured on its survey's own day. | Noticing and sizing what can't be read, listing a folder whose size is unknown, and printing the label. |
 | Without `--replace`, a survey is only saved if its date wasn't among those listed after taking the lock. | That the lock keeps other surveys out, and that a survey is saved whole. |
 
 The compiler checks that nothing writes to a file except the code that locks and saves surveys, and

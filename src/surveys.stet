@@ -97,7 +97,7 @@ pub fn Survey.fill_gaps(edit self, other: Survey) {
   }
 
   for folder, marker in other.markers {
-    was_read = @markers.get(folder) is some(found) and found.fault is none
+    was_read = @markers.get(folder) is some(found) and found.was_read()
     if @gap_over(folder) is not none and not was_read { @markers[folder] = marker }
   }
 
