@@ -186,6 +186,22 @@ test "an older snapshot's survey warns if a later estimate overrules its marker"
   })
 }
 
+test "dates that a snapshot corrects hold through a later survey's estimate" with scenarios {
+  with_lab(() => {
+    write_file("lab/mice/.grant", "NIH 2025-07-01 2026-12-31")
+    _ = survey_on("2026-01-01")
+    lock_out("lab/mice")
+    _ = survey_on("2026-03-01")
+    main_host().run_function(() => file_details.chmod("lab/mice", 0o700))
+    write_file("lab/mice/.grant", "NIH 2025-07-01 2026-01-10")
+    added = survey_on("2026-02-01")
+    expect run_command(bill_january).stdout.contains("Grant NIH: 50.00\n")
+    expect run_command("bill 2026-03 310 -s saved --grant NIH")
+      == failure("that grant pays for nothing in that month")
+    expect added.exit_code == 0
+  })
+}
+
 test "a folder that was never read is shown with an unknown size" with scenarios {
   with_lab(() => {
     lock_out("lab/data")
