@@ -1,10 +1,11 @@
 // Changes a generated lab between surveys, runs the real commands on it, and compares the daily
 // figures for January with a model of the rules in NOTES.md, and the bill with those figures.
 import file_details
+import io
 import system
 import server/scenarios { main_host, run_command }
 import ./audit { DailyRow }
-import ./labs { Change, Folder, Lab, Project, date_of, parts_of_block }
+import ./labs { Change, Folder, Lab, Line, Project, date_of, parts_of_block }
 import ./main
 
 // The lab changes and is surveyed. With `then_locked`, it's also surveyed on the next day, while
@@ -36,8 +37,8 @@ fn survey_through(projects: [Project], rounds: [Round]) -> List<Seen> {
   history
 }
 
-fn survey_on(day: Int) -> Int {
-  run_command("survey lab -s saved --date {date_of(day)}").exit_code
+fn survey_on(day: Int, into: Str = "saved") -> Int {
+  run_command("survey lab -s {into} --date {date_of(day)}").exit_code
 }
 
 fn set_mode(folder: Folder, mode: Int) {
@@ -124,6 +125,45 @@ test "whatever happens to a lab, each day is charged as the model says" (
   scenarios.run(main.main, autostart: false, () => {
     history = survey_through(projects, rounds)
     expect printed_weights() == expected_weights(history)
+  })
+}
+
+// The lab's one marker is rewritten and surveyed, or is surveyed while it's locked away. A
+// snapshot's survey only joins the others at the end.
+type Visit = live(Line) | snapshot(Line) | locked
+type Visits = List<(Pause, Visit)> where 2 <= it.size <= 6
+
+test "a grant has the dates that were last read, in whatever order the surveys were saved" (
+  first: Line,
+  visits: Visits,
+) with scenarios {
+  set_time_limit(120s)
+  scenarios.run(main.main, autostart: false, () => {
+    var lab = main_host().run_function(() => Lab([])), readings = List<Seen>(), day = -30
+    main_host().run_function(() => io.make_private_folders("late"))
+    for (pause, visit) in [(1, Visit.live(first))] + visits {
+      day += pause
+      (:live(line) | :snapshot(line)) = visit else {
+        set_mode(:mice, 0)
+        expect survey_on(day) == 3
+        set_mode(:mice, 0o700)
+        continue
+      }
+
+      main_host().run_function(() => lab.change(:rewrite_marker(:mice, line)))
+      expect survey_on(day, into: if visit is :live(_) { "saved" } else { "late" }) == 0
+      readings.push(Seen { day, lab })
+    }
+
+    main_host().run_function(
+      () => for name in io.list_names("late") { io.rename("late/{name}", "saved/{name}") }
+    )
+
+    expect printed_daily().filter(row => row.project == "mice").map(row => row.grant)
+      == List.filled_by(31, index => {
+        since = readings.find_last_where(seen => seen.day <= index + 1) else 0
+        grant_for(Folder.mice.path, index + 1, readings[since..])
+      })
   })
 }
 
