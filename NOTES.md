@@ -11,9 +11,9 @@ SPEC.md doesn't settle these. Each has the answer that the program gives today.
   is nearly every day.
 - **How large is a folder that no survey could read?** It's listed as estimated, with an unknown
   size, and weighs nothing. So its cost is spread over all the space that is known.
-- **Should adding an older snapshot redo a later survey's estimates?** It doesn't. If that later
-  survey couldn't read a project, its copy of a still older marker wins, and a grant can pay beyond
-  the dates that the snapshot has. `survey` warns of this. A newer survey that reads it mends it.
+- **Should adding an older snapshot redo a later survey's estimates?** Only the markers that it
+  copied are brought up to date. Its sizes, links and list of projects stay, even an unknown size,
+  and pass on to the next survey while the folder is locked.
 - **Does a correction follow a project that's moved?** No. A project is known by its path, so the
   surveys from before the move keep the dates that were last read there.
 - **Should an estimate leave out a file that was moved away before its folder was locked?** It

@@ -39,8 +39,7 @@ To correct a bill, mend the marker and survey again, with `--replace` if you alr
 Since later surveys can change a bill, `--as-of DATE` leaves them out.
 
 The exit code is 1 for a failure and 2 for a wrong command line. It's 3 if a survey was saved, but
-found an unreadable folder, a faulty marker, or one that a later survey's estimate overrules.
-[NOTES.md](NOTES.md) has the finer rules.
+found an unreadable folder or a faulty marker. [NOTES.md](NOTES.md) has the finer rules.
 
 ## What's proved, and what's only tested
 The proofs are about calls that return, and don't rule out a crash. Those about bytes, shares and

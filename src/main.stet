@@ -84,13 +84,11 @@ fn take_survey(root: Path, options: SurveyOptions) -> u8 {
   if dates.has(date) and not options.replace { fail Refusal.already_surveyed }
   nearest = timeline.nearest_date(dates, date).map(other => history.load(other))
   found = scan.run(root, date, options.cross_mounts, nearest)
-  next = dates.filter(other => other > date).min()
-  overruled = next.map(later => found.survey.overruled_by(history.load(later))) else []
   history.save(found.survey)
-  report_scan(found, overruled)
+  report_scan(found)
 }
 
-fn report_scan(found: Scan, overruled: [Text]) -> u8 {
+fn report_scan(found: Scan) -> u8 {
   survey = found.survey
   projects = survey.markers.size.with_noun("project", "projects")
   size = survey.total_bytes().text().with_commas()
@@ -110,12 +108,6 @@ fn report_scan(found: Scan, overruled: [Text]) -> u8 {
     fault = marker.fault else continue
     file = "{project}/{markers.file_name}"
     Log.line("grantbill: {file} is faulty: {system.unquoted_line(fault)}")
-    exit_code = exit_needs_attention
-  }
-
-  for project in overruled {
-    file = "{project}/{markers.file_name}"
-    Log.line("grantbill: {file} is overruled by a later survey, which could only estimate it")
     exit_code = exit_needs_attention
   }
 

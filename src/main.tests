@@ -165,27 +165,6 @@ test "a corrected marker corrects the bill, and --as-of prints it as it was" wit
   })
 }
 
-test "an older snapshot's survey warns if a later estimate overrules its marker" with scenarios {
-  with_lab(() => {
-    _ = survey_on("2026-01-01")
-    lock_out("lab/mice")
-    _ = survey_on("2026-03-01")
-    main_host().run_function(() => file_details.chmod("lab/mice", 0o700))
-    write_file("lab/flies/.grant", "NSF 2026-01-01 2026-11-30")
-    expect survey_on("2026-01-20").exit_code == 0
-
-    write_file("lab/mice/.grant", "NIH 2025-07-01 2026-01-10")
-    expect survey_on("2026-02-01") == CommandResult {
-      exit_code: 3,
-      stdout: "Saved the survey for 2026-02-01: 5,120 bytes, 2 projects.\n",
-      stderr: "grantbill: mice/.grant is overruled by a later survey, which could only estimate it\n",
-    }
-
-    expect survey_on("2026-03-02").exit_code == 0
-    expect run_command(bill_january).stdout.contains("Grant NIH: 50.00\n")
-  })
-}
-
 test "dates that a snapshot corrects hold through a later survey's estimate" with scenarios {
   with_lab(() => {
     write_file("lab/mice/.grant", "NIH 2025-07-01 2026-12-31")

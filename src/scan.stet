@@ -87,7 +87,9 @@ fn Scan.add_gap(edit self, folder: Str, reason: FsError, is_whole_branch: Bool) 
 fn Scan.explore(edit self, entry: WalkEntry, place: Str, other: Survey?) -> WalkAction {
   :found(kind) = entry.event else return :enter
   if entry.name == markers.file_name.bytes and read_marker(entry) is some(marker) {
-    @survey.markers[places.parent(place)] = marker
+    project = places.parent(place)
+    if marker.was_read() { @survey.read_on[project] = @survey.date }
+    @survey.markers[project] = marker
   }
 
   if kind is :link { @add_link(place, file_trees.link_target_of(entry), other) }

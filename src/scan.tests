@@ -19,6 +19,7 @@ test "a survey has each marker, and the space in each folder" {
   survey = survey_lab()
   expect survey.root == "/here/lab"
   expect survey.markers == Map.of_pairs([("a", markers.parse("A 2026-01-01 2026-12-31"))])
+  expect survey.read_on == Map.of_pairs([("a", survey.date)])
   expect survey.folders.get("data/set") == 12288
   expect survey.gaps.is_empty()
 }

@@ -1,5 +1,6 @@
 // What a survey found on one day. Who uses the data is worked out later, from these facts.
 import json { Json }
+import system { FsError }
 import time { Date }
 import ./markers { Marker }
 import ./places
@@ -24,6 +25,7 @@ pub data Survey {
   date: Date,
   root: Text,                             // the full path of the folder that was surveyed
   markers: Map<Text, Marker> = Map(),     // by the folder that each is in
+  read_on: Map<Text, Date> = Map(),       // when each marker was read, by this survey or another
   links: Map<Text, Text> = Map(),         // where each symbolic link ends up
   folders: Map<Text, ByteCount> = Map(),  // the files directly in each, apart from linked ones
   inodes: Map<Text, List<Int>> = Map(),   // those same files, in case they're linked to later
@@ -63,14 +65,11 @@ pub fn Survey.gap_over(self, folder: Str) -> Str? {
 
 pub fn Survey.hides_file(self, name: Str) -> Bool { @gap_over(places.parent(name)) is not none }
 
-// Returns the projects for which `later` has other terms, in a folder that it couldn't read. Those
-// may have been copied from a survey that's older than this one, and yet a bill goes by them.
-pub fn Survey.overruled_by(self, later: Survey) -> List<Text> {
-  later.markers.keys().filter(project => {
-    later.gap_over(project) is not none
-      and @markers.get(project) is some(marker)
-      and marker.terms != later.markers[project].terms
-  })
+// Early versions saved no `read_on`. There, a marker in a locked folder is a copy of unknown age.
+pub fn Survey.marker_date(self, project: Str) -> Date {
+  if @read_on.get(project) is some(date) { return date }
+  is_locked = @gap_over(project) is some(place) and @gaps[place].reason == "{FsError.denied}"
+  if is_locked { Date { year: 0, month: 1, day: 1 } } else { @date }
 }
 
 // Estimates what's in the gaps, by assuming that it's what another survey has there.
@@ -98,7 +97,9 @@ pub fn Survey.fill_gaps(edit self, other: Survey) {
 
   for folder, marker in other.markers {
     was_read = @markers.get(folder) is some(found) and found.was_read()
-    if @gap_over(folder) is not none and not was_read { @markers[folder] = marker }
+    if @gap_over(folder) is none or was_read { continue }
+    @markers[folder] = marker
+    @read_on[folder] = other.marker_date(folder)
   }
 
   for link, target in other.links {

@@ -4,6 +4,7 @@ part proofs/timeline
 import time { Date, YearMonth }
 import ./holdings { Holding }
 import ./markers { Grant, Marker, Term }
+import ./sightings
 import ./surveys { Survey }
 import ./usage { Share }
 
@@ -16,7 +17,7 @@ pub data Snapshot {
   markers: Map<Text, Marker>,
 }
 
-// A survey's markers as they were saved, before any correction.
+// A survey's markers as they were last read, before any later survey's correction.
 pub spec data Reading { date: Date, markers: Map<Text, Marker> }
 
 pub spec fn has_term(markers: Map<Text, Marker>, project: Str, term: Term) -> Bool {
@@ -77,6 +78,7 @@ pub fn Timeline.new<E>(
   dates = survey_dates.sorted()
   first = dates.find_last_where(date => date <= month.first_day()) else 0
   last = dates.find_where(date => date >= month.last_day()) else (dates.size - 1)
+  by_survey = sightings.markers_by_survey(dates, dates[first], load)
   var snapshots = List<Snapshot>(), markers = Map<Text, Marker>()
   spec var readings: List<Reading> = []
   for at in reverse first..dates.size {
@@ -86,14 +88,15 @@ pub fn Timeline.new<E>(
     invariant are_current(readings, markers) and has_every_grant(readings, markers)
     invariant every snapshot in snapshots { are_current(readings, snapshot.markers) }
 
-    survey = load(dates[at])
-    spec reading = Reading { date: dates[at], markers: survey.markers }
+    earlier = by_survey[dates[at]]
+    spec reading = Reading { date: dates[at], markers: earlier }
     spec later = markers
-    add_earlier_markers(edit markers, survey)
+    add_earlier_markers(edit markers, earlier)
     proof older_reading_keeps_terms(readings, reading)
     proof merging_keeps_current(readings, reading, later, markers)
     spec readings += [reading]
     if at > last { continue }
+    survey = Survey { ..load(dates[at]), markers: earlier }
     days = days_of(month).filter(day => nearest_date(dates, day) == survey.date)
     snapshots.push(Snapshot {
       date: survey.date,
@@ -108,15 +111,15 @@ pub fn Timeline.new<E>(
   Timeline { month, snapshots, readings: proof_only(readings) }
 }
 
-fn add_earlier_markers(edit markers: Map<Text, Marker>, earlier: Survey) {
-  claim every project: Str { is_merged(earlier.markers, old markers, markers, project) }
+fn add_earlier_markers(edit markers: Map<Text, Marker>, earlier: Map<Text, Marker>) {
+  claim every project: Str { is_merged(earlier, old markers, markers, project) }
 
-  for project, marker in earlier.markers {
+  for project, marker in earlier {
     invariant every other: Str {
       if _rest.has(other) {
         markers.get(other) == (old markers).get(other)
       } else {
-        is_merged(earlier.markers, old markers, markers, other)
+        is_merged(earlier, old markers, markers, other)
       }
     }
 

@@ -1,0 +1,64 @@
+import ./helpers { date, survey_of }
+import ./surveys { Gap }
+
+fn reading(day: Str, grant: Str) -> Survey {
+  survey_of("2026-01-{day}", [("p", "{grant} 2026-01-01 2026-12-31", 1)])
+}
+
+fn estimate(day: Str, from: Survey) -> Survey {
+  var survey = survey_of("2026-01-{day}", [])
+  survey.gaps["p"] = Gap { is_whole_branch: true, reason: "access is denied" }
+  survey.fill_gaps(from)
+  survey
+}
+
+// Returns the project's grant in the last of these surveys.
+fn last_grant(surveys: [Survey]) -> Text? {
+  dates = surveys.map(survey => survey.date)
+  last = dates[dates.size - 1]
+  by_survey = markers_by_survey(dates, last, day => {
+    surveys.first_where(survey => survey.date == day) else panic("that date was listed")
+  })
+
+  by_survey[last].get("p")?.grant_on(last)
+}
+
+test "a copy, even of a copy, gives way to a newer reading" {
+  first = reading("01", "A")
+  stale = estimate("04", estimate("03", first))
+  expect last_grant([first, stale]) == "A"
+  expect last_grant([first, reading("02", "B"), stale]) == "B"
+  expect last_grant([reading("01", "Replaced"), stale]) == "Replaced"
+  expect last_grant([first, survey_of("2026-01-02", []), stale]) is none
+}
+
+test "a copy doesn't give way to an older reading, though its own survey is gone" {
+  expect last_grant([reading("01", "A"), estimate("03", reading(each("02", "03", "04"), "B"))])
+    == "B"
+}
+
+test "a copy from a later survey hides no reading" {
+  expect last_grant([estimate("01", reading("03", "C")), reading("02", "B")]) == "B"
+}
+
+test "in a survey that doesn't date its markers, only those in locked folders are copies" {
+  (reason, grant) = each(("access is denied", "A"), ("it's busy", "B"))
+  var undated = reading("02", "B")
+  undated.gaps["p"] = Gap { is_whole_branch: false, reason }
+  expect last_grant([reading("01", "A"), undated]) == grant
+
+  undated.read_on["p"] = undated.date
+  expect last_grant([reading("01", "A"), undated]) == "B"
+}
+
+test "a survey that's older than every copy isn't loaded" {
+  source = reading("02", "A")
+  var loaded = List<Int>()
+  dates = date("2026-01-01").through(date("2026-01-03"))
+  _ = markers_by_survey(dates, dates[2], day => {
+    loaded.push(day.day)
+    if day == source.date { source } else { estimate("03", source) }
+  })
+
+  expect loaded == [3, 2]
+}
