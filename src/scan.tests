@@ -11,8 +11,8 @@ fn lab_disk() -> FakeDisk {
 
 with Fs, Disk, FileInfo, FileControl = lab_disk()
 
-fn survey_lab(other: Survey? = none) -> Survey {
-  run("lab", date("2026-01-01"), false, other).survey
+fn survey_lab(other: Survey? = none, crosses_mounts: Bool = false) -> Survey {
+  run("lab", date("2026-01-01"), crosses_mounts, other).survey
 }
 
 test "a survey has each marker, and the space in each folder" {
@@ -117,6 +117,16 @@ test "files on two file systems aren't taken for one that has two names" {
   scan.add_linked_file("a/f", file, 1)
   scan.add_linked_file("scratch/f", Metadata { ..file, device: file.device + 1 }, 2)
   expect scan.survey.total_bytes() == 3
+}
+
+test "a hidden file isn't taken for one with the same inode on another file system" {
+  Fs.mount("lab/data/set")
+  io.save("lab/a/f", "x")
+  file_details.make_hard_link("lab/a/f", "backup")
+  var before = survey_lab(crosses_mounts: true)
+  before.inodes["data/set"][0] = before.linked_files[0].inode  // The fake disk never repeats one.
+  file_details.chmod(each("lab/data", "lab/data/set"), 0)
+  expect Survey { ..survey_lab(before, crosses_mounts: true), gaps: Map() } == before
 }
 
 test "whatever a failing disk hides is in a gap" {
