@@ -129,6 +129,34 @@ test "a hidden file isn't taken for one with the same inode on another file syst
   expect Survey { ..survey_lab(before, crosses_mounts: true), gaps: Map() } == before
 }
 
+data Sample { is_large: Bool, is_backed_up: Bool }
+
+// Returns the new file's inode.
+fn Sample.write(self, file: Path) -> Int {
+  io.save(file, "x".repeat(if @is_large { 1024 } else { 512 }))
+  inode = file_details.metadata_of(io.open(file)).inode
+  if @is_backed_up { file_details.make_hard_link(file, "{file}.bak") }
+  inode
+}
+
+test "an estimate is the same whatever inode numbers another file system uses" (
+  twins: List<(Sample, Sample)>,
+) {
+  Fs.mount("lab/data")
+  clashes = Map.of_pairs(List.filled_by(twins.size, at => {
+    (hidden, readable) = twins[at]
+    inode = readable.write("lab/a/{at}")
+    if readable.is_backed_up { io.rename("lab/a/{at}.bak", "./{at}") }
+    (hidden.write("lab/data/set/{at}"), inode)
+  }))
+
+  var before = survey_lab(crosses_mounts: true)
+  for edit inode in before.inodes["data/set"] { inode = clashes.get(inode) else inode }
+  for edit file in before.linked_files { file.inode = clashes.get(file.inode) else file.inode }
+  file_details.chmod("lab/data", 0)
+  expect Survey { ..survey_lab(before, crosses_mounts: true), gaps: Map() } == before
+}
+
 test "whatever a failing disk hides is in a gap" {
   file_details.make_symlink("../data/set", "lab/a/x")
   whole = survey_lab()
