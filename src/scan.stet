@@ -8,13 +8,11 @@ import time { Date }
 import unix { Metadata }
 import ./markers { Marker }
 import ./places
-import ./surveys { ByteCount, Gap, LinkedFile, Survey }
+import ./surveys { ByteCount, FileId, Gap, LinkedFile, Survey }
 import ./symlinks
 
 const block_bytes = 512
 const max_marker_bytes = 1 << 20  // Anyone may write a marker, so one mustn't exhaust memory.
-
-data FileId { device: Int, inode: Int }
 
 pub type Scan {
   pub readonly survey: Survey,
@@ -130,6 +128,7 @@ fn Scan.meet_folder(edit self, place: Str, id: FileId) -> WalkAction {
     :skip
   } else {
     @folder_places[id] = place
+    if @survey.device_of(place) != id.device { @survey.devices[place] = id.device }
     :enter
   }
 }

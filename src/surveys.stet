@@ -7,6 +7,8 @@ import ./places
 
 pub type ByteCount = Int where it >= 0
 
+pub data FileId { device: Int, inode: Int }
+
 // A file that has hard links, or that a symbolic link leads to, and so may have other users than
 // the rest of its folder.
 pub data LinkedFile {
@@ -31,6 +33,7 @@ pub data Survey {
   inodes: Map<Text, List<Int>> = Map(),   // those same files, in case they're linked to later
   linked_files: List<LinkedFile> = [],
   gaps: Map<Text, Gap> = Map(),
+  devices: Map<Text, Int> = Map(),  // by the folder where each file system starts
 }
 
 pub Survey is Json { is_saved = true }
@@ -64,6 +67,21 @@ pub fn Survey.gap_over(self, folder: Str) -> Str? {
 }
 
 pub fn Survey.hides_file(self, name: Str) -> Bool { @gap_over(places.parent(name)) is not none }
+
+// A survey that lists no devices is all on one.
+pub fn Survey.device_of(self, folder: Str) -> Int {
+  places.nearest(folder, at => @devices.has(at)).map(start => @devices[start]) else 0
+}
+
+// This is for another survey's files too, since device numbers can change when the machine
+// restarts.
+fn Survey.file_id(self, folder: Str, inode: Int) -> FileId {
+  FileId { device: @device_of(folder), inode }
+}
+
+fn Survey.linked_id(self, file: LinkedFile) -> FileId {
+  @file_id(places.parent(file.names[0]), file.inode)
+}
 
 // Early versions saved no `read_on`. There, a marker in a locked folder is a copy of unknown age.
 pub fn Survey.marker_date(self, project: Str) -> Date {
@@ -106,33 +124,38 @@ pub fn Survey.fill_gaps(edit self, other: Survey) {
     if @hides_file(link) and not @links.has(link) { @links[link] = target }
   }
 
+  for folder, device in other.devices {
+    if @gap_over(folder) is not none and not @devices.has(folder) { @devices[folder] = device }
+  }
+
   counted = @partly_hidden_files()
   unlinked = @unlinked_since(other)
   @restore_hidden_folders(other, counted, unlinked)
   for file in other.linked_files {
-    if not unlinked.has(file.inode) { @restore_hidden_names(file, counted) }
+    if not unlinked.has(@linked_id(file)) { @restore_hidden_names(file, counted) }
   }
 }
 
 // After a passing disk error, some of a gap's files are in their folders' sizes already. This
-// returns the old sizes of those that `other` lists apart, by their inodes.
-fn Survey.unlinked_since(self, other: Survey) -> Map<Int, ByteCount> {
-  var measured = Set<Int>()
+// returns the old sizes of those that `other` lists apart.
+fn Survey.unlinked_since(self, other: Survey) -> Map<FileId, ByteCount> {
+  var measured = Set<FileId>()
   for folder, inodes in @inodes {
-    if @gap_over(folder) is not none { measured.extend(inodes) }
+    if @gap_over(folder) is not none {
+      measured.extend(inodes.map(inode => @file_id(folder, inode)))
+    }
   }
 
-  files = other.linked_files.filter(file => measured.has(file.inode))
-  Map.of(files, file => (file.inode, file.bytes))
+  files = other.linked_files.filter(file => measured.has(@linked_id(file)))
+  Map.of(files, file => (@linked_id(file), file.bytes))
 }
 
-// Returns the position of each file that has been counted but may have a name in a gap. They're
-// known by their inodes alone, since device numbers can change when the machine restarts.
-fn Survey.partly_hidden_files(self) -> Map<Int, Size> {
-  var positions = Map<Int, Size>()
+// Returns the position of each file that has been counted but may have a name in a gap.
+fn Survey.partly_hidden_files(self) -> Map<FileId, Size> {
+  var positions = Map<FileId, Size>()
   for at, file in @linked_files {
     if file.link_count > file.names.size or file.names.any(name => @hides_file(name)) {
-      positions[file.inode] = at
+      positions[@linked_id(file)] = at
     }
   }
 
@@ -142,8 +165,8 @@ fn Survey.partly_hidden_files(self) -> Map<Int, Size> {
 fn Survey.restore_hidden_folders(
   edit self,
   other: Survey,
-  counted: Map<Int, Size>,
-  unlinked: Map<Int, ByteCount>,
+  counted: Map<FileId, Size>,
+  unlinked: Map<FileId, ByteCount>,
 ) {
   claim every folder: Str {
     @is_in_gap(folder) or @folders.get(folder) == (old @folders).get(folder)
@@ -153,7 +176,7 @@ fn Survey.restore_hidden_folders(
     if @gap_over(folder) is none { continue }
     var bytes: Int = known_bytes, inodes = List<Int>()
     for inode in other.inodes.get(folder) else [] {
-      if counted.get(inode) is some(at) {
+      if counted.get(@file_id(folder, inode)) is some(at) {
         // It has been linked to since. Its name here wasn't saved, but only the folder matters.
         @linked_files[at].names.push("{folder}/?")
         bytes -= @linked_files[at].bytes
@@ -163,7 +186,7 @@ fn Survey.restore_hidden_folders(
     }
 
     for inode in @inodes.get(folder) else [] {
-      bytes += unlinked.get(inode) else continue
+      bytes += unlinked.get(@file_id(folder, inode)) else continue
       inodes.push(inode)
     }
 
@@ -174,10 +197,10 @@ fn Survey.restore_hidden_folders(
   }
 }
 
-fn Survey.restore_hidden_names(edit self, file: LinkedFile, counted: Map<Int, Size>) {
+fn Survey.restore_hidden_names(edit self, file: LinkedFile, counted: Map<FileId, Size>) {
   hidden = file.names.filter(name => @hides_file(name))
   if hidden.is_empty() { return }
-  if counted.get(file.inode) is some(at) {
+  if counted.get(@linked_id(file)) is some(at) {
     for name in hidden { _ = @linked_files[at].names.push_unique(name) }
   } else {
     @linked_files.push(LinkedFile { ..file, names: hidden })
