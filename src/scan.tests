@@ -73,6 +73,21 @@ test "a locked project keeps its link to a single file" {
   expect Survey { ..survey_lab(before), gaps: Map() } == before
 }
 
+test "a file that's moved out of a folder before it's locked counts once" {
+  before = survey_lab()
+  io.rename("lab/data/set/one", "lab/a/one")
+  file_details.chmod("lab/data", 0)
+  expect survey_lab(before).folders == Map.of_pairs([("a", 512 + 8192), ("data/set", 4096)])
+}
+
+test "a file that's linked to and grows takes nothing from the locked files beside it" {
+  before = survey_lab()
+  file_details.make_hard_link("lab/data/set/one", "lab/a/one")
+  file_details.append("lab/a/one", "x".repeat(8192), 0o600)
+  file_details.chmod("lab/data", 0)
+  expect survey_lab(before).folders.get("data/set") == 4096
+}
+
 test "a marker that can't be read, is too large or isn't a file is faulty" {
   file_details.chmod("lab/a/.grant", 0)
   file_details.make_symlink("../a/.grant", "lab/data/.grant")
