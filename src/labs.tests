@@ -137,6 +137,16 @@ fn Lab.delete(edit self, name: Str) {
   @links.retain(link => link.name != name)
 }
 
+// Adds to each file that has names both in this folder and outside it.
+pub fn Lab.grow_files_across(edit self, folder: Folder) {
+  for edit file in @files {
+    outside = file.names.first_where(name => not is_under(name, folder.path)) else continue
+    if not file.has_name_in(folder) { continue }
+    file_details.append(system.any_path(outside), "x".repeat(512), 0o600)
+    file.blocks += 1
+  }
+}
+
 // Links to what's moved still lead to its old path.
 fn Lab.move(edit self, from: Str, to: Str) {
   io.rename(system.any_path(from), system.any_path(to), durable: false)
@@ -198,7 +208,7 @@ fn make_symlink(name: Str, target: Str) {
   file_details.make_symlink(system.any_path(target), system.any_path(name))
 }
 
-fn is_under(path: Str, branch: Str) -> Bool { "{path}/".starts_with("{branch}/") }
+pub fn is_under(path: Str, branch: Str) -> Bool { "{path}/".starts_with("{branch}/") }
 
 pub fn File.has_name_in(self, folder: Folder) -> Bool {
   @names.any(name => is_under(name, folder.path))

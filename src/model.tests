@@ -174,6 +174,30 @@ test "a locked folder's files count once, whatever links to them were made since
   }
 }
 
+test "a locked folder's files count once, though some were moved out or have grown" (
+  steps: List<Step>,
+  since: List<(Step, u8, Folder)>,
+  locked: Folder,
+  is_listable: Bool,
+) {
+  set_time_limit(120s)
+  var lab = Lab([])
+  for step in [Step.file(locked, 3)] + steps { lab.apply(step) }
+  var survey = survey_on("2026-01-01")
+  for (link, choice, to) in since {
+    // No survey could know of a file that's new to the locked folder.
+    if link is not :file(_, _) { lab.apply(link) }
+    if not labs.is_under(to.path, locked.path) { lab.change(:move(choice, to)) }
+  }
+
+  lab.grow_files_across(locked)
+  file_details.chmod(system.any_path(locked.path), if is_listable { 0o400 } else { 0 })
+  for day in ["2026-01-02", "2026-01-03"] {
+    survey = survey_on(day, survey)
+    expect survey.total_bytes() == 512 * lab.files.sum(file => file.blocks)
+  }
+}
+
 test "locking a folder changes no charge, and labels exactly its files as estimated" (
   projects: List<Project>,
   steps: List<Step>,
