@@ -16,8 +16,10 @@ SPEC.md doesn't settle these. Each has the answer that the program gives today.
   and pass on to the next survey while the folder is locked.
 - **Does a correction follow a project that's moved?** No. A project is known by its path, so the
   surveys from before the move keep the dates that were last read there.
-- **Should an estimate leave out a file that was moved away before its folder was locked?** It
-  doesn't. Despite rule 5, that file is both measured and estimated until the folder is read again.
+- **Should an estimate leave out a file that was moved away before its folder was locked?** It does,
+  if the file has the same inode and size on the same file system. Otherwise it's taken for a new
+  file, and so is both measured and estimated until the folder is read again. So is any moved file,
+  if the folder was last read by a version that saved no sizes of single files.
 
 ## Rules that must always hold
 1. The charges and the unclaimed share add up to the bill, to the cent.

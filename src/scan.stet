@@ -153,9 +153,7 @@ fn Scan.measure(edit self, entry: WalkEntry, place: Str, link_targets: Set<Text>
   if found.links > 1 or link_targets.has(place) {
     @add_linked_file(place, found, bytes)
   } else if bytes > 0 {
-    folder = places.parent(place)
-    @survey.folders.get_or_insert(folder, 0) += bytes
-    @survey.inodes.get_or_insert(folder, []).push(found.inode)
+    @survey.add_file(places.parent(place), found.inode, bytes)
   }
 
   :skip

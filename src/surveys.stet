@@ -9,6 +9,9 @@ pub type ByteCount = Int where it >= 0
 
 pub data FileId { device: Int, inode: Int }
 
+// A file that's counted in its folder's size. Early versions didn't save its own.
+pub data PlainFile { inode: Int, bytes: ByteCount? }
+
 // A file that has hard links, or that a symbolic link leads to, and so may have other users than
 // the rest of its folder.
 pub data LinkedFile {
@@ -25,12 +28,13 @@ pub data Gap { is_whole_branch: Bool, reason: Text }
 // The names of files, the keys of the maps and the targets of links are all places.
 pub data Survey {
   date: Date,
-  root: Text,                             // the full path of the folder that was surveyed
-  markers: Map<Text, Marker> = Map(),     // by the folder that each is in
-  read_on: Map<Text, Date> = Map(),       // when each marker was read, by this survey or another
-  links: Map<Text, Text> = Map(),         // where each symbolic link ends up
-  folders: Map<Text, ByteCount> = Map(),  // the files directly in each, apart from linked ones
-  inodes: Map<Text, List<Int>> = Map(),   // those same files, in case they're linked to later
+  root: Text,                                  // the full path of the folder that was surveyed
+  markers: Map<Text, Marker> = Map(),          // by the folder that each is in
+  read_on: Map<Text, Date> = Map(),            // when this survey or another read each marker
+  links: Map<Text, Text> = Map(),              // where each symbolic link ends up
+  folders: Map<Text, ByteCount> = Map(),       // the plain files directly in each
+  inodes: Map<Text, List<Int>> = Map(),        // those same files, in case they turn up elsewhere
+  sizes: Map<Text, List<ByteCount?>> = Map(),  // in the same order as `inodes`
   linked_files: List<LinkedFile> = [],
   gaps: Map<Text, Gap> = Map(),
   devices: Map<Text, Int> = Map(),  // by the folder where each file system starts
@@ -67,6 +71,18 @@ pub fn Survey.gap_over(self, folder: Str) -> Str? {
 }
 
 pub fn Survey.hides_file(self, name: Str) -> Bool { @gap_over(places.parent(name)) is not none }
+
+pub fn Survey.add_file(edit self, folder: Str, inode: Int, bytes: ByteCount) {
+  @folders.get_or_insert(folder, 0) += bytes
+  @inodes.get_or_insert(folder, []).push(inode)
+  @sizes.get_or_insert(folder, []).push(bytes)
+}
+
+fn Survey.files_in(self, folder: Str) -> List<PlainFile> {
+  inodes = @inodes.get(folder) else return []
+  sizes = @sizes.get(folder) else []
+  List.filled_by(inodes.size, at => PlainFile { inode: inodes[at], bytes: sizes.get(at) else none })
+}
 
 // A survey that lists no devices is all on one.
 pub fn Survey.device_of(self, folder: Str) -> Int {
@@ -130,10 +146,35 @@ pub fn Survey.fill_gaps(edit self, other: Survey) {
 
   counted = @partly_hidden_files()
   unlinked = @unlinked_since(other)
-  @restore_hidden_folders(other, counted, unlinked)
+  moved = @moved_since(other)
+  @restore_hidden_folders(other, counted, unlinked, moved)
   for file in other.linked_files {
-    if not unlinked.has(@linked_id(file)) { @restore_hidden_names(file, counted) }
+    id = @linked_id(file)
+    if counted.has(id) or not (unlinked.has(id) or moved.get(id) == file.bytes) {
+      @restore_hidden_names(file, counted)
+    }
   }
+}
+
+// Returns the sizes of files outside the gaps, including all that `other` has inside one. A file
+// has only moved if its size is the same too, since a copy of the storage has other inodes.
+fn Survey.moved_since(self, other: Survey) -> Map<FileId, ByteCount> {
+  var hidden = Set.of(other.linked_files.map(file => file.inode))
+  for folder, inodes in other.inodes {
+    if @gap_over(folder) is not none { hidden.extend(inodes) }
+  }
+
+  var moved = Map.of(@linked_files, file => (@linked_id(file), file.bytes))
+  for folder, _ in @inodes {
+    if @gap_over(folder) is not none { continue }
+    for file in @files_in(folder) {
+      if hidden.has(file.inode) and file.bytes is some(bytes) {
+        moved[@file_id(folder, file.inode)] = bytes
+      }
+    }
+  }
+
+  moved
 }
 
 // After a passing disk error, some of a gap's files are in their folders' sizes already. This
@@ -167,6 +208,7 @@ fn Survey.restore_hidden_folders(
   other: Survey,
   counted: Map<FileId, Size>,
   unlinked: Map<FileId, ByteCount>,
+  moved: Map<FileId, ByteCount>,
 ) {
   claim every folder: Str {
     @is_in_gap(folder) or @folders.get(folder) == (old @folders).get(folder)
@@ -174,25 +216,30 @@ fn Survey.restore_hidden_folders(
 
   for folder, known_bytes in other.folders {
     if @gap_over(folder) is none { continue }
-    var bytes: Int = known_bytes, inodes = List<Int>()
-    for inode in other.inodes.get(folder) else [] {
-      if counted.get(@file_id(folder, inode)) is some(at) {
+    var bytes: Int = known_bytes, files = List<PlainFile>()
+    for file in other.files_in(folder) {
+      id = @file_id(folder, file.inode)
+      if counted.get(id) is some(at) {
         // It has been linked to since. Its name here wasn't saved, but only the folder matters.
         @linked_files[at].names.push("{folder}/?")
-        bytes -= @linked_files[at].bytes
+        bytes -= file.bytes else @linked_files[at].bytes
+      } else if moved.get(id) is some(size) and file.bytes == size {
+        bytes -= size
       } else {
-        inodes.push(inode)
+        files.push(file)
       }
     }
 
-    for inode in @inodes.get(folder) else [] {
-      bytes += unlinked.get(@file_id(folder, inode)) else continue
-      inodes.push(inode)
+    for file in @files_in(folder) {
+      size = unlinked.get(@file_id(folder, file.inode)) else continue
+      bytes += size
+      files.push(PlainFile { ..file, bytes: size })
     }
 
     if bytes > (@folders.get(folder) else 0) {
       @folders[folder] = bytes
-      @inodes[folder] = inodes
+      @inodes[folder] = files.map(file => file.inode)
+      @sizes[folder] = files.map(file => file.bytes)
     }
   }
 }
