@@ -181,6 +181,18 @@ test "dates that a snapshot corrects hold through a later survey's estimate" wit
   })
 }
 
+test "a project that's moved out of a folder before it's locked has one share" with scenarios {
+  with_lab(() => {
+    main_host().run_function(() => io.rename("lab/flies", "lab/old/flies"))
+    _ = survey_on("2025-11-01")
+    main_host().run_function(() => io.rename("lab/old/flies", "lab/flies"))
+    lock_out("lab/old")
+    expect survey_on("2026-01-01").stdout
+      == "Saved the survey for 2026-01-01: 5,120 bytes, 2 projects.\n"
+    expect run_command(bill_january).stdout.contains("Grant NSF: 93.00\n")
+  })
+}
+
 test "a folder that was never read is shown with an unknown size" with scenarios {
   with_lab(() => {
     lock_out("lab/data")
