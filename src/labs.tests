@@ -148,7 +148,7 @@ pub fn Lab.grow_files_across(edit self, folder: Folder) {
 }
 
 // Links to what's moved still lead to its old path.
-fn Lab.move(edit self, from: Str, to: Str) {
+pub fn Lab.move(edit self, from: Str, to: Str) {
   io.rename(system.any_path(from), system.any_path(to), durable: false)
   for edit file in @files { file.names = file.names.map(name => moved(name, from, to)) }
   for edit link in @links { link.name = moved(link.name, from, to) }

@@ -198,6 +198,32 @@ test "a locked folder's files count once, though some were moved out or have gro
   }
 }
 
+test "a project that has left a locked folder leaves nothing behind in the estimate" (
+  others: List<Project>,
+  steps: List<Step>,
+  was_estimated: Bool,
+) {
+  set_time_limit(120s)
+  (folder, locked) = each((Folder.pilot, Folder.mice), (Folder.genome, Folder.datasets))
+  var lab = Lab(others + [Project { folder, funder: :nih, one_end: 1, other_end: 31 }])
+  for step in steps { lab.apply(step) }
+  var known = survey_on("2026-01-01")
+  if was_estimated { known = survey_while_locked(locked, known) }
+  lab.move(folder.path, "/here/lab/moved")
+
+  (actual, estimate) = (survey_on("2026-01-02"), survey_while_locked(locked, known))
+  expect estimate.markers == actual.markers
+  expect estimate.total_bytes() == actual.total_bytes()
+  expect estimate.links.all((link, _) => not labs.is_under("/here/lab/{link}", folder.path))
+}
+
+fn survey_while_locked(folder: Folder, other: Survey) -> Survey {
+  file_details.chmod(system.any_path(folder.path), 0)
+  survey = survey_on("2026-01-02", other)
+  file_details.chmod(system.any_path(folder.path), 0o700)
+  survey
+}
+
 test "locking a folder changes no charge, and labels exactly its files as estimated" (
   projects: List<Project>,
   steps: List<Step>,
