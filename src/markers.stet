@@ -24,6 +24,8 @@ pub fn Marker.was_read(self) -> Bool {
   not (@fault is some(fault) and fault.starts_with(unreadable_prefix))
 }
 
+pub fn Marker.grants(self) -> Set<Grant> { Set.of(@terms.map(term => term.grant)) }
+
 pub fn Term.covers(self, day: Date) -> Bool { @first <= day <= @last }
 
 fn Term.conflicts_with(self, other: Term) -> Bool {

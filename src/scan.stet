@@ -24,7 +24,7 @@ pub type Scan {
 }
 
 // What can't be read is estimated from `other`. This only fails if `root` itself can't be opened.
-pub fn run(root: Path, date: Date, crosses_mounts: Bool, other: Survey?) -> Scan {
+pub fn run(root: Path, date: Date, crosses_mounts: Bool, take other: Survey?) -> Scan {
   claim if succeeds { result.survey.date == date }
 
   top: Path = "{root}/."  // This lets `root` be a link.
@@ -36,13 +36,20 @@ pub fn run(root: Path, date: Date, crosses_mounts: Bool, other: Survey?) -> Scan
 
   scan.walk(top, (edit state, entry, place) => state.explore(entry, place, other))
   scan.link_aliases()
+  for id, folder in scan.folder_places {
+    if scan.survey.markers.has(folder) { scan.survey.project_inodes[folder] = id.inode }
+  }
 
   // Links that are hidden now may be restored, and then their targets' sizes are needed too.
   var targets = Set.of(scan.survey.links.values())
   if other is some(known) { targets.extend(known.links.values()) }
   scan.walk(top, (edit state, entry, place) => state.measure(entry, place, targets))
 
-  if other is some(known) { scan.survey.fill_gaps(known) }
+  if edit other is some(known) {
+    known.forget(scan.survey.projects_moved_since(known))
+    scan.survey.fill_gaps(known)
+  }
+
   scan
 }
 

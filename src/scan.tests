@@ -88,6 +88,14 @@ test "a file that's linked to and grows takes nothing from the locked files besi
   expect survey_lab(before).folders.get("data/set") == 4096
 }
 
+test "a locked project isn't taken to have moved just because another has its inode" {
+  io.save("lab/data/.grant", "B 2026-01-01 2026-12-31")
+  var before = survey_lab()
+  before.project_inodes["a"] = before.project_inodes["data"]
+  file_details.chmod("lab/a", 0)
+  expect Survey { ..survey_lab(before), gaps: Map() } == before
+}
+
 test "a marker that can't be read, is too large or isn't a file is faulty" {
   file_details.chmod("lab/a/.grant", 0)
   file_details.make_symlink("../a/.grant", "lab/data/.grant")

@@ -37,7 +37,8 @@ pub data Survey {
   sizes: Map<Text, List<ByteCount?>> = Map(),  // in the same order as `inodes`
   linked_files: List<LinkedFile> = [],
   gaps: Map<Text, Gap> = Map(),
-  devices: Map<Text, Int> = Map(),  // by the folder where each file system starts
+  devices: Map<Text, Int> = Map(),         // by the folder where each file system starts
+  project_inodes: Map<Text, Int> = Map(),  // of the folders that have markers
 }
 
 pub Survey is Json { is_saved = true }
@@ -106,6 +107,33 @@ pub fn Survey.marker_date(self, project: Str) -> Date {
   if is_locked { Date { year: 0, month: 1, day: 1 } } else { @date }
 }
 
+// Returns the projects that `other` has in a gap, and whose folders were found elsewhere. An inode
+// can be used again, so the two markers have to name a grant in common.
+pub fn Survey.projects_moved_since(self, other: Survey) -> Set<Text> {
+  found = Map.of_pairs(@project_inodes.map((folder, inode) => (@file_id(folder, inode), folder)))
+  Set.of(other.markers.filter_map((project, marker) => {
+    now_at = try found.get(@file_id(project, try other.project_inodes.get(project)))
+    is_hidden = now_at != project and @gap_over(project) is not none
+    if is_hidden and marker.grants().has_any(@markers[now_at].grants()) { project } else { none }
+  }))
+}
+
+// Leaves nothing in these branches for a gap to be estimated from.
+pub fn Survey.forget(edit self, branches: Set<Text>) {
+  if branches.is_empty() { return }
+  @markers.retain((folder, _) => is_outside(folder, branches))
+  @links.retain((link, _) => is_outside(link, branches))
+  @folders.retain((folder, _) => is_outside(folder, branches))
+  @linked_files = @linked_files.filter_map(file => {
+    names = file.names.filter(name => is_outside(name, branches))
+    if names.is_empty() { none } else { LinkedFile { ..file, names } }
+  })
+}
+
+fn is_outside(place: Str, branches: Set<Text>) -> Bool {
+  places.nearest(place, at => branches.has(at)) is none
+}
+
 // Estimates what's in the gaps, by assuming that it's what another survey has there.
 pub fn Survey.fill_gaps(edit self, other: Survey) {
   // Estimating a gap never passes it off as read.
@@ -134,6 +162,7 @@ pub fn Survey.fill_gaps(edit self, other: Survey) {
     if @gap_over(folder) is none or was_read { continue }
     @markers[folder] = marker
     @read_on[folder] = other.marker_date(folder)
+    if other.project_inodes.get(folder) is some(inode) { @project_inodes[folder] = inode }
   }
 
   for link, target in other.links {
