@@ -78,6 +78,16 @@ test "a locked folder is estimated from the nearest survey, before or after" wit
   })
 }
 
+test "replacing a survey of the wrong folder keeps a locked project" with scenarios {
+  with_lab(() => {
+    _ = survey_on("2026-01-01")
+    lock_out("lab/mice")
+    _ = run_command("survey lab/old -s saved --date 2026-01-15")
+    expect survey_on("2026-01-15 --replace").stdout
+      == "Saved the survey for 2026-01-15: 5,120 bytes, 2 projects.\n"
+  })
+}
+
 test "a survey of nothing, or of the future, is refused" with scenarios {
   with_lab(() => {
     expect run_command("survey gone -s saved") == failure(`"gone": no such file or folder`)
