@@ -88,6 +88,33 @@ test "replacing a survey of the wrong folder keeps a locked project" with scenar
   })
 }
 
+test "a mistaken survey leaves no trace once it's replaced" with scenarios {
+  mistake = each("lab", "lab/old --cross-mounts", ". --cross-mounts")
+  locked: List<Text> = each(["lab/mice"], ["lab/data/genome"], ["lab/mice", "lab/data/genome"])
+  with_lab(() => {
+    main_host().edit_disk(disk => disk.mount("lab/data"))
+    _ = survey_on("2026-01-01 --cross-mounts")
+    for folder in locked { lock_out(system.any_path(folder)) }
+    _ = survey_on("2026-01-15 --cross-mounts")
+    expected = read_file("saved/2026-01-15.json")
+
+    expect run_command("survey {mistake} -s saved --date 2026-01-15 --replace").exit_code is 0 | 3
+    _ = survey_on("2026-01-15 --cross-mounts --replace")
+    expect read_file("saved/2026-01-15.json") == expected
+  })
+}
+
+test "a locked folder keeps the size that the survey being replaced had read" with scenarios {
+  with_lab(() => {
+    if each(false, true) { _ = survey_on("2026-01-01") }
+    write_file("lab/mice/more", "x")
+    _ = survey_on("2026-01-15")
+    lock_out("lab/mice")
+    expect survey_on("2026-01-15 --replace").stdout
+      == "Saved the survey for 2026-01-15: 5,632 bytes, 2 projects.\n"
+  })
+}
+
 test "a survey of nothing, or of the future, is refused" with scenarios {
   with_lab(() => {
     expect run_command("survey gone -s saved") == failure(`"gone": no such file or folder`)
