@@ -60,6 +60,8 @@ SPEC.md doesn't settle these. Each has the answer that the program gives today.
   A file with one name in such a folder is estimated. Readable data that it links to isn't.
   A link from outside is followed through the links that the folder had.
   A project whose folder is found elsewhere, still naming one of its grants, is left out.
+- With `--replace`, the nearest survey is the one being replaced, unless the next nearest has data
+  for the same unreadable folders and more. The storage is then surveyed twice.
 - Surveys in one folder are taken to be of the same storage, even if their roots differ, as those of
   snapshots do. A bill lists the root of each.
 - A new folder of surveys is private to its user. Surveys into one folder take turns.

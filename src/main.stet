@@ -11,6 +11,7 @@ import ./money { Amount }
 import ./scan { Scan }
 import ./statements
 import ./timeline { Timeline }
+import ./surveys { Survey }
 
 // Divides a storage bill among grants, by the space and time that their projects used.
 //
@@ -82,10 +83,32 @@ fn take_survey(root: Path, options: SurveyOptions) -> u8 {
   _lock = history.lock()
   dates = history.dates()
   if dates.has(date) and not options.replace { fail Refusal.already_surveyed }
-  nearest = timeline.nearest_date(dates, date).map(other => history.load(other))
-  found = scan.run(root, date, options.cross_mounts, nearest)
+  found = scan_with_estimates(root, date, options.cross_mounts, history, dates)
   history.save(found.survey)
   report_scan(found)
+}
+
+fn scan_with_estimates(
+  root: Path,
+  date: Date,
+  crosses_mounts: Bool,
+  history: History,
+  dates: [Date],
+) -> Scan {
+  claim if succeeds { result.survey.date == date }
+
+  found = scan.run(root, date, crosses_mounts, load_nearest(history, dates, date))
+  if not dates.has(date) or found.survey.gaps.is_empty() { return found }
+
+  // The survey that's being replaced may have been of the wrong folder, or have missed a disk.
+  next = load_nearest(history, dates.filter(other => other != date), date) else return found
+  (filled, known) = (found.survey.gaps_known_to(found.survey), found.survey.gaps_known_to(next))
+  knows_more = known.has_all(filled) and known.size > filled.size
+  if knows_more { scan.run(root, date, crosses_mounts, next) } else { found }
+}
+
+fn load_nearest(history: History, dates: [Date], date: Date) -> Survey? {
+  history.load(try timeline.nearest_date(dates, date))
 }
 
 fn report_scan(found: Scan) -> u8 {

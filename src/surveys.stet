@@ -107,6 +107,13 @@ pub fn Survey.marker_date(self, project: Str) -> Date {
   if is_locked { Date { year: 0, month: 1, day: 1 } } else { @date }
 }
 
+// Returns the gaps in which `other` has any data.
+pub fn Survey.gaps_known_to(self, other: Survey) -> Set<Text> {
+  names = other.linked_files.flat_map(file => file.names)
+  folders = other.folders.keys() + names.map(name => copy places.parent(name))
+  Set.of(folders.filter_map(folder => copy try @gap_over(folder)))
+}
+
 // Returns the projects that `other` has in a gap, and whose folders were found elsewhere. An inode
 // can be used again, so the two markers have to name a grant in common.
 pub fn Survey.projects_moved_since(self, other: Survey) -> Set<Text> {
