@@ -36,6 +36,12 @@ test "a link to nothing, to itself or out of the storage is left out" {
   expect survey_lab().links.is_empty() and survey_lab().gaps.is_empty()
 }
 
+test "a link that treats a file as a folder is left out" {
+  target = each("../data/set/one/", "../data/set/one/.", "../data/set/one/..")
+  file_details.make_symlink(system.any_path(target), "lab/a/x")
+  expect survey_lab().links.is_empty()
+}
+
 test "linked files are listed apart from their folders, once each" {
   file_details.make_symlink("../data/set/one", "lab/a/x")
   file_details.make_hard_link("lab/data/set/two", "lab/a/y")
