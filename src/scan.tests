@@ -42,6 +42,38 @@ test "a link that treats a file as a folder is left out" {
   expect survey_lab().links.is_empty()
 }
 
+table Part | text: Str {
+  up       | ".."
+  here     | "."
+  empty    | ""
+  folder   | "set"
+  file     | "one"
+  link     | "x"
+}
+
+type Parts = List<Part> where 1 <= it.size <= 4
+
+test "a link ends just where the system says that it does" (targets: List<Parts>) {
+  file_details.make_symlink("set/one", "lab/data/x")
+  file_details.make_symlink("/here/lab/data", "lab/data/set/x")
+  for at, parts in targets {
+    target = "../data/set/{parts.map(part => part.text).join("/")}"
+    file_details.make_symlink(system.any_path(target), "lab/a/{at}")
+  }
+
+  links = survey_lab().links
+  for at in 0..targets.size {
+    end = io.real_path(system.any_path("lab/a/{at}")) catch io.Error {
+      reason: :missing | :not_folder,
+      ..,
+    } {
+      "/nowhere"
+    }
+
+    expect links.get("a/{at}") == places.below("/here/lab", end)
+  }
+}
+
 test "linked files are listed apart from their folders, once each" {
   file_details.make_symlink("../data/set/one", "lab/a/x")
   file_details.make_hard_link("lab/data/set/two", "lab/a/y")
