@@ -12,15 +12,16 @@ pub fn resolve(folder: Str, target: [u8], known_target: fn(Str) -> Text?) -> Tex
   var resolved = names_in(folder), remaining = List<Text>(), followed = 1
   follow(edit resolved, edit remaining, target)
   while remaining.pop() is some(name) {
-    if name == ".." {
-      _ = resolved.pop()
+    if name is "" | "." | ".." {
+      if name == ".." { _ = resolved.pop() }
       continue
     }
 
     resolved.push(name)
     match look_up(full_path(resolved), known_target) {
       :nothing => return none
-      :not_a_link => {}
+      :file => if not remaining.is_empty() { return none }
+      :folder | :unknown => {}
       :link(next) => {
         followed += 1
         if followed > max_links { return none }
@@ -33,10 +34,10 @@ pub fn resolve(folder: Str, target: [u8], known_target: fn(Str) -> Text?) -> Tex
   full_path(resolved)
 }
 
-// `remaining` has the next name last.
+// `remaining` has the next name last. It keeps empty names and dots, which can't follow a file.
 fn follow(edit resolved: List<Text>, edit remaining: List<Text>, target: [u8]) {
   if target.starts_with("/") { resolved.clear() }
-  remaining.append(names_in(system.decode_file_name(target)).reversed())
+  remaining.append(system.decode_file_name(target).split('/').map(name => copy name).reversed())
 }
 
 fn names_in(path: Str) -> List<Text> {
@@ -45,16 +46,21 @@ fn names_in(path: Str) -> List<Text> {
 
 fn full_path(names: [Text]) -> Text { "/{names.join("/")}" }
 
-type Found = nothing | not_a_link | link(List<u8>)
+type Found = nothing | unknown | file | folder | link(List<u8>)
 
 // A link may pass through any folder on its way back into the storage. Nothing there is opened.
 fn look_up(path: Str, known_target: fn(Str) -> Text?) -> Found {
-  target = file_details.link_target(system.any_path(path)) catch e {
-    if e.reason is :missing | :not_folder { return :nothing }
+  examine(system.any_path(path)) catch e {
     if e.reason is :denied and known_target(path) is some(known) { return :link(known.bytes) }
-    if e.reason is :invalid | :denied { return :not_a_link }
-    fail e
+    if e.reason is :invalid | :denied { :unknown } else { fail e }
   }
+}
 
-  :link(target)
+fn examine(path: Path) -> Found {
+  found = file_details.metadata(path, follow: false) else return :nothing
+  match found.kind {
+    :link => :link(file_details.link_target(path))
+    :folder => :folder
+    else => :file
+  }
 }
