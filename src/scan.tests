@@ -104,6 +104,15 @@ test "a link that passes through another, in a locked folder, still ends where i
   expect survey_lab(after).links == before.links
 }
 
+test "a link through a home folder outside the storage still counts once that's locked" {
+  io.make_folders("home")
+  file_details.make_symlink("../lab", "home/lab")
+  file_details.make_symlink("/here/home/lab/data/set", "lab/a/x")
+  before = survey_lab()
+  file_details.chmod("home", 0)
+  expect survey_lab(before).links == Map.of_pairs([("a/x", "data/set")])
+}
+
 test "a locked project keeps its link to a single file" {
   file_details.make_symlink("../data/set/one", "lab/a/x")
   before = survey_lab()
