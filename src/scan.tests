@@ -113,6 +113,31 @@ test "a link through a home folder outside the storage still counts once that's 
   expect survey_lab(before).links == Map.of_pairs([("a/x", "data/set")])
 }
 
+table Stop | path: Str {
+  home     | "/here/home"
+  desk     | "/here/home/desk"
+  project  | "/here/lab/a"
+  datasets | "/here/lab/data"
+}
+
+data Hop { stop: Stop, is_relative: Bool }
+type Hops = List<Hop> where 1 <= it.size <= 5
+
+test "locking any folder on a link's way doesn't change where it ends" (hops: Hops, locked: Stop) {
+  io.make_folders("home/desk")
+  var target = "/here/lab/data/set"
+  for at, hop in hops + [Hop { stop: :project, is_relative: false }] {
+    way_up = if hop.is_relative { "../".repeat(hop.stop.path.count("/")) } else { "" }
+    link = "{hop.stop.path}/{at}"
+    file_details.make_symlink(system.any_path(way_up + target), system.any_path(link))
+    target = link
+  }
+
+  before = survey_lab()
+  file_details.chmod(system.any_path(locked.path), 0)
+  expect survey_lab(survey_lab(before)).links == before.links
+}
+
 test "a locked project keeps its link to a single file" {
   file_details.make_symlink("../data/set/one", "lab/a/x")
   before = survey_lab()
