@@ -58,8 +58,9 @@ SPEC.md doesn't settle these. Each has the answer that the program gives today.
   it is from a survey, and even if it isn't over.
 - An unreadable folder gets the sizes, markers and links that the nearest saved survey has for it.
   A file with one name in such a folder is estimated. Readable data that it links to isn't.
-  A link from outside is followed through the links that the folder had.
   A project whose folder is found elsewhere, still naming one of its grants, is left out.
+- A link through a locked folder is followed through the links that the folder had, even outside the
+  storage. If none was ever seen there, the rest of its path is taken as it's written.
 - With `--replace`, the nearest survey is the one being replaced, unless the next nearest has data
   for the same unreadable folders and more. The storage is then surveyed twice.
 - Surveys in one folder are taken to be of the same storage, even if their roots differ, as those of

@@ -9,7 +9,7 @@ import unix { Metadata }
 import ./markers { Marker }
 import ./places
 import ./surveys { ByteCount, FileId, Gap, LinkedFile, Survey }
-import ./symlinks
+import ./symlinks { Found }
 
 const block_bytes = 512
 const max_marker_bytes = 1 << 20  // Anyone may write a marker, so one mustn't exhaust memory.
@@ -30,7 +30,11 @@ pub fn run(root: Path, date: Date, crosses_mounts: Bool, take other: Survey?) ->
   top: Path = "{root}/."  // This lets `root` be a link.
   device = file_details.metadata_of(io.Folder.open_to_read(root)).device
   var scan = Scan {
-    survey: Survey { date, root: io.real_path(root) },
+    survey: Survey {
+      date,
+      root: io.real_path(root),
+      outside_links: other?.outside_links else Map(),
+    },
     only_device: if crosses_mounts { none } else { device },
   }
 
@@ -115,15 +119,31 @@ fn read_marker(entry: WalkEntry) -> Marker? {
 
 fn Scan.add_link(edit self, place: Str, text: [u8], other: Survey?) {
   folder = "{@survey.root}/{places.parent(place)}"
-  path = symlinks.resolve(folder, text, hidden => @known_target(hidden, other)) else return
+  path =
+    symlinks.resolve(folder, system.decode_file_name(text), at => @look_up(at, other)) else return
   if places.below(@survey.root, path) is some(target) { @survey.links[place] = target }
 }
 
-// Both paths are full ones under this survey's root, which may not be the other survey's.
-fn Scan.known_target(self, path: Str, other: Survey?) -> Text? {
-  known = try other
-  target = try known.links.get(try places.below(@survey.root, path))
-  "{@survey.root}/{target}"
+// A locked folder is taken to have the links that it had before.
+fn Scan.look_up(edit self, path: Str, other: Survey?) -> Found {
+  place = places.below(@survey.root, path) else return @look_up_outside(path)
+  found = symlinks.look_up(path)
+  if found is :unknown and other?.links.get(place) is some(target) {
+    return :link("{@survey.root}/{target}")
+  }
+
+  found
+}
+
+fn Scan.look_up_outside(edit self, path: Str) -> Found {
+  found = symlinks.look_up(path)
+  match found {
+    :unknown => if @survey.outside_links.get(path) is some(text) { return :link(text) }
+    :link(text) => @survey.outside_links[path] = text
+    :nothing | :file | :folder => _ = @survey.outside_links.swap_remove(path)
+  }
+
+  found
 }
 
 fn Scan.meet_folder(edit self, place: Str, id: FileId) -> WalkAction {

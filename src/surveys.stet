@@ -39,6 +39,8 @@ pub data Survey {
   gaps: Map<Text, Gap> = Map(),
   devices: Map<Text, Int> = Map(),         // by the folder where each file system starts
   project_inodes: Map<Text, Int> = Map(),  // of the folders that have markers
+  // The text of each link outside the storage that one inside has led to, by its full path.
+  outside_links: Map<Text, Text> = Map(),
 }
 
 pub Survey is Json { is_saved = true }

@@ -5,10 +5,12 @@ import system
 
 const max_links = 40  // Linux's own limit, beyond which it reports a loop.
 
+// What's at a path. It's `unknown` in a locked folder, or if the path is too long to look up.
+pub type Found = nothing | unknown | file | folder | link(Text)
+
 // Returns the full path where a link in `folder` ends up, or none if it leads nowhere. `folder` is
-// a full path with no links in it. Inside a locked folder, `known_target` says whether a full path
-// used to be a link, and where to. Other names there are taken as they're written.
-pub fn resolve(folder: Str, target: [u8], known_target: fn(Str) -> Text?) -> Text? {
+// a full path with no links in it. A name that `find` doesn't know is taken as it's written.
+pub fn resolve<E>(folder: Str, target: Str, find: fn(Str) -> Found fails E) -> Text? {
   var resolved = names_in(folder), remaining = List<Text>(), followed = 1
   follow(edit resolved, edit remaining, target)
   while remaining.pop() is some(name) {
@@ -18,7 +20,7 @@ pub fn resolve(folder: Str, target: [u8], known_target: fn(Str) -> Text?) -> Tex
     }
 
     resolved.push(name)
-    match look_up(full_path(resolved), known_target) {
+    match find(full_path(resolved)) {
       :nothing => return none
       :file => if not remaining.is_empty() { return none }
       :folder | :unknown => {}
@@ -35,9 +37,9 @@ pub fn resolve(folder: Str, target: [u8], known_target: fn(Str) -> Text?) -> Tex
 }
 
 // `remaining` has the next name last. It keeps empty names and dots, which can't follow a file.
-fn follow(edit resolved: List<Text>, edit remaining: List<Text>, target: [u8]) {
+fn follow(edit resolved: List<Text>, edit remaining: List<Text>, target: Str) {
   if target.starts_with("/") { resolved.clear() }
-  remaining.append(system.decode_file_name(target).split('/').map(name => copy name).reversed())
+  remaining.append(target.split('/').map(name => copy name).reversed())
 }
 
 fn names_in(path: Str) -> List<Text> {
@@ -46,12 +48,9 @@ fn names_in(path: Str) -> List<Text> {
 
 fn full_path(names: [Text]) -> Text { "/{names.join("/")}" }
 
-type Found = nothing | unknown | file | folder | link(List<u8>)
-
 // A link may pass through any folder on its way back into the storage. Nothing there is opened.
-fn look_up(path: Str, known_target: fn(Str) -> Text?) -> Found {
+pub fn look_up(path: Str) -> Found {
   examine(system.any_path(path)) catch e {
-    if e.reason is :denied and known_target(path) is some(known) { return :link(known.bytes) }
     if e.reason is :invalid | :denied { :unknown } else { fail e }
   }
 }
@@ -59,7 +58,7 @@ fn look_up(path: Str, known_target: fn(Str) -> Text?) -> Found {
 fn examine(path: Path) -> Found {
   found = file_details.metadata(path, follow: false) else return :nothing
   match found.kind {
-    :link => :link(file_details.link_target(path))
+    :link => :link(system.decode_file_name(file_details.link_target(path)))
     :folder => :folder
     else => :file
   }
