@@ -149,6 +149,16 @@ test "a survey says which file systems it left out, unless it's told to include 
   })
 }
 
+test "a snapshot's survey doesn't drop a link to the live storage in silence" with scenarios {
+  with_lab(() => {
+    main_host().run_function(() => io.rename("lab", "snapshot"))
+    if each(false, true) { write_file("lab/data/genome/all", "x") }
+    expect run_command("survey snapshot -s saved --date 2026-01-15").stderr
+      == "grantbill: left out 1 link with a full path, such as flies/genome. "
+        + "If this is a snapshot, redo it with --snapshot-of\n"
+  })
+}
+
 // A failed read rightly gives a third outcome, which is a survey with a gap. So disk errors are
 // tried on the two halves, in scan.tests and history.tests.
 test "after a kill or a power cut, a survey is saved whole or not at all" with scenarios {
