@@ -167,6 +167,31 @@ test "a grant has the dates that were last read, in whatever order the surveys w
   })
 }
 
+test "a snapshot is charged just as the storage itself would have been" (
+  projects: Projects,
+  changes: Changes,
+  locked: Folder?,
+) with scenarios {
+  set_time_limit(120s)
+  snapshot = each("snapshot", "lab/.snapshots/1")
+  scenarios.run(main.main, autostart: false, () => {
+    history = survey_through(projects, [Round { changes, days_later: 20, then_locked: locked }])
+    if locked is some(folder) { set_mode(folder, 0) }
+    options = "-s saved --date {date_of(history[history.size - 1].day)} --replace"
+    live = run_command("survey lab {options}")
+    expected = printed_daily()
+    main_host().run_function(() => {
+      io.rename("lab", "moving")
+      io.make_folders("lab/.snapshots")
+      io.rename("moving", system.any_path(snapshot))
+    })
+
+    older = run_command("survey {snapshot} {options} --snapshot-of lab")
+    expect (older.exit_code, older.stdout) == (live.exit_code, live.stdout)
+    expect printed_daily() == expected
+  })
+}
+
 test "a printed bill adds up to the cent, and follows from the daily figures" (
   projects: Projects,
   rounds: Rounds,

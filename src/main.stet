@@ -23,10 +23,11 @@ type Command =
   | daily(month: YearMonth, DailyOptions)                // print the bytes held on each day, as CSV
 
 data SurveyOptions {
-  surveys: cli.File,   // the folder that surveys are kept in
-  date: Date?,         // the day to save it under, if ROOT is an older snapshot
-  replace: Bool,       // replace that day's survey, if there is one
-  cross_mounts: Bool,  // include other file systems that are mounted below ROOT
+  surveys: cli.File,       // the folder that surveys are kept in
+  date: Date?,             // the day to save it under, if ROOT is an older snapshot
+  snapshot_of: cli.File?,  // the folder that ROOT is a snapshot of, which its links may name
+  replace: Bool,           // replace that day's survey, if there is one
+  cross_mounts: Bool,      // include other file systems that are mounted below ROOT
 }
 
 data BillOptions {
@@ -43,7 +44,9 @@ data DailyOptions {
 Command is cli.Cli
 
 SurveyOptions is cli.Cli {
-  surveys as "-s --surveys FOLDER", date as "--date YYYY-MM-DD"
+  surveys as "-s --surveys FOLDER",
+  date as "--date YYYY-MM-DD",
+  snapshot_of as "--snapshot-of FOLDER"
 }
 
 BillOptions is cli.Cli {
