@@ -21,7 +21,8 @@ next marker. Data that projects reach by symbolic or hard links is divided equal
     grantbill daily 2026-01 --surveys surveys > january.csv
 
 - **survey** measures the storage. Run it at least once a month, without `--date`, which is for
-  older snapshots. It stays on one file system unless you add `--cross-mounts`.
+  older snapshots. For those, also name the live storage with `--snapshot-of FOLDER`, or links with
+  full paths are left out. It stays on one file system unless you add `--cross-mounts`.
 - **bill** prints a summary, a statement for each grant, and the unclaimed space with the reason for
   each part. [Here is one](test/january.out).
 - **daily** prints the figures behind the bill. A row weighs `bytes / sharers`, and is unclaimed if

@@ -86,35 +86,36 @@ fn take_survey(root: Path, options: SurveyOptions) -> u8 {
   _lock = history.lock()
   dates = history.dates()
   if dates.has(date) and not options.replace { fail Refusal.already_surveyed }
-  found = scan_with_estimates(root, date, options.cross_mounts, history, dates)
+  found = scan_with_estimates(root, date, options, history, dates)
   history.save(found.survey)
-  report_scan(found)
+  report_scan(found, options)
 }
 
 fn scan_with_estimates(
   root: Path,
   date: Date,
-  crosses_mounts: Bool,
+  options: SurveyOptions,
   history: History,
   dates: [Date],
 ) -> Scan {
   claim if succeeds { result.survey.date == date }
 
-  found = scan.run(root, date, crosses_mounts, load_nearest(history, dates, date))
+  live = options.snapshot_of?.path()
+  found = scan.run(root, date, options.cross_mounts, load_nearest(history, dates, date), live)
   if not dates.has(date) or found.survey.gaps.is_empty() { return found }
 
   // The survey that's being replaced may have been of the wrong folder, or have missed a disk.
   next = load_nearest(history, dates.filter(other => other != date), date) else return found
   (filled, known) = (found.survey.gaps_known_to(found.survey), found.survey.gaps_known_to(next))
   knows_more = known.has_all(filled) and known.size > filled.size
-  if knows_more { scan.run(root, date, crosses_mounts, next) } else { found }
+  if knows_more { scan.run(root, date, options.cross_mounts, next, live) } else { found }
 }
 
 fn load_nearest(history: History, dates: [Date], date: Date) -> Survey? {
   history.load(try timeline.nearest_date(dates, date))
 }
 
-fn report_scan(found: Scan) -> u8 {
+fn report_scan(found: Scan, options: SurveyOptions) -> u8 {
   survey = found.survey
   projects = survey.markers.size.with_noun("project", "projects")
   size = survey.total_bytes().text().with_commas()
@@ -123,6 +124,13 @@ fn report_scan(found: Scan) -> u8 {
   var exit_code: u8 = 0
   for place in found.skipped_mounts {
     Log.line("grantbill: left out {place}, which is another file system")
+  }
+
+  if options.date is not none and options.snapshot_of is none and found.stray_links is [link, ..] {
+    count = found.stray_links.size.with_noun("link", "links")
+    Log.line(
+      "grantbill: left out {system.unquoted_line(count)} with a full path, such as {link}. If this is a snapshot, redo it with --snapshot-of"
+    )
   }
 
   for place, gap in survey.gaps {

@@ -17,14 +17,23 @@ const max_marker_bytes = 1 << 20  // Anyone may write a marker, so one mustn't e
 pub type Scan {
   pub readonly survey: Survey,
   pub readonly skipped_mounts: Set<Text> = Set(),
+  pub readonly stray_links: List<Text> = [],  // with full paths that lead to nothing in the storage
+  snapshot_of: Text? = none,
   only_device: Int?,
   folder_places: Map<FileId, Text> = Map(),
   aliases: Map<Text, Text> = Map(),           // folders that were met before, through a bind mount
   file_positions: Map<FileId, Size> = Map(),  // in `survey.linked_files`
 }
 
-// What can't be read is estimated from `other`. This only fails if `root` itself can't be opened.
-pub fn run(root: Path, date: Date, crosses_mounts: Bool, take other: Survey?) -> Scan {
+// What can't be read is estimated from `other`. This only fails if `root` itself can't be opened,
+// or `snapshot_of` can't be found.
+pub fn run(
+  root: Path,
+  date: Date,
+  crosses_mounts: Bool,
+  take other: Survey?,
+  snapshot_of: Path? = none,
+) -> Scan {
   claim if succeeds { result.survey.date == date }
 
   top: Path = "{root}/."  // This lets `root` be a link.
@@ -35,6 +44,7 @@ pub fn run(root: Path, date: Date, crosses_mounts: Bool, take other: Survey?) ->
       root: io.real_path(root),
       outside_links: other?.outside_links else Map(),
     },
+    snapshot_of: snapshot_of.map(folder => io.real_path(folder)),
     only_device: if crosses_mounts { none } else { device },
   }
 
@@ -117,19 +127,25 @@ fn read_marker(entry: WalkEntry) -> Marker? {
   }
 }
 
+// A snapshot's links are followed as if it were mounted in the place of the live storage.
+fn Scan.live_root(self) -> Str { @snapshot_of else @survey.root }
+
 fn Scan.add_link(edit self, place: Str, text: [u8], other: Survey?) {
-  folder = "{@survey.root}/{places.parent(place)}"
-  path =
-    symlinks.resolve(folder, system.decode_file_name(text), at => @look_up(at, other)) else return
-  if places.below(@survey.root, path) is some(target) { @survey.links[place] = target }
+  folder = "{@live_root()}/{places.parent(place)}"
+  end = symlinks.resolve(folder, system.decode_file_name(text), path => @look_up(path, other))
+  if end is some(path) and places.below(@live_root(), path) is some(target) {
+    @survey.links[place] = target
+  } else if text.starts_with("/") {
+    @stray_links.push(place)
+  }
 }
 
 // A locked folder is taken to have the links that it had before.
 fn Scan.look_up(edit self, path: Str, other: Survey?) -> Found {
-  place = places.below(@survey.root, path) else return @look_up_outside(path)
-  found = symlinks.look_up(path)
+  place = places.below(@live_root(), path) else return @look_up_outside(path)
+  found = symlinks.look_up("{@survey.root}/{place}")
   if found is :unknown and other?.links.get(place) is some(target) {
-    return :link("{@survey.root}/{target}")
+    return :link("{@live_root()}/{target}")
   }
 
   found

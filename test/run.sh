@@ -15,7 +15,7 @@ for project in mice flies; do
 done
 
 expect_even_split() {
-  expect_exit 0 "$PROGRAM" survey "$1" --surveys saved --date 2026-01-15 --replace
+  expect_exit 0 "$PROGRAM" survey "$@" --surveys saved --date 2026-01-15 --replace
   expect_exit 0 "$PROGRAM" bill 2026-01 1000000 --surveys saved
   expect_text out 'Grant NIH: 500,000.00'
   expect_text out 'Grant NSF: 500,000.00'
@@ -35,6 +35,13 @@ ln -s .. lab/mice/up
 ln -s / lab/mice/outside
 mkdir -p "lab/mice/$(printf 'a-deep-folder/%.0s' $(seq 400))"
 expect_even_split shortcut
+
+# Only a link with a full path, into the live storage, gives this project its part of the genome.
+mv lab snapshot
+mkdir lab
+rm -r snapshot/mice/genome snapshot/mice/hard
+expect_even_split snapshot --snapshot-of lab
+mv -T snapshot lab
 
 # Opening this marker would hang.
 mkfifo lab/data/.grant
