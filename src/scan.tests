@@ -195,6 +195,14 @@ test "a folder that's met twice is a link to where it was first met" {
   expect scan.survey.links == Map.of_pairs([("b/x", "a/mounted/part"), ("data/set", "a/mounted")])
 }
 
+test "a link through a bind mount of the whole storage ends at its dataset" {
+  var scan = Scan { survey: Survey { date: date("2026-01-01"), root: "/lab" }, only_device: 1 }
+  scan.survey.links["b/x"] = "b/lab/data/set"
+  for place in [".", "b/lab"] { _ = scan.meet_folder(place, FileId { device: 1, inode: 2 }) }
+  scan.link_aliases()
+  expect scan.survey.links["b/x"] == "data/set"
+}
+
 test "a removed entry leaves no gap, and one bad file doesn't narrow a branch's gap" {
   var scan = Scan { survey: Survey { date: date("2026-01-01"), root: "/lab" }, only_device: none }
   scan.add_gap("gone", :missing, is_whole_branch: true)
