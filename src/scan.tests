@@ -203,6 +203,24 @@ test "a link through a bind mount of the whole storage ends at its dataset" {
   expect scan.survey.links["b/x"] == "data/set"
 }
 
+type Name = c | d
+type Names = List<Name> where it.size <= 3
+
+fn place_with(names: [Name]) -> Text {
+  if names.is_empty() { "." } else { names.map(name => name.name).join("/") }
+}
+
+test "a place is spelled one way, whichever mount a link reaches it by" (
+  mounted: Names,
+  rest: Names,
+) {
+  var scan = Scan { survey: Survey { date: date("2026-01-01"), root: "/lab" }, only_device: 1 }
+  scan.aliases["mount"] = place_with(mounted)
+  scan.survey.links["x"] = "mount" + rest.map(name => "/{name.name}").join("")
+  scan.link_aliases()
+  expect scan.survey.links["x"] == place_with(mounted + rest)
+}
+
 test "a removed entry leaves no gap, and one bad file doesn't narrow a branch's gap" {
   var scan = Scan { survey: Survey { date: date("2026-01-01"), root: "/lab" }, only_device: none }
   scan.add_gap("gone", :missing, is_whole_branch: true)
