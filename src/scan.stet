@@ -180,7 +180,7 @@ fn Scan.meet_folder(edit self, place: Str, id: FileId) -> WalkAction {
 fn Scan.link_aliases(edit self) {
   for _, edit target in @survey.links {
     while places.nearest(target, at => @aliases.has(at)) is some(alias) {
-      target = @aliases[alias] + target[alias.size..]
+      target = (@aliases[alias] + target[alias.size..]).trim_prefix("./")
     }
   }
 
