@@ -291,3 +291,14 @@ test "the daily figures have a row for each share on each day" with scenarios {
     ]
   })
 }
+
+test "a folder's name can't send control codes to the terminal" with scenarios {
+  with_lab(() => {
+    write_file("lab/a\u{1b}[2J/.grant", "DOE 2026-01-01 2026-12-31")
+    _ = survey_on("2026-01-31")
+    for command in [bill_january, "daily 2026-01 -s saved"] {
+      printed = run_command(command).stdout
+      expect printed.contains("[2J") and not printed.contains("\u{1b}")
+    }
+  })
+}
