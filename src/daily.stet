@@ -1,6 +1,7 @@
 // The figures behind a bill, as CSV that an auditor can add up: a row for each share on each day.
 import csv
 import io
+import printf
 import ./timeline { Timeline }
 
 pub fn write(timeline: Timeline, add: fn([u8]) fails io.Error) {
@@ -13,8 +14,8 @@ pub fn write(timeline: Timeline, add: fn([u8]) fails io.Error) {
       writer.write_row([
         "{day}",
         share.payer.grant_name() else "",
-        share.project else "",
-        share.place,
+        printf.replace_control_chars(share.project else ""),
+        printf.replace_control_chars(share.place),
         "{held.bytes}",
         "{share.sharers}",
         share.basis.label,
