@@ -187,9 +187,21 @@ pub fn Timeline.usage_on(self, day: Date) -> List<Usage> {
   }
 
   source = @source_of(day)
-  markers = @markers_on(day)
-  source.holdings[day].flat_map(holding => {
-    usage.shares(holding, source.date, markers, day)
+  usage_of(source.holdings[day], source.date, @markers_on(day), day)
+}
+
+fn usage_of(all: [Holding], surveyed: Date, markers: Map<Text, Marker>, day: Date) -> List<Usage> {
+  claim every held in result { is_within_dates(held.share, markers, day) }
+
+  all.flat_map(holding => {
+    usage.shares(holding, surveyed, markers, day)
       .map(share => Usage { share, bytes: holding.bytes })
   })
+}
+
+spec fn is_within_dates(share: Share, markers: Map<Text, Marker>, day: Date) -> Bool {
+  :grant(grant) = share.payer else return true
+  share.project is some(project)
+    and markers.get(project) is some(marker)
+    and any term in marker.terms { term.grant == grant and term.first <= day <= term.last }
 }
