@@ -175,6 +175,8 @@ fn Timeline.markers_on(self, day: Date) -> read Map<Text, Marker> {
 }
 
 pub fn Timeline.usage_on(self, day: Date) -> List<Usage> {
+  require day.year_month() == @month
+
   // No grant pays for a day outside its dates, as the newest survey that names it has them.
   claim every held in result {
     if held.share.payer is :grant(grant) {
