@@ -278,6 +278,23 @@ test "an estimate is the same whatever inode numbers another file system uses" (
   expect Survey { ..survey_lab(before, crosses_mounts: true), gaps: Map() } == before
 }
 
+fn survey_during(change: fn()) -> Survey {
+  var scan = Scan {
+    survey: Survey { date: date("2026-01-01"), root: "/here/lab" },
+    only_device: none,
+  }
+
+  scan.walk("lab", (edit state, entry, place) => state.explore(entry, place, none))
+  change()
+  scan.walk("lab", (edit state, entry, place) => state.measure(entry, place, Set()))
+  scan.survey
+}
+
+test "a project that's renamed during a survey keeps its data" {
+  survey = survey_during(() => io.rename("lab/a", "lab/b"))
+  expect survey.folders.has("b") and survey.markers.has("b")
+}
+
 test "whatever a failing disk hides is in a gap" {
   file_details.make_symlink("../data/set", "lab/a/x")
   whole = survey_lab()
