@@ -1,5 +1,6 @@
 import system { FakeDisk }
 import ./helpers { date }
+import ./labs { Change, Lab, Project }
 
 fn lab_disk() -> FakeDisk {
   var disk = FakeDisk.new()
@@ -293,6 +294,15 @@ fn survey_during(change: fn()) -> Survey {
 test "a project that's renamed during a survey keeps its data" {
   survey = survey_during(() => io.rename("lab/a", "lab/b"))
   expect survey.folders.has("b") and survey.markers.has("b")
+}
+
+test "whatever changes during a survey, it has the marker of each project that it measures" (
+  projects: List<Project>,
+  changes: List<Change>,
+) {
+  var lab = Lab(projects)
+  survey = survey_during(() => for change in changes { lab.change(change) })
+  expect lab.markers.all((folder, _) => survey.markers.has(folder.trim_prefix("/here/lab/")))
 }
 
 test "whatever a failing disk hides is in a gap" {
