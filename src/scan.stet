@@ -105,16 +105,21 @@ fn Scan.add_gap(edit self, folder: Str, reason: FsError, is_whole_branch: Bool) 
 
 fn Scan.explore(edit self, entry: WalkEntry, place: Str, other: Survey?) -> WalkAction {
   :found(kind) = entry.event else return :enter
-  if entry.name == markers.file_name.bytes and read_marker(entry) is some(marker) {
-    project = places.parent(place)
-    if marker.was_read() { @survey.read_on[project] = @survey.date }
-    @survey.markers[project] = marker
-  }
-
+  @add_marker(entry, place)
   if kind is :link { @add_link(place, file_trees.link_target_of(entry), other) }
   if kind is not :folder { return :skip }
   found = file_trees.metadata_of(entry) else return :skip
   @meet_folder(place, FileId { device: found.device, inode: found.inode })
+}
+
+// Both walks call this, since a project may be made or renamed between them.
+fn Scan.add_marker(edit self, entry: WalkEntry, place: Str) {
+  if entry.name != markers.file_name.bytes { return }
+  project = places.parent(place)
+  if @survey.markers.has(project) { return }
+  marker = read_marker(entry) else return
+  if marker.was_read() { @survey.read_on[project] = @survey.date }
+  @survey.markers[project] = marker
 }
 
 fn read_marker(entry: WalkEntry) -> Marker? {
@@ -191,6 +196,7 @@ fn Scan.link_aliases(edit self) {
 fn Scan.measure(edit self, entry: WalkEntry, place: Str, link_targets: Set<Text>) -> WalkAction {
   if @skipped_mounts.has(place) or @aliases.has(place) { return :skip }
   if entry.event is not :found(:file) { return :enter }
+  @add_marker(entry, place)
   found = file_trees.metadata_of(entry) else return :skip
   bytes = size_of(found.blocks) else fail file_trees.error_at(entry, :too_large)
   if found.links > 1 or link_targets.has(place) {
