@@ -15,7 +15,18 @@ SPEC.md doesn't settle these. Each has the answer that the program gives today.
   copied are brought up to date. Its sizes, links and list of projects stay, even an unknown size,
   and pass on to the next survey while the folder is locked.
 - **Does a correction follow a project that's moved?** No. A project is known by its path, so the
-  surveys from before the move keep the dates that were last read there.
+  surveys from before the move keep the dates that were last read there, and despite rule 2 the
+  grant pays by those. To mend that, survey once with the corrected marker at the old path too.
+  Giving each grant one set of dates for the whole lab would settle it, but branches then couldn't
+  differ.
+- **Should a locked folder keep its estimate when it's renamed?** It doesn't. Its size is unknown
+  from then on, and its projects pay nothing, until it's read again.
+- **Should a grant pay up to its last day if its marker is deleted?** It only pays until midway
+  between the last survey with the marker and the first without. The rest goes to an outer marker,
+  or is unclaimed. If just its line is deleted, it pays until the first survey without that line.
+- **Does a dataset's own marker go along with a hard-linked copy?** Yes, the copy is another
+  project. So `cp -al` by the dataset's one other user takes its grant from 1/2 of the cost to 2/3.
+  Such a marker could count as a link instead, as could one that's first met through a bind mount.
 - **Should an estimate leave out a file that was moved away before its folder was locked?** It does,
   if the file has the same inode and size on the same file system. Otherwise it's taken for a new
   file, and so is both measured and estimated until the folder is read again. So is any moved file,
@@ -43,12 +54,10 @@ SPEC.md doesn't settle these. Each has the answer that the program gives today.
 - A grant's name is one word, and its case matters. Its dates are those in each branch's marker.
 - A marker is faulty if it has a bad line, can't be read, isn't a regular file or is over 1 MiB. Its
   branch is then unclaimed.
-- A marker that's copied or hard-linked along with a dataset makes the copy a project.
 - For a grant's dates, the newest survey that names it in that marker wins. So to renew a grant,
   move its last day or add a line, and don't move its first day.
 - A grant whose line is removed keeps its old dates until the first survey without it, except for
   days that a newer line takes.
-- Once a marker is removed, its branch is no project on the days that go by a survey without it.
 - A new marker applies to an earlier survey on the days that it has a grant for. If it has one for
   that survey's own date, it applies on all the days that go by that survey.
 
@@ -65,8 +74,11 @@ SPEC.md doesn't settle these. Each has the answer that the program gives today.
   for the same unreadable folders and more. The storage is then surveyed twice.
 - Surveys in one folder are taken to be of the same storage, even if their roots differ, as those of
   snapshots do. A bill lists the root of each.
+- A survey finds the markers and links first, and the sizes afterward. If a folder is renamed in
+  between, its markers still count, but links to it are lost for that survey.
 - A new folder of surveys is private to its user. Surveys into one folder take turns.
-- A damaged survey stops any command that needs it, until it's restored or removed.
+- A damaged survey stops any command that needs it, until it's restored or removed. A bill needs all
+  those from its month on, and earlier ones back to where their copied markers were read.
 
 **Money**
 - An amount has at most two decimal places and no currency, and can't be negative.
