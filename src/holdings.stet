@@ -70,7 +70,7 @@ pub fn of(survey: Survey) -> List<Holding> {
   spec var done = 0
   var groups = Map<Group, Holding>()
   for folder, bytes in survey.folders {
-    invariant done == folders.size - _rest.size()
+    invariant done == folders.size - _rest.size()  // A loop over a Map has no position of its own.
     invariant groups.values().sum(holding => holding.bytes) == survey.folders.values()[..done].sum()
     invariant every kind: Kind {
       kind.bytes_held(groups.values()) == kind.bytes_in_folders(survey, folders[..done])
