@@ -3,34 +3,14 @@
 ## Open questions
 SPEC.md doesn't settle these. Each has the answer that the program gives today.
 
-- **Who pays a project's part of a dataset once its grant has ended?** Nobody: that part is
-  unclaimed. One grant's charge doesn't rise because another ran out.
-- **Does an outer marker pay for days that an inner one leaves open?** No, they're unclaimed.
-- **May two grants pay for one branch on one day?** No. Such a marker is faulty.
-- **What is an estimated day?** Any day without a survey of its own. With one survey a month, that
-  is nearly every day.
-- **How large is a folder that no survey could read?** It's listed as estimated, with an unknown
-  size, and weighs nothing. So its cost is spread over all the space that is known.
-- **Should adding an older snapshot redo a later survey's estimates?** Only the markers that it
-  copied are brought up to date. Its sizes, links and list of projects stay, even an unknown size,
-  and pass on to the next survey while the folder is locked.
 - **Does a correction follow a project that's moved?** No. A project is known by its path, so the
   surveys from before the move keep the dates that were last read there, and despite rule 2 the
   grant pays by those. To mend that, survey once with the corrected marker at the old path too.
   Giving each grant one set of dates for the whole lab would settle it, but branches then couldn't
   differ.
-- **Should a locked folder keep its estimate when it's renamed?** It doesn't. Its size is unknown
-  from then on, and its projects pay nothing, until it's read again.
 - **Should a grant pay up to its last day if its marker is deleted?** It only pays until midway
   between the last survey with the marker and the first without. The rest goes to an outer marker,
   or is unclaimed. If just its line is deleted, it pays until the first survey without that line.
-- **Does a dataset's own marker go along with a hard-linked copy?** Yes, the copy is another
-  project. So `cp -al` by the dataset's one other user takes its grant from 1/2 of the cost to 2/3.
-  Such a marker could count as a link instead, as could one that's first met through a bind mount.
-- **Should an estimate leave out a file that was moved away before its folder was locked?** It does,
-  if the file has the same inode and size on the same file system. Otherwise it's taken for a new
-  file, and so is both measured and estimated until the folder is read again. So is any moved file,
-  if the folder was last read by a version that saved no sizes of single files.
 
 ## Rules that must always hold
 1. The charges and the unclaimed share add up to the bill, to the cent.
@@ -48,12 +28,20 @@ SPEC.md doesn't settle these. Each has the answer that the program gives today.
 - A symbolic link to nothing, out of the storage, or to a folder above itself is ignored.
 - Links inside linked data are followed too. A link to a folder stops at any project inside it.
 - Shares are by project, so a grant with two projects on one dataset pays two shares.
+- A project's part of a dataset is unclaimed on days that its marker has no grant for. One grant's
+  charge doesn't rise because another ran out.
+- A folder that no survey could read is listed as estimated, with an unknown size, and weighs
+  nothing. A bill's heading counts each path once that's unreadable, with no bytes measured or
+  estimated, in any survey that a day of the month goes by. At zero, that line is left out.
 - If nothing at all is stored, the whole bill is unclaimed.
 
 **Markers**
 - A grant's name is one word, and its case matters. Its dates are those in each branch's marker.
-- A marker is faulty if it has a bad line, can't be read, isn't a regular file or is over 1 MiB. Its
-  branch is then unclaimed.
+- A marker is faulty if it has a bad line, gives one day to two grants, can't be read, isn't a
+  regular file or is over 1 MiB. Its branch is then unclaimed.
+- Days that an inner marker leaves open are unclaimed. An outer marker doesn't pay for them.
+- Folders whose markers are hard links to one file are each a project. `survey` names them all, and
+  exits with 3.
 - For a grant's dates, the newest survey that names it in that marker wins. So to renew a grant,
   move its last day or add a line, and don't move its first day.
 - A grant whose line is removed keeps its old dates until the first survey without it, except for
@@ -63,11 +51,19 @@ SPEC.md doesn't settle these. Each has the answer that the program gives today.
 
 **Surveys**
 - A survey is dated by the local day on which it starts. A future date is refused.
+- Any day without a survey of its own is estimated.
 - A day that's midway between two surveys goes by the earlier. Any month can be billed, however far
   it is from a survey, and even if it isn't over.
 - An unreadable folder gets the sizes, markers and links that the nearest saved survey has for it.
   A file with one name in such a folder is estimated. Readable data that it links to isn't.
   A project whose folder is found elsewhere, still naming one of its grants, is left out.
+- An estimate leaves out a file that's found elsewhere with the same inode and size, on the same
+  file system. Any other moved file is both measured and estimated until the folder is read again.
+  So is every moved file, if the folder was last read by a version that saved no sizes of files.
+- A locked folder that's renamed loses its estimate. Its size is unknown, and its projects pay
+  nothing, until it's read again.
+- Adding a survey only brings up to date the markers that a later one copied. That one's sizes,
+  links and list of projects stay, even an unknown size, and pass on while the folder is locked.
 - A link through a locked folder is followed through the links that the folder had, even outside the
   storage. If none was ever seen there, the rest of its path is taken as it's written.
 - With `--replace`, the nearest survey is the one being replaced, unless the next nearest has data
