@@ -16,7 +16,7 @@ fn estimate(day: Str, from: Survey) -> Survey {
 fn last_grant(surveys: [Survey]) -> Text? {
   dates = surveys.map(survey => survey.date)
   last = dates[dates.size - 1]
-  by_survey = markers_by_survey(dates, last, day => {
+  by_survey = markers_by_survey(dates, each(dates[0], last), day => {
     surveys.first_where(survey => survey.date == day) else panic("that date was listed")
   })
 
@@ -38,7 +38,9 @@ test "a copy doesn't give way to an older reading, though its own survey is gone
 }
 
 test "a copy from a later survey hides no reading" {
-  expect last_grant([estimate("01", reading("03", "C")), reading("02", "B")]) == "B"
+  (early, between) = (estimate("01", reading(each("03", "09"), "C")), reading("02", "B"))
+  expect last_grant([early, between]) == "B"
+  expect last_grant([early, between, estimate("03", between)]) == "B"
 }
 
 test "in a survey that doesn't date its markers, only those in locked folders are copies" {

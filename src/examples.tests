@@ -1,0 +1,37 @@
+// The owner's examples. mice (1 MB) and flies (NSF, 1 MB) both link to data/genome (8 MB).
+import ./bills { Bill }
+import ./helpers { date, january, survey_of }
+import ./statements
+import ./surveys { Gap, Survey }
+
+fn nih_until(last: Str) -> Text { "NIH 2025-07-01 2026-{last}" }
+
+fn lab_on(day: Str, marker: Str, mice: Str = "mice") -> Survey {
+  flies_marker = "NSF 2025-07-01 2026-12-31"
+  var survey = survey_of(day, [("flies", flies_marker, 1_000_000), (mice, marker, 1_000_000)])
+  survey.folders["data/genome"] = 8_000_000
+  survey.devices["."] = 1
+  for (project, inode) in [("flies", 20), (mice, 10)] {
+    survey.links["{project}/genome"] = "data/genome"
+    survey.read_on[project] = survey.date
+    survey.project_inodes[project] = inode
+  }
+
+  survey
+}
+
+// Returns the title of each statement in a bill for 3,100.00.
+fn charges(surveys: [Survey]) -> Text {
+  days = january(surveys)
+  parts = statements.whole_bill(Bill(3100.00, days), days)
+  parts.split_text("\n\n").list()[3..].map(part => part.lines()[0]).join("; ")
+}
+
+test "a marker that's copied from a later survey doesn't hide one that was read in between" {
+  last = lab_on("2026-01-31", "DOE 2026-01-26 2026-12-31")
+  var first = Survey { ..last, date: date("2025-12-31") }
+  first.read_on["flies"] = first.date
+  first.gaps["mice"] = Gap { is_whole_branch: true, reason: "access is denied" }
+  expect charges([first, lab_on("2026-01-10", nih_until("01-25")), last])
+    == "Grant DOE: 300.00; Grant NIH: 1,250.00; Grant NSF: 1,550.00; Unclaimed: 0.00"
+}
