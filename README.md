@@ -40,8 +40,19 @@ To correct a bill, mend the marker and survey again, with `--replace` if you alr
 Since later surveys can change a bill, `--as-of DATE` leaves them out.
 
 The exit code is 1 for a failure and 2 for a wrong command line. It's 3 if a survey was saved, but
-found an unreadable folder or a faulty marker. A survey that's saved but can't print its summary
-exits with 101. [NOTES.md](NOTES.md) has the finer rules.
+found an unreadable folder, a faulty marker or hard links to one marker. A survey that's saved but
+can't print its summary exits with 101. [NOTES.md](NOTES.md) has the finer rules.
+
+## Limits
+- **`cp -al` copies a dataset's marker too,** so the dataset's grant pays for the copy, and whoever
+  made it doesn't. `survey` names those markers, but can't tell which is the original. Delete the
+  copy's marker, and survey again with `--replace`.
+- **A renamed locked folder loses its estimate.** Its size is unknown, and its projects pay nothing.
+  Survey again with `--replace`, as a user who can read it, or after giving it its old name back.
+- **An added survey doesn't redo another's estimated sizes.** Add snapshots oldest first, or redo
+  the other survey from a snapshot of its day, with `--date` and `--replace`.
+- **A file that's moved and resized before its folder is locked counts twice,** until that folder
+  is read again. Survey before you lock it, or as a user who can read it.
 
 ## What's proved, and what's only tested
 The proofs are about calls that return, and don't rule out a crash. Those about bytes, shares and

@@ -145,6 +145,15 @@ fn report_scan(found: Scan, options: SurveyOptions) -> u8 {
     exit_code = exit_needs_attention
   }
 
+  // One line for all the names could be too long for the log.
+  for names in survey.shared_markers() {
+    for name in names[1..] {
+      Log.line("grantbill: {names[0]} and {name} are hard links to one marker")
+    }
+
+    exit_code = exit_needs_attention
+  }
+
   exit_code
 }
 

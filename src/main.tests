@@ -64,6 +64,37 @@ test "a survey is saved despite gaps and faulty markers, and says so" with scena
   })
 }
 
+fn hard_link(from: Path, at: Path) {
+  main_host().run_function(() => file_details.make_hard_link(from, at))
+}
+
+test "a survey is saved, and names every folder that shares a marker" with scenarios {
+  with_lab(() => {
+    hard_link("lab/mice/.grant", "lab/.grant")
+    hard_link("lab/mice/.grant", "lab/old/.grant")
+    hard_link("lab/flies/.grant", "lab/data/genome/.grant")
+    expect survey_on("2026-01-15") == CommandResult {
+      exit_code: 3,
+      stdout: "Saved the survey for 2026-01-15: 5,120 bytes, 5 projects.\n",
+      stderr: "grantbill: .grant and mice/.grant are hard links to one marker\n"
+        + "grantbill: .grant and old/.grant are hard links to one marker\n"
+        + "grantbill: data/genome/.grant and flies/.grant are hard links to one marker\n",
+    }
+
+    expect read_file("saved/2026-01-15.json") is not none
+  })
+}
+
+test "a marker's other names don't matter, unless they're markers in the storage" with scenarios {
+  with_lab(() => {
+    hard_link("lab/mice/.grant", "lab/old/mice.grant")
+    hard_link("lab/mice/.grant", ".grant")
+    link("lab/old/terms", "../flies/.grant")
+    expect survey_on("2026-01-15")
+      == CommandResult { stdout: "Saved the survey for 2026-01-15: 5,120 bytes, 2 projects.\n" }
+  })
+}
+
 test "a locked folder is estimated from the nearest survey, before or after" with scenarios {
   (day, bytes) = each(("02", "5,632"), ("09", "6,144"), ("15", "6,144"), ("16", "6,656"))
   with_lab(() => {

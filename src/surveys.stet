@@ -80,6 +80,14 @@ pub fn Survey.add_file(edit self, folder: Str, inode: Int, bytes: ByteCount) {
   @sizes.get_or_insert(folder, []).push(bytes)
 }
 
+// Returns the names of each file that's the marker of several folders.
+pub fn Survey.shared_markers(self) -> List<List<Text>> {
+  @linked_files.filter_map(file => {
+    names = file.names.filter(name => name.split('/').last() == markers.file_name)
+    if names.size > 1 { names.sorted() } else { none }
+  })
+}
+
 // A survey that lists no devices is all on one.
 pub fn Survey.device_of(self, folder: Str) -> Int {
   places.nearest(folder, at => @devices.has(at)).map(start => @devices[start]) else 0

@@ -43,6 +43,12 @@ rm -r snapshot/mice/genome snapshot/mice/hard
 expect_even_split snapshot --snapshot-of lab
 mv -T snapshot lab
 
+cp -al lab/flies lab/mice/copy
+expect_exit 3 "$PROGRAM" survey lab --surveys saved --date 2026-01-15 --replace
+expect_text err 'flies/.grant and mice/copy/.grant are hard links to one marker'
+rm lab/mice/copy/.grant
+expect_exit 0 "$PROGRAM" survey lab --surveys saved --date 2026-01-15 --replace
+
 # Opening this marker would hang.
 mkfifo lab/data/.grant
 expect_exit 3 "$PROGRAM" survey lab --surveys saved
