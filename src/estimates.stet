@@ -27,6 +27,27 @@ pub fn Survey.gaps_known_to(self, other: Survey) -> Set<Text> {
   Set.of(folders.filter_map(folder => copy try @gap_over(folder)))
 }
 
+// Returns the gaps in which no bytes were measured or estimated.
+pub fn Survey.gaps_of_unknown_size(self) -> List<Text> {
+  var unknown = @gaps
+  for folder, bytes in @folders {
+    if bytes > 0 { remove_gaps_over(edit unknown, folder) }
+  }
+
+  for file in @linked_files {
+    if file.bytes == 0 { continue }
+    for name in file.names { remove_gaps_over(edit unknown, places.parent(name)) }
+  }
+
+  unknown.keys()
+}
+
+fn remove_gaps_over(edit gaps: Map<Text, Gap>, folder: Str) {
+  while not gaps.is_empty() and nearest_gap(gaps, folder) is some(place) {
+    _ = gaps.swap_remove(copy place)
+  }
+}
+
 // Returns the projects that `other` has in a gap, and whose folders were found elsewhere. An inode
 // can be used again, so the two markers have to name a grant in common.
 pub fn Survey.projects_moved_since(self, other: Survey) -> Set<Text> {

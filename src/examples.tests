@@ -4,6 +4,8 @@ import ./helpers { date, january, survey_of }
 import ./statements
 import ./surveys { Gap, Survey }
 
+const locked = Gap { is_whole_branch: true, reason: "access is denied" }
+
 fn nih_until(last: Str) -> Text { "NIH 2025-07-01 2026-{last}" }
 
 fn lab_on(day: Str, marker: Str, mice: Str = "mice") -> Survey {
@@ -31,7 +33,30 @@ test "a marker that's copied from a later survey doesn't hide one that was read 
   last = lab_on("2026-01-31", "DOE 2026-01-26 2026-12-31")
   var first = Survey { ..last, date: date("2025-12-31") }
   first.read_on["flies"] = first.date
-  first.gaps["mice"] = Gap { is_whole_branch: true, reason: "access is denied" }
+  first.gaps["mice"] = locked
   expect charges([first, lab_on("2026-01-10", nih_until("01-25")), last])
     == "Grant DOE: 300.00; Grant NIH: 1,250.00; Grant NSF: 1,550.00; Unclaimed: 0.00"
+}
+
+test "a grant's own statement says that it bears space of unknown size" {
+  var after = lab_on("2026-01-31", "")
+  after.forget(Set.of(["mice"]))
+  after.gaps["mice-old"] = locked
+  days = january([lab_on("2025-12-31", nih_until("12-31")), after])
+  lines = statements.one_grant(Bill(2940.00, days), days, "NSF").lines()
+  expect lines.has("Grant NSF: 2,190.00")
+  expect lines.first_items(4) == [
+    "Storage bill for 2026-01: 2,940.00 for 294.000 MB-days",
+    "Days measured: 1. Days estimated from the nearest survey: 30.",
+    "Unreadable folders of unknown size: 1. Their cost is spread over the known space.",
+    "",
+  ]
+}
+
+test "a locked folder that has an estimate adds nothing to the heading" {
+  var after = lab_on("2026-01-31", nih_until("12-31"))
+  after.gaps["data"] = locked
+  days = january([lab_on("2025-12-31", nih_until("12-31")), after])
+  lines = statements.one_grant(Bill(3100.00, days), days, "NSF").lines()
+  expect lines.has("Grant NSF: 1,550.00") and lines[2] == ""
 }

@@ -103,6 +103,21 @@ fn Seen.basis(self, file: labs.File, day: Int) -> Str {
   if day == @day { "measured" } else { "estimated: no survey" }
 }
 
+// The lines that a bill's heading has after its first two.
+fn expected_warnings(history: [Seen]) -> List<Text> {
+  var unknown = Set<Folder>()
+  for day in 1..=31 {
+    seen = history.min_by(other => (other.day - day).abs()) else panic("there is a survey")
+    folder = seen.locked else continue
+    if not seen.lab.files.any(file => file.blocks > 0 and file.has_name_in(folder)) {
+      _ = unknown.add(folder)
+    }
+  }
+
+  if unknown.is_empty() { return [] }
+  ["Unreadable folders of unknown size: {unknown.size}. Their cost is spread over the known space."]
+}
+
 fn printed_daily() -> List<DailyRow> {
   audit.read_daily(run_command("daily 2026-01 -s saved").stdout)
 }
@@ -199,7 +214,7 @@ test "a printed bill adds up to the cent, and follows from the daily figures" (
 ) with scenarios {
   set_time_limit(120s)
   scenarios.run(main.main, autostart: false, () => {
-    _ = survey_through(projects, rounds)
+    history = survey_through(projects, rounds)
     rows = printed_daily()
     for amount in [Int(cents), 123_456_789] {
       command = "bill 2026-01 {amount / 100}.{(amount % 100).zero_pad(2)} -s saved"
@@ -207,6 +222,7 @@ test "a printed bill adds up to the cent, and follows from the daily figures" (
       audit.check_bill(bill, amount, rows)
 
       parts = bill.split_text("\n\n").list()
+      expect parts[0].lines()[2..].map(line => copy line) == expected_warnings(history)
       for statement in parts[3..parts.size - 1] {
         (title, _) = statement.cut(':')
         expect run_command("{command} --grant {title.trim_prefix("Grant ")}").stdout

@@ -37,8 +37,15 @@ fn heading(bill: Bill, timeline: Timeline, unit: Unit) -> Text {
   }
 
   "Storage bill for {timeline.month}: {cash(bill.amount)} for {unit.format(held)} {unit.label}-days\n"
-    + "Days measured: {measured}. Days estimated from the nearest survey: {days.size - measured}.\n\n"
+    + "Days measured: {measured}. Days estimated from the nearest survey: {days.size - measured}.\n"
+    + "{unknown_space_line(timeline)}\n"
     + unicode.format_table(rows, [:left, :left, :left, :right])
+}
+
+fn unknown_space_line(timeline: Timeline) -> Text {
+  unknown = Set.of(timeline.days().flat_map(day => timeline.source_of(day).gaps_of_unknown_size))
+  if unknown.is_empty() { return "" }
+  "Unreadable folders of unknown size: {unknown.size}. Their cost is spread over the known space.\n"
 }
 
 fn summary(bill: Bill) -> Text {

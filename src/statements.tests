@@ -1,4 +1,5 @@
 import ./helpers { january, survey_of }
+import ./surveys { Gap, LinkedFile, Survey }
 
 fn squeezed_lines(text: Str) -> List<Text> {
   text.lines().map(line => line.words().list().join(" "))
@@ -45,4 +46,42 @@ test "the summary adds up to the bill even if nothing is stored" {
   expect lines.has("Grant A 0.00 0.00 0.00 0.00")
   expect lines.has("Unclaimed 0.00 0.00 0.00 5.00")
   expect lines.has("Total 0.00 0.00 0.00 5.00")
+}
+
+fn survey_with_gaps(day: Str, places: [Str]) -> Survey {
+  var survey = survey_of(day, [])
+  for place in places {
+    survey.gaps[place] = Gap { is_whole_branch: true, reason: "" }
+  }
+
+  survey
+}
+
+fn unknown_count(surveys: [Survey]) -> Int? {
+  days = january(surveys)
+  line = whole_bill(Bill(1.00, days), days).lines()[2]
+  (count, _) = (try line.strip_prefix("Unreadable folders of unknown size: ")).cut('.')
+  count.to_int()
+}
+
+test "a folder of unknown size counts once, if it's in a survey that a day goes by" {
+  var last = survey_with_gaps("2026-01-30", ["a", "b", "c"])
+  last.folders["a"] = 1
+  expect unknown_count([
+    survey_with_gaps("2025-11-01", ["too-early"]),
+    survey_with_gaps("2026-01-02", ["a", "b"]),
+    last,
+    survey_with_gaps("2026-03-01", ["too-late"]),
+  ]) == 3
+}
+
+test "a folder's size is known if any of what it hides has bytes" {
+  bytes = each(0, 1)
+  var survey = survey_with_gaps("2026-01-15", ["outer", "outer/inner", "a", "b"])
+  survey.folders["outer/inner/deep"] = bytes
+  survey.linked_files = [LinkedFile { inode: 1, names: ["a/f", "b/f"], bytes }]
+  expect unknown_count([survey]) == if bytes == 0 { 4 } else { none }
+
+  survey.gaps["outer"].is_whole_branch = false
+  expect unknown_count([survey]) == if bytes == 0 { 4 } else { 1 }
 }

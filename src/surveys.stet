@@ -69,7 +69,11 @@ pub spec fn Survey.is_in_gap(self, folder: Str) -> Bool {
 pub fn Survey.gap_over(self, folder: Str) -> Str? {
   claim (result is not none) == @is_in_gap(folder)
 
-  places.nearest(folder, at => @gaps.get(at) is some(gap) and (gap.is_whole_branch or at == folder))
+  nearest_gap(@gaps, folder)
+}
+
+fn nearest_gap(gaps: Map<Text, Gap>, folder: Str) -> Str? {
+  places.nearest(folder, at => gaps.get(at) is some(gap) and (gap.is_whole_branch or at == folder))
 }
 
 pub fn Survey.hides_file(self, name: Str) -> Bool { @gap_over(places.parent(name)) is not none }

@@ -13,6 +13,7 @@ pub data Snapshot {
   date: Date,
   root: Text,
   total_bytes: i128,
+  gaps_of_unknown_size: List<Text>,
   holdings: Map<Date, Frozen<List<Holding>>>,  // for each day that goes by this survey
   markers: Map<Text, Marker>,
 }
@@ -102,6 +103,7 @@ pub fn Timeline.new<E>(
       date: survey.date,
       root: survey.root,
       total_bytes: survey.total_bytes(),
+      gaps_of_unknown_size: survey.gaps_of_unknown_size(),
       holdings: holdings_by_day(survey, markers, days),
       markers,
     })
