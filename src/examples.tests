@@ -60,3 +60,16 @@ test "a locked folder that has an estimate adds nothing to the heading" {
   lines = statements.one_grant(Bill(3100.00, days), days, "NSF").lines()
   expect lines.has("Grant NSF: 1,550.00") and lines[2] == ""
 }
+
+fn Survey.remove_marker(edit self, project: Str) {
+  _ = @markers.swap_remove(project)
+  _ = @read_on.swap_remove(project)
+  _ = @project_inodes.swap_remove(project)
+}
+
+test "a finished grant pays to its last day, though its marker is then deleted" {
+  var after = lab_on("2026-01-31", "")
+  after.remove_marker("mice")
+  expect charges([lab_on("2025-12-31", nih_until("01-25")), after])
+    == "Grant NIH: 1,250.00; Grant NSF: 1,790.00; Unclaimed: 60.00"
+}
