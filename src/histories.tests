@@ -63,11 +63,13 @@ fn grant_for(project: Str, day: Int, surveys: [Seen]) -> Text {
   ""
 }
 
-// Returns the lab as the first of these surveys saw it, with the projects that the others backdate.
-fn with_backdated_projects(surveys: [Seen], day: Int) -> Lab {
-  var lab = surveys[0].lab
-  for project in surveys.flat_map(seen => seen.lab.markers.keys()) {
-    if [surveys[0].day, day].any(paid => grant_for(project, paid, surveys) != "") {
+// Returns the lab as survey `at` saw it, with the projects that later surveys backdate, and those
+// whose markers were deleted after survey `since` but still cover the day.
+fn with_unmarked_projects(history: [Seen], since: Int, at: Int, day: Int) -> Lab {
+  var lab = history[at].lab
+  for project in history.flat_map(seen => seen.lab.markers.keys()) {
+    if grant_for(project, history[at].day, history[at..]) != ""
+        or grant_for(project, day, history[since..]) != "" {
       lab.markers[project] = []
     }
   }
@@ -82,7 +84,7 @@ fn expected_weights(history: [Seen]) -> Map<Text, Int> {
     at = history.find_min_by(other => (other.day - day).abs()) else panic("there is a survey")
     since = history.find_last_where(other => other.day <= day) else 0
     seen = history[at]
-    lab = with_backdated_projects(history[at..], day)
+    lab = with_unmarked_projects(history, since, at, day)
     for file in lab.files.filter(file => file.blocks > 0) {
       var users = lab.users_of(file.names)
       if users.is_empty() { users.push("") }

@@ -72,6 +72,23 @@ test "a grant pays for the same days and data, however late its marker was writt
   expect paid_by(project, [unmarked, second]) == paid_by(project, [first, second])
 }
 
+test "a grant pays for the same days and data, whether its marker or its line is deleted" (
+  others: List<Project>,
+  finished: Project,
+  steps: List<Step>,
+  second_day: SurveyDay,
+) {
+  var lab = Lab(others + [finished])
+  first = survey_on("2025-12-10")
+  for step in steps { lab.apply(step) }
+  project = finished.folder.path.trim_prefix("/here/lab/")
+  var emptied = survey_on("{date_of(second_day)}")
+  emptied.markers[project].terms.clear()
+  var unmarked = copy emptied
+  _ = unmarked.markers.swap_remove(project)
+  expect paid_by(project, [first, unmarked]) == paid_by(project, [first, emptied])
+}
+
 // What a project's grants pay for on each day, in sixtieths of a byte.
 fn paid_by(project: Str, surveys: [Survey]) -> List<i128> {
   timeline = january(surveys)
