@@ -8,9 +8,6 @@ SPEC.md doesn't settle these. Each has the answer that the program gives today.
   grant pays by those. To mend that, survey once with the corrected marker at the old path too.
   Giving each grant one set of dates for the whole lab would settle it, but branches then couldn't
   differ.
-- **Should a grant pay up to its last day if its marker is deleted?** It only pays until midway
-  between the last survey with the marker and the first without. The rest goes to an outer marker,
-  or is unclaimed. If just its line is deleted, it pays until the first survey without that line.
 
 ## Rules that must always hold
 1. The charges and the unclaimed share add up to the bill, to the cent.
@@ -46,6 +43,8 @@ SPEC.md doesn't settle these. Each has the answer that the program gives today.
   move its last day or add a line, and don't move its first day.
 - A grant whose line is removed keeps its old dates until the first survey without it, except for
   days that a newer line takes.
+- So do the grants of a marker that's deleted. On just the days that they cover, its folder is still
+  a project, even under an outer marker. Its sizes come from the nearest survey, as always.
 - A new marker applies to an earlier survey on the days that it has a grant for. If it has one for
   that survey's own date, it applies on all the days that go by that survey.
 

@@ -1,6 +1,7 @@
 // The owner's examples. mice (1 MB) and flies (NSF, 1 MB) both link to data/genome (8 MB).
 import ./bills { Bill }
 import ./helpers { date, january, survey_of }
+import ./markers
 import ./statements
 import ./surveys { Gap, Survey }
 
@@ -72,4 +73,26 @@ test "a finished grant pays to its last day, though its marker is then deleted" 
   after.remove_marker("mice")
   expect charges([lab_on("2025-12-31", nih_until("01-25")), after])
     == "Grant NIH: 1,250.00; Grant NSF: 1,790.00; Unclaimed: 60.00"
+}
+
+test "under an outer marker, a deleted one keeps just its own days before the survey" {
+  (last, expected) = each(
+    ("01-25", "Grant DOE: 300.00; Grant NIH: 1,250.00; Grant NSF: 1,550.00; Unclaimed: 0.00"),
+    ("12-31", "Grant DOE: 50.00; Grant NIH: 1,500.00; Grant NSF: 1,550.00; Unclaimed: 0.00"),
+  )
+  var surveys = ["2025-12-31", "2026-01-31"].map(day => lab_on(day, nih_until(last), "zoo/mice"))
+  for edit survey in surveys {
+    survey.markers["zoo"] = markers.parse("DOE 2025-07-01 2026-12-31")
+  }
+
+  surveys[1].remove_marker("zoo/mice")
+  expect charges(surveys) == expected
+}
+
+test "a link that takes a deleted project's name doesn't keep that project going" {
+  var after = lab_on("2026-01-31", "")
+  after.forget(Set.of(["mice"]))
+  after.links["mice"] = "flies"
+  expect charges([lab_on("2025-12-31", nih_until("01-25")), after])
+    == "Grant NIH: 790.82; Grant NSF: 2,309.18; Unclaimed: 0.00"
 }

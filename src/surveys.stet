@@ -78,6 +78,19 @@ fn nearest_gap(gaps: Map<Text, Gap>, folder: Str) -> Str? {
 
 pub fn Survey.hides_file(self, name: Str) -> Bool { @gap_over(places.parent(name)) is not none }
 
+// Returns the candidates that are folders which were read, and have anything in them.
+pub fn Survey.readable_folders_among(self, candidates: [Text]) -> Set<Text> {
+  if candidates.is_empty() { return Set() }
+  names = @links.keys() + @linked_files.flat_map(file => file.names)
+  var found = Set<Text>()
+  for folder in @folders.keys() + @gaps.keys() + names.map(name => copy places.parent(name)) {
+    var at = folder[..]
+    while found.add(at) { at = places.parent(at) }
+  }
+
+  Set.of(candidates.filter(place => found.has(place) and @gap_over(place) is none))
+}
+
 pub fn Survey.add_file(edit self, folder: Str, inode: Int, bytes: ByteCount) {
   @folders.get_or_insert(folder, 0) += bytes
   @inodes.get_or_insert(folder, []).push(inode)

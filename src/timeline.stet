@@ -80,14 +80,14 @@ pub fn Timeline.new<E>(
   first = dates.find_last_where(date => date <= month.first_day()) else 0
   last = dates.find_where(date => date >= month.last_day()) else (dates.size - 1)
   by_survey = sightings.markers_by_survey(dates, dates[first], load)
-  var snapshots = List<Snapshot>(), markers = Map<Text, Marker>()
+  var corrected = Map<Date, Map<Text, Marker>>(), markers = Map<Text, Marker>()
   spec var readings: List<Reading> = []
   for at in reverse first..dates.size {
     invariant readings.size == dates.size - at
 
     // `markers` forgets no grant, so an older survey can't bring back dates that were corrected.
     invariant are_current(readings, markers) and has_every_grant(readings, markers)
-    invariant every snapshot in snapshots { are_current(readings, snapshot.markers) }
+    invariant every _, kept in corrected { are_current(readings, kept) }
 
     earlier = by_survey[dates[at]]
     spec reading = Reading { date: dates[at], markers: earlier }
@@ -96,20 +96,24 @@ pub fn Timeline.new<E>(
     proof older_reading_keeps_terms(readings, reading)
     proof merging_keeps_current(readings, reading, later, markers)
     spec readings += [reading]
-    if at > last { continue }
-    survey = Survey { ..load(dates[at]), markers: earlier }
+    if at <= last { corrected[dates[at]] = markers }
+  }
+
+  var snapshots = List<Snapshot>()
+  for at in first..=last {
+    survey = Survey { ..load(dates[at]), markers: by_survey[dates[at]] }
+    previous = corrected[dates[max(at - 1, first)]]
     days = days_of(month).filter(day => nearest_date(dates, day) == survey.date)
     snapshots.push(Snapshot {
       date: survey.date,
       root: survey.root,
       total_bytes: survey.total_bytes(),
       gaps_of_unknown_size: survey.gaps_of_unknown_size(),
-      holdings: holdings_by_day(survey, markers, days),
-      markers,
+      holdings: holdings_by_day(survey, previous, corrected[dates[at]], days),
+      markers: corrected[dates[at]],
     })
   }
 
-  snapshots.reverse()
   Timeline { month, snapshots, readings: proof_only(readings) }
 }
 
@@ -134,19 +138,27 @@ fn add_earlier_markers(edit markers: Map<Text, Marker>, earlier: Map<Text, Marke
 }
 
 // A marker that was written after a survey still claims its branch there: on the days that it has a
-// grant for, and on all of them if it has one for the survey's own date.
+// grant for, and on all of them if it has one for the survey's own date. One that was deleted since
+// the `previous` survey claims it on the earlier days that it has a grant for.
 fn holdings_by_day(
   take survey: Survey,
+  previous: Map<Text, Marker>,
   markers: Map<Text, Marker>,
   days: [Date],
 ) -> Map<Date, Frozen<List<Holding>>> {
   surveyed = Set.of(survey.markers.keys())
+  unmarked = survey.readable_folders_among(previous.keys().filter(place => not surveyed.has(place)))
   var by_day = Map<Date, Frozen<List<Holding>>>(), held = Frozen.of(List<Holding>())
   for day in days {
     var projects = markers
     projects.retain((project, marker) => {
       surveyed.has(project) or [survey.date, day].any(date => marker.grant_on(date) is not none)
     })
+
+    for project in unmarked {
+      marker = previous[project]
+      if day < survey.date and marker.grant_on(day) is not none { projects[project] = marker }
+    }
 
     if by_day.is_empty() or projects != survey.markers {
       survey.markers = projects
