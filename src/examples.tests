@@ -96,3 +96,28 @@ test "a link that takes a deleted project's name doesn't keep that project going
   expect charges([lab_on("2025-12-31", nih_until("01-25")), after])
     == "Grant NIH: 790.82; Grant NSF: 2,309.18; Unclaimed: 0.00"
 }
+
+test "a grant that's cut short stops paying, though its project was moved" {
+  before = lab_on("2025-12-31", nih_until("12-31"))
+  expect charges([before, lab_on("2026-01-31", nih_until("01-05"), "done/mice")])
+    == "Grant NIH: 250.00; Grant NSF: 1,550.00; Unclaimed: 1,300.00"
+}
+
+test "a renewal follows a project through two moves, and its lines have each survey's path" {
+  surveys = [
+    lab_on("2025-12-31", nih_until("01-05")),
+    lab_on("2026-01-31", nih_until("01-05"), "mice2"),
+    lab_on("2026-02-28", nih_until("12-31"), "mice3"),
+  ]
+  expect charges(surveys) == "Grant NIH: 1,550.00; Grant NSF: 1,550.00; Unclaimed: 0.00"
+  uses = Bill(3100.00, january(surveys)).lines_of("NIH").map(line => line.use)
+  expect Set.of(uses.map(use => "{use.share.project else ""} {use.first.day}-{use.last.day}"))
+      .keys()
+    == ["mice 1-15", "mice2 31-31", "mice2 16-30"]
+}
+
+test "a new project that has a deleted one's inode and grant doesn't change that one's dates" {
+  before = lab_on("2025-12-31", nih_until("12-31"))
+  expect charges([before, lab_on("2026-01-31", "NIH 2026-01-21 2026-12-31", "rats")])
+    == "Grant NIH: 1,300.00; Grant NSF: 1,550.00; Unclaimed: 250.00"
+}
