@@ -1,0 +1,64 @@
+// Tells a lab's history twice, with and without its moves, and expects the same payers.
+import ./helpers { january, survey_of }
+import ./labs { Line, date_of }
+import ./markers
+import ./surveys { Survey }
+
+type Spot = Int where 0 <= it <= 3
+type LastDay = Int where -5 <= it <= 45
+
+// A project in one survey. Its marker's first line always has the same grant and first day.
+data State { spot: Spot, last_day: LastDay, inner_last_day: LastDay? }
+
+type Pause = Int where 1 <= it <= 25
+data Round { days_later: Pause, states: [State; 3] }
+type Rounds = List<Round> where 2 <= it.size <= 5
+
+// Project 1 is new in the second round, and project 2 is deleted after it.
+fn exists_in(project: Int, round: Int) -> Bool {
+  not (project == 1 and round < 1) and not (project == 2 and round > 1)
+}
+
+fn surveys_of(rounds: [Round], has_moves: Bool) -> List<Survey> {
+  var surveys = List<Survey>(), day = -10
+  for at, round in rounds {
+    day += round.days_later
+    var survey = survey_of("{date_of(day)}", [])
+    survey.folders["data"] = 1000
+    var free: List<Text> = ["a", "b", "done/a", "done/b"]
+    for project, state in round.states {
+      if not exists_in(project, at) { continue }
+      place = if has_moves { free.remove(state.spot % free.size) } else { "{project}" }
+      survey.add_folder(place, 10 + project, state.last_day)
+      survey.add_folder("{place}/inner", 20 + project, state.inner_last_day)
+    }
+
+    surveys.push(survey)
+  }
+
+  surveys
+}
+
+// A folder's size is its inode, so that its shares can be told apart wherever it is.
+fn Survey.add_folder(edit self, place: Str, inode: Int, last_day: LastDay?) {
+  @folders[place] = inode
+  @links["{place}/data"] = "data"
+  last = last_day else return
+  @markers[place] = markers.parse("nih 2025-07-01 {date_of(last)}")
+  @project_inodes[place] = inode
+}
+
+fn payers(surveys: [Survey]) -> List<Text> {
+  timeline = january(surveys)
+  timeline.days().flat_map(day => {
+    timeline.usage_on(day)
+      .map(held => "{day} {held.share.payer} {held.bytes}/{held.share.sharers}")
+      .sorted()
+  })
+}
+
+test "however projects are moved, each day has the payers that it would have with no move" (
+  rounds: Rounds,
+) {
+  expect payers(surveys_of(rounds, has_moves: true)) == payers(surveys_of(rounds, has_moves: false))
+}
