@@ -3,15 +3,12 @@
 ## Open questions
 SPEC.md doesn't settle these. Each has the answer that the program gives today.
 
-- **Does a correction follow a project that's moved?** No. A project is known by its path, so the
-  surveys from before the move keep the dates that were last read there, and despite rule 2 the
-  grant pays by those. To mend that, survey once with the corrected marker at the old path too.
-  Giving each grant one set of dates for the whole lab would settle it, but branches then couldn't
-  differ.
+- **Is a new folder at a deleted project's own path another project?** Not unless a move explains
+  it. A snapshot or a restored backup looks just the same, and its corrections have to count.
 
 ## Rules that must always hold
 1. The charges and the unclaimed share add up to the bill, to the cent.
-2. No grant pays for a day outside its dates.
+2. No grant pays for a day outside its dates, also after its project is moved.
 3. Linking to a dataset twice never increases a project's share.
 4. Space that couldn't be read is always labeled as estimated, and so is a day with no survey.
 5. Every byte is counted once, however many names it has.
@@ -47,6 +44,17 @@ SPEC.md doesn't settle these. Each has the answer that the program gives today.
   a project, even under an outer marker. Its sizes come from the nearest survey, as always.
 - A new marker applies to an earlier survey on the days that it has a grant for. If it has one for
   that survey's own date, it applies on all the days that go by that survey.
+
+**Moves**
+- A project that's moved or renamed within the storage is the same project, and its grants pay for
+  the days that they would have with no move. A line shows the path in its day's survey.
+- It's a move only if the inode and file system are the same, and the marker still has a line with
+  the same grant and first day as when it was last read without a fault.
+- A file system is known by the folder where it starts, or by its device number if that has moved.
+- Folders that have one path in turn are one project, unless a survey has both, or one of them or a
+  project around it was moved in between.
+- In a survey that lacks its marker, a project's folder is taken to have gone along with the project
+  around it, or else to have stayed where it was.
 
 **Surveys**
 - A survey is dated by the local day on which it starts. A future date is refused.

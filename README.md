@@ -44,6 +44,8 @@ found an unreadable folder, a faulty marker or hard links to one marker. A surve
 can't print its summary exits with 101. [NOTES.md](NOTES.md) has the finer rules.
 
 ## Limits
+- **Copying a project and deleting the original makes a new project,** as does `mv` to another file
+  system. Its marker doesn't correct the old one's dates, so correct those and survey first.
 - **`cp -al` copies a dataset's marker too,** so the dataset's grant pays for the copy, and whoever
   made it doesn't. `survey` names those markers, but can't tell which is the original. Delete the
   copy's marker, and survey again with `--replace`.

@@ -6,6 +6,7 @@ import system
 import server/scenarios { main_host, run_command }
 import ./audit { DailyRow }
 import ./labs { Change, Folder, Lab, Line, Project, date_of, parts_of_block }
+import ./lineage { Names }
 import ./main
 
 // The lab changes and is surveyed. With `then_locked`, it's also surveyed on the next day, while
@@ -16,7 +17,7 @@ type Pause = Int where 1 <= it <= 25
 type Rounds = List<Round> where 1 <= it.size <= 7
 type Projects = List<Project> where it.size <= 4
 
-data Seen { day: Int, lab: Lab, locked: Folder? = none }
+data Seen { day: Int, lab: Lab, locked: Folder? = none, names: Names = Map() }
 
 fn survey_through(projects: [Project], rounds: [Round]) -> List<Seen> {
   var lab = main_host().run_function(() => Lab(projects)), history = List<Seen>(), day = -10
@@ -32,6 +33,10 @@ fn survey_through(projects: [Project], rounds: [Round]) -> List<Seen> {
     expect survey_on(day) == 3
     set_mode(locked, 0o700)
     history.push(Seen { day, lab, locked })
+  }
+
+  for at, names in lineage.name_projects(history.map(seen => seen.lab)) {
+    history[at].names = names
   }
 
   history
@@ -50,7 +55,8 @@ fn set_mode(folder: Folder, mode: Int) {
 fn grant_for(project: Str, day: Int, surveys: [Seen]) -> Text {
   var named_later = List<labs.Funder>()
   for seen in reverse surveys {
-    terms = seen.lab.markers.get(project) else continue
+    path = seen.names.get(project) else continue
+    terms = seen.lab.markers[path]
     for term in terms {
       if term.first <= day <= term.last and not named_later.has(term.funder) {
         return term.funder.name
@@ -65,12 +71,12 @@ fn grant_for(project: Str, day: Int, surveys: [Seen]) -> Text {
 
 // Returns the lab as survey `at` saw it, with the projects that later surveys backdate, and those
 // whose markers were deleted after survey `since` but still cover the day.
-fn with_unmarked_projects(history: [Seen], since: Int, at: Int, day: Int) -> Lab {
+fn with_unmarked_projects(history: [Seen], since: Int, at: Int, day: Int, names: Names) -> Lab {
   var lab = history[at].lab
-  for project in history.flat_map(seen => seen.lab.markers.keys()) {
+  for project, path in names {
     if grant_for(project, history[at].day, history[at..]) != ""
         or grant_for(project, day, history[since..]) != "" {
-      lab.markers[project] = []
+      lab.markers[path] = []
     }
   }
 
@@ -79,17 +85,19 @@ fn with_unmarked_projects(history: [Seen], since: Int, at: Int, day: Int) -> Lab
 
 // The weight of each day, grant, project and basis, in sixtieths of a byte.
 fn expected_weights(history: [Seen]) -> Map<Text, Int> {
+  marked = history.map(seen => seen.names)
+  names = List.filled_by(history.size, at => lineage.locate_all(marked, at, history[at].lab))
   var weights = Map<Text, Int>()
   for day in 1..=31 {
     at = history.find_min_by(other => (other.day - day).abs()) else panic("there is a survey")
     since = history.find_last_where(other => other.day <= day) else 0
     seen = history[at]
-    lab = with_unmarked_projects(history, since, at, day)
+    lab = with_unmarked_projects(history, since, at, day, names[at])
     for file in lab.files.filter(file => file.blocks > 0) {
       var users = lab.users_of(file.names)
       if users.is_empty() { users.push("") }
       for user in users {
-        grant = grant_for(user, day, history[since..])
+        grant = grant_for(lineage.name_at(names[at], user) else "", day, history[since..])
         project = user.trim_prefix("/here/lab/")
         key = "{date_of(day)} {grant} {project} {seen.basis(file, day)} {date_of(seen.day)}"
         weights.get_or_insert(key, 0) += file.blocks * 512 * parts_of_block / users.size
@@ -169,7 +177,7 @@ test "a grant has the dates that were last read, in whatever order the surveys w
 
       main_host().run_function(() => lab.change(:rewrite_marker(:mice, line)))
       expect survey_on(day, into: if visit is :live(_) { "saved" } else { "late" }) == 0
-      readings.push(Seen { day, lab })
+      readings.push(Seen { day, lab, names: Map.of_pairs([("mice", Folder.mice.path)]) })
     }
 
     main_host().run_function(
@@ -179,7 +187,7 @@ test "a grant has the dates that were last read, in whatever order the surveys w
     expect printed_daily().filter(row => row.project == "mice").map(row => row.grant)
       == List.filled_by(31, index => {
         since = readings.find_last_where(seen => seen.day <= index + 1) else 0
-        grant_for(Folder.mice.path, index + 1, readings[since..])
+        grant_for("mice", index + 1, readings[since..])
       })
   })
 }

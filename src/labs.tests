@@ -60,14 +60,16 @@ pub data Link { name: Text, target: Text, through: Text? = none }
 
 pub data Lab {
   markers: Map<Text, List<Term>> = Map(),  // A faulty one has no terms.
+  folder_numbers: Map<Text, Int> = Map(),  // A folder keeps its number when it's moved.
+  faulty: Set<Int> = Set(),                // the folders whose latest marker has a mistake
   files: List<File> = [],
   links: List<Link> = [],
   names_made: Int = 0,
 }
 
 pub fn Lab.new(projects: [Project]) -> Lab {
-  make_folders()
   var lab = Lab {}
+  lab.make_folders()
   for _, project in Map.of(projects, project => (project.folder, project)) {
     Project { folder, funder, one_end, other_end } = project
     (first, last) = (min(one_end, other_end), max(one_end, other_end))
@@ -86,7 +88,10 @@ fn Lab.mark(edit self, folder: Folder, terms: [Term], bad_line: Str = "") {
     one.funder != other.funder and one.first <= other.first <= one.last
   }))
 
-  @markers[folder.path] = if has_overlap or bad_line != "" { [] } else { terms }
+  is_faulty = has_overlap or bad_line != ""
+  @markers[folder.path] = if is_faulty { [] } else { terms }
+  number = @folder_numbers[folder.path]
+  if is_faulty { _ = @faulty.add(number) } else { _ = @faulty.swap_remove(number) }
 }
 
 fn Line.term(self) -> Term {
@@ -117,7 +122,7 @@ pub fn Lab.change(edit self, change: Change) {
       @move(Folder.flies.path, "/here/lab/spare")
       @move(folder.path, Folder.flies.path)
       @move("/here/lab/spare", folder.path)
-      make_folders()
+      @make_folders()
     }
   }
 }
@@ -153,14 +158,18 @@ pub fn Lab.move(edit self, from: Str, to: Str) {
   for edit file in @files { file.names = file.names.map(name => moved(name, from, to)) }
   for edit link in @links { link.name = moved(link.name, from, to) }
   @markers = Map.of_pairs(@markers.map((folder, terms) => (moved(folder, from, to), terms)))
+  @folder_numbers =
+    Map.of_pairs(@folder_numbers.map((folder, number) => (moved(folder, from, to), number)))
 }
 
-fn moved(path: Str, from: Str, to: Str) -> Text {
+pub fn moved(path: Str, from: Str, to: Str) -> Text {
   if is_under(path, from) { to + path[from.size..] } else { path }
 }
 
-fn make_folders() {
+fn Lab.make_folders(edit self) {
   for folder in Folder.all {
+    if @folder_numbers.has(folder.path) { continue }
+    @folder_numbers[folder.path] = @folder_numbers.size
     io.make_folders(system.any_path(folder.path), durable: false)
   }
 }

@@ -26,6 +26,11 @@ pub fn Marker.was_read(self) -> Bool {
 
 pub fn Marker.grants(self) -> Set<Grant> { Set.of(@terms.map(term => term.grant)) }
 
+// A line is still the same one after its last day is changed.
+pub fn Marker.shares_line_with(self, other: Marker) -> Bool {
+  @terms.any(term => other.terms.any(same => same.grant == term.grant and same.first == term.first))
+}
+
 pub fn Term.covers(self, day: Date) -> Bool { @first <= day <= @last }
 
 fn Term.conflicts_with(self, other: Term) -> Bool {

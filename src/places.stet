@@ -50,6 +50,13 @@ pub fn common_branch(first: Str, second: Str) -> Text {
   nearest(first, branch => is_within(second, branch)) else panic("the top holds every place")
 }
 
+// Returns where a place in the branch `from` is, once that branch has been moved to `to`.
+pub fn moved(place: Str, from: Str, to: Str) -> Text {
+  if place == from { return to }
+  rest = if from == top { place } else { place[from.size + 1..] }
+  if to == top { rest } else { "{to}/{rest}" }
+}
+
 // Returns the place of a full path, or none if it's outside `root`.
 pub fn below(root: Str, path: Str) -> Text? {
   if path == root { return top }
@@ -64,3 +71,8 @@ expect nearest("a/b", place => place == "b") is none
 expect common_branch("a/b/c", "a/bc") == "a" and common_branch("a", "b") == top
 expect below("/lab", "/lab/a/b") == "a/b" and below("/", "/a") == "a" and below("/", "/") == top
 expect below("/lab", "/lab") == top and below("/lab", "/labs/a") is none
+expect moved("a/b", "a", "c/d") == "c/d/b" and moved("a", "a", "b") == "b"
+
+expect moved("a", top, top) == "a"
+  and moved("a", top, "b") == "b/a"
+  and moved("a/b", "a", top) == "b"

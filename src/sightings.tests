@@ -20,7 +20,7 @@ fn last_grant(surveys: [Survey]) -> Text? {
     surveys.first_where(survey => survey.date == day) else panic("that date was listed")
   })
 
-  by_survey[last].get("p")?.grant_on(last)
+  by_survey[last].markers.get("p")?.grant_on(last)
 }
 
 test "a copy, even of a copy, gives way to a newer reading" {
@@ -30,6 +30,15 @@ test "a copy, even of a copy, gives way to a newer reading" {
   expect last_grant([first, reading("02", "B"), stale]) == "B"
   expect last_grant([reading("01", "Replaced"), stale]) == "Replaced"
   expect last_grant([first, survey_of("2026-01-02", []), stale]) is none
+}
+
+test "a copy gives way to a newer reading of its project at another path" {
+  var first = reading("01", "A")
+  first.project_inodes["p"] = 1
+  var moved =
+    survey_of("2026-01-02", [("q", "A 2026-01-01 2026-01-02\nB 2026-01-03 2026-12-31", 1)])
+  moved.project_inodes["q"] = 1
+  expect last_grant([first, moved, estimate("03", first)]) == "B"
 }
 
 test "a copy doesn't give way to an older reading, though its own survey is gone" {

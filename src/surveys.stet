@@ -110,6 +110,16 @@ pub fn Survey.device_of(self, folder: Str) -> Int {
   places.nearest(folder, at => @devices.has(at)).map(start => @devices[start]) else 0
 }
 
+// Device numbers can change when the machine restarts, so a file system is known by the folder
+// where it starts. Its number only counts if that folder has been moved.
+pub fn Survey.is_same_file_system(self, folder: Str, other: Survey, other_folder: Str) -> Bool {
+  start = places.nearest(folder, at => @devices.has(at)) else places.top
+  other_start = places.nearest(other_folder, at => other.devices.has(at)) else places.top
+  if start == other_start { return true }
+  is_moved = not @devices.has(other_start) and not other.devices.has(start)
+  is_moved and @device_of(folder) == other.device_of(other_folder)
+}
+
 // Returns the day on which a marker was read. Early versions didn't save that, and their markers in
 // locked folders are copies of unknown age.
 pub fn Survey.marker_date(self, project: Str) -> Date {
@@ -117,3 +127,6 @@ pub fn Survey.marker_date(self, project: Str) -> Date {
   is_locked = @gap_over(project) is some(place) and @gaps[place].reason == "{FsError.denied}"
   if is_locked { Date { year: 0, month: 1, day: 1 } } else { @date }
 }
+
+// Whether a project's marker is this survey's own reading, and not a copy from another.
+pub fn Survey.has_read(self, project: Str) -> Bool { @marker_date(project) == @date }

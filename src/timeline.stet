@@ -4,7 +4,8 @@ part proofs/timeline
 import time { Date, YearMonth }
 import ./holdings { Holding }
 import ./markers { Grant, Marker, Term }
-import ./sightings
+import ./projects { ProjectId, Roster }
+import ./sightings { Reading }
 import ./surveys { Survey }
 import ./usage { Share }
 
@@ -15,33 +16,31 @@ pub data Snapshot {
   total_bytes: i128,
   gaps_of_unknown_size: List<Text>,
   holdings: Map<Date, Frozen<List<Holding>>>,  // for each day that goes by this survey
-  markers: Map<Text, Marker>,
+  roster: Roster,  // including the projects that only other surveys have markers for
+  markers: Map<ProjectId, Marker>,
 }
 
-// A survey's markers as they were last read, before any later survey's correction.
-pub spec data Reading { date: Date, markers: Map<Text, Marker> }
-
-pub spec fn has_term(markers: Map<Text, Marker>, project: Str, term: Term) -> Bool {
-  markers.get(project) is some(marker) and marker.terms.has(term)
-}
-
-pub spec fn names(markers: Map<Text, Marker>, project: Str, grant: Grant) -> Bool {
-  markers.get(project) is some(marker) and any term in marker.terms { term.grant == grant }
-}
-
-// Whether a term is in the newest reading that names its grant for this project.
-pub spec fn is_current(readings: [Reading], project: Str, term: Term) -> Bool {
-  any at in 0..readings.size {
-    has_term(readings[at].markers, project, term)
-      and every newer in 0..at { not names(readings[newer].markers, project, term.grant) }
+pub spec fn has_term(reading: Reading, project: ProjectId, term: Term) -> Bool {
+  any place, marker in reading.markers {
+    reading.roster.ids.get(place) == project and marker.terms.has(term)
   }
 }
 
-pub spec fn are_current(readings: [Reading], markers: Map<Text, Marker>) -> Bool {
-  every project: Str {
-    every term: Term {
-      if has_term(markers, project, term) { is_current(readings, project, term) }
-    }
+pub spec fn names(reading: Reading, project: ProjectId, grant: Grant) -> Bool {
+  any term: Term { term.grant == grant and has_term(reading, project, term) }
+}
+
+// Whether a term is in the newest reading that names its grant for this project, at any path.
+pub spec fn is_current(readings: [Reading], project: ProjectId, term: Term) -> Bool {
+  any at in 0..readings.size {
+    has_term(readings[at], project, term)
+      and every newer in 0..at { not names(readings[newer], project, term.grant) }
+  }
+}
+
+pub spec fn are_current(readings: [Reading], markers: Map<ProjectId, Marker>) -> Bool {
+  every project, marker in markers {
+    every term in marker.terms { is_current(readings, project, term) }
   }
 }
 
@@ -80,7 +79,7 @@ pub fn Timeline.new<E>(
   first = dates.find_last_where(date => date <= month.first_day()) else 0
   last = dates.find_where(date => date >= month.last_day()) else (dates.size - 1)
   by_survey = sightings.markers_by_survey(dates, dates[first], load)
-  var corrected = Map<Date, Map<Text, Marker>>(), markers = Map<Text, Marker>()
+  var corrected = Map<Date, Map<ProjectId, Marker>>(), markers = Map<ProjectId, Marker>()
   spec var readings: List<Reading> = []
   for at in reverse first..dates.size {
     invariant readings.size == dates.size - at
@@ -89,27 +88,31 @@ pub fn Timeline.new<E>(
     invariant are_current(readings, markers) and has_every_grant(readings, markers)
     invariant every _, kept in corrected { are_current(readings, kept) }
 
-    earlier = by_survey[dates[at]]
-    spec reading = Reading { date: dates[at], markers: earlier }
+    reading = by_survey[dates[at]]
     spec later = markers
-    add_earlier_markers(edit markers, earlier)
+    add_earlier_markers(edit markers, reading)
     proof older_reading_keeps_terms(readings, reading)
     proof merging_keeps_current(readings, reading, later, markers)
     spec readings += [reading]
     if at <= last { corrected[dates[at]] = markers }
   }
 
+  rosters = dates[first..].map(date => by_survey[date].roster)
   var snapshots = List<Snapshot>()
   for at in first..=last {
-    survey = Survey { ..load(dates[at]), markers: by_survey[dates[at]] }
-    previous = corrected[dates[max(at - 1, first)]]
+    survey = Survey { ..load(dates[at]), markers: by_survey[dates[at]].markers }
+    previous = dates[max(at - 1, first)]
+    var roster = rosters[at - first]
+    roster.add_earlier(by_survey[previous].roster, survey)
+    roster.add_later(rosters[at - first + 1..])
     days = days_of(month).filter(day => nearest_date(dates, day) == survey.date)
     snapshots.push(Snapshot {
       date: survey.date,
       root: survey.root,
       total_bytes: survey.total_bytes(),
       gaps_of_unknown_size: survey.gaps_of_unknown_size(),
-      holdings: holdings_by_day(survey, previous, corrected[dates[at]], days),
+      holdings: holdings_by_day(survey, roster, corrected[previous], corrected[dates[at]], days),
+      roster,
       markers: corrected[dates[at]],
     })
   }
@@ -117,18 +120,11 @@ pub fn Timeline.new<E>(
   Timeline { month, snapshots, readings: proof_only(readings) }
 }
 
-fn add_earlier_markers(edit markers: Map<Text, Marker>, earlier: Map<Text, Marker>) {
-  claim every project: Str { is_merged(earlier, old markers, markers, project) }
+fn add_earlier_markers(edit markers: Map<ProjectId, Marker>, earlier: Reading) {
+  claim every project: ProjectId { is_merged(earlier, old markers, markers, project) }
 
-  for project, marker in earlier {
-    invariant every other: Str {
-      if _rest.has(other) {
-        markers.get(other) == (old markers).get(other)
-      } else {
-        is_merged(earlier, old markers, markers, other)
-      }
-    }
-
+  for place, marker in earlier.markers {
+    project = earlier.roster.ids[place]
     markers[project] = if markers.get(project) is some(later) {
       marker.revised_by(later)
     } else {
@@ -142,26 +138,23 @@ fn add_earlier_markers(edit markers: Map<Text, Marker>, earlier: Map<Text, Marke
 // the `previous` survey claims it on the earlier days that it has a grant for.
 fn holdings_by_day(
   take survey: Survey,
-  previous: Map<Text, Marker>,
-  markers: Map<Text, Marker>,
+  roster: Roster,
+  previous: Map<ProjectId, Marker>,
+  markers: Map<ProjectId, Marker>,
   days: [Date],
 ) -> Map<Date, Frozen<List<Holding>>> {
   surveyed = Set.of(survey.markers.keys())
-  unmarked = survey.readable_folders_among(previous.keys().filter(place => not surveyed.has(place)))
   var by_day = Map<Date, Frozen<List<Holding>>>(), held = Frozen.of(List<Holding>())
   for day in days {
-    var projects = markers
-    projects.retain((project, marker) => {
-      surveyed.has(project) or [survey.date, day].any(date => marker.grant_on(date) is not none)
+    var claimed = by_place(if day < survey.date { previous } else { markers }, roster)
+    claimed.retain((place, marker) => {
+      surveyed.has(place)
+        or marker.grant_on(day) is not none
+        or markers.get(roster.ids[place])?.grant_on(survey.date) is not none
     })
 
-    for project in unmarked {
-      marker = previous[project]
-      if day < survey.date and marker.grant_on(day) is not none { projects[project] = marker }
-    }
-
-    if by_day.is_empty() or projects != survey.markers {
-      survey.markers = projects
+    if by_day.is_empty() or claimed.keys() != survey.markers.keys() {
+      survey.markers = claimed
       held = Frozen.of(holdings.of(survey))
     }
 
@@ -169,6 +162,10 @@ fn holdings_by_day(
   }
 
   by_day
+}
+
+fn by_place(markers: Map<ProjectId, Marker>, roster: Roster) -> Map<Text, Marker> {
+  Map.of_pairs(roster.ids.filter_map((place, project) => (place, try markers.get(project))))
 }
 
 fn days_of(month: YearMonth) -> List<Date> { month.first_day().through(month.last_day()) }
@@ -183,7 +180,7 @@ pub fn Timeline.source_of(self, day: Date) -> read Snapshot {
 
 // The markers go back to the survey before the day even if the one after is nearer, since by then
 // a grant that has ended may have been taken out.
-fn Timeline.markers_on(self, day: Date) -> read Map<Text, Marker> {
+fn Timeline.markers_on(self, day: Date) -> read Map<ProjectId, Marker> {
   at = @snapshots.find_last_where(snapshot => snapshot.date <= day) else 0
   @snapshots[at].markers
 }
@@ -194,16 +191,18 @@ pub fn Timeline.usage_on(self, day: Date) -> List<Usage> {
   // No grant pays for a day outside its dates, as the newest survey that names it has them.
   claim every held in result {
     if held.share.payer is :grant(grant) {
-      held.share.project is some(project) and any term: Term {
-        is_current(@readings, project, term)
-          and term.grant == grant
-          and term.first <= day <= term.last
-      }
+      held.share.project is some(place)
+        and @source_of(day).roster.ids.get(place) is some(project)
+        and any term: Term {
+          is_current(@readings, project, term)
+            and term.grant == grant
+            and term.first <= day <= term.last
+        }
     }
   }
 
   source = @source_of(day)
-  usage_of(source.holdings[day], source.date, @markers_on(day), day)
+  usage_of(source.holdings[day], source.date, by_place(@markers_on(day), source.roster), day)
 }
 
 fn usage_of(all: [Holding], surveyed: Date, markers: Map<Text, Marker>, day: Date) -> List<Usage> {

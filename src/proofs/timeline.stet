@@ -1,37 +1,45 @@
 // Shows that merging markers, from the newest survey back, keeps only terms that are current.
 part of timeline
 
-spec fn has_every_grant(readings: [Reading], markers: Map<Text, Marker>) -> Bool {
+spec fn keeps_term(markers: Map<ProjectId, Marker>, project: ProjectId, term: Term) -> Bool {
+  markers.get(project) is some(marker) and marker.terms.has(term)
+}
+
+spec fn keeps_grant(markers: Map<ProjectId, Marker>, project: ProjectId, grant: Grant) -> Bool {
+  markers.get(project) is some(marker) and any term in marker.terms { term.grant == grant }
+}
+
+spec fn has_every_grant(readings: [Reading], markers: Map<ProjectId, Marker>) -> Bool {
   every reading in readings {
-    every project: Str {
+    every project: ProjectId {
       every grant: Grant {
-        if names(reading.markers, project, grant) { names(markers, project, grant) }
+        if names(reading, project, grant) { keeps_grant(markers, project, grant) }
       }
     }
   }
 }
 
 spec fn is_merged(
-  earlier: Map<Text, Marker>,
-  later: Map<Text, Marker>,
-  merged: Map<Text, Marker>,
-  project: Str,
+  earlier: Reading,
+  later: Map<ProjectId, Marker>,
+  merged: Map<ProjectId, Marker>,
+  project: ProjectId,
 ) -> Bool {
   (every grant: Grant {
-    if names(earlier, project, grant) or names(later, project, grant) {
-      names(merged, project, grant)
+    if names(earlier, project, grant) or keeps_grant(later, project, grant) {
+      keeps_grant(merged, project, grant)
     }
   })
     and every term: Term {
-      if has_term(merged, project, term) {
-        has_term(later, project, term)
-          or (has_term(earlier, project, term) and not names(later, project, term.grant))
+      if keeps_term(merged, project, term) {
+        keeps_term(later, project, term)
+          or (has_term(earlier, project, term) and not keeps_grant(later, project, term.grant))
       }
     }
 }
 
 proof fn older_reading_keeps_terms(readings: [Reading], older: Reading) {
-  claim every project: Str {
+  claim every project: ProjectId {
     every term: Term {
       if is_current(readings, project, term) { is_current(readings + [older], project, term) }
     }
@@ -41,11 +49,11 @@ proof fn older_reading_keeps_terms(readings: [Reading], older: Reading) {
 proof fn merging_keeps_current(
   readings: [Reading],
   older: Reading,
-  later: Map<Text, Marker>,
-  merged: Map<Text, Marker>,
+  later: Map<ProjectId, Marker>,
+  merged: Map<ProjectId, Marker>,
 ) {
   require are_current(readings, later), has_every_grant(readings, later)
-  require every project: Str { is_merged(older.markers, later, merged, project) }
+  require every project: ProjectId { is_merged(older, later, merged, project) }
   claim are_current(readings + [older], merged)
   claim has_every_grant(readings + [older], merged)
 }

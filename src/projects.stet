@@ -1,0 +1,134 @@
+// Follows each project from survey to survey, wherever its folder is moved.
+import ./places
+import ./surveys { Survey }
+
+// These are only comparable among the rosters of one call of `identify`.
+pub data ProjectId { number: Int }
+
+// Where the projects are in one survey. One that was renamed during the survey has two places.
+pub type Roster {
+  pub readonly ids: Map<Text, ProjectId> = Map(),
+  places: Map<ProjectId, Text> = Map(),
+}
+
+fn Roster.add(edit self, place: Str, project: ProjectId) {
+  @ids[place] = project
+  @places[project] = place
+}
+
+// A project's folder, in the survey at this position.
+data Visit { at: Size, place: Text }
+
+// Returns a roster for each survey. They're in order, oldest first.
+pub fn identify(surveys: [Survey]) -> List<Roster> {
+  var rosters = identify_by_folder(surveys), last_seen = Map<Text, Size>()
+  for at in 0..rosters.size {
+    for place in rosters[at].ids.keys() {
+      if last_seen.get(place) is some(since) { join_by_path(edit rosters, place, since, at) }
+      last_seen[place] = at
+    }
+  }
+
+  rosters
+}
+
+fn identify_by_folder(surveys: [Survey]) -> List<Roster> {
+  var rosters = List<Roster>(), by_inode = Map<Int, List<Visit>>(), count = 0
+  for at, survey in surveys {
+    rosters.push(Roster {})
+    for place, _ in survey.markers {
+      count += 1
+      var project = ProjectId { number: count }
+      if survey.project_inodes.get(place) is some(inode) {
+        visit = Visit { at, place }
+        edit earlier = by_inode.get_or_insert(inode, [])
+        if same_folder(surveys, earlier, visit) is some(same) {
+          project = rosters[same.at].ids[same.place]
+        }
+
+        earlier.push(visit)
+      }
+
+      rosters[at].add(place, project)
+    }
+  }
+
+  rosters
+}
+
+// The `earlier` visits have the same inode, but a new folder can get a deleted one's. So the marker
+// has to have kept a line since it was last read without a fault.
+fn same_folder(surveys: [Survey], earlier: [Visit], visit: Visit) -> Visit? {
+  survey = surveys[visit.at]
+  for known in reverse earlier {
+    other = surveys[known.at]
+    if not survey.is_same_file_system(visit.place, other, known.place) { continue }
+    marker = other.markers[known.place]
+    if marker.shares_line_with(survey.markers[visit.place]) { return known }
+    is_sound = marker.fault is none and other.has_read(known.place)
+    if is_sound and other.date <= survey.marker_date(visit.place) { break }
+  }
+
+  none
+}
+
+// A snapshot or a restored backup has other inodes, so two folders that have one path in turn are
+// one project, unless that's because of a move.
+fn join_by_path(edit rosters: List<Roster>, place: Str, since: Size, at: Size) {
+  (earlier, later) = (rosters[since].ids[place], rosters[at].ids[place])
+  if earlier == later { return }
+  if [since, at].any(end => rosters[end].is_moved_in(place, rosters[since..at + 1])) { return }
+  if rosters.any(roster => roster.places.has(earlier) and roster.places.has(later)) { return }
+  for edit roster in rosters {
+    if roster.places.swap_remove(later) is none { continue }
+    for folder in roster.ids.keys() {
+      if roster.ids[folder] == later { roster.add(folder, earlier) }
+    }
+  }
+}
+
+// Whether a project at or above this place is somewhere else in any of the others.
+fn Roster.is_moved_in(self, place: Str, others: [Roster]) -> Bool {
+  places.nearest(place, folder => {
+    project = @ids.get(folder) else return false
+    others.any(other => other.places.has(project) and other.ids.get(folder) != project)
+  }) is not none
+}
+
+// Returns where a place is in the other survey, if it goes along with the project around it.
+fn Roster.carry(self, place: Str, to: Roster) -> Text {
+  outer = places.nearest(place, at => @ids.get(at) is some(project) and to.places.has(project))
+    else return place
+  places.moved(place, outer, to.places[@ids[outer]])
+}
+
+// Returns the folder here that is `place` in the other survey, unless it's another project or has
+// been moved away with one.
+fn Roster.free_place_for(self, place: Str, other: Roster) -> Text? {
+  here = other.carry(place, self)
+  if @ids.has(here) or @carry(here, other) != place { none } else { here }
+}
+
+// Adds the projects of the previous survey whose folders are still there, but with no marker.
+pub fn Roster.add_earlier(edit self, previous: Roster, survey: Survey) {
+  missing = Map.of_pairs(previous.ids.filter_map((place, project) => {
+    if @places.has(project) { none } else { (try @free_place_for(place, previous), project) }
+  }))
+
+  for place in survey.readable_folders_among(missing.keys()) { @add(place, missing[place]) }
+}
+
+// Adds the projects that are marked in later surveys, each going by the first that has it.
+pub fn Roster.add_later(edit self, rosters: [Roster]) {
+  var absent = Set<ProjectId>()
+  for later in rosters {
+    for place in later.ids.keys().filter(place => not @places.has(later.ids[place])).sorted() {
+      outer = places.nearest(place, at => later.ids.get(at) is some(id) and absent.has(id))
+      if outer is none and @free_place_for(place, later) is some(here) {
+        @add(here, later.ids[place])
+      } else {
+        _ = absent.add(later.ids[place])
+      }
+    }
+  }
+}

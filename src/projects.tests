@@ -1,0 +1,67 @@
+import ./helpers { survey_of }
+
+const nih = "NIH 2025-07-01 2026-12-31"
+const doe = "DOE 2027-01-01 2027-12-31"
+
+// Each folder is given as its place, its marker and its inode.
+fn seen(day: Int, folders: [(Str, Str, Int)]) -> Survey {
+  var survey = survey_of("2026-01-{day.zero_pad(2)}", folders)
+  for (place, _, inode) in folders { survey.project_inodes[place] = inode }
+  survey
+}
+
+// Returns the places of each project, in the order of the surveys.
+fn paths(surveys: [Survey]) -> Text {
+  var found = Map<ProjectId, List<Text>>()
+  for roster in identify(surveys) {
+    for place, project in roster.ids { found.get_or_insert(project, []).push(place) }
+  }
+
+  found.values().map(visited => visited.join(" ")).join(", ")
+}
+
+test "a move keeps the inode, and a line's grant and first day" {
+  (marker, inode, expected) = each(
+    ("NIH 2025-07-01 2026-01-05", 1, "a b"),
+    ("NIH 2025-07-01 2026-12-31", 2, "a, b"),
+    ("NIH 2025-07-02 2026-12-31", 1, "a, b"),
+    ("NSF 2025-07-01 2026-12-31", 1, "a, b"),
+  )
+  expect paths([seen(1, [("a", nih, 1)]), seen(2, [("b", marker, inode)])]) == expected
+}
+
+test "the line has to be in the last sound marker" {
+  (first, last) = (seen(1, [("a", nih, 1)]), seen(3, [("b", nih, 1)]))
+  expect paths([first, seen(2, [("a", doe, 1)]), last]) == "a a, b"
+  expect paths([first, seen(2, [("a", "faulty", 1)]), last]) == "a a b"
+  expect paths([first, seen(2, [("b", "faulty", 1)]), last]) == "a b b"
+  expect paths([first, seen(2, []), last]) == "a b"
+}
+
+test "a move stays on its file system, whatever number that has after a restart" {
+  cases: List<(List<(Text, Int)>, List<(Text, Int)>, Text)> = [
+    ([(".", 1)], [(".", 2)], "a b"),
+    ([(".", 1)], [(".", 1), ("b", 2)], "a, b"),
+    ([(".", 1), ("b", 2)], [(".", 2), ("b", 1)], "a, b"),
+    ([(".", 1), ("a", 2)], [(".", 1), ("b", 2)], "a b"),
+    ([(".", 1), ("a", 2)], [(".", 1), ("b", 3)], "a, b"),
+  ]
+  for (before, after, expected) in cases {
+    expect paths([
+      Survey { ..seen(1, [("a", nih, 1)]), devices: Map.of_pairs(before) },
+      Survey { ..seen(2, [("b", nih, 1)]), devices: Map.of_pairs(after) },
+    ]) == expected
+  }
+}
+
+test "a snapshot with other inodes has the same projects, even between two moves" {
+  snapshot = seen(2, [(each("a", "b"), nih, 9)])
+  expect not paths([seen(1, [("a", nih, 1)]), snapshot, seen(3, [("b", nih, 1)])]).contains(",")
+}
+
+test "a path that a move frees or takes doesn't make two projects one" {
+  first = seen(1, [("a", nih, 1)])
+  expect paths([first, seen(2, [("a", nih, 2), ("b", nih, 1)])]) == "a b, a"
+  expect paths([first, seen(2, [("b", nih, 1)]), seen(3, [("a", nih, 2)])]) == "a b, a"
+  expect paths([first, seen(2, [("b", nih, 2)]), seen(3, [("a", nih, 2)])]) == "a, b a"
+}
