@@ -48,8 +48,9 @@ SPEC.md doesn't settle these. Each has the answer that the program gives today.
 **Moves**
 - A project that's moved or renamed within the storage is the same project, and its grants pay for
   the days that they would have with no move. A line shows the path in its day's survey.
-- It's a move only if the inode and file system are the same, and the marker still has a line with
-  the same grant and first day as when it was last read without a fault.
+- It's a move if the folder has the same inode, file system and time of birth. If either survey
+  lacks that time, the marker must instead still have a line with the same grant and first day as
+  when it was last read without a fault.
 - A file system is known by the folder where it starts, or by its device number if that has moved.
 - Folders that have one path in turn are one project, unless a survey has both, or one of them or a
   project around it was moved in between.
@@ -63,7 +64,8 @@ SPEC.md doesn't settle these. Each has the answer that the program gives today.
   it is from a survey, and even if it isn't over.
 - An unreadable folder gets the sizes, markers and links that the nearest saved survey has for it.
   A file with one name in such a folder is estimated. Readable data that it links to isn't.
-  A project whose folder is found elsewhere, still naming one of its grants, is left out.
+  A project whose folder is found elsewhere, with the same time of birth or still naming one of its
+  grants, is left out.
 - An estimate leaves out a file that's found elsewhere with the same inode and size, on the same
   file system. Any other moved file is both measured and estimated until the folder is read again.
   So is every moved file, if the folder was last read by a version that saved no sizes of files.

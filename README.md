@@ -46,6 +46,10 @@ can't print its summary exits with 101. [NOTES.md](NOTES.md) has the finer rules
 ## Limits
 - **Copying a project and deleting the original makes a new project,** as does `mv` to another file
   system. Its marker doesn't correct the old one's dates, so correct those and survey first.
+- **Some surveys can't tell a move from a new folder that got a deleted one's inode number.** That
+  takes the folder's time of birth, which older surveys and some file systems lack. It's then a move
+  only if the inode and file system are the same, and the marker still has a line with the same
+  grant and first day. So keep such a line until you've surveyed the project in its new place.
 - **`cp -al` copies a dataset's marker too,** so the dataset's grant pays for the copy, and whoever
   made it doesn't. `survey` names those markers, but can't tell which is the original. Delete the
   copy's marker, and survey again with `--replace`.

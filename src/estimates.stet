@@ -49,13 +49,15 @@ fn remove_gaps_over(edit gaps: Map<Text, Gap>, folder: Str) {
 }
 
 // Returns the projects that `other` has in a gap, and whose folders were found elsewhere. An inode
-// can be used again, so the two markers have to name a grant in common.
+// can be used again, so the two have to have been made at one time, or name a grant in common.
 pub fn Survey.projects_moved_since(self, other: Survey) -> Set<Text> {
   found = Map.of_pairs(@project_inodes.map((folder, inode) => (@file_id(folder, inode), folder)))
   Set.of(other.markers.filter_map((project, marker) => {
     now_at = try found.get(@file_id(project, try other.project_inodes.get(project)))
     is_hidden = now_at != project and @gap_over(project) is not none
-    if is_hidden and marker.grants().has_any(@markers[now_at].grants()) { project } else { none }
+    is_same = @has_same_birth(now_at, other, project) == true
+      or marker.grants().has_any(@markers[now_at].grants())
+    if is_hidden and is_same { project } else { none }
   }))
 }
 
@@ -103,7 +105,10 @@ pub fn Survey.fill_gaps(edit self, other: Survey) {
     if @gap_over(folder) is none or was_read { continue }
     @markers[folder] = marker
     @read_on[folder] = other.marker_date(folder)
-    if other.project_inodes.get(folder) is some(inode) { @project_inodes[folder] = inode }
+    inode = other.project_inodes.get(folder) else continue
+    @project_inodes[folder] = inode
+    _ = @project_births.swap_remove(folder)
+    if other.project_births.get(folder) is some(birth) { @project_births[folder] = birth }
   }
 
   for link, target in other.links {

@@ -56,17 +56,25 @@ fn identify_by_folder(surveys: [Survey]) -> List<Roster> {
   rosters
 }
 
-// The `earlier` visits have the same inode, but a new folder can get a deleted one's. So the marker
-// has to have kept a line since it was last read without a fault.
+// The `earlier` visits have the same inode, but a new folder can get a deleted one's. Where their
+// births can't settle that, the marker has to have kept a line since it was last read with no
+// fault.
 fn same_folder(surveys: [Survey], earlier: [Visit], visit: Visit) -> Visit? {
   survey = surveys[visit.at]
+  var may_go_by_marker = true
   for known in reverse earlier {
     other = surveys[known.at]
     if not survey.is_same_file_system(visit.place, other, known.place) { continue }
+    if survey.has_same_birth(visit.place, other, known.place) is some(is_same) {
+      if is_same { return known }
+      may_go_by_marker = false
+    }
+
+    if not may_go_by_marker { continue }
     marker = other.markers[known.place]
     if marker.shares_line_with(survey.markers[visit.place]) { return known }
     is_sound = marker.fault is none and other.has_read(known.place)
-    if is_sound and other.date <= survey.marker_date(visit.place) { break }
+    if is_sound and other.date <= survey.marker_date(visit.place) { may_go_by_marker = false }
   }
 
   none

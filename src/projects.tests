@@ -65,3 +65,20 @@ test "a path that a move frees or takes doesn't make two projects one" {
   expect paths([first, seen(2, [("b", nih, 1)]), seen(3, [("a", nih, 2)])]) == "a b, a"
   expect paths([first, seen(2, [("b", nih, 2)]), seen(3, [("a", nih, 2)])]) == "a, b a"
 }
+
+fn born(take survey: Survey, birth: Int) -> Survey {
+  for place in survey.markers.keys() { survey.project_births[place] = birth }
+  survey
+}
+
+test "if both surveys know when a folder was made, its marker doesn't matter" {
+  (first, second) = (seen(1, [("a", nih, 1)]), seen(2, [("b", each(nih, doe, "faulty"), 1)]))
+  expect paths([born(first, 7), born(second, 7)]) == "a b"
+  expect paths([born(first, 7), born(second, 8)]) == "a, b"
+  expect paths([first, born(second, 8)]) == paths([first, second])
+}
+
+test "an older survey doesn't overrule two that can tell" {
+  (first, second) = (seen(1, [("a", nih, 1)]), born(seen(2, [("a", nih, 1)]), 7))
+  expect paths([first, second, born(seen(3, [("b", nih, 1)]), 8)]) == "a a, b"
+}

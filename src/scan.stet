@@ -3,9 +3,9 @@
 import file_details
 import file_trees { WalkAction, WalkEntry }
 import io
-import system { FsError }
+import system { FsError, OpenFile }
 import time { Date }
-import unix { Metadata }
+import unix { FileInfo, Metadata }
 import ./markers { Marker }
 import ./places
 import ./surveys { ByteCount, FileId, Gap, LinkedFile, Survey }
@@ -50,9 +50,6 @@ pub fn run(
 
   scan.walk(top, (edit state, entry, place) => state.explore(entry, place, other))
   scan.link_aliases()
-  for id, folder in scan.folder_places {
-    if scan.survey.markers.has(folder) { scan.survey.project_inodes[folder] = id.inode }
-  }
 
   // Links that are hidden now may be restored, and then their targets' sizes are needed too.
   var targets = Set.of(scan.survey.links.values())
@@ -118,8 +115,20 @@ fn Scan.add_marker(edit self, entry: WalkEntry, place: Str) {
   project = places.parent(place)
   if @survey.markers.has(project) { return }
   marker = read_marker(entry) else return
+  @survey.project_inodes[project] = match FileInfo.stat_of(entry.folder) {
+    :ok(folder) => folder.inode
+    :failed(reason) => fail file_trees.error_at(entry, reason)
+  }
+
+  if birth_of(entry.folder) is some(birth) { @survey.project_births[project] = birth }
   if marker.was_read() { @survey.read_on[project] = @survey.date }
   @survey.markers[project] = marker
+}
+
+// Not every file system keeps this, and some give 0 for a folder that came from a disk image.
+fn birth_of(folder: OpenFile) -> Int? {
+  :ok(identity) = FileInfo.id_of(folder) else return none
+  if identity.created == 0 { none } else { identity.created }
 }
 
 fn read_marker(entry: WalkEntry) -> Marker? {

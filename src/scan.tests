@@ -25,6 +25,19 @@ test "a survey has each marker, and the space in each folder" {
   expect survey.gaps.is_empty()
 }
 
+fn answer_birth(created: Int?) {
+  FileInfo.id_of.answer_next(:ok(unix.FileIdentity { mount: 1, created }))
+}
+
+test "a survey has the birth of a project's folder if the disk does, and an estimate keeps it" {
+  created: Int? = each(none, 0, 1_767_225_600_123_456_789)
+  answer_birth(created)
+  survey = survey_lab()
+  expect survey.project_births.get("a") == if created == 0 { none } else { created }
+  file_details.chmod("lab/a", each(0o000, 0o400))
+  expect survey_lab(survey).project_births == survey.project_births
+}
+
 test "a link is followed however it's spelled, even out of the storage and back" {
   file_details.make_symlink("lab/data", "shortcut")
   target = each("../data/set", "/here/lab/data//set/", "./../../shortcut/../data/set")
@@ -294,6 +307,7 @@ fn survey_during(change: fn()) -> Survey {
 test "a project that's renamed during a survey keeps its data" {
   survey = survey_during(() => io.rename("lab/a", "lab/b"))
   expect survey.folders.has("b") and survey.markers.has("b")
+  expect survey.project_inodes["b"] == survey.project_inodes["a"]
 }
 
 test "whatever changes during a survey, it has the marker of each project that it measures" (

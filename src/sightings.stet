@@ -21,8 +21,9 @@ pub fn markers_by_survey<E>(
   var outlines = List<Survey>(), oldest = since
   for date in reverse dates {
     if date < oldest { break }
-    Survey { root, markers, read_on, gaps, devices, project_inodes, .. } = load(date)
-    outline = Survey { date, root, markers, read_on, gaps, devices, project_inodes }
+    Survey { root, markers, read_on, gaps, devices, project_inodes, project_births, .. } =
+      load(date)
+    outline = Survey { date, root, markers, read_on, gaps, devices, project_inodes, project_births }
     for project, _ in markers { oldest = min(oldest, outline.marker_date(project)) }
     outlines.push(outline)
   }

@@ -38,6 +38,7 @@ pub data Survey {
   gaps: Map<Text, Gap> = Map(),
   devices: Map<Text, Int> = Map(),         // by the folder where each file system starts
   project_inodes: Map<Text, Int> = Map(),  // of the folders that have markers
+  project_births: Map<Text, Int> = Map(),  // when those were made, in ns, if the disk says
   // The text of each link outside the storage that one inside has led to, by full path.
   outside_links: Map<Text, Text> = Map(),
 }
@@ -118,6 +119,11 @@ pub fn Survey.is_same_file_system(self, folder: Str, other: Survey, other_folder
   if start == other_start { return true }
   is_moved = not @devices.has(other_start) and not other.devices.has(start)
   is_moved and @device_of(folder) == other.device_of(other_folder)
+}
+
+// This tells a moved folder from a new one with the same inode. It's none if a survey doesn't know.
+pub fn Survey.has_same_birth(self, folder: Str, other: Survey, other_folder: Str) -> Bool? {
+  (try @project_births.get(folder)) == (try other.project_births.get(other_folder))
 }
 
 // Returns the day on which a marker was read. Early versions didn't save that, and their markers in
