@@ -54,8 +54,9 @@ SPEC.md doesn't settle these. Each has the answer that the program gives today.
 - A file system is known by the folder where it starts, or by its device number if that has moved.
 - Folders that have one path in turn are one project, unless a survey has both, or one of them or a
   project around it was moved in between.
-- In a survey that lacks its marker, a project's folder is taken to have gone along with the project
-  around it, or else to have stayed where it was.
+- A survey finds a project's folder without its marker, if the survey that was then nearest has its
+  time of birth. Otherwise the folder is taken to have gone along with the project around it, or
+  else to have stayed where it was.
 
 **Surveys**
 - A survey is dated by the local day on which it starts. A future date is refused.

@@ -56,7 +56,7 @@ pub fn Survey.projects_moved_since(self, other: Survey) -> Set<Text> {
     now_at = try found.get(@file_id(project, try other.project_inodes.get(project)))
     is_hidden = now_at != project and @gap_over(project) is not none
     is_same = @has_same_birth(now_at, other, project) == true
-      or marker.grants().has_any(@markers[now_at].grants())
+      or (@markers.get(now_at) is some(now) and marker.grants().has_any(now.grants()))
     if is_hidden and is_same { project } else { none }
   }))
 }

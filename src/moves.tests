@@ -7,8 +7,9 @@ import ./surveys { Survey }
 type Spot = Int where 0 <= it <= 3
 type LastDay = Int where -5 <= it <= 45
 
-// A project in one survey. Its marker's first line always has the same grant and first day.
-data State { spot: Spot, last_day: LastDay, inner_last_day: LastDay? }
+// A project in one survey. Its marker only has a `rewrite` if the surveys have times of birth.
+data State { spot: Spot, last_day: LastDay, inner_last_day: LastDay?, rewrite: Rewrite? }
+type Rewrite = other_line(Line) | faulty | deleted
 
 type Pause = Int where 1 <= it <= 25
 data Round { days_later: Pause, states: [State; 3] }
@@ -19,7 +20,7 @@ fn exists_in(project: Int, round: Int) -> Bool {
   not (project == 1 and round < 1) and not (project == 2 and round > 1)
 }
 
-fn surveys_of(rounds: [Round], has_moves: Bool) -> List<Survey> {
+fn surveys_of(rounds: [Round], has_births: Bool, has_moves: Bool) -> List<Survey> {
   var surveys = List<Survey>(), day = -10
   for at, round in rounds {
     day += round.days_later
@@ -31,6 +32,9 @@ fn surveys_of(rounds: [Round], has_moves: Bool) -> List<Survey> {
       place = if has_moves { free.remove(state.spot % free.size) } else { "{project}" }
       survey.add_folder(place, 10 + project, state.last_day)
       survey.add_folder("{place}/inner", 20 + project, state.inner_last_day)
+      if not has_births { continue }
+      survey.project_births[place] = 30 + project
+      if state.rewrite is some(rewrite) { survey.rewrite_marker(place, rewrite) }
     }
 
     surveys.push(survey)
@@ -48,17 +52,32 @@ fn Survey.add_folder(edit self, place: Str, inode: Int, last_day: LastDay?) {
   @project_inodes[place] = inode
 }
 
+fn Survey.rewrite_marker(edit self, place: Str, rewrite: Rewrite) {
+  match rewrite {
+    :other_line(Line { funder, start, length }) =>
+      @markers[place] = markers.parse("{funder.name} {date_of(start)} {date_of(start + length)}")
+    :faulty => @markers[place] = markers.parse("nih")
+    :deleted => _ = @markers.swap_remove(place)
+  }
+}
+
+// Space that no project uses is listed by its top folder, so only its total is compared.
 fn payers(surveys: [Survey]) -> List<Text> {
   timeline = january(surveys)
-  timeline.days().flat_map(day => {
-    timeline.usage_on(day)
-      .map(held => "{day} {held.share.payer} {held.bytes}/{held.share.sharers}")
-      .sorted()
+  timeline.days().map(day => {
+    all = timeline.usage_on(day)
+    unused = all.filter(held => held.share.project is none).sum(held => held.bytes)
+    shares = all
+      .filter(held => held.share.project is not none)
+      .map(held => "{held.share.payer} {held.bytes}/{held.share.sharers}")
+    "{day}: {shares.sorted().join(", ")}, unused {unused}"
   })
 }
 
 test "however projects are moved, each day has the payers that it would have with no move" (
   rounds: Rounds,
+  has_births: Bool,
 ) {
-  expect payers(surveys_of(rounds, has_moves: true)) == payers(surveys_of(rounds, has_moves: false))
+  expect payers(surveys_of(rounds, has_births, has_moves: true))
+    == payers(surveys_of(rounds, has_births, has_moves: false))
 }

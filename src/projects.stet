@@ -36,7 +36,7 @@ fn identify_by_folder(surveys: [Survey]) -> List<Roster> {
   var rosters = List<Roster>(), by_inode = Map<Int, List<Visit>>(), count = 0
   for at, survey in surveys {
     rosters.push(Roster {})
-    for place, _ in survey.markers {
+    for place in Set.of(survey.markers.keys() + survey.project_births.keys()) {
       count += 1
       var project = ProjectId { number: count }
       if survey.project_inodes.get(place) is some(inode) {
@@ -71,8 +71,11 @@ fn same_folder(surveys: [Survey], earlier: [Visit], visit: Visit) -> Visit? {
     }
 
     if not may_go_by_marker { continue }
-    marker = other.markers[known.place]
-    if marker.shares_line_with(survey.markers[visit.place]) { return known }
+    marker = other.markers.get(known.place) else continue
+    if survey.markers.get(visit.place) is some(now) and now.shares_line_with(marker) {
+      return known
+    }
+
     is_sound = marker.fault is none and other.has_read(known.place)
     if is_sound and other.date <= survey.marker_date(visit.place) { may_go_by_marker = false }
   }

@@ -20,6 +20,7 @@ pub type Scan {
   pub readonly stray_links: List<Text> = [],  // with full paths that lead to nothing in the storage
   snapshot_of: Text? = none,
   only_device: Int?,
+  known_births: Map<Int, List<Int>> = Map(),  // of the other survey's projects, by inode
   folder_places: Map<FileId, Text> = Map(),
   aliases: Map<Text, Text> = Map(),           // folders that were met before, through a bind mount
   file_positions: Map<FileId, Size> = Map(),  // in `survey.linked_files`
@@ -46,6 +47,7 @@ pub fn run(
     },
     snapshot_of: snapshot_of.map(folder => io.real_path(folder)),
     only_device: if crosses_mounts { none } else { device },
+    known_births: other?.births_by_inode() else Map(),
   }
 
   scan.walk(top, (edit state, entry, place) => state.explore(entry, place, other))
@@ -106,7 +108,19 @@ fn Scan.explore(edit self, entry: WalkEntry, place: Str, other: Survey?) -> Walk
   if kind is :link { @add_link(place, file_trees.link_target_of(entry), other) }
   if kind is not :folder { return :skip }
   found = file_trees.metadata_of(entry) else return :skip
-  @meet_folder(place, FileId { device: found.device, inode: found.inode })
+  action = @meet_folder(place, FileId { device: found.device, inode: found.inode })
+  if action is :enter and place != places.top { @recognize_project(entry, place, found.inode) }
+  action
+}
+
+// A bill has to know where a project went, even if its marker was deleted too.
+fn Scan.recognize_project(edit self, entry: WalkEntry, place: Str, inode: Int) {
+  births = @known_births.get(inode) else return
+  folder = file_trees.open_entry(entry) else return
+  if birth_of(folder.handle) is some(birth) and births.has(birth) {
+    @survey.project_inodes[place] = inode
+    @survey.project_births[place] = birth
+  }
 }
 
 // Both walks call this, since a project may be made or renamed between them.

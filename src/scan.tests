@@ -38,6 +38,20 @@ test "a survey has the birth of a project's folder if the disk does, and an esti
   expect survey_lab(survey).project_births == survey.project_births
 }
 
+test "a project is known by its birth, though it has lost its marker and left a locked folder" {
+  io.rename("lab/a", "lab/data/a")
+  answer_birth(7)
+  before = survey_lab()
+  io.rename("lab/data/a", "lab/b")
+  io.remove("lab/b/.grant")
+  file_details.chmod("lab/data", 0)
+  birth = each(7, 8)
+  answer_birth(birth)
+  after = survey_lab(before)
+  expect after.project_births.keys() == [if birth == 7 { "b" } else { "data/a" }]
+  expect after.markers.has("data/a") == (birth != 7)
+}
+
 test "a link is followed however it's spelled, even out of the storage and back" {
   file_details.make_symlink("lab/data", "shortcut")
   target = each("../data/set", "/here/lab/data//set/", "./../../shortcut/../data/set")

@@ -37,7 +37,7 @@ pub data Survey {
   linked_files: List<LinkedFile> = [],
   gaps: Map<Text, Gap> = Map(),
   devices: Map<Text, Int> = Map(),         // by the folder where each file system starts
-  project_inodes: Map<Text, Int> = Map(),  // of the folders that have markers
+  project_inodes: Map<Text, Int> = Map(),  // of the folders that have markers, or once had
   project_births: Map<Text, Int> = Map(),  // when those were made, in ns, if the disk says
   // The text of each link outside the storage that one inside has led to, by full path.
   outside_links: Map<Text, Text> = Map(),
@@ -119,6 +119,15 @@ pub fn Survey.is_same_file_system(self, folder: Str, other: Survey, other_folder
   if start == other_start { return true }
   is_moved = not @devices.has(other_start) and not other.devices.has(start)
   is_moved and @device_of(folder) == other.device_of(other_folder)
+}
+
+pub fn Survey.births_by_inode(self) -> Map<Int, List<Int>> {
+  var births = Map<Int, List<Int>>()
+  for folder, inode in @project_inodes {
+    if @project_births.get(folder) is some(birth) { births.get_or_insert(inode, []).push(birth) }
+  }
+
+  births
 }
 
 // This tells a moved folder from a new one with the same inode. It's none if a survey doesn't know.

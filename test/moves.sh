@@ -33,6 +33,13 @@ mv lab/mice lab/done
 echo 'NIH 2026-01-03 2026-01-05' > lab/done/mice/.grant
 expect_days_paid 3
 
+# The marker is deleted too. The second survey only knows of the project through the first.
+survey_december 2026-01-25
+mv lab/mice lab/done
+rm lab/done/mice/.grant
+expect_days_paid 25
+expect_days_paid 25
+
 # The new folder usually gets the deleted one's inode.
 survey_december 2026-12-31
 rm -r lab/mice
