@@ -37,6 +37,8 @@ Each day has the sizes of the nearest survey, and each line of a statement gives
 | estimated: unreadable | That survey couldn't read it. The size is copied from the survey that was then nearest, or is `unknown`. |
 
 To correct a bill, mend the marker and survey again, with `--replace` if you already have today.
+A correction follows a project that you've moved or renamed within the storage, and a deleted
+marker's grants keep their dates until the first survey without it.
 Since later surveys can change a bill, `--as-of DATE` leaves them out.
 
 The exit code is 1 for a failure and 2 for a wrong command line. It's 3 if a survey was saved, but
@@ -68,10 +70,10 @@ labels each cover one stage. That one stage's figures all reach the next is only
 |-|-|
 | A bill's lines and its unclaimed remainder add up to the amount, to the cent, and no line is negative. | Totaling and printing the statements. |
 | Each line, and each grant's lines together, are less than a cent from their exact share, going by the lines' byte-days and sharers. With no byte-days at all, the whole bill is unclaimed. | Choosing the nearest survey for a day, and adding the days up into lines. That a project's total is as close. |
-| A day's share goes to a grant only within the dates in the newest survey that names it in that project's marker. Two grants never have the same day in a marker as it's read. | Listing the saved surveys, reading the dates in a marker, and gathering each survey's markers, where a copied one gives way to a newer reading. Which older lines still apply, and so that a grant pays for all the days that it should. |
+| A day's share goes to a grant only within the dates in the newest survey that names it in that project's marker, at whichever path. A marker that a survey read itself counts there just as it was loaded. Two grants never have the same day in a marker as it's read. | Listing and loading the saved surveys, and reading the dates in a marker. Telling which folders are one project. That a copied marker gives way to a newer reading. Which older lines and deleted markers still apply, and so that a grant pays for all the days that it should. |
 | Each byte that a survey lists is held once, by just the projects whose branches and links lead to it. Shared data is cut into as many parts as it has users, and each gets exactly one. | Walking the disk, finding where a link ends and listing each file once. Taking paths apart. |
 | If a survey gains a symbolic link to a place that a project already uses, that project uses no more places, and shares them with no fewer others. | A second hard link, and that a second link of either kind on the disk moves no money. |
-| The bytes that are labeled unreadable are just those of files with a name in a folder that the survey noted as unreadable. An estimate replaces no marker or link that was read, and no size of a readable folder. A share is only labeled measured on its survey's own day. | Noticing and sizing what can't be read, leaving out what has moved away, listing a folder whose size is unknown, and printing the label. |
+| The bytes that are labeled unreadable are just those of files with a name in a folder that the survey noted as unreadable. An estimate replaces no marker or link that was read, and no size of a readable folder. A share is only labeled measured on its survey's own day. | Noticing and sizing what can't be read, leaving out what has moved away, listing and counting the folders whose size is unknown, and printing the label. |
 | Without `--replace`, a survey is only saved if its date wasn't among those listed after taking the lock. | That the lock keeps other surveys out, and that a survey is saved whole. |
 
 The compiler checks that nothing writes to a file except the code that locks and saves surveys, and
@@ -81,6 +83,7 @@ The tests build generated labs (src/labs.tests), change their markers, files and
 surveys, and lock their folders. They compare what `daily` prints with a plain model
 (src/histories.tests), and work the printed bill out again from those figures (src/audit.tests).
 They also try snapshots, and surveys that are saved out of order. src/model.tests tries second
-links, late markers and moves out of locked folders. Others try kills, power cuts, disk errors and
-two surveys at once. The scripts in test/ run the built program on a real disk. Other file systems
-and bind mounts are only tested with fakes.
+links, late and deleted markers, and moves out of locked folders. src/moves.tests compares histories
+with and without their moves. Others try kills, power cuts, disk errors and two surveys at once. The
+scripts in test/ run the built program on a real disk. Other file systems and bind mounts are only
+tested with fakes.

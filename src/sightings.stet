@@ -6,7 +6,17 @@ import ./projects { ProjectId, Roster }
 import ./surveys { Survey }
 
 // A survey's markers as they were last read by its date, before any later survey's correction.
-pub data Reading { date: Date, markers: Map<Text, Marker>, roster: Roster }
+pub type Reading {
+  pub readonly survey: Survey,  // its outline, with the markers as they were saved
+  pub readonly markers: Map<Text, Marker>,
+  pub readonly roster: Roster,
+}
+  // A marker that the survey read itself is never hidden or changed, and no project is added.
+  claim every place, saved in @survey.markers {
+    if @survey.has_read(place) { @markers.get(place) == saved }
+  }
+
+  claim every place, _ in @markers { @survey.markers.has(place) }
 
 // What a project's folder had when it was read.
 data Sighting { date: Date, place: Text, marker: Marker? }
@@ -18,13 +28,15 @@ pub fn markers_by_survey<E>(
   since: Date,
   load: fn(Date) -> Survey fails E,
 ) -> Map<Date, Reading> {
+  claim if succeeds {
+    every date, reading in result { reading.survey.date == date }
+  }
+
   var outlines = List<Survey>(), oldest = since
   for date in reverse dates {
     if date < oldest { break }
-    Survey { root, markers, read_on, gaps, devices, project_inodes, project_births, .. } =
-      load(date)
-    outline = Survey { date, root, markers, read_on, gaps, devices, project_inodes, project_births }
-    for project, _ in markers { oldest = min(oldest, outline.marker_date(project)) }
+    outline = load(date).outline()
+    for project, _ in outline.markers { oldest = min(oldest, outline.marker_date(project)) }
     outlines.push(outline)
   }
 
@@ -33,13 +45,23 @@ pub fn markers_by_survey<E>(
   for at, roster in projects.identify(outlines) {
     survey = outlines[at]
     add_sightings(edit newest, survey, roster)
-    markers = Map.of_pairs(
-      survey.markers.filter_map((place, _) => (place, try newest[roster.ids[place]].marker))
-    )
-    by_survey[survey.date] = Reading { date: survey.date, markers, roster }
+    by_survey[survey.date] = Reading(survey, roster, newest)
   }
 
   by_survey
+}
+
+fn Reading.new(survey: Survey, roster: Roster, newest: Map<ProjectId, Sighting>) -> Reading {
+  var markers = Map<Text, Marker>()
+  for place, saved in survey.markers {
+    if survey.has_read(place) {
+      markers[place] = saved
+    } else if newest[roster.ids[place]].marker is some(marker) {
+      markers[place] = marker
+    }
+  }
+
+  Reading { survey, markers, roster }
 }
 
 fn add_sightings(edit newest: Map<ProjectId, Sighting>, survey: Survey, roster: Roster) {

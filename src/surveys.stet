@@ -144,4 +144,28 @@ pub fn Survey.marker_date(self, project: Str) -> Date {
 }
 
 // Whether a project's marker is this survey's own reading, and not a copy from another.
-pub fn Survey.has_read(self, project: Str) -> Bool { @marker_date(project) == @date }
+pub fn Survey.has_read(self, project: Str) -> Bool {
+  claim if @read_on.get(project) is some(date) {
+    result == (date == @date)
+  } else {
+    result or @is_in_gap(project)
+  }
+
+  @marker_date(project) == @date
+}
+
+// Leaves out the files and links, so that a bill can hold many surveys at once.
+pub fn Survey.outline(take self) -> Survey {
+  claim result.date == old @date and identical(result.markers, old @markers)
+  claim identical(result.read_on, old @read_on) and identical(result.gaps, old @gaps)
+
+  Survey {
+    ..self,
+    links: Map(),
+    folders: Map(),
+    inodes: Map(),
+    sizes: Map(),
+    linked_files: [],
+    outside_links: Map(),
+  }
+}

@@ -71,7 +71,7 @@ pub fn Timeline.new<E>(
   // It starts at the newest survey and skips none, so it misses no correction.
   claim if succeeds {
     result.readings.size <= survey_dates.size and every age, reading in result.readings {
-      reading.date == survey_dates.sorted()[survey_dates.size - 1 - age]
+      reading.survey.date == survey_dates.sorted()[survey_dates.size - 1 - age]
     }
   }
 
@@ -124,6 +124,13 @@ fn add_earlier_markers(edit markers: Map<ProjectId, Marker>, earlier: Reading) {
   claim every project: ProjectId { is_merged(earlier, old markers, markers, project) }
 
   for place, marker in earlier.markers {
+    invariant every id: ProjectId { is_partly_merged(earlier, old markers, markers, id) }
+    invariant every done, merged in earlier.markers {
+      _rest.has(done)
+        or (earlier.roster.ids.get(done) is some(id)
+          and every term in merged.terms { keeps_grant(markers, id, term.grant) })
+    }
+
     project = earlier.roster.ids[place]
     markers[project] = if markers.get(project) is some(later) {
       marker.revised_by(later)

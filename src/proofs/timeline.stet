@@ -25,10 +25,19 @@ spec fn is_merged(
   merged: Map<ProjectId, Marker>,
   project: ProjectId,
 ) -> Bool {
+  is_partly_merged(earlier, later, merged, project) and every grant: Grant {
+    if names(earlier, project, grant) { keeps_grant(merged, project, grant) }
+  }
+}
+
+spec fn is_partly_merged(
+  earlier: Reading,
+  later: Map<ProjectId, Marker>,
+  merged: Map<ProjectId, Marker>,
+  project: ProjectId,
+) -> Bool {
   (every grant: Grant {
-    if names(earlier, project, grant) or keeps_grant(later, project, grant) {
-      keeps_grant(merged, project, grant)
-    }
+    if keeps_grant(later, project, grant) { keeps_grant(merged, project, grant) }
   })
     and every term: Term {
       if keeps_term(merged, project, term) {
