@@ -8,12 +8,12 @@ pub data ProjectId { number: Int }
 // Where the projects are in one survey. One that was renamed during the survey has two places.
 pub type Roster {
   pub readonly ids: Map<Text, ProjectId> = Map(),
-  places: Map<ProjectId, Text> = Map(),
+  places: Map<ProjectId, List<Text>> = Map(),
 }
 
 fn Roster.add(edit self, place: Str, project: ProjectId) {
   @ids[place] = project
-  @places[project] = place
+  @places.get_or_insert(project, []).push(place)
 }
 
 // A project's folder, in the survey at this position.
@@ -21,11 +21,24 @@ data Visit { at: Size, place: Text }
 
 // Returns a roster for each survey. They're in order, oldest first.
 pub fn identify(surveys: [Survey]) -> List<Roster> {
-  var rosters = identify_by_folder(surveys), last_seen = Map<Text, Size>()
+  var rosters = identify_by_folder(surveys), positions = Map<ProjectId, List<Size>>()
+  for at, roster in rosters {
+    for project, _ in roster.places { positions.get_or_insert(project, []).push(at) }
+  }
+
+  // A snapshot or a restored backup has other inodes, so two folders that have one path in turn are
+  // one project, unless that's because of a move.
+  var last_seen = Map<Text, Size>()
   for at in 0..rosters.size {
     for place in rosters[at].ids.keys() {
-      if last_seen.get(place) is some(since) { join_by_path(edit rosters, place, since, at) }
-      last_seen[place] = at
+      since = replace(edit last_seen.get_or_insert(place, at), at)
+      (earlier, later) = (rosters[since].ids[place], rosters[at].ids[place])
+      if earlier == later { continue }
+      if [since, at].any(end => rosters[end].is_moved_in(place, rosters[since..at + 1])) {
+        continue
+      }
+
+      join(edit rosters, edit positions, earlier, later)
     }
   }
 
@@ -83,18 +96,19 @@ fn same_folder(surveys: [Survey], earlier: [Visit], visit: Visit) -> Visit? {
   none
 }
 
-// A snapshot or a restored backup has other inodes, so two folders that have one path in turn are
-// one project, unless that's because of a move.
-fn join_by_path(edit rosters: List<Roster>, place: Str, since: Size, at: Size) {
-  (earlier, later) = (rosters[since].ids[place], rosters[at].ids[place])
-  if earlier == later { return }
-  if [since, at].any(end => rosters[end].is_moved_in(place, rosters[since..at + 1])) { return }
-  if rosters.any(roster => roster.places.has(earlier) and roster.places.has(later)) { return }
-  for edit roster in rosters {
-    if roster.places.swap_remove(later) is none { continue }
-    for folder in roster.ids.keys() {
-      if roster.ids[folder] == later { roster.add(folder, earlier) }
-    }
+// Makes two projects one, unless a survey has both. `positions` lists the rosters that each is in.
+fn join(
+  edit rosters: List<Roster>,
+  edit positions: Map<ProjectId, List<Size>>,
+  earlier: ProjectId,
+  later: ProjectId,
+) {
+  if positions[later].any(at => rosters[at].places.has(earlier)) { return }
+  for at in replace(edit positions[later], []) {
+    edit roster = rosters[at]
+    folders = roster.places.swap_remove(later) else panic("the roster was listed as having it")
+    for place in folders { roster.add(place, earlier) }
+    positions[earlier].push(at)
   }
 }
 
@@ -110,7 +124,7 @@ fn Roster.is_moved_in(self, place: Str, others: [Roster]) -> Bool {
 fn Roster.carry(self, place: Str, to: Roster) -> Text {
   outer = places.nearest(place, at => @ids.get(at) is some(project) and to.places.has(project))
     else return place
-  places.moved(place, outer, to.places[@ids[outer]])
+  places.moved(place, outer, to.places[@ids[outer]].last() else panic("a project has a place"))
 }
 
 // Returns the folder here that is `place` in the other survey, unless it's another project or has

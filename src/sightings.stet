@@ -42,16 +42,17 @@ pub fn markers_by_survey<E>(
 
   outlines.reverse()
   var newest = Map<ProjectId, Sighting>(), by_survey = Map<Date, Reading>()
-  for at, roster in projects.identify(outlines) {
-    survey = outlines[at]
-    add_sightings(edit newest, survey, roster)
-    by_survey[survey.date] = Reading(survey, roster, newest)
+  rosters = projects.identify(outlines)
+  for at, survey in take outlines {
+    add_sightings(edit newest, survey, rosters[at])
+    date = survey.date
+    by_survey[date] = Reading(survey, rosters[at], newest)
   }
 
   by_survey
 }
 
-fn Reading.new(survey: Survey, roster: Roster, newest: Map<ProjectId, Sighting>) -> Reading {
+fn Reading.new(take survey: Survey, roster: Roster, newest: Map<ProjectId, Sighting>) -> Reading {
   var markers = Map<Text, Marker>()
   for place, saved in survey.markers {
     if survey.has_read(place) {
