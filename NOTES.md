@@ -3,17 +3,22 @@
 ## Open questions
 SPEC.md doesn't settle these. Each has the answer that the program gives today.
 
-- **Is a new folder at a deleted project's own path another project?** Not unless a move explains
-  it. A snapshot or a restored backup looks just the same, and its corrections have to count.
+- **Is a month out of date if a correction only changes which of its projects a grant pays for?**
+  Not if every charge is the same, and each grant still pays for something on just the same days.
+  The ticket speaks of a grant's days, and going by project would also report a mere rename.
 
 ## Rules that must always hold
 1. The charges and the unclaimed share add up to the bill, to the cent.
-2. No grant pays for a day outside its dates, also after its project is moved.
+2. No grant pays for a day outside its dates, also after its project is moved. A closed bill goes by
+   the dates as they were known then, and a later correction is reported until it's amended.
 3. Linking to a dataset twice never increases a project's share.
 4. Space that couldn't be read is always labeled as estimated, and so is a day with no survey.
 5. Every byte is counted once, however many names it has.
 6. Nobody pays a cent or more above their exact share.
 7. A survey changes nothing in the storage, and a saved survey is never lost or half written.
+8. A saved revision never changes and is never lost. It's saved whole or not at all.
+9. An account's payers add up, to the cent, to its months' latest amounts, and each payer's total is
+   the sum of its charges in those latest revisions.
 
 ## Other rules
 **Space**
@@ -53,7 +58,8 @@ SPEC.md doesn't settle these. Each has the answer that the program gives today.
   when it was last read without a fault.
 - A file system is known by the folder where it starts, or by its device number if that has moved.
 - Folders that have one path in turn are one project, unless a survey has both, or one of them or a
-  project around it was moved in between.
+  project around it was moved in between. So a new folder at a deleted project's path is that
+  project, since a snapshot or a restored backup looks just the same.
 - A survey finds a project's folder without its marker, if the survey that was then nearest has its
   time of birth. Otherwise the folder is taken to have gone along with the project around it, or
   else to have stayed where it was.
@@ -90,3 +96,28 @@ SPEC.md doesn't settle these. Each has the answer that the program gives today.
 - An amount has at most two decimal places and no currency, and can't be negative.
 - Two equal uses can be charged a cent apart. Each line, and each total of a grant or of one of its
   projects, is less than a cent from exact. The summary's middle columns just add up lines.
+
+**Closed months**
+- `close` and `amend` need a survey that's dated on or after the month's last day. With `--as-of`,
+  which only `close` takes, later surveys don't count. Months may be closed in any order.
+- They take turns with each other and with surveys. A refusal saves nothing, and makes no folder.
+- `close` doesn't say whether the surveys that `--as-of` left out already make the month out of date.
+- A grant pays for a day if `daily` has a row for it on that day, even one of no bytes.
+- `bill` refuses any amount but the revision's, and a grant that isn't in the revision. It does so
+  before it checks whether the month is out of date.
+- A revision that doesn't exist is refused, even 0. `--revision` with `--draft` or `--as-of` is a
+  wrong command line.
+- `amend` is refused if the month isn't closed, or if it isn't out of date and the amount is the
+  same. It lists each grant of either revision, even at 0.00, and then Unclaimed and Total.
+- A reason is one printable line that isn't blank, and is kept as it's typed. Revision 1's is `closed`.
+- A revision is damaged if its checksum is wrong, or it's under another's name. That stops any
+  command that needs it. `bill` and `daily` need the one that they print, `amend` the latest, and
+  `account` all those of its months, with none missing.
+
+**Accounts**
+- A payer has a row for each revision that changed its charge, by month and then revision.
+- Grants are in a bill's order. One with no rows is left out, and `--grant` refuses it, but one whose
+  rows cancel stays. Unclaimed always appears.
+- The heading lists the months that aren't closed, and then those that are out of date, for any
+  payer, even with `--grant`. If a month couldn't be checked, standard error says why.
+- A backward range is a wrong command line.
