@@ -1,4 +1,5 @@
 // What a month's bill comes to for each payer, and the days that each grant pays for.
+import json { Json }
 import time { Date }
 import ./bills { Bill, Line }
 import ./markers { Grant }
@@ -11,6 +12,8 @@ pub type Charges {
   pub readonly days: Map<Grant, Set<Date>>,
 }
   claim @by_payer.values().sum(charge => charge.units) == @amount.units
+
+pub Charges is Json
 
 pub spec fn cents_in(lines: [Line], payer: Grant?) -> Int {
   lines.sum(line => if line.use.share.payer.grant_name() == payer { line.charge.units } else { 0 })

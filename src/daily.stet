@@ -1,10 +1,9 @@
 // The figures behind a bill, as CSV that an auditor can add up: a row for each share on each day.
 import csv
-import io
 import printf
 import ./timeline { Timeline }
 
-pub fn write(timeline: Timeline, add: fn([u8]) fails io.Error) {
+pub fn write<E>(timeline: Timeline, add: fn(Str) fails E) {
   var writer = csv.Writer.for_people(',', line_ending: :lf)
   writer.write_row(["day", "grant", "project", "data", "bytes", "sharers", "basis", "survey"])
   for day in timeline.days() {
@@ -25,4 +24,10 @@ pub fn write(timeline: Timeline, add: fn([u8]) fails io.Error) {
 
     add(writer.take_text())
   }
+}
+
+pub fn text(timeline: Timeline) -> Text {
+  var whole = ""
+  write(timeline, rows => whole.add(rows))
+  whole
 }

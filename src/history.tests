@@ -1,7 +1,9 @@
 import file_details
 import system { FakeDisk }
 import server/scenarios { check_all_or_nothing, write_file }
-import ./helpers { date, survey_of }
+import ./bills { Bill }
+import ./helpers { date, january, survey_of }
+import ./money
 
 fn save_a_survey() -> u8 {
   history = History { folder: "saved" }
@@ -44,4 +46,47 @@ test "a survey that's cut short, impossible or misnamed is refused"
 test "a new folder of surveys is private" with Fs, Disk, FileInfo, FileControl = FakeDisk.new() {
   _lock = History { folder: "saved" }.lock()
   expect (file_details.metadata_of(io.Folder.open_to_read("saved")).mode & 0o777) == 0o700
+}
+
+fn revision_for(number: Int, amount: Int = 31) -> Revision {
+  days = january([survey_of("2026-01-31", [("p", "A 2026-01-01 2026-01-10", 1)])])
+  Revision(number, "late", Bill(money.Money.units(amount * 100), days), days)
+}
+
+test "revisions read back as they were saved, and are never replaced"
+    with Fs, Disk, FileInfo, FileControl = FakeDisk.new() {
+  history = History { folder: "." }
+  for number in 1..=10 { history.add_revision(revision_for(number)) }
+  expect history.add_revision(revision_for(2, amount: 62)) fails io.Error { reason: :exists, .. }
+  month = date("2026-01-01").year_month()
+  expect history.closed_months() == Map.of_pairs([(month, 10)]) and history.dates().is_empty()
+  for number in 1..=10 {
+    expect history.load_revision(month, number) == revision_for(number)
+  }
+}
+
+test "other files aren't taken for revisions" {
+  for end in ["1", "1.json.bak", "01.json", "+1.json", "0.json", "-1.json", ".json"] {
+    expect parse_revision_name("2026-01.revision-{end}") is none
+  }
+
+  expect parse_revision_name("2026-01-31.json") is none
+}
+
+test "a revision that's cut short, altered or misnamed is refused"
+    with Fs, Disk, FileInfo, FileControl = FakeDisk.new() {
+  history = History { folder: "." }
+  history.add_revision(revision_for(1))
+  history.add_revision(revision_for(2))
+  whole = io.read_text("2026-01.revision-1.json")
+  (name, contents) = each(
+    ("2026-01.revision-1.json", copy whole[..whole.size - 1]),
+    ("2026-01.revision-1.json", whole.replace("Grant A: 10.00", "Grant A: 11.00")),
+    ("2026-01.revision-1.json", whole.replace("late", "lame")),
+    ("2026-01.revision-2.json", copy whole),
+    ("2026-02.revision-1.json", copy whole),
+  )
+  io.save("./{name}", contents)
+  (month, number) = parse_revision_name(name) else panic("that's a revision's name")
+  expect history.load_revision(month, number) fails DamagedRevision { .. }
 }

@@ -7,7 +7,8 @@ import ./bills { Bill }
 import ./daily
 import ./history { History }
 import ./markers { Grant }
-import ./money { Amount }
+import ./money { Amount, cash }
+import ./revisions { Revision }
 import ./scan { Scan }
 import ./statements
 import ./timeline { Timeline }
@@ -18,9 +19,10 @@ import ./surveys { Survey }
 // A project is a folder with a file named .grant, whose lines are like this one:
 //   NIH-R01-4471 2026-07-01 2027-06-30
 type Command =
-  | survey(root: cli.File, SurveyOptions)                // measure the storage, and save the survey
+  | survey(root: cli.File, SurveyOptions)  // measure the storage, and save the survey
   | bill(month: YearMonth, amount: Amount, BillOptions)  // print a statement for each grant
-  | daily(month: YearMonth, DailyOptions)                // print the bytes held on each day, as CSV
+  | daily(month: YearMonth, DailyOptions)  // print the bytes held on each day, as CSV
+  | close(month: YearMonth, amount: Amount, CloseOptions)  // keep a month's bill as revision 1
 
 data SurveyOptions {
   surveys: cli.File,       // the folder that surveys are kept in
@@ -41,6 +43,11 @@ data DailyOptions {
   as_of: Date?,       // leave out later surveys
 }
 
+data CloseOptions {
+  surveys: cli.File,  // the folder that surveys are kept in
+  as_of: Date?,       // leave out later surveys
+}
+
 Command is cli.Cli
 
 SurveyOptions is cli.Cli {
@@ -57,6 +64,10 @@ DailyOptions is cli.Cli {
   surveys as "-s --surveys FOLDER", as_of as "--as-of YYYY-MM-DD"
 }
 
+CloseOptions is cli.Cli {
+  surveys as "-s --surveys FOLDER", as_of as "--as-of YYYY-MM-DD"
+}
+
 const exit_failed = 1
 const exit_needs_attention = 3
 
@@ -65,6 +76,8 @@ table Refusal      | message: LogLine {
   already_surveyed | "there's already a survey for that day. To redo it, add --replace"
   no_surveys       | "there's no survey to go by"
   grant_not_billed | "that grant pays for nothing in that month"
+  unsurveyed_end   | "there's no survey on or after that month's last day"
+  already_closed   | "that month is already closed. To change its bill, use amend"
 }
 
 Refusal is Shown {
@@ -157,18 +170,29 @@ fn report_scan(found: Scan, options: SurveyOptions) -> u8 {
   exit_code
 }
 
-fn load_timeline(folder: Path, month: YearMonth, as_of: Date?) -> Timeline {
-  history = History { folder }
+fn survey_dates(history: History, as_of: Date?) -> List<Date> {
   var dates = history.dates()
   if as_of is some(last) { dates.retain(date => date <= last) }
+  dates
+}
+
+fn load_timeline(history: History, month: YearMonth, as_of: Date?) -> Timeline {
+  dates = survey_dates(history, as_of)
   if dates.is_empty() { fail Refusal.no_surveys }
+  Timeline(month, dates, date => history.load(date))
+}
+
+// A bill is only kept once a survey has seen how the month ended.
+fn load_finished_month(history: History, month: YearMonth, as_of: Date?) -> Timeline {
+  dates = survey_dates(history, as_of)
+  if not dates.any(date => date >= month.last_day()) { fail Refusal.unsurveyed_end }
   Timeline(month, dates, date => history.load(date))
 }
 
 fn print_bill(month: YearMonth, amount: Amount, options: BillOptions) {
   claim never uses files except [files.read]
 
-  days = load_timeline(options.surveys.path(), month, options.as_of)
+  days = load_timeline(History { folder: options.surveys.path() }, month, options.as_of)
   bill = Bill(amount, days)
   grant = options.grant else return io.write_stdout(statements.whole_bill(bill, days))
   if not bill.grants().has(grant) { fail Refusal.grant_not_billed }
@@ -178,18 +202,40 @@ fn print_bill(month: YearMonth, amount: Amount, options: BillOptions) {
 fn print_daily(month: YearMonth, options: DailyOptions) {
   claim never uses files except [files.read]
 
-  days = load_timeline(options.surveys.path(), month, options.as_of)
-  io.with_stdout(add => daily.write(days, add))
+  days = load_timeline(History { folder: options.surveys.path() }, month, options.as_of)
+  io.with_stdout(add => daily.write(days, rows => add(rows)))
+}
+
+fn close_month(month: YearMonth, amount: Amount, options: CloseOptions) {
+  // A month is only closed once, going by a listing that was made after taking the lock.
+  claim before History.closed_months(_) { History.lock_existing returned _ }
+  claim before History.add_revision(_, revision) {
+    last History.closed_months returned closed and not closed.has(month) and revision.number == 1
+  }
+
+  history = History { folder: options.surveys.path() }
+  _lock = history.lock_existing()
+  if history.closed_months().has(month) { fail Refusal.already_closed }
+  days = load_finished_month(history, month, options.as_of)
+  history.add_revision(Revision(1, "closed", Bill(amount, days), days))
+  Console.print("Closed {month}: {cash(amount)}, revision 1.")
 }
 
 fn run(command: Command) -> u8 {
   // Files are only read, apart from the folder of surveys.
-  claim never uses files except [files.read, History.lock, History.save]
+  claim never uses files except [
+    files.read,
+    History.lock,
+    History.lock_existing,
+    History.save,
+    History.add_revision,
+  ]
 
   match command {
     :survey(root, options) => return take_survey(root.path(), options)
     :bill(month, amount, options) => print_bill(month, amount, options)
     :daily(month, options) => print_daily(month, options)
+    :close(month, amount, options) => close_month(month, amount, options)
   }
 
   0

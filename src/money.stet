@@ -3,6 +3,8 @@ import big { Nat }
 pub type Money = Decimal(2)
 pub type Amount = Money where it >= 0, "can't be negative"
 
+pub fn cash(amount: Money) -> Text { amount.text().with_commas() }
+
 pub spec fn total_weight(weights: [Nat]) -> Int { weights.sum(weight => weight.value()) }
 
 pub spec fn is_within_a_cent(cents: Int, numerator: Int, denominator: Int) -> Bool {

@@ -3,7 +3,7 @@ import time { Date }
 import unicode
 import ./bills { Bill, Line, Use }
 import ./markers { Grant }
-import ./money { Money }
+import ./money { Money, cash }
 import ./timeline { Timeline }
 import ./usage { Basis }
 
@@ -19,6 +19,13 @@ pub fn whole_bill(bill: Bill, timeline: Timeline) -> Text {
 pub fn one_grant(bill: Bill, timeline: Timeline, grant: Grant) -> Text {
   unit = unit_for(bill)
   "{heading(bill, timeline, unit)}\n{grant_statement(bill, grant, unit)}"
+}
+
+// Returns `one_grant` for them all, without going through the whole bill again for each heading.
+pub fn each_grant(bill: Bill, timeline: Timeline) -> Map<Grant, Text> {
+  unit = unit_for(bill)
+  top = heading(bill, timeline, unit)
+  Map.of(bill.grants(), grant => (grant, "{top}\n{grant_statement(bill, grant, unit)}"))
 }
 
 fn heading(bill: Bill, timeline: Timeline, unit: Unit) -> Text {
@@ -123,8 +130,6 @@ fn item_row(line: Line, unit: Unit) -> List<Text> {
 }
 
 fn total(lines: [Line]) -> Money { lines.sum(line => line.charge) }
-
-fn cash(amount: Money) -> Text { amount.text().with_commas() }
 
 // Both days are in one month.
 fn day_range(first: Date, last: Date) -> Text {

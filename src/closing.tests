@@ -1,0 +1,84 @@
+// Closes months by the real commands. The lab is the owner's example: mice (1 MB) and flies (NSF,
+// 1 MB) both link to data/genome (8 MB). February's survey finds that NIH ended early.
+import io
+import json
+import server/scenarios {
+  CommandResult, check_all_or_nothing, check_concurrent, main_host, run_command, write_file,
+}
+import ./helpers { survey_of }
+import ./main
+
+const nih_all_year = "NIH 2025-07-01 2026-12-31"
+const nih_ended_early = "NIH 2025-07-01 2026-01-05\nDOE 2026-01-11 2026-12-31"
+
+fn save_survey(day: Str, mice_marker: Str) {
+  flies_marker = "NSF 2025-07-01 2026-12-31"
+  var survey =
+    survey_of(day, [("flies", flies_marker, 1_000_000), ("mice", mice_marker, 1_000_000)])
+  survey.folders["data/genome"] = 8_000_000
+  for project in ["flies", "mice"] { survey.links["{project}/genome"] = "data/genome" }
+  write_file("s/{day}.json", json.encode(survey))
+}
+
+fn with_surveys(scene: fn()) {
+  scenarios.run(main.main, autostart: false, () => {
+    save_survey("2025-12-31", nih_all_year)
+    save_survey("2026-01-31", nih_all_year)
+    save_survey("2026-02-28", nih_ended_early)
+    scene()
+  })
+}
+
+fn run(command: Str) -> CommandResult { run_command("{command} -s s") }
+
+fn saved_files() -> Map<Text, Text> {
+  main_host()
+    .run_function(() => Map.of(io.list_names("s"), name => (name, io.read_text("s/{name}"))))
+}
+
+fn expect_refusal(command: Str, message: Str) {
+  before = saved_files()
+  expect run(command) == CommandResult { exit_code: 1, stderr: "grantbill: {message}\n" }
+  expect saved_files() == before
+}
+
+const close_january = "close 2026-01 3100 --as-of 2026-01-31"
+const unsurveyed_end = "there's no survey on or after that month's last day"
+
+test "months are closed in any order, but only once" with scenarios {
+  with_surveys(() => {
+    expect run("close 2026-02 2800")
+      == CommandResult { stdout: "Closed 2026-02: 2,800.00, revision 1.\n" }
+    expect run(close_january) == CommandResult { stdout: "Closed 2026-01: 3,100.00, revision 1.\n" }
+    expect_refusal("close 2026-01 1", "that month is already closed. To change its bill, use amend")
+  })
+}
+
+test "a month is only closed with a survey from its last day on" with scenarios {
+  with_surveys(() => {
+    save_survey("2026-03-30", nih_ended_early)
+    expect_refusal("close 2026-03 3100", unsurveyed_end)
+    save_survey("2026-04-01", nih_ended_early)
+    expect_refusal("close 2026-03 3100 --as-of 2026-03-31", unsurveyed_end)
+    expect run("close 2026-03 3100").exit_code == 0
+  })
+}
+
+test "closing makes no folder of surveys" with scenarios {
+  with_surveys(() => {
+    expect run_command("close 2026-01 3100 -s typo").exit_code == 1
+    expect not main_host().run_function(() => io.exists("typo"))
+  })
+}
+
+test "whatever fails, a month is closed whole or not at all" with scenarios {
+  with_surveys(() => check_all_or_nothing("{close_january} -s s"))
+}
+
+test "closing takes turns with another close, and with a survey" with scenarios {
+  with_surveys(() => {
+    write_file("lab/mice/.grant", "NIH 2025-07-01 2026-01-20")
+    other = each("close 2026-01 1", "survey lab --date 2026-01-31 --replace")
+    check_concurrent("{close_january} -s s", "{other} -s s")
+  })
+}
