@@ -82,3 +82,82 @@ test "closing takes turns with another close, and with a survey" with scenarios 
     check_concurrent("{close_january} -s s", "{other} -s s")
   })
 }
+
+fn remove_file(name: Str) { main_host().run_function(() => io.remove("s/{name}")) }
+
+const reports: List<Text> = ["bill 2026-01 3100", "bill 2026-01 3100 --grant NIH", "daily 2026-01"]
+
+fn as_revision(number: Int, draft: Str) -> Text {
+  if draft.starts_with("day,") { draft } else { "Closed, revision {number}.\n{draft}" }
+}
+
+test "a closed month prints as it did, whatever happens to the surveys" with scenarios {
+  report = each(reports)
+  with_surveys(() => {
+    expected = as_revision(1, run("{report} --as-of 2026-01-31").stdout)
+    _ = run(close_january)
+    expect run(report).stdout == expected
+    save_survey("2026-01-31", "NIH 2026-07-01 2027-06-30")
+    expect run(report).stdout == expected
+    for day in ["2025-12-31", "2026-01-31", "2026-02-28"] { remove_file("{day}.json") }
+    expect run(report).stdout == expected
+    expect run("{report} --revision 1") == CommandResult { stdout: expected }
+  })
+}
+
+test "a draft works from the surveys, even if the month is closed or its revision is damaged"
+    with scenarios {
+  report = each(reports)
+  with_surveys(() => {
+    (now, then) = (run(report), run("{report} --as-of 2026-01-31"))
+    expect now != then and run("{report} --draft") == now
+    _ = run("close 2026-01 1")
+    if each(false, true) { write_file("s/2026-01.revision-1.json", "") }
+    expect run("{report} --draft") == now and run("{report} --as-of 2026-01-31") == then
+    expect run("{report} --draft --as-of 2026-01-31") == then
+  })
+}
+
+test "a closed bill refuses another amount, and a grant that it doesn't have" with scenarios {
+  option = each("", "--revision 1")
+  with_surveys(() => {
+    _ = run(close_january)
+    expect_refusal(
+      "bill 2026-01 3100.01 {option}",
+      "that revision's amount is 3,100.00. For another amount, add --draft or use amend",
+    )
+    expect_refusal(
+      "bill 2026-01 3100 --grant DOE {option}",
+      "that grant pays for nothing in that month",
+    )
+  })
+}
+
+test "a revision has to exist, and can't be a draft" with scenarios {
+  report = each(reports)
+  with_surveys(() => {
+    expect_refusal("{report} --revision 1", "that month has no such revision")
+    _ = run(close_january)
+    for number in [-1, 0, 2] {
+      expect_refusal("{report} --revision {number}", "that month has no such revision")
+    }
+
+    for option in ["--draft", "--as-of 2026-01-31"] {
+      expect run("{report} --revision 1 {option}").exit_code == 2
+    }
+  })
+}
+
+fn expect_damage(command: Str) {
+  stopped = run(command)
+  expect stopped.exit_code == 1 and stopped.stdout == "" and stopped.stderr.contains("is damaged")
+}
+
+test "a damaged revision isn't printed or closed over, and stops no other month" with scenarios {
+  with_surveys(() => {
+    write_file("s/2026-01.revision-1.json", "")
+    for report in reports { expect_damage(report) }
+    expect_refusal(close_january, "that month is already closed. To change its bill, use amend")
+    expect run("close 2026-02 2800").exit_code == 0 and run("bill 2026-02 2800").exit_code == 0
+  })
+}

@@ -36,12 +36,24 @@ data BillOptions {
   surveys: cli.File,  // the folder that surveys are kept in
   as_of: Date?,       // leave out later surveys, to print a bill as it was then
   grant: Grant?,      // print only this grant's statement
+  draft: Bool,        // work from the surveys, even if the month is closed
+  revision: Int?,     // print this revision of a closed month
 }
+  where revision is none or not (draft or as_of is not none),
+    "--revision can't go with --draft or --as-of"
+
+fn BillOptions.is_draft(self) -> Bool { @draft or @as_of is not none }
 
 data DailyOptions {
   surveys: cli.File,  // the folder that surveys are kept in
   as_of: Date?,       // leave out later surveys
+  draft: Bool,        // work from the surveys, even if the month is closed
+  revision: Int?,     // print this revision of a closed month
 }
+  where revision is none or not (draft or as_of is not none),
+    "--revision can't go with --draft or --as-of"
+
+fn DailyOptions.is_draft(self) -> Bool { @draft or @as_of is not none }
 
 data CloseOptions {
   surveys: cli.File,  // the folder that surveys are kept in
@@ -57,11 +69,14 @@ SurveyOptions is cli.Cli {
 }
 
 BillOptions is cli.Cli {
-  surveys as "-s --surveys FOLDER", as_of as "--as-of YYYY-MM-DD", grant as "--grant NAME"
+  surveys as "-s --surveys FOLDER",
+  as_of as "--as-of YYYY-MM-DD",
+  grant as "--grant NAME",
+  revision as "--revision N"
 }
 
 DailyOptions is cli.Cli {
-  surveys as "-s --surveys FOLDER", as_of as "--as-of YYYY-MM-DD"
+  surveys as "-s --surveys FOLDER", as_of as "--as-of YYYY-MM-DD", revision as "--revision N"
 }
 
 CloseOptions is cli.Cli {
@@ -78,10 +93,19 @@ table Refusal      | message: LogLine {
   grant_not_billed | "that grant pays for nothing in that month"
   unsurveyed_end   | "there's no survey on or after that month's last day"
   already_closed   | "that month is already closed. To change its bill, use amend"
+  no_such_revision | "that month has no such revision"
 }
 
 Refusal is Shown {
   fn text(self) -> LogLine { @message }
+}
+
+data OtherAmount { closed_for: Amount }
+
+OtherAmount is Shown {
+  fn text(self) -> LogLine {
+    "that revision's amount is {system.unquoted_line(cash(@closed_for))}. For another amount, add --draft or use amend"
+  }
 }
 
 fn take_survey(root: Path, options: SurveyOptions) -> u8 {
@@ -189,20 +213,45 @@ fn load_finished_month(history: History, month: YearMonth, as_of: Date?) -> Time
   Timeline(month, dates, date => history.load(date))
 }
 
+// Returns the revision with this number, or else the latest. It's none if the month is open.
+fn load_closed(history: History, month: YearMonth, number: Int?) -> Revision? {
+  latest = history.closed_months().get(month)
+  chosen = try (number else latest)
+  if chosen < 1 or chosen > (latest else 0) { fail Refusal.no_such_revision }
+  history.load_revision(month, chosen)
+}
+
 fn print_bill(month: YearMonth, amount: Amount, options: BillOptions) {
   claim never uses files except [files.read]
 
-  days = load_timeline(History { folder: options.surveys.path() }, month, options.as_of)
+  history = History { folder: options.surveys.path() }
+  if not options.is_draft() and load_closed(history, month, options.revision) is some(revision) {
+    return io.write_stdout(closed_bill(revision, amount, options.grant))
+  }
+
+  days = load_timeline(history, month, options.as_of)
   bill = Bill(amount, days)
   grant = options.grant else return io.write_stdout(statements.whole_bill(bill, days))
   if not bill.grants().has(grant) { fail Refusal.grant_not_billed }
   io.write_stdout(statements.one_grant(bill, days, grant))
 }
 
+fn closed_bill(revision: Revision, amount: Amount, grant: Grant?) -> Text {
+  if amount != revision.charges.amount { fail OtherAmount { closed_for: revision.charges.amount } }
+  title = "Closed, revision {revision.number}.\n"
+  name = grant else return title + revision.printout.bill
+  title + (revision.printout.by_grant.get(name) else fail Refusal.grant_not_billed)
+}
+
 fn print_daily(month: YearMonth, options: DailyOptions) {
   claim never uses files except [files.read]
 
-  days = load_timeline(History { folder: options.surveys.path() }, month, options.as_of)
+  history = History { folder: options.surveys.path() }
+  if not options.is_draft() and load_closed(history, month, options.revision) is some(revision) {
+    return io.write_stdout(revision.printout.daily)
+  }
+
+  days = load_timeline(history, month, options.as_of)
   io.with_stdout(add => daily.write(days, rows => add(rows)))
 }
 
