@@ -161,3 +161,71 @@ test "a damaged revision isn't printed or closed over, and stops no other month"
     expect run("close 2026-02 2800").exit_code == 0 and run("bill 2026-02 2800").exit_code == 0
   })
 }
+
+const needs_amend = "grantbill: 2026-01 is out of date, and needs amend\n"
+
+test "a correction is reported, unless a revision is asked for" with scenarios {
+  with_surveys(() => {
+    _ = run(close_january)
+    stdout = """
+      Closed, revision 1.
+      Storage bill for 2026-01: 3,100.00 for 310.000 MB-days
+      Days measured: 1. Days estimated from the nearest survey: 30.
+
+      Days       Nearest survey  Folder      MB
+      Jan 1-15   2025-12-31      /lab    10.000
+      Jan 16-31  2026-01-31      /lab    10.000
+
+      Grant NIH: 1,550.00
+      Project  Data         Dates     Days  Mean MB  Share  MB-days    Charge  Basis
+      mice     data/genome  Jan 31       1    8.000    1/2    4.000     40.00  measured
+      mice     mice         Jan 31       1    1.000    all    1.000     10.00  measured
+      mice     data/genome  Jan 1-30    30    8.000    1/2  120.000  1,200.00  estimated: no survey
+      mice     mice         Jan 1-30    30    1.000    all   30.000    300.00  estimated: no survey
+
+      """
+    expect run("bill 2026-01 3100 --grant NIH")
+      == CommandResult { exit_code: 3, stdout, stderr: needs_amend }
+    expect run("bill 2026-01 3100 --grant NIH --revision 1") == CommandResult { stdout }
+  })
+}
+
+fn outcome(command: Str) -> (Int, Text) {
+  ended = run(command)
+  (ended.exit_code, ended.stderr)
+}
+
+test "a month is out of date just while a draft has other charges or days" with scenarios {
+  amount = each("3100", "0")
+  report = each("bill 2026-01 {amount}", "bill 2026-01 {amount} --grant NSF", "daily 2026-01")
+  with_surveys(() => {
+    _ = run("close 2026-01 {amount} --as-of 2026-01-31")
+    expect outcome(report) == (3, needs_amend)
+    save_survey("2026-02-28", "NIH 2025-07-01 2026-01-31")
+    expect outcome(report) == (0, "")
+
+    // This only changes which days are measured.
+    save_survey("2026-01-15", nih_all_year)
+    expect outcome(report) == (0, "")
+  })
+}
+
+test "a month that can't be checked is printed, with the reason" with scenarios {
+  report = each(reports)
+  with_surveys(() => {
+    _ = run("close 2026-01 3100")
+    printed = run(report).stdout
+    start = "grantbill: couldn't check whether 2026-01 is out of date: "
+    write_file("s/2026-02-28.json", "")
+    damaged = run(report)
+    expect damaged.exit_code == 3 and damaged.stdout == printed
+    expect damaged.stderr.starts_with("{start}the survey s/2026-02-28.json is damaged")
+
+    for day in ["2025-12-31", "2026-01-31", "2026-02-28"] { remove_file("{day}.json") }
+    expect run(report) == CommandResult {
+      exit_code: 3,
+      stdout: printed,
+      stderr: "{start}there's no survey to go by\n",
+    }
+  })
+}

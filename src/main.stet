@@ -4,6 +4,7 @@ import system
 import time { Date, YearMonth }
 import zone
 import ./bills { Bill }
+import ./charges { Charges }
 import ./daily
 import ./history { History }
 import ./markers { Grant }
@@ -221,19 +222,50 @@ fn load_closed(history: History, month: YearMonth, number: Int?) -> Revision? {
   history.load_revision(month, chosen)
 }
 
-fn print_bill(month: YearMonth, amount: Amount, options: BillOptions) {
+type Freshness = up_to_date | out_of_date | unchecked
+
+// Compares a closed month's charges with a draft. If there can't be one, it logs why.
+fn check_freshness(history: History, month: YearMonth, closed: Charges) -> Freshness {
+  days = load_timeline(history, month, none) catch e {
+    Log.line("grantbill: couldn't check whether {month} is out of date: {e}")
+    return :unchecked
+  }
+
+  if Charges(Bill(closed.amount, days), days).differ_from(closed) {
+    :out_of_date
+  } else {
+    :up_to_date
+  }
+}
+
+// Returns the exit code for having printed a month's latest revision.
+fn report_freshness(history: History, latest: Revision) -> u8 {
+  match check_freshness(history, latest.month, latest.charges) {
+    :up_to_date => 0
+    :out_of_date =>
+      io.report(exit_needs_attention, "grantbill: {latest.month} is out of date, and needs amend")
+    :unchecked => exit_needs_attention
+  }
+}
+
+fn print_bill(month: YearMonth, amount: Amount, options: BillOptions) -> u8 {
   claim never uses files except [files.read]
 
   history = History { folder: options.surveys.path() }
   if not options.is_draft() and load_closed(history, month, options.revision) is some(revision) {
-    return io.write_stdout(closed_bill(revision, amount, options.grant))
+    io.write_stdout(closed_bill(revision, amount, options.grant))
+    return if options.revision is none { report_freshness(history, revision) } else { 0 }
   }
 
-  days = load_timeline(history, month, options.as_of)
+  io.write_stdout(draft_bill(load_timeline(history, month, options.as_of), amount, options.grant))
+  0
+}
+
+fn draft_bill(days: Timeline, amount: Amount, grant: Grant?) -> Text {
   bill = Bill(amount, days)
-  grant = options.grant else return io.write_stdout(statements.whole_bill(bill, days))
-  if not bill.grants().has(grant) { fail Refusal.grant_not_billed }
-  io.write_stdout(statements.one_grant(bill, days, grant))
+  name = grant else return statements.whole_bill(bill, days)
+  if not bill.grants().has(name) { fail Refusal.grant_not_billed }
+  statements.one_grant(bill, days, name)
 }
 
 fn closed_bill(revision: Revision, amount: Amount, grant: Grant?) -> Text {
@@ -243,16 +275,18 @@ fn closed_bill(revision: Revision, amount: Amount, grant: Grant?) -> Text {
   title + (revision.printout.by_grant.get(name) else fail Refusal.grant_not_billed)
 }
 
-fn print_daily(month: YearMonth, options: DailyOptions) {
+fn print_daily(month: YearMonth, options: DailyOptions) -> u8 {
   claim never uses files except [files.read]
 
   history = History { folder: options.surveys.path() }
   if not options.is_draft() and load_closed(history, month, options.revision) is some(revision) {
-    return io.write_stdout(revision.printout.daily)
+    io.write_stdout(revision.printout.daily)
+    return if options.revision is none { report_freshness(history, revision) } else { 0 }
   }
 
   days = load_timeline(history, month, options.as_of)
   io.with_stdout(add => daily.write(days, rows => add(rows)))
+  0
 }
 
 fn close_month(month: YearMonth, amount: Amount, options: CloseOptions) {
@@ -282,8 +316,8 @@ fn run(command: Command) -> u8 {
 
   match command {
     :survey(root, options) => return take_survey(root.path(), options)
-    :bill(month, amount, options) => print_bill(month, amount, options)
-    :daily(month, options) => print_daily(month, options)
+    :bill(month, amount, options) => return print_bill(month, amount, options)
+    :daily(month, options) => return print_daily(month, options)
     :close(month, amount, options) => close_month(month, amount, options)
   }
 
