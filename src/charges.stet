@@ -70,3 +70,8 @@ pub fn Charges.differ_from(self, other: Charges) -> Bool {
     or @by_payer.any((payer, charge) => other.of(payer) != charge)
     or other.by_payer.any((payer, charge) => @of(payer) != charge)
 }
+
+// Returns the grants of any of these, in a bill's order.
+pub fn grants_in(all: [Charges]) -> List<Grant> {
+  Set.of(all.flat_map(charges => charges.by_payer.filter_map((payer, _) => payer))).keys().sorted()
+}

@@ -229,3 +229,98 @@ test "a month that can't be checked is printed, with the reason" with scenarios 
     }
   })
 }
+
+const amend_january = `amend 2026-01 3100 --reason "NIH ended early"`
+
+test "amending keeps the draft as the next revision, and shows each payer's change" with scenarios {
+  with_surveys(() => {
+    _ = run(close_january)
+    expect run(amend_january) == CommandResult {
+      stdout: """
+        Amended 2026-01: 3,100.00, revision 2.
+        Payer           Was       Now     Change
+        Grant DOE      0.00  1,050.00   1,050.00
+        Grant NIH  1,550.00    250.00  -1,300.00
+        Grant NSF  1,550.00  1,550.00       0.00
+        Unclaimed      0.00    250.00     250.00
+        Total      3,100.00  3,100.00       0.00
+
+        """,
+    }
+
+    for report in reports {
+      expect run(report) == CommandResult { stdout: as_revision(2, run("{report} --draft").stdout) }
+      expect run("{report} --revision 1").stdout
+        == as_revision(1, run("{report} --as-of 2026-01-31").stdout)
+    }
+  })
+}
+
+test "an amendment can change the amount, and lists a grant that's gone or pays 0.00"
+    with scenarios {
+  with_surveys(() => {
+    _ = run("close 2026-01 0")
+    save_survey("2026-02-28", nih_all_year)
+    expect run("amend 2026-01 0 --reason days").stdout.lines().has("Grant DOE  0.00  0.00    0.00")
+    expect run("amend 2026-01 0.50 --reason price").exit_code == 0
+    expect run("amend 2026-01 0.10 --reason refund").stdout == """
+      Amended 2026-01: 0.10, revision 4.
+      Payer       Was   Now  Change
+      Grant NIH  0.25  0.05   -0.20
+      Grant NSF  0.25  0.05   -0.20
+      Unclaimed  0.00  0.00    0.00
+      Total      0.50  0.10   -0.40
+
+      """
+    expect run("bill 2026-01 0.50").exit_code == 1
+      and run("bill 2026-01 0.50 --revision 3").exit_code == 0
+  })
+}
+
+test "an amendment needs a closed month, a change, a survey and a sound latest revision"
+    with scenarios {
+  with_surveys(() => {
+    expect_refusal(amend_january, "that month isn't closed")
+    _ = run("close 2026-01 3100")
+    expect_refusal(amend_january, "that month isn't out of date, and the amount is the same")
+    for day in ["2026-01-31", "2026-02-28"] { remove_file("{day}.json") }
+    expect_refusal(amend_january, unsurveyed_end)
+
+    save_survey("2026-01-31", nih_all_year)
+    expect run(amend_january).exit_code == 0
+    write_file("s/2026-01.revision-1.json", "")
+    expect run("amend 2026-01 1 --reason price").exit_code == 0
+    write_file("s/2026-01.revision-3.json", "")
+    expect_damage(amend_january)
+  })
+}
+
+test "a reason is one printable line that isn't blank" with scenarios {
+  reason = each("", "  ", "\u{a0}", "a\nb", "a\n", "a\tb", "a\u{1b}[2J", "a\u{2028}b")
+  with_surveys(() => {
+    _ = run(close_january)
+    before = saved_files()
+    expect run("amend 2026-01 3100 --reason '{reason}'").exit_code == 2
+    expect run("amend 2026-01 3100").exit_code == 2 and saved_files() == before
+  })
+}
+
+test "whatever fails, a month is amended whole or not at all" with scenarios {
+  with_surveys(() => {
+    _ = run(close_january)
+    check_all_or_nothing("{amend_january} -s s")
+  })
+}
+
+test "amending takes turns with another amendment, and with a survey" with scenarios {
+  with_surveys(() => {
+    _ = run(close_january)
+    write_file("lab/mice/.grant", "NIH 2025-07-01 2026-01-20")
+    other = each(
+      amend_january,
+      "amend 2026-01 1 --reason price",
+      "survey lab --date 2026-01-31 --replace",
+    )
+    check_concurrent("{amend_january} -s s", "{other} -s s")
+  })
+}

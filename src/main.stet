@@ -9,7 +9,7 @@ import ./daily
 import ./history { History }
 import ./markers { Grant }
 import ./money { Amount, cash }
-import ./revisions { Revision }
+import ./revisions { Reason, Revision }
 import ./scan { Scan }
 import ./statements
 import ./timeline { Timeline }
@@ -24,6 +24,7 @@ type Command =
   | bill(month: YearMonth, amount: Amount, BillOptions)  // print a statement for each grant
   | daily(month: YearMonth, DailyOptions)  // print the bytes held on each day, as CSV
   | close(month: YearMonth, amount: Amount, CloseOptions)  // keep a month's bill as revision 1
+  | amend(month: YearMonth, amount: Amount, AmendOptions)  // keep today's draft as the next one
 
 data SurveyOptions {
   surveys: cli.File,       // the folder that surveys are kept in
@@ -61,6 +62,11 @@ data CloseOptions {
   as_of: Date?,       // leave out later surveys
 }
 
+data AmendOptions {
+  surveys: cli.File,  // the folder that surveys are kept in
+  reason: Reason,     // why the bill changed, for the accounts
+}
+
 Command is cli.Cli
 
 SurveyOptions is cli.Cli {
@@ -84,6 +90,8 @@ CloseOptions is cli.Cli {
   surveys as "-s --surveys FOLDER", as_of as "--as-of YYYY-MM-DD"
 }
 
+AmendOptions is cli.Cli { surveys as "-s --surveys FOLDER", reason as "--reason TEXT" }
+
 const exit_failed = 1
 const exit_needs_attention = 3
 
@@ -95,6 +103,8 @@ table Refusal      | message: LogLine {
   unsurveyed_end   | "there's no survey on or after that month's last day"
   already_closed   | "that month is already closed. To change its bill, use amend"
   no_such_revision | "that month has no such revision"
+  not_closed       | "that month isn't closed"
+  nothing_to_amend | "that month isn't out of date, and the amount is the same"
 }
 
 Refusal is Shown {
@@ -304,6 +314,25 @@ fn close_month(month: YearMonth, amount: Amount, options: CloseOptions) {
   Console.print("Closed {month}: {cash(amount)}, revision 1.")
 }
 
+fn amend_month(month: YearMonth, amount: Amount, options: AmendOptions) {
+  // The new revision follows the latest one in a listing that was made after taking the lock.
+  claim before History.closed_months(_) { History.lock_existing returned _ }
+  claim before History.add_revision(_, revision) {
+    last History.closed_months returned closed and closed.get(month) == revision.number - 1
+  }
+
+  history = History { folder: options.surveys.path() }
+  _lock = history.lock_existing()
+  latest = history.closed_months().get(month) else fail Refusal.not_closed
+  was = history.load_revision(month, latest).charges
+  days = load_finished_month(history, month, none)
+  next = Revision(latest + 1, options.reason, Bill(amount, days), days)
+  if amount == was.amount and not next.charges.differ_from(was) { fail Refusal.nothing_to_amend }
+  history.add_revision(next)
+  Console.print("Amended {month}: {cash(amount)}, revision {next.number}.")
+  for line in statements.changes(was, next.charges).lines() { Console.print(line) }
+}
+
 fn run(command: Command) -> u8 {
   // Files are only read, apart from the folder of surveys.
   claim never uses files except [
@@ -319,6 +348,7 @@ fn run(command: Command) -> u8 {
     :bill(month, amount, options) => return print_bill(month, amount, options)
     :daily(month, options) => return print_daily(month, options)
     :close(month, amount, options) => close_month(month, amount, options)
+    :amend(month, amount, options) => amend_month(month, amount, options)
   }
 
   0

@@ -2,6 +2,7 @@
 import time { Date }
 import unicode
 import ./bills { Bill, Line, Use }
+import ./charges { Charges }
 import ./markers { Grant }
 import ./money { Money, cash }
 import ./timeline { Timeline }
@@ -26,6 +27,22 @@ pub fn each_grant(bill: Bill, timeline: Timeline) -> Map<Grant, Text> {
   unit = unit_for(bill)
   top = heading(bill, timeline, unit)
   Map.of(bill.grants(), grant => (grant, "{top}\n{grant_statement(bill, grant, unit)}"))
+}
+
+// Shows what an amendment does to each payer.
+pub fn changes(was: Charges, now: Charges) -> Text {
+  var rows: List<List<Text>> = [["Payer", "Was", "Now", "Change"]]
+  for grant in charges.grants_in([was, now]) {
+    rows.push(change_row("Grant {grant}", was.of(grant), now.of(grant)))
+  }
+
+  rows.push(change_row("Unclaimed", was.of(none), now.of(none)))
+  rows.push(change_row("Total", was.amount, now.amount))
+  unicode.format_table(rows, [:left, :right, :right, :right])
+}
+
+fn change_row(payer: Str, was: Money, now: Money) -> List<Text> {
+  [payer, cash(was), cash(now), cash(now - was)]
 }
 
 fn heading(bill: Bill, timeline: Timeline, unit: Unit) -> Text {
