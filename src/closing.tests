@@ -324,3 +324,96 @@ test "amending takes turns with another amendment, and with a survey" with scena
     check_concurrent("{amend_january} -s s", "{other} -s s")
   })
 }
+
+test "an account has each payer's total, and the revisions that changed it" with scenarios {
+  with_surveys(() => {
+    _ = run(close_january)
+    expect run("account 2025-12 2026-02 --grant NIH") == CommandResult {
+      exit_code: 3,
+      stdout: """
+        Account for 2025-12 to 2026-02
+        Not closed: 2025-12, 2026-02
+        Out of date: 2026-01
+
+        Grant NIH: 1,550.00
+        Month    Revision    Charge  Reason
+        2026-01         1  1,550.00  closed
+
+        """,
+    }
+
+    _ = run(amend_january)
+    expect run("close 2026-02 2800").exit_code == 0
+    expect_refusal("close 2026-03 3100", unsurveyed_end)
+    expect run("account 2026-01 2026-03") == CommandResult {
+      stdout: """
+        Account for 2026-01 to 2026-03
+        Not closed: 2026-03
+
+        Grant DOE: 2,450.00
+        Month    Revision    Charge  Reason
+        2026-01         2  1,050.00  NIH ended early
+        2026-02         1  1,400.00  closed
+
+        Grant NIH: 250.00
+        Month    Revision     Charge  Reason
+        2026-01         1   1,550.00  closed
+        2026-01         2  -1,300.00  NIH ended early
+
+        Grant NSF: 2,950.00
+        Month    Revision    Charge  Reason
+        2026-01         1  1,550.00  closed
+        2026-02         1  1,400.00  closed
+
+        Unclaimed: 250.00
+        Month    Revision  Charge  Reason
+        2026-01         2  250.00  NIH ended early
+
+        Total: 5,900.00
+
+        """,
+    }
+  })
+}
+
+test "an account goes by just the months in its range" with scenarios {
+  with_surveys(() => {
+    _ = run(close_january)
+    _ = run("close 2026-02 2800")
+    expect run("account 2025-12 2025-12") == CommandResult {
+      stdout: "Account for 2025-12 to 2025-12\nNot closed: 2025-12\n\nUnclaimed: 0.00\n\nTotal: 0.00\n",
+    }
+
+    expect run("account 2026-02 2026-02").stdout
+      .starts_with("Account for 2026-02 to 2026-02\n\nGrant DOE")
+    expect_refusal(
+      "account 2026-02 2026-12 --grant NIH",
+      "that grant was charged nothing in those closed months",
+    )
+    expect run("account 2026-02 2026-01").exit_code == 2
+  })
+}
+
+test "an account lists a month that can't be checked as out of date, and says why" with scenarios {
+  with_surveys(() => {
+    for month in ["2026-02", "2026-01"] { _ = run("close {month} 1") }
+    write_file("s/2026-02-28.json", "")
+    account = run("account 2026-01 2026-02")
+    expect account.exit_code == 3 and account.stderr.count("is damaged") == 2
+    expect account.stdout.lines()[1] == "Out of date: 2026-01, 2026-02"
+  })
+}
+
+test "an account needs every revision of its months, where a bill needs just one" with scenarios {
+  with_surveys(() => {
+    _ = run(close_january)
+    _ = run(amend_january)
+    write_file("s/2026-01.revision-1.json", "")
+    expect_damage("account 2026-01 2026-02")
+    expect run("bill 2026-01 3100").exit_code == 0 and run("account 2026-02 2026-03").exit_code == 0
+
+    remove_file("2026-01.revision-1.json")
+    expect_refusal("account 2026-01 2026-02", `"s/2026-01.revision-1.json": no such file or folder`)
+    expect_refusal(close_january, "that month is already closed. To change its bill, use amend")
+  })
+}

@@ -3,6 +3,8 @@ import io
 import system
 import time { Date, YearMonth }
 import zone
+import ./account_statements { Heading }
+import ./accounts { Account, ClosedMonth, Entry }
 import ./bills { Bill }
 import ./charges { Charges }
 import ./daily
@@ -25,6 +27,7 @@ type Command =
   | daily(month: YearMonth, DailyOptions)  // print the bytes held on each day, as CSV
   | close(month: YearMonth, amount: Amount, CloseOptions)  // keep a month's bill as revision 1
   | amend(month: YearMonth, amount: Amount, AmendOptions)  // keep today's draft as the next one
+  | account(AccountOptions)  // print each payer's total over closed months
 
 data SurveyOptions {
   surveys: cli.File,       // the folder that surveys are kept in
@@ -67,6 +70,13 @@ data AmendOptions {
   reason: Reason,     // why the bill changed, for the accounts
 }
 
+data AccountOptions {
+  first: YearMonth,
+  last: YearMonth,
+  surveys: cli.File,  // the folder that surveys are kept in
+  grant: Grant?,      // print only this grant's account
+} where first <= last, "the last month is before the first"
+
 Command is cli.Cli
 
 SurveyOptions is cli.Cli {
@@ -92,19 +102,27 @@ CloseOptions is cli.Cli {
 
 AmendOptions is cli.Cli { surveys as "-s --surveys FOLDER", reason as "--reason TEXT" }
 
+AccountOptions is cli.Cli {
+  first as "FIRST-MONTH",
+  last as "LAST-MONTH",
+  surveys as "-s --surveys FOLDER",
+  grant as "--grant NAME"
+}
+
 const exit_failed = 1
 const exit_needs_attention = 3
 
-table Refusal      | message: LogLine {
-  future_date      | "that date is in the future"
-  already_surveyed | "there's already a survey for that day. To redo it, add --replace"
-  no_surveys       | "there's no survey to go by"
-  grant_not_billed | "that grant pays for nothing in that month"
-  unsurveyed_end   | "there's no survey on or after that month's last day"
-  already_closed   | "that month is already closed. To change its bill, use amend"
-  no_such_revision | "that month has no such revision"
-  not_closed       | "that month isn't closed"
-  nothing_to_amend | "that month isn't out of date, and the amount is the same"
+table Refusal       | message: LogLine {
+  future_date       | "that date is in the future"
+  already_surveyed  | "there's already a survey for that day. To redo it, add --replace"
+  no_surveys        | "there's no survey to go by"
+  grant_not_billed  | "that grant pays for nothing in that month"
+  unsurveyed_end    | "there's no survey on or after that month's last day"
+  already_closed    | "that month is already closed. To change its bill, use amend"
+  no_such_revision  | "that month has no such revision"
+  not_closed        | "that month isn't closed"
+  nothing_to_amend  | "that month isn't out of date, and the amount is the same"
+  grant_has_no_rows | "that grant was charged nothing in those closed months"
 }
 
 Refusal is Shown {
@@ -333,6 +351,51 @@ fn amend_month(month: YearMonth, amount: Amount, options: AmendOptions) {
   for line in statements.changes(was, next.charges).lines() { Console.print(line) }
 }
 
+fn load_account(history: History, months: [YearMonth]) -> Account {
+  latest_numbers = history.closed_months()
+  var closed = List<ClosedMonth>()
+  for month in months {
+    latest = latest_numbers.get(month) else continue
+    var entries = List<Entry>()
+    for number in 1..=latest { entries.push(Entry(history.load_revision(month, number))) }
+    closed.push(ClosedMonth { month, entries })
+  }
+
+  Account(closed)
+}
+
+fn print_account(options: AccountOptions) -> u8 {
+  claim never uses files except [files.read]
+
+  history = History { folder: options.surveys.path() }
+  months = options.first.through(options.last)
+  account = load_account(history, months)
+  if options.grant is some(grant) and account.rows_of(grant).is_empty() {
+    fail Refusal.grant_has_no_rows
+  }
+
+  var heading = Heading {
+    first: options.first,
+    last: options.last,
+    not_closed: months,
+    out_of_date: [],
+  }
+
+  for closed in account.months {
+    heading.not_closed.retain(month => month != closed.month)
+    if check_freshness(history, closed.month, closed.latest()) is not :up_to_date {
+      heading.out_of_date.push(closed.month)
+    }
+  }
+
+  io.write_stdout(match options.grant {
+    some(grant) => account_statements.one_grant(account, heading, grant)
+    none => account_statements.whole_account(account, heading)
+  })
+
+  if heading.out_of_date.is_empty() { 0 } else { exit_needs_attention }
+}
+
 fn run(command: Command) -> u8 {
   // Files are only read, apart from the folder of surveys.
   claim never uses files except [
@@ -349,6 +412,7 @@ fn run(command: Command) -> u8 {
     :daily(month, options) => return print_daily(month, options)
     :close(month, amount, options) => close_month(month, amount, options)
     :amend(month, amount, options) => amend_month(month, amount, options)
+    :account(options) => return print_account(options)
   }
 
   0
