@@ -3,7 +3,7 @@
 import file_details
 import io
 import system
-import server/scenarios { main_host, run_command }
+import server/scenarios { CommandResult, main_host, run_command }
 import ./audit { DailyRow }
 import ./labs { Change, Folder, Lab, Line, Project, date_of, parts_of_block }
 import ./lineage { Names }
@@ -238,6 +238,28 @@ test "a printed bill adds up to the cent, and follows from the daily figures" (
         expect run_command("{command} --grant {title.trim_prefix("Grant ")}").stdout
           == "{parts[0]}\n\n{parts[1]}\n\n{statement}\n"
       }
+    }
+  })
+}
+
+test "closing a month changes nothing that's printed but the bill's first line" (
+  projects: Projects,
+  rounds: Rounds,
+) with scenarios {
+  set_time_limit(120s)
+  scenarios.run(main.main, autostart: false, () => {
+    _ = survey_through(projects, rounds)
+    expect run_command("survey lab -s saved").exit_code is 0 | 3
+    options = ["", "--grant nih", "--grant nsf", "--grant doe"]
+    bills = options.map(option => "bill 2026-01 1234.56 -s saved {option}")
+    drafts = bills.map(bill => run_command(bill))
+    daily = run_command("daily 2026-01 -s saved")
+
+    expect run_command("close 2026-01 1234.56 -s saved").exit_code == 0
+    expect run_command("daily 2026-01 -s saved") == daily
+    for at, draft in drafts {
+      title = if draft.exit_code == 0 { "Closed, revision 1.\n" } else { "" }
+      expect run_command(bills[at]) == CommandResult { ..draft, stdout: title + draft.stdout }
     }
   })
 }
