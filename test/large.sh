@@ -28,3 +28,20 @@ expect_text out 'Unclaimed: 0.00'
 # Each project has its own files and 20 datasets, on each of 31 days.
 expect_exit 0 "$PROGRAM" daily 2026-01 -s saved
 [ "$(wc -l < out)" = $((1 + 100 * 21 * 31)) ]
+
+mv out draft.csv
+expect_exit 0 "$PROGRAM" close 2026-01 1000000 -s saved
+expect_exit 0 "$PROGRAM" daily 2026-01 -s saved
+cmp out draft.csv
+
+# Amendments that start together each get a revision of their own.
+for amount in 1 2 3 4; do
+  "$PROGRAM" amend 2026-01 $amount -s saved --reason "price $amount" > "amended$amount" &
+done
+wait
+for revision in 2 3 4 5; do cat amended? | grep -qF "revision $revision."; done
+
+expect_exit 0 "$PROGRAM" amend 2026-01 2000000 -s saved --reason 'the final price'
+expect_exit 0 "$PROGRAM" account 2026-01 2026-12 -s saved
+for grant in $(seq 0 9); do expect_text out "Grant G$grant: 200,000.00"; done
+expect_text out 'Total: 2,000,000.00'

@@ -24,6 +24,15 @@ expect_even_split() {
 expect_even_split lab
 if grep -q "$(printf '\033')" out; then echo "a name reached the terminal unescaped"; exit 1; fi
 
+# A revision keeps the odd name just as it was printed.
+expect_exit 0 "$PROGRAM" bill 2025-12 1000000 --surveys saved
+{ echo 'Closed, revision 1.'; cat out; "$PROGRAM" daily 2025-12 --surveys saved; } > draft
+expect_exit 0 "$PROGRAM" close 2025-12 1000000 --surveys saved
+expect_exit 0 "$PROGRAM" bill 2025-12 1000000 --surveys saved
+"$PROGRAM" daily 2025-12 --surveys saved >> out
+cmp out draft
+expect_exit 2 "$PROGRAM" amend 2025-12 1 --surveys saved --reason "$(printf 'bad\377')"
+
 # None of these takes space that counts, though the long link has a block of its own.
 ln -s lab shortcut
 ln -s "$PWD/shortcut/data/$(printf './%.0s' $(seq 100))genome" lab/mice/again
