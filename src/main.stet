@@ -26,7 +26,7 @@ type Command =
   | bill(month: YearMonth, amount: Amount, BillOptions)  // print a statement for each grant
   | daily(month: YearMonth, DailyOptions)  // print the bytes held on each day, as CSV
   | close(month: YearMonth, amount: Amount, CloseOptions)  // keep a month's bill as revision 1
-  | amend(month: YearMonth, amount: Amount, AmendOptions)  // keep today's draft as the next one
+  | amend(month: YearMonth, amount: Amount, AmendOptions)  // keep today's draft as a new revision
   | account(AccountOptions)  // print each payer's total over closed months
 
 data SurveyOptions {
@@ -321,7 +321,9 @@ fn close_month(month: YearMonth, amount: Amount, options: CloseOptions) {
   // A month is only closed once, going by a listing that was made after taking the lock.
   claim before History.closed_months(_) { History.lock_existing returned _ }
   claim before History.add_revision(_, revision) {
-    last History.closed_months returned closed and not closed.has(month) and revision.number == 1
+    last History.closed_months returned closed
+      and not closed.has(revision.month)
+      and revision.number == 1
   }
 
   history = History { folder: options.surveys.path() }
@@ -336,7 +338,7 @@ fn amend_month(month: YearMonth, amount: Amount, options: AmendOptions) {
   // The new revision follows the latest one in a listing that was made after taking the lock.
   claim before History.closed_months(_) { History.lock_existing returned _ }
   claim before History.add_revision(_, revision) {
-    last History.closed_months returned closed and closed.get(month) == revision.number - 1
+    last History.closed_months returned closed and closed.get(revision.month) == revision.number - 1
   }
 
   history = History { folder: options.surveys.path() }

@@ -29,6 +29,8 @@ pub data Revision {
 pub Revision is Json { is_saved = true }
 
 pub fn Revision.new(number: Int, reason: Reason, bill: Bill, timeline: Timeline) -> Revision {
+  claim result.charges.amount == bill.amount
+
   Revision {
     month: timeline.month,
     number,

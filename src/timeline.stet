@@ -67,6 +67,7 @@ pub fn Timeline.new<E>(
   load: fn(Date) -> Survey fails E,
 ) -> Timeline {
   require not survey_dates.is_empty()
+  claim if succeeds { result.month == month }
 
   // It starts at the newest survey and skips none, so it misses no correction.
   claim if succeeds {
