@@ -41,9 +41,26 @@ A correction follows a project that you've moved or renamed within the storage, 
 marker's grants keep their dates until the first survey without it.
 Since later surveys can change a bill, `--as-of DATE` leaves them out.
 
-The exit code is 1 for a failure and 2 for a wrong command line. It's 3 if a survey was saved, but
-found an unreadable folder, a faulty marker or hard links to one marker. A survey that's saved but
-can't print its summary exits with 101. [NOTES.md](NOTES.md) has the finer rules.
+### Keeping the bills that you send
+    grantbill close 2026-01 1200.00 --surveys surveys
+    grantbill amend 2026-01 1250.00 --surveys surveys --reason 'The invoice was corrected'
+    grantbill account 2026-01 2026-12 --surveys surveys --grant NSF-2045
+
+- **close** keeps a month's bill in the folder of surveys, as revision 1. It needs a survey from the
+  month's last day or later, and takes `--as-of`.
+- **bill** and **daily** then print the latest revision, whatever happens to the surveys.
+  `--revision N` picks another, and `--draft` or `--as-of` works from the surveys instead.
+- A closed month is *out of date* if a draft would change any payer's charge or the days that a
+  grant pays for, or can't be worked out. `bill` and `daily` say so, unless they have `--revision`.
+- **amend** keeps today's draft as the next revision, and prints each payer's change.
+- **account** prints each payer's total over the closed months in a range, with a row for each
+  revision that changed its charge. It lists the months that aren't closed or are out of date.
+
+### Exit codes
+The exit code is 1 for a failure or a refusal, and 2 for a wrong command line. It's 3 if a survey
+was saved, but found an unreadable folder, a faulty marker or hard links to one marker, and if what
+was printed has a month that's out of date. A survey or a revision that's saved but can't print its
+summary exits with 101. [NOTES.md](NOTES.md) has the finer rules.
 
 ## Limits
 - **Copying a project and deleting the original makes a new project,** as does `mv` to another file
@@ -61,6 +78,10 @@ can't print its summary exits with 101. [NOTES.md](NOTES.md) has the finer rules
   the other survey from a snapshot of its day, with `--date` and `--replace`.
 - **A file that's moved and resized before its folder is locked counts twice,** until that folder
   is read again. Survey before you lock it, or as a user who can read it.
+- **Deleting a month's latest revision by hand isn't noticed.** The one before it takes its place,
+  or the month is open again. Back up the folder of surveys, whose files such as
+  2026-01.revision-1.json are the revisions. Their checksums catch damage, and not forgery.
+- **`account` works out a draft for each closed month,** so it takes as long as all their bills.
 
 ## What's proved, and what's only tested
 The proofs are about calls that return, and don't rule out a crash. Those about bytes, shares and
@@ -75,15 +96,20 @@ labels each cover one stage. That one stage's figures all reach the next is only
 | If a survey gains a symbolic link to a place that a project already uses, that project uses no more places, and shares them with no fewer others. | A second hard link, and that a second link of either kind on the disk moves no money. |
 | The bytes that are labeled unreadable are just those of files with a name in a folder that the survey noted as unreadable. An estimate replaces no marker or link that was read, and no size of a readable folder. A share is only labeled measured on its survey's own day. | Noticing and sizing what can't be read, leaving out what has moved away, listing and counting the folders whose size is unknown, and printing the label. |
 | Without `--replace`, a survey is only saved if its date wasn't among those listed after taking the lock. | That the lock keeps other surveys out, and that a survey is saved whole. |
+| A revision's payers add up to its amount, and each has the total of its lines. Two sets of charges count as different just when a payer's charge or a grant's days are. | Listing a grant's days, comparing the right draft with the right revision, and that a revision prints as its draft did. |
+| An account's totals add up to its months' latest amounts. Each payer's total is the sum of its charges in those latest revisions, and so is the sum of its rows. | Listing and loading the revisions, noticing damage, choosing the grants to show, and printing the account. |
+| `close` only saves revision 1, of a month that wasn't listed as closed after taking the lock. `amend` only saves the revision after the latest one listed then. | That the lock keeps others out, that a revision is saved whole, and that no survey has a revision's file name. |
 
-The compiler checks that nothing writes to a file except the code that locks and saves surveys, and
-the runtime refuses any write outside the folder of surveys.
+The compiler checks that nothing writes to a file except the code that locks the folder and saves
+surveys and revisions, and that a revision is only written by a call that never replaces a file. The
+runtime refuses any write outside the folder of surveys.
 
 The tests build generated labs (src/labs.tests), change their markers, files and links between
 surveys, and lock their folders. They compare what `daily` prints with a plain model
 (src/histories.tests), and work the printed bill out again from those figures (src/audit.tests).
 They also try snapshots, and surveys that are saved out of order. src/model.tests tries second
 links, late and deleted markers, and moves out of locked folders. src/moves.tests compares histories
-with and without their moves. Others try kills, power cuts, disk errors and two surveys at once. The
-scripts in test/ run the built program on a real disk. Other file systems and bind mounts are only
-tested with fakes.
+with and without their moves. src/ledgers.tests surveys, closes and amends in generated orders, and
+compares each revision and the account with what the drafts printed. Others try kills, power cuts,
+disk errors and two commands at once. The scripts in test/ run the built program on a real disk.
+Other file systems and bind mounts are only tested with fakes.
