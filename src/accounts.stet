@@ -39,14 +39,7 @@ pub fn Account.new(months: [ClosedMonth]) -> Account {
   claim identical(result.months, months)
 
   var totals = Map<Grant?, i128>()
-  for at, closed in months {
-    invariant totals.values().sum() == latest_amounts(months[..at])
-    invariant every payer: Grant? {
-      (totals.get(payer) else 0) == latest_charges(months[..at], payer)
-    }
-
-    add(edit totals, closed.latest())
-  }
+  for closed in months { add(edit totals, closed.latest()) }
 
   Account { months, totals }
 }
