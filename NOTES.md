@@ -3,14 +3,15 @@
 ## Open questions
 SPEC.md doesn't settle these. Each has the answer that the program gives today.
 
-- **Is a month out of date if a correction only changes which of its projects a grant pays for?**
-  Not if every charge is the same, and each grant still pays for something on just the same days.
-  The ticket speaks of a grant's days, and going by project would also report a mere rename.
+- **Who pays for the space that no project uses, on days outside the fallback grant's dates?**
+  Nobody: on those days it stays unclaimed, as "no project uses it". The ticket for `--fallback`
+  makes no such exception, but SPEC.md says that no grant pays for a day outside its dates.
 
 ## Rules that must always hold
 1. The charges and the unclaimed share add up to the bill, to the cent.
-2. No grant pays for a day outside its dates, also after its project is moved. A closed bill goes by
-   the dates as they were known then, and a later correction is reported until it's amended.
+2. No grant pays for a day outside its dates, also as the fallback or after its project is moved. A
+   closed bill goes by the dates as they were known then, and a later correction is reported until
+   it's amended.
 3. Linking to a dataset twice never increases a project's share.
 4. Space that couldn't be read is always labeled as estimated, and so is a day with no survey.
 5. Every byte is counted once, however many names it has.
@@ -19,6 +20,8 @@ SPEC.md doesn't settle these. Each has the answer that the program gives today.
 8. A saved revision never changes and is never lost. It's saved whole or not at all.
 9. An account's payers add up, to the cent, to its months' latest amounts, and each payer's total is
    the sum of its charges in those latest revisions.
+10. `--fallback` moves no other grant's charge by more than a cent of rounding.
+11. A month that's closed with a fallback prints, and adds up in an account, just as its draft did.
 
 ## Other rules
 **Space**
@@ -97,18 +100,31 @@ SPEC.md doesn't settle these. Each has the answer that the program gives today.
 - Two equal uses can be charged a cent apart. Each line, and each total of a grant or of one of its
   projects, is less than a cent from exact. The summary's middle columns just add up lines.
 
+**The fallback**
+- A day is within the fallback's dates if any project's marker gives it that day, by the rules for
+  markers above. That project needn't hold anything on that day.
+- Its lines come first in its statement, with `-` as the project, and keep their basis. In `daily`,
+  its rows keep their place and their empty project.
+- A grant that isn't in the month's bill without the option is refused, as it is by `--grant`. That
+  only goes for a command line: a closed month whose fallback has lost its days is out of date.
+- A draft has only the fallback on its own command line, even if the month was closed with one.
+- A revision that was saved before there were fallbacks has none.
+
 **Closed months**
 - `close` and `amend` need a survey that's dated on or after the month's last day. With `--as-of`,
   which only `close` takes, later surveys don't count. Months may be closed in any order.
 - They take turns with each other and with surveys. A refusal saves nothing, and makes no folder.
 - `close` doesn't say whether the surveys that `--as-of` left out already make the month out of date.
 - A grant pays for a day if `daily` has a row for it on that day, even one of no bytes.
+- A correction that only changes which of its projects a grant pays for doesn't make a month out of
+  date, so long as every charge is the same, and each grant pays for just the same days.
 - `bill` refuses any amount but the revision's, and a grant that isn't in the revision. It does so
   before it checks whether the month is out of date.
-- A revision that doesn't exist is refused, even 0. `--revision` with `--draft` or `--as-of` is a
-  wrong command line.
-- `amend` is refused if the month isn't closed, or if it isn't out of date and the amount is the
-  same. It lists each grant of either revision, even at 0.00, and then Unclaimed and Total.
+- A revision that doesn't exist is refused, even 0. `--revision` with `--draft`, `--as-of` or
+  `--fallback` is a wrong command line.
+- `amend` is refused if the month isn't closed, or if it would change no charge and no grant's days,
+  even with another fallback. It lists each grant of either revision, even at 0.00, and then
+  Unclaimed and Total.
 - A reason is one printable line that isn't blank, and is kept as it's typed. Revision 1's is `closed`.
 - A revision is damaged if its checksum is wrong, or it's under another's name. That stops any
   command that needs it. `bill` and `daily` need the one that they print, `amend` the latest, and
