@@ -1,5 +1,5 @@
 import time { Date }
-import ./markers
+import ./markers { Grant }
 import ./surveys { Survey }
 import ./timeline { Timeline }
 
@@ -16,8 +16,8 @@ pub fn survey_of(day: Str, projects: [(Str, Str, Int)]) -> Survey {
   survey
 }
 
-pub fn january(surveys: [Survey]) -> Timeline {
-  Timeline(date("2026-01-01").year_month(), surveys.map(survey => survey.date), day => {
+pub fn january(surveys: [Survey], fallback: Grant? = none) -> Timeline {
+  Timeline(date("2026-01-01").year_month(), surveys.map(survey => survey.date), fallback, day => {
     surveys.first_where(survey => survey.date == day) else panic("that date was listed")
   })
 }

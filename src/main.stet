@@ -41,24 +41,28 @@ data BillOptions {
   surveys: cli.File,  // the folder that surveys are kept in
   as_of: Date?,       // leave out later surveys, to print a bill as it was then
   grant: Grant?,      // print only this grant's statement
+  fallback: Grant?,   // the grant that pays for the space that no project uses
   draft: Bool,        // work from the surveys, even if the month is closed
   revision: Int?,     // print this revision of a closed month
 }
   where revision is none or not (draft or as_of is not none),
-    "--revision can't go with --draft or --as-of"
+    "--revision can't go with --draft or --as-of",
+    revision is none or fallback is none, "--revision can't go with --fallback"
 
-fn BillOptions.is_draft(self) -> Bool { @draft or @as_of is not none }
+fn BillOptions.is_draft(self) -> Bool { @draft or @as_of is not none or @fallback is not none }
 
 data DailyOptions {
   surveys: cli.File,  // the folder that surveys are kept in
   as_of: Date?,       // leave out later surveys
+  fallback: Grant?,   // the grant that pays for the space that no project uses
   draft: Bool,        // work from the surveys, even if the month is closed
   revision: Int?,     // print this revision of a closed month
 }
   where revision is none or not (draft or as_of is not none),
-    "--revision can't go with --draft or --as-of"
+    "--revision can't go with --draft or --as-of",
+    revision is none or fallback is none, "--revision can't go with --fallback"
 
-fn DailyOptions.is_draft(self) -> Bool { @draft or @as_of is not none }
+fn DailyOptions.is_draft(self) -> Bool { @draft or @as_of is not none or @fallback is not none }
 
 data CloseOptions {
   surveys: cli.File,  // the folder that surveys are kept in
@@ -89,11 +93,15 @@ BillOptions is cli.Cli {
   surveys as "-s --surveys FOLDER",
   as_of as "--as-of YYYY-MM-DD",
   grant as "--grant NAME",
+  fallback as "--fallback GRANT",
   revision as "--revision N"
 }
 
 DailyOptions is cli.Cli {
-  surveys as "-s --surveys FOLDER", as_of as "--as-of YYYY-MM-DD", revision as "--revision N"
+  surveys as "-s --surveys FOLDER",
+  as_of as "--as-of YYYY-MM-DD",
+  fallback as "--fallback GRANT",
+  revision as "--revision N"
 }
 
 CloseOptions is cli.Cli {
@@ -229,17 +237,23 @@ fn survey_dates(history: History, as_of: Date?) -> List<Date> {
   dates
 }
 
-fn load_timeline(history: History, month: YearMonth, as_of: Date?) -> Timeline {
+fn load_timeline(history: History, month: YearMonth, as_of: Date?, fallback: Grant?) -> Timeline {
   dates = survey_dates(history, as_of)
   if dates.is_empty() { fail Refusal.no_surveys }
-  Timeline(month, dates, date => history.load(date))
+  load_surveys(history, month, dates, fallback)
 }
 
 // A bill is only kept once a survey has seen how the month ended.
 fn load_finished_month(history: History, month: YearMonth, as_of: Date?) -> Timeline {
   dates = survey_dates(history, as_of)
   if not dates.any(date => date >= month.last_day()) { fail Refusal.unsurveyed_end }
-  Timeline(month, dates, date => history.load(date))
+  load_surveys(history, month, dates, none)
+}
+
+fn load_surveys(history: History, month: YearMonth, dates: [Date], fallback: Grant?) -> Timeline {
+  days = Timeline(month, dates, fallback, date => history.load(date))
+  if fallback is some(grant) and not days.has_project_of(grant) { fail Refusal.grant_not_billed }
+  days
 }
 
 // Returns the revision with this number, or else the latest. It's none if the month is open.
@@ -254,7 +268,7 @@ type Freshness = up_to_date | out_of_date | unchecked
 
 // Compares a closed month's charges with a draft. If there can't be one, it logs why.
 fn check_freshness(history: History, month: YearMonth, closed: Charges) -> Freshness {
-  days = load_timeline(history, month, none) catch e {
+  days = load_timeline(history, month, none, none) catch e {
     Log.line("grantbill: couldn't check whether {month} is out of date: {e}")
     return :unchecked
   }
@@ -285,7 +299,8 @@ fn print_bill(month: YearMonth, amount: Amount, options: BillOptions) -> u8 {
     return if options.revision is none { report_freshness(history, revision) } else { 0 }
   }
 
-  io.write_stdout(draft_bill(load_timeline(history, month, options.as_of), amount, options.grant))
+  days = load_timeline(history, month, options.as_of, options.fallback)
+  io.write_stdout(draft_bill(days, amount, options.grant))
   0
 }
 
@@ -312,7 +327,7 @@ fn print_daily(month: YearMonth, options: DailyOptions) -> u8 {
     return if options.revision is none { report_freshness(history, revision) } else { 0 }
   }
 
-  days = load_timeline(history, month, options.as_of)
+  days = load_timeline(history, month, options.as_of, options.fallback)
   io.with_stdout(add => daily.write(days, rows => add(rows)))
   0
 }

@@ -38,6 +38,12 @@ pub spec fn is_current(readings: [Reading], project: ProjectId, term: Term) -> B
   }
 }
 
+pub spec fn has_day(readings: [Reading], project: ProjectId, grant: Grant, day: Date) -> Bool {
+  any term: Term {
+    is_current(readings, project, term) and term.grant == grant and term.first <= day <= term.last
+  }
+}
+
 pub spec fn are_current(readings: [Reading], markers: Map<ProjectId, Marker>) -> Bool {
   every project, marker in markers {
     every term in marker.terms { is_current(readings, project, term) }
@@ -46,6 +52,7 @@ pub spec fn are_current(readings: [Reading], markers: Map<ProjectId, Marker>) ->
 
 pub type Timeline {
   pub readonly month: YearMonth,
+  pub readonly fallback: Grant?,                    // pays for the space that no project uses
   snapshots: List<Snapshot>,                        // oldest first
   pub readonly readings: ProofOnly<List<Reading>>,  // newest first
 } where snapshots.size > 0
@@ -64,10 +71,11 @@ pub fn nearest_date(dates: [Date], day: Date) -> Date? {
 pub fn Timeline.new<E>(
   month: YearMonth,
   survey_dates: [Date],
+  fallback: Grant?,
   load: fn(Date) -> Survey fails E,
 ) -> Timeline {
   require not survey_dates.is_empty()
-  claim if succeeds { result.month == month }
+  claim if succeeds { result.month == month and result.fallback == fallback }
 
   // It starts at the newest survey and skips none, so it misses no correction.
   claim if succeeds {
@@ -118,7 +126,7 @@ pub fn Timeline.new<E>(
     })
   }
 
-  Timeline { month, snapshots, readings: proof_only(readings) }
+  Timeline { month, fallback, snapshots, readings: proof_only(readings) }
 }
 
 fn add_earlier_markers(edit markers: Map<ProjectId, Marker>, earlier: Reading) {
@@ -193,38 +201,62 @@ fn Timeline.markers_on(self, day: Date) -> read Map<ProjectId, Marker> {
   @snapshots[at].markers
 }
 
+// The fallback has no marker of its own, so its dates are those that any project's marker gives it.
+fn Timeline.fallback_on(self, day: Date) -> Grant? {
+  grant = try @fallback
+  if @markers_on(day).any((_, marker) => marker.grant_on(day) == grant) { grant } else { none }
+}
+
 pub fn Timeline.usage_on(self, day: Date) -> List<Usage> {
   require day.year_month() == @month
 
   // No grant pays for a day outside its dates, as the newest survey that names it has them.
   claim every held in result {
     if held.share.payer is :grant(grant) {
-      held.share.project is some(place)
-        and @source_of(day).roster.ids.get(place) is some(project)
-        and any term: Term {
-          is_current(@readings, project, term)
-            and term.grant == grant
-            and term.first <= day <= term.last
-        }
+      if held.share.project is some(place) {
+        @source_of(day).roster.ids.get(place) is some(project)
+          and has_day(@readings, project, grant, day)
+      } else {
+        @fallback == grant and any project: ProjectId { has_day(@readings, project, grant, day) }
+      }
     }
   }
 
   source = @source_of(day)
-  usage_of(source.holdings[day], source.date, by_place(@markers_on(day), source.roster), day)
+  markers = by_place(@markers_on(day), source.roster)
+  usage_of(source.holdings[day], source.date, markers, day, @fallback_on(day))
 }
 
-fn usage_of(all: [Holding], surveyed: Date, markers: Map<Text, Marker>, day: Date) -> List<Usage> {
-  claim every held in result { is_within_dates(held.share, markers, day) }
+// Whether a grant is in the month's bill even with no fallback.
+pub fn Timeline.has_project_of(self, grant: Grant) -> Bool {
+  @days().any(day => @usage_on(day).any(held => {
+    held.share.project is not none and held.share.payer.grant_name() == grant
+  }))
+}
+
+fn usage_of(
+  all: [Holding],
+  surveyed: Date,
+  markers: Map<Text, Marker>,
+  day: Date,
+  fallback: Grant?,
+) -> List<Usage> {
+  claim every held in result { is_within_dates(held.share, markers, day, fallback) }
 
   all.flat_map(holding => {
-    usage.shares(holding, surveyed, markers, day)
+    usage.shares(holding, surveyed, markers, day, fallback)
       .map(share => Usage { share, bytes: holding.bytes })
   })
 }
 
-spec fn is_within_dates(share: Share, markers: Map<Text, Marker>, day: Date) -> Bool {
+spec fn is_within_dates(
+  share: Share,
+  markers: Map<Text, Marker>,
+  day: Date,
+  fallback: Grant?,
+) -> Bool {
   :grant(grant) = share.payer else return true
-  share.project is some(project)
-    and markers.get(project) is some(marker)
+  project = share.project else return fallback == grant
+  markers.get(project) is some(marker)
     and any term in marker.terms { term.grant == grant and term.first <= day <= term.last }
 }

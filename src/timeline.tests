@@ -75,3 +75,57 @@ test "a faulty marker's branch is unclaimed" {
   timeline = january([survey_of("2026-01-01", [("p", "A", 1)])])
   expect timeline.only_usage("2026-01-01").share.payer == :unclaimed(:faulty_marker)
 }
+
+fn with_scratch(day: Str, projects: [(Str, Str, Int)]) -> Survey {
+  var survey = survey_of(day, projects)
+  survey.folders["scratch"] = 1
+  survey
+}
+
+// Returns the days of January on which A, as the fallback, pays for the scratch space.
+fn fallback_days(surveys: [Survey]) -> List<Int> {
+  timeline = january(surveys, fallback: "A")
+  timeline.days()
+    .filter(day => timeline.usage_on(day).any(held => {
+      held.share.place == "scratch" and held.share.payer == :grant("A")
+    }))
+    .map(day => Int(day.day))
+}
+
+test "the fallback takes only the space that no project uses" {
+  survey = with_scratch("2026-01-01", [("p", all_year, 1), ("ended", "", 1), ("faulty", "A", 1)])
+  held = january([survey], fallback: "A").usage_on(date("2026-01-01"))
+  expect held.map(part => "{part.share.place} {part.share.payer}") == [
+    `p grant("A")`,
+    "ended unclaimed(outside_dates)",
+    "faulty unclaimed(faulty_marker)",
+    `scratch grant("A")`,
+  ]
+}
+
+test "the fallback pays on just the days that some marker gives it" {
+  survey = with_scratch("2026-01-15", [
+    ("p", "A 2026-01-02 2026-01-03\nB 2026-01-04 2026-01-20\nA 2026-01-31 2099-12-31", 1),
+    ("q", "A 2026-01-03 2026-01-04", 1),
+  ])
+  expect fallback_days([survey]) == [2, 3, 4, 31]
+}
+
+test "the fallback's dates follow a later correction, and lose the days that a newer line takes" {
+  later = each("A 2026-01-01 2026-01-02", "B 2026-01-03 2026-12-31")
+  expect fallback_days([
+    with_scratch("2026-01-31", [("p", all_year, 1)]),
+    with_scratch("2026-06-01", [("p", later, 1)]),
+  ]) == [1, 2]
+}
+
+fn days_until(last: Size) -> List<Int> { List.filled_by(last, at => at + 1) }
+
+test "the fallback pays within its dates, even on days when its project holds nothing" {
+  (first, last) = ("2025-12-31", "2026-01-31")
+  marked = [("p", all_year, 1)]
+  expect fallback_days([with_scratch(first, []), with_scratch(last, marked)]) == days_until(31)
+
+  // A deleted marker's dates only last until the first survey without it.
+  expect fallback_days([with_scratch(first, marked), with_scratch(last, [])]) == days_until(30)
+}

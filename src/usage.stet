@@ -36,12 +36,14 @@ fn basis_for(holding: Holding, surveyed: Date, day: Date) -> Basis {
   if holding.is_unreadable { :unreadable } else if day == surveyed { :measured } else { :no_survey }
 }
 
-// Divides a holding that was found on `surveyed`, as it's charged for `day`.
+// Divides a holding that was found on `surveyed`, as it's charged for `day`. If no project uses it,
+// it goes to `fallback`, whose dates the caller has checked.
 pub fn shares(
   holding: Holding,
   surveyed: Date,
   markers: Map<Text, Marker>,
   day: Date,
+  fallback: Grant?,
 ) -> List<Share> {
   // The parts make up the whole, and each user has exactly one.
   claim result.size == max(holding.users.size, 1)
@@ -54,11 +56,16 @@ pub fn shares(
     every j in 0..i { result[i].project != result[j].project }
   }
 
-  // No grant pays for a day outside its dates.
+  // The fallback pays for what no project uses, and nobody else does.
   claim every share in result {
-    if share.payer is :grant(grant) {
-      share.project is some(project)
-        and markers.get(project) is some(marker)
+    (share.project is none) == holding.users.is_empty()
+      and if share.project is none { share.payer.grant_name() == fallback }
+  }
+
+  // No grant pays for a project on a day outside its dates.
+  claim every share in result {
+    if share.payer is :grant(grant) and share.project is some(project) {
+      markers.get(project) is some(marker)
         and any term in marker.terms { term.grant == grant and term.first <= day <= term.last }
     }
   }
@@ -80,7 +87,8 @@ pub fn shares(
   place = holding.place
   basis = basis_for(holding, surveyed, day)
   if holding.users.is_empty() {
-    return [Share { payer: :unclaimed(:no_project), project: none, place, sharers: 1, basis }]
+    payer: Payer = if fallback is some(grant) { :grant(grant) } else { :unclaimed(:no_project) }
+    return [Share { payer, project: none, place, sharers: 1, basis }]
   }
 
   sharers = holding.users.size
