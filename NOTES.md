@@ -105,8 +105,8 @@ SPEC.md doesn't settle these. Each has the answer that the program gives today.
   markers above. That project needn't hold anything on that day.
 - Its lines come first in its statement, with `-` as the project, and keep their basis. In `daily`,
   its rows keep their place and their empty project.
-- A grant that isn't in the month's bill without the option is refused, as it is by `--grant`. That
-  only goes for a command line: a closed month whose fallback has lost its days is out of date.
+- A grant that isn't in the month's bill without the option is refused, as it is by `--grant`. If a
+  correction does that to a closed month's fallback, the month is out of date.
 - A draft has only the fallback on its own command line, even if the month was closed with one.
 - A revision that was saved before there were fallbacks has none.
 

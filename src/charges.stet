@@ -8,6 +8,7 @@ import ./timeline { Timeline }
 
 pub type Charges {
   pub readonly amount: Amount,
+  pub readonly fallback: Grant?,  // like the amount, a draft needs this to be compared with these
   pub readonly by_payer: Map<Grant?, Amount>,  // the unclaimed share is under none
   pub readonly days: Map<Grant, Set<Date>>,
 }
@@ -20,7 +21,7 @@ pub spec fn cents_in(lines: [Line], payer: Grant?) -> Int {
 }
 
 pub fn Charges.new(bill: Bill, timeline: Timeline) -> Charges {
-  claim result.amount == bill.amount
+  claim result.amount == bill.amount and result.fallback == timeline.fallback
   claim every payer: Grant? {
     result.of(payer).units
       == cents_in(bill.lines, payer) + if payer is none { bill.unused.units } else { 0 }
@@ -39,7 +40,12 @@ pub fn Charges.new(bill: Bill, timeline: Timeline) -> Charges {
     by_payer.get_or_insert(line.use.share.payer.grant_name(), 0.00) += line.charge
   }
 
-  Charges { amount: bill.amount, by_payer, days: days_by_grant(timeline) }
+  Charges {
+    amount: bill.amount,
+    fallback: timeline.fallback,
+    by_payer,
+    days: days_by_grant(timeline),
+  }
 }
 
 // A bill's lines don't settle this, since they only have their first and last days and a count.

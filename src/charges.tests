@@ -46,3 +46,9 @@ test "other sizes, paths and dates outside the month make no difference" {
   after = charges_for(1.00, [("r", "A 2025-01-01 2026-01-31", 70), ("s", "bad", 70)])
   expect not before.differ_from(after)
 }
+
+test "charges that were saved before there were fallbacks have none" {
+  saved = `{"amount":1.00,"by_payer":[[null,1.00]],"days":{}}`
+  charges = json.decode<Charges>(saved)
+  expect charges.fallback is none and json.encode(charges) == saved
+}

@@ -168,3 +168,95 @@ test "a fallback asks for a draft, and can't go with a revision" with scenarios 
     expect wrong.exit_code == 2 and wrong.stderr.contains("--revision can't go with --fallback")
   })
 }
+
+test "a month is closed with a fallback, and an amendment without one drops it" with scenarios {
+  with_surveys(() => {
+    expect run("close 2026-01 3720 --fallback NFS") == not_billed
+    expect run("close 2026-01 3720 --fallback NSF")
+      == CommandResult { stdout: "Closed 2026-01: 3,720.00, revision 1.\n" }
+    expect run("bill 2026-01 3720")
+      == CommandResult { stdout: "Closed, revision 1.\n{bill_with_nsf}" }
+    expect run("account 2026-01 2026-01") == CommandResult {
+      stdout: """
+        Account for 2026-01 to 2026-01
+
+        Grant NIH: 1,000.00
+        Month    Revision    Charge  Reason
+        2026-01         1  1,000.00  closed
+
+        Grant NSF: 2,170.00
+        Month    Revision    Charge  Reason
+        2026-01         1  2,170.00  closed
+
+        Unclaimed: 550.00
+        Month    Revision  Charge  Reason
+        2026-01         1  550.00  closed
+
+        Total: 3,720.00
+
+        """,
+    }
+
+    expect run(`amend 2026-01 3720 --reason "The department pays for scratch"`) == CommandResult {
+      stdout: """
+        Amended 2026-01: 3,720.00, revision 2.
+        Payer           Was       Now   Change
+        Grant NIH  1,000.00  1,000.00     0.00
+        Grant NSF  2,170.00  1,550.00  -620.00
+        Unclaimed    550.00  1,170.00   620.00
+        Total      3,720.00  3,720.00     0.00
+
+        """,
+    }
+
+    expect run("bill 2026-01 3720 --fallback NSF") == CommandResult { stdout: bill_with_nsf }
+  })
+}
+
+const amend = "amend 2026-01 3720 --reason why"
+
+const nothing_to_amend = CommandResult {
+  exit_code: 1,
+  stderr: "grantbill: that month isn't out of date, and the amount is the same\n",
+}
+
+test "an amendment adds or changes the fallback, and the month is then up to date" with scenarios {
+  with_surveys(() => {
+    _ = run("close 2026-01 3720")
+    plain = run("bill 2026-01 3720 --draft")
+    expect run("{amend} --fallback NFS") == not_billed
+    for grant in ["NIH", "NSF"] {
+      expect run("{amend} --fallback {grant}").exit_code == 0
+      expect run("daily 2026-01") == run("daily 2026-01 --fallback {grant}")
+      expect run("{amend} --fallback {grant}") == nothing_to_amend
+      expect run("bill 2026-01 3720 --draft") == plain
+    }
+  })
+}
+
+test "a fallback that changes no charge and no days is nothing to amend" with scenarios {
+  (was, now) =
+    each(("", "--fallback NSF"), ("--fallback NSF", ""), ("--fallback NSF", "--fallback NIH"))
+  with_surveys(() => {
+    _ = run("close 2026-01 0 {was}")
+    expect run("amend 2026-01 0 --reason why {now}") == nothing_to_amend
+  })
+}
+
+test "a correction to the fallback's dates is reported, even if it leaves it none" with scenarios {
+  nih_ends = each("2026-01-05", "2025-12-31")
+  with_surveys(() => {
+    _ = run("close 2026-01 3720 --fallback NIH")
+    closed = run("bill 2026-01 3720")
+    expect closed.exit_code == 0
+    save(lab_on("2026-02-28", nih_ends))
+    expect run("bill 2026-01 3720") == CommandResult {
+      exit_code: 3,
+      stdout: closed.stdout,
+      stderr: "grantbill: 2026-01 is out of date, and needs amend\n",
+    }
+
+    expect run("account 2026-01 2026-01").stdout.lines()[1] == "Out of date: 2026-01"
+    expect run(amend).exit_code == 0 and run("account 2026-01 2026-01").exit_code == 0
+  })
+}

@@ -67,11 +67,13 @@ fn DailyOptions.is_draft(self) -> Bool { @draft or @as_of is not none or @fallba
 data CloseOptions {
   surveys: cli.File,  // the folder that surveys are kept in
   as_of: Date?,       // leave out later surveys
+  fallback: Grant?,   // the grant that pays for the space that no project uses
 }
 
 data AmendOptions {
   surveys: cli.File,  // the folder that surveys are kept in
   reason: Reason,     // why the bill changed, for the accounts
+  fallback: Grant?,   // the grant that pays for the space that no project uses
 }
 
 data AccountOptions {
@@ -105,10 +107,12 @@ DailyOptions is cli.Cli {
 }
 
 CloseOptions is cli.Cli {
-  surveys as "-s --surveys FOLDER", as_of as "--as-of YYYY-MM-DD"
+  surveys as "-s --surveys FOLDER", as_of as "--as-of YYYY-MM-DD", fallback as "--fallback GRANT"
 }
 
-AmendOptions is cli.Cli { surveys as "-s --surveys FOLDER", reason as "--reason TEXT" }
+AmendOptions is cli.Cli {
+  surveys as "-s --surveys FOLDER", reason as "--reason TEXT", fallback as "--fallback GRANT"
+}
 
 AccountOptions is cli.Cli {
   first as "FIRST-MONTH",
@@ -244,10 +248,15 @@ fn load_timeline(history: History, month: YearMonth, as_of: Date?, fallback: Gra
 }
 
 // A bill is only kept once a survey has seen how the month ended.
-fn load_finished_month(history: History, month: YearMonth, as_of: Date?) -> Timeline {
+fn load_finished_month(
+  history: History,
+  month: YearMonth,
+  as_of: Date?,
+  fallback: Grant?,
+) -> Timeline {
   dates = survey_dates(history, as_of)
   if not dates.any(date => date >= month.last_day()) { fail Refusal.unsurveyed_end }
-  load_surveys(history, month, dates, none)
+  load_surveys(history, month, dates, fallback)
 }
 
 fn load_surveys(history: History, month: YearMonth, dates: [Date], fallback: Grant?) -> Timeline {
@@ -268,7 +277,9 @@ type Freshness = up_to_date | out_of_date | unchecked
 
 // Compares a closed month's charges with a draft. If there can't be one, it logs why.
 fn check_freshness(history: History, month: YearMonth, closed: Charges) -> Freshness {
-  days = load_timeline(history, month, none, none) catch e {
+  days = load_timeline(history, month, none, closed.fallback) catch e {
+    // The fallback had a project in the closed bill, and has none now.
+    if e is Refusal(:grant_not_billed) { return :out_of_date }
     Log.line("grantbill: couldn't check whether {month} is out of date: {e}")
     return :unchecked
   }
@@ -344,7 +355,7 @@ fn close_month(month: YearMonth, amount: Amount, options: CloseOptions) {
   history = History { folder: options.surveys.path() }
   _lock = history.lock_existing()
   if history.closed_months().has(month) { fail Refusal.already_closed }
-  days = load_finished_month(history, month, options.as_of)
+  days = load_finished_month(history, month, options.as_of, options.fallback)
   history.add_revision(Revision(1, "closed", Bill(amount, days), days))
   Console.print("Closed {month}: {cash(amount)}, revision 1.")
 }
@@ -360,7 +371,7 @@ fn amend_month(month: YearMonth, amount: Amount, options: AmendOptions) {
   _lock = history.lock_existing()
   latest = history.closed_months().get(month) else fail Refusal.not_closed
   was = history.load_revision(month, latest).charges
-  days = load_finished_month(history, month, none)
+  days = load_finished_month(history, month, none, options.fallback)
   next = Revision(latest + 1, options.reason, Bill(amount, days), days)
   if amount == was.amount and not next.charges.differ_from(was) { fail Refusal.nothing_to_amend }
   history.add_revision(next)

@@ -29,7 +29,7 @@ pub data Revision {
 pub Revision is Json { is_saved = true }
 
 pub fn Revision.new(number: Int, reason: Reason, bill: Bill, timeline: Timeline) -> Revision {
-  claim result.charges.amount == bill.amount
+  claim result.charges.amount == bill.amount and result.charges.fallback == timeline.fallback
 
   Revision {
     month: timeline.month,
