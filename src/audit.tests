@@ -80,6 +80,12 @@ fn read_statement(text: Str) -> Statement {
   }
 }
 
+// Returns each statement's total in cents, by its grant.
+pub fn read_charges(bill: Str) -> Map<Text, Int> {
+  statements = bill.split_text("\n\n").list()[3..].map(part => read_statement(part))
+  Map.of(statements, statement => (statement.grant, statement.cents))
+}
+
 data Price { cents: Int, weight: Int }
 
 fn Price.expect_within_a_cent(self, lines: [Line], rows: [DailyRow]) {

@@ -245,21 +245,67 @@ test "a printed bill adds up to the cent, and follows from the daily figures" (
 test "closing a month changes nothing that's printed but the bill's first line" (
   projects: Projects,
   rounds: Rounds,
+  has_fallback: Bool,
 ) with scenarios {
   set_time_limit(120s)
   scenarios.run(main.main, autostart: false, () => {
     _ = survey_through(projects, rounds)
     expect run_command("survey lab -s saved").exit_code is 0 | 3
+    billed = printed_daily().first_where(row => row.grant != "")
+    fallback = if has_fallback and billed is some(row) { "--fallback {row.grant}" } else { "" }
     options = ["", "--grant nih", "--grant nsf", "--grant doe"]
     bills = options.map(option => "bill 2026-01 1234.56 -s saved {option}")
-    drafts = bills.map(bill => run_command(bill))
-    daily = run_command("daily 2026-01 -s saved")
+    drafts = bills.map(bill => run_command("{bill} {fallback}"))
+    daily = run_command("daily 2026-01 -s saved {fallback}")
 
-    expect run_command("close 2026-01 1234.56 -s saved").exit_code == 0
+    expect run_command("close 2026-01 1234.56 -s saved {fallback}").exit_code == 0
     expect run_command("daily 2026-01 -s saved") == daily
     for at, draft in drafts {
       title = if draft.exit_code == 0 { "Closed, revision 1.\n" } else { "" }
       expect run_command(bills[at]) == CommandResult { ..draft, stdout: title + draft.stdout }
+    }
+  })
+}
+
+// Whether any project's marker gives this grant the day.
+fn is_within_dates(grant: Str, day: Int, history: [Seen]) -> Bool {
+  since = history.find_last_where(seen => seen.day <= day) else 0
+  history[since..].any(
+    seen => seen.names.any((project, _) => grant_for(project, day, history[since..]) == grant)
+  )
+}
+
+test "a fallback takes what no project uses, within its dates, and moves no other grant's charge" (
+  projects: Projects,
+  rounds: Rounds,
+  cents: u32,
+) with scenarios {
+  set_time_limit(120s)
+  scenarios.run(main.main, autostart: false, () => {
+    history = survey_through(projects, rounds)
+    plain_rows = printed_daily()
+    command = "bill 2026-01 {cents / 100}.{(cents % 100).zero_pad(2)} -s saved"
+    plain_charges = audit.read_charges(run_command(command).stdout)
+    for grant in labs.Funder.all.map(funder => funder.name) {
+      bill = run_command("{command} --fallback {grant}")
+      expect bill.exit_code == if plain_charges.has(grant) { 0 } else { 1 }
+      if bill.exit_code != 0 { continue }
+
+      days = List
+        .filled_by(31, at => at + 1)
+        .filter(day => is_within_dates(grant, day, history))
+        .map(day => "{date_of(day)}")
+      rows = audit.read_daily(run_command("daily 2026-01 -s saved --fallback {grant}").stdout)
+      expect rows == plain_rows.map(row => {
+        if row.project == "" and days.has(row.day) { DailyRow { ..row, grant } } else { row }
+      })
+
+      audit.check_bill(bill.stdout, Int(cents), rows)
+      charges = audit.read_charges(bill.stdout)
+      expect charges.keys() == plain_charges.keys()
+      for other, charge in charges {
+        if other != grant and other != "" { expect (charge - plain_charges[other]).abs() <= 1 }
+      }
     }
   })
 }

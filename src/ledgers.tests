@@ -5,7 +5,7 @@ import json
 import server/scenarios { CommandResult, main_host, run_command, write_file }
 import ./audit
 import ./helpers { survey_of }
-import ./labs { Line, date_of }
+import ./labs { Funder, Line, date_of }
 import ./main
 
 table Month | label: Str | last_day: Int {
@@ -27,21 +27,26 @@ table Price | label: Str | cents: Int {
 }
 
 type Step =
-  | survey(SurveyDay, mice: Line, flies: Line, bytes: u8)
+  | survey(SurveyDay, mice: Line, flies: Line, bytes: u8, scratch: u8)
   | remove_survey(SurveyDay)
-  | close(Month, Price)
-  | amend(Month, Price)
+  | close(Month, Price, fallback: Funder?)
+  | amend(Month, Price, fallback: Funder?)
 
 type Steps = List<Step> where 4 <= it.size <= 14
 
-data Draft { price: Price, bill: Text, daily: Text }
+data Draft { price: Price, fallback: Funder?, bill: Text, daily: Text }
 
 fn run(command: Str) -> CommandResult { run_command("{command} -s s") }
 
-fn draft_of(month: Month, price: Price) -> Draft? {
-  bill = run("bill {month.label} {price.label} --draft")
+fn option_for(fallback: Funder?) -> Text {
+  if fallback is some(funder) { "--fallback {funder.name}" } else { "" }
+}
+
+fn draft_of(month: Month, price: Price, fallback: Funder?) -> Draft? {
+  options = "--draft {option_for(fallback)}"
+  bill = run("bill {month.label} {price.label} {options}")
   if bill.exit_code != 0 { return none }
-  Draft { price, bill: bill.stdout, daily: run("daily {month.label} --draft").stdout }
+  Draft { price, fallback, bill: bill.stdout, daily: run("daily {month.label} {options}").stdout }
 }
 
 fn cents(text: Str) -> Int {
@@ -59,15 +64,18 @@ fn Draft.grant_days(self) -> Set<Text> {
   Set.of(audit.read_daily(@daily).filter(row => row.grant != "").map(row => row.grant + row.day))
 }
 
+fn Draft.differs_from(self, other: Draft) -> Bool {
+  payers.any(payer => @charge(payer) != other.charge(payer)) or @grant_days() != other.grant_days()
+}
+
 data Model { survey_days: Set<Int> = Set(), kept: Map<Month, List<Draft>> = Map() }
 
 fn Model.latest(self, month: Month) -> Draft? { try (try @kept.get(month)).last() }
 
 fn Model.is_out_of_date(self, month: Month) -> Bool {
   latest = @latest(month) else return false
-  now = draft_of(month, latest.price) else return true
-  payers.any(payer => now.charge(payer) != latest.charge(payer))
-    or now.grant_days() != latest.grant_days()
+  now = draft_of(month, latest.price, latest.fallback) else return true
+  now.differs_from(latest)
 }
 
 fn marker(line: Line) -> Text {
@@ -76,9 +84,11 @@ fn marker(line: Line) -> Text {
 
 fn Model.apply(edit self, step: Step) {
   match step {
-    :survey(when, mice, flies, bytes) => {
+    :survey(when, mice, flies, bytes, scratch) => {
       date = "{date_of(when.day)}"
-      survey = survey_of(date, [("mice", marker(mice), Int(bytes)), ("flies", marker(flies), 100)])
+      var survey =
+        survey_of(date, [("mice", marker(mice), Int(bytes)), ("flies", marker(flies), 100)])
+      if scratch > 0 { survey.folders["scratch"] = Int(scratch) }
       write_file("s/{date}.json", json.encode(survey))
       _ = @survey_days.add(when.day)
     }
@@ -86,19 +96,36 @@ fn Model.apply(edit self, step: Step) {
       main_host().run_function(() => io.remove("s/{date_of(when.day)}.json"))
       _ = @survey_days.swap_remove(when.day)
     }
-    :close(month, price) => @keep("close", month, price, not @kept.has(month))
-    :amend(month, price) => {
-      is_due = @latest(month) is some(latest) and (latest.price != price or @is_out_of_date(month))
-      @keep("amend --reason why", month, price, is_due)
+    :close(month, price, fallback) => @keep("close", month, price, fallback, not @kept.has(month))
+    :amend(month, price, fallback) => {
+      is_due = @latest(month) is some(latest)
+        and draft_of(month, price, fallback) is some(now)
+        and (latest.price != price or now.differs_from(latest))
+      @keep("amend --reason why", month, price, fallback, is_due)
     }
   }
 }
 
-fn Model.keep(edit self, command: Str, month: Month, price: Price, is_due: Bool) {
-  is_allowed = is_due and @survey_days.any(day => day >= month.last_day)
-  expect run("{command} {month.label} {price.label}").exit_code == if is_allowed { 0 } else { 1 }
+fn is_sound_fallback(month: Month, fallback: Funder?) -> Bool {
+  funder = fallback else return true
+  draft_of(month, :usual, none) is some(plain) and plain.bill.contains("Grant {funder.name}: ")
+}
+
+fn Model.keep(
+  edit self,
+  command: Str,
+  month: Month,
+  price: Price,
+  fallback: Funder?,
+  is_due: Bool,
+) {
+  is_allowed =
+    is_due and is_sound_fallback(month, fallback) and @survey_days.any(day => day >= month.last_day)
+  ended = run("{command} {month.label} {price.label} {option_for(fallback)}")
+  expect ended.exit_code == if is_allowed { 0 } else { 1 }
   if is_allowed {
-    @kept.get_or_insert(month, []).push(draft_of(month, price) else panic("there is a survey"))
+    draft = draft_of(month, price, fallback) else panic("there is a survey")
+    @kept.get_or_insert(month, []).push(draft)
   }
 }
 
@@ -152,15 +179,17 @@ fn Model.rows(self, month: Month, payer: Str) -> List<Text> {
 test "whatever is surveyed, closed and amended, each revision stays and the account adds up" (
   mice: Line,
   flies: Line,
+  scratch: u8,
   price: Price,
+  has_fallback: Bool,
   steps: Steps,
 ) with scenarios {
   set_time_limit(120s)
   scenarios.run(main.main, autostart: false, () => {
     var model = Model {}
-    for step in [Step.survey(:last, mice, flies, 100), :close(:january, price)] + steps {
-      model.apply(step)
-    }
+    model.apply(:survey(:last, mice, flies, 100, scratch))
+    if has_fallback { model.apply(:close(:january, price, mice.funder)) }
+    for step in [Step.close(:january, price, none)] + steps { model.apply(step) }
 
     stale = Month.all.filter(month => model.is_out_of_date(month))
     for month, drafts in model.kept {
