@@ -96,3 +96,17 @@ pub fn shares(
     Share { payer: payer_for(project, markers, day), project, place, sharers, basis }
   })
 }
+
+// Naming a fallback changes nothing about the data that any project uses.
+pub proof fn fallback_leaves_projects_alone(
+  holding: Holding,
+  surveyed: Date,
+  markers: Map<Text, Marker>,
+  day: Date,
+  fallback: Grant,
+) {
+  require not holding.users.is_empty()
+
+  claim shares(holding, surveyed, markers, day, fallback)
+    == shares(holding, surveyed, markers, day, none)
+}
