@@ -45,3 +45,19 @@ expect_exit 0 "$PROGRAM" amend 2026-01 2000000 -s saved --reason 'the final pric
 expect_exit 0 "$PROGRAM" account 2026-01 2026-12 -s saved
 for grant in $(seq 0 9); do expect_text out "Grant G$grant: 200,000.00"; done
 expect_text out 'Total: 2,000,000.00'
+
+# A fallback takes 200 home folders, and the closed month prints as its draft did.
+for user in $(seq 200); do
+  mkdir "lab/home$user"
+  seq 1000 > "lab/home$user/notes"
+done
+
+expect_exit 0 "$PROGRAM" survey lab -s saved --date 2026-02-28
+expect_exit 0 "$PROGRAM" bill 2026-02 1000000 -s saved
+expect_text out 'no project uses it'
+expect_exit 0 "$PROGRAM" bill 2026-02 1000000 -s saved --fallback G3
+expect_text out 'Unclaimed: 0.00'
+{ echo 'Closed, revision 1.'; cat out; } > draft
+expect_exit 0 "$PROGRAM" close 2026-02 1000000 -s saved --fallback G3
+expect_exit 0 "$PROGRAM" bill 2026-02 1000000 -s saved
+cmp out draft
