@@ -41,6 +41,16 @@ A correction follows a project that you've moved or renamed within the storage, 
 marker's grants keep their dates until the first survey without it.
 Since later surveys can change a bill, `--as-of DATE` leaves them out.
 
+### Charging the space that no project uses
+    grantbill bill 2026-01 1200.00 --surveys surveys --fallback NSF-2045
+
+With `--fallback GRANT`, `bill`, `daily`, `close` and `amend` charge that grant for the space that's
+unclaimed because "no project uses it", such as scratch space and home folders. It takes no share of
+any dataset that a project uses. The grant has to be in that month's bill already.
+
+**The fallback only pays within its dates,** which are the days that any marker gives it. On other
+days that space stays unclaimed, so look at the bill's last part in a month when it starts or ends.
+
 ### Keeping the bills that you send
     grantbill close 2026-01 1200.00 --surveys surveys
     grantbill amend 2026-01 1250.00 --surveys surveys --reason 'The invoice was corrected'
@@ -49,10 +59,12 @@ Since later surveys can change a bill, `--as-of DATE` leaves them out.
 - **close** keeps a month's bill in the folder of surveys, as revision 1. It needs a survey from the
   month's last day or later, and takes `--as-of`.
 - **bill** and **daily** then print the latest revision, whatever happens to the surveys.
-  `--revision N` picks another, and `--draft` or `--as-of` works from the surveys instead.
+  `--revision N` picks another, and `--draft`, `--as-of` or `--fallback` works from the surveys.
 - A closed month is *out of date* if a draft would change any payer's charge or the days that a
   grant pays for, or can't be worked out. `bill` and `daily` say so, unless they have `--revision`.
-- **amend** keeps today's draft as the next revision, and prints each payer's change.
+  That draft has the revision's own fallback.
+- **amend** keeps today's draft as the next revision, and prints each payer's change. It goes by its
+  own command line, so repeat `--fallback` to keep one.
 - **account** prints each payer's total over the closed months in a range, with a row for each
   revision that changed its charge. It lists the months that aren't closed or are out of date.
 
@@ -91,12 +103,13 @@ labels each cover one stage. That one stage's figures all reach the next is only
 |-|-|
 | A bill's lines and its unclaimed remainder add up to the amount, to the cent, and no line is negative. | Totaling and printing the statements. |
 | Each line, and each grant's lines together, are less than a cent from their exact share, going by the lines' byte-days and sharers. With no byte-days at all, the whole bill is unclaimed. | Choosing the nearest survey for a day, and adding the days up into lines. That a project's total is as close. |
-| A day's share goes to a grant only within the dates in the newest survey that names it in that project's marker, at whichever path. A marker that a survey read itself counts there just as it was loaded. Two grants never have the same day in a marker as it's read. | Listing and loading the saved surveys, and reading the dates in a marker. Telling which folders are one project. That a copied marker gives way to a newer reading. Which older lines and deleted markers still apply, and so that a grant pays for all the days that it should. |
+| A project's share of a day goes to a grant only within the dates in the newest survey that names it in that project's marker, at whichever path. A marker that a survey read itself counts there just as it was loaded. Two grants never have the same day in a marker as it's read. | Listing and loading the saved surveys, and reading the dates in a marker. Telling which folders are one project. That a copied marker gives way to a newer reading. Which older lines and deleted markers still apply, and so that a grant pays for all the days that it should. |
+| Space that no project uses goes to no grant but the fallback, and only within the dates in the newest survey that names it in some project's marker. A fallback changes no share of the data that a project uses. | That the fallback pays on all the days that it should, that no other grant's charge moves by more than a cent, and refusing a fallback that isn't in the bill. |
 | Each byte that a survey lists is held once, by just the projects whose branches and links lead to it. Shared data is cut into as many parts as it has users, and each gets exactly one. | Walking the disk, finding where a link ends and listing each file once. Taking paths apart. |
 | If a survey gains a symbolic link to a place that a project already uses, that project uses no more places, and shares them with no fewer others. | A second hard link, and that a second link of either kind on the disk moves no money. |
 | The bytes that are labeled unreadable are just those of files with a name in a folder that the survey noted as unreadable. An estimate replaces no marker or link that was read, and no size of a readable folder. A share is only labeled measured on its survey's own day. | Noticing and sizing what can't be read, leaving out what has moved away, listing and counting the folders whose size is unknown, and printing the label. |
 | Without `--replace`, a survey is only saved if its date wasn't among those listed after taking the lock. | That the lock keeps other surveys out, and that a survey is saved whole. |
-| A revision's payers add up to its amount, and each has the total of its lines. Two sets of charges count as different just when a payer's charge or a grant's days are. | Listing a grant's days, comparing the right draft with the right revision, and that a revision prints as its draft did. |
+| A revision's payers add up to its amount, and each has the total of its lines. Two sets of charges count as different just when a payer's charge or a grant's days are. | Listing a grant's days, comparing the right draft and fallback with the right revision, and that a revision prints as its draft did. |
 | An account's totals add up to its months' latest amounts. Each payer's total is the sum of its charges in those latest revisions, and so is the sum of its rows. | Listing and loading the revisions, noticing damage, choosing the grants to show, and printing the account. |
 | `close` only saves revision 1, of a month that wasn't listed as closed after taking the lock. `amend` only saves the revision after the latest one listed then. | That the lock keeps others out, that a revision is saved whole, and that no survey has a revision's file name. |
 
@@ -107,9 +120,9 @@ runtime refuses any write outside the folder of surveys.
 The tests build generated labs (src/labs.tests), change their markers, files and links between
 surveys, and lock their folders. They compare what `daily` prints with a plain model
 (src/histories.tests), and work the printed bill out again from those figures (src/audit.tests).
-They also try snapshots, and surveys that are saved out of order. src/model.tests tries second
-links, late and deleted markers, and moves out of locked folders. src/moves.tests compares histories
-with and without their moves. src/ledgers.tests surveys, closes and amends in generated orders, and
-compares each revision and the account with what the drafts printed. Others try kills, power cuts,
-disk errors and two commands at once. The scripts in test/ run the built program on a real disk.
-Other file systems and bind mounts are only tested with fakes.
+They also try each grant as the fallback, snapshots, and surveys that are saved out of order.
+src/model.tests tries second links, late and deleted markers, and moves out of locked folders.
+src/moves.tests compares histories with and without their moves. src/ledgers.tests surveys, closes
+and amends in generated orders, and compares each revision and the account with what the drafts
+printed. Others try kills, power cuts, disk errors and two commands at once. The scripts in test/
+run the built program on a real disk. Other file systems and bind mounts are only tested with fakes.
