@@ -96,18 +96,19 @@ summary exits with 101. [NOTES.md](NOTES.md) has the finer rules.
 - **`account` works out a draft for each closed month,** so it takes as long as all their bills.
 
 ## What's proved, and what's only tested
-The proofs are about calls that return, and don't rule out a crash. Those about bytes, shares and
-labels each cover one stage. That one stage's figures all reach the next is only tested.
+The proofs don't rule out a crash. Each covers one stage on the way from the disk to the printed
+bill, and it's only tested that one stage's figures reach the next unchanged. Those about dates go
+by the surveys that a draft is made from, so a closed month keeps its old dates until it's amended.
 
 | Proved | Only tested |
 |-|-|
 | A bill's lines and its unclaimed remainder add up to the amount, to the cent, and no line is negative. | Totaling and printing the statements. |
 | Each line, and each grant's lines together, are less than a cent from their exact share, going by the lines' byte-days and sharers. With no byte-days at all, the whole bill is unclaimed. | Choosing the nearest survey for a day, and adding the days up into lines. That a project's total is as close. |
-| A project's share of a day goes to a grant only within the dates in the newest survey that names it in that project's marker, at whichever path. A marker that a survey read itself counts there just as it was loaded. Two grants never have the same day in a marker as it's read. | Listing and loading the saved surveys, and reading the dates in a marker. Telling which folders are one project. That a copied marker gives way to a newer reading. Which older lines and deleted markers still apply, and so that a grant pays for all the days that it should. |
-| Space that no project uses goes to no grant but the fallback, and only within the dates in the newest survey that names it in some project's marker. A fallback changes no share of the data that a project uses. | That the fallback pays on all the days that it should, that no other grant's charge moves by more than a cent, and refusing a fallback that isn't in the bill. |
-| Each byte that a survey lists is held once, by just the projects whose branches and links lead to it. Shared data is cut into as many parts as it has users, and each gets exactly one. | Walking the disk, finding where a link ends and listing each file once. Taking paths apart. |
-| If a survey gains a symbolic link to a place that a project already uses, that project uses no more places, and shares them with no fewer others. | A second hard link, and that a second link of either kind on the disk moves no money. |
-| The bytes that are labeled unreadable are just those of files with a name in a folder that the survey noted as unreadable. An estimate replaces no marker or link that was read, and no size of a readable folder. A share is only labeled measured on its survey's own day. | Noticing and sizing what can't be read, leaving out what has moved away, listing and counting the folders whose size is unknown, and printing the label. |
+| A grant pays for a project only within the dates that the project's marker last gave it, even if the project has moved. A marker that gives one day to two grants is never accepted. | Listing the saved surveys, loading their markers, and reading the dates in a marker. Telling which folders are one project. That a copied marker gives way to a newer reading. Which older lines and deleted markers still apply, and so that a grant pays for all the days that it should. |
+| Space that no project uses goes to no grant but the fallback, and only within the dates that some project's marker last gave it. Any one project is enough, even a deleted one, so ending the grant in one marker may not stop it. A fallback changes no share of the data that a project uses. | That the fallback pays on all the days that it should, that no other grant's charge moves by more than a cent, and refusing a fallback that isn't in the bill. |
+| Each byte that a survey lists is held once, by just the projects whose branches and links lead to it. Shared data is cut into as many parts as it has users, and each gets exactly one. | Walking the disk, finding where a link ends and listing each file once. Which folders count as projects on a day. Taking paths apart. |
+| Another symbolic link to data that a project already uses gives that project no more data, and no fewer others to share it with. | Hard links, and that a second link of either kind moves no money. A hard link into an unreadable folder can: see [REVIEWS.md](REVIEWS.md). |
+| Data is labeled unreadable just when the survey lists it in a folder that it couldn't read. An estimate changes no marker or symbolic link that was read, and no size of a readable folder, leaving aside files that are linked to one by one. A share is only labeled measured on its survey's own day. | What an estimate does to the size and users of a file that has hard links, or a symbolic link straight to it. That can go wrong: see [REVIEWS.md](REVIEWS.md). Noticing and sizing what can't be read, leaving out what has moved away, listing and counting the folders whose size is unknown, and printing the label. |
 | Without `--replace`, a survey is only saved if its date wasn't among those listed after taking the lock. | That the lock keeps other surveys out, and that a survey is saved whole. |
 | A revision's payers add up to its amount, and each has the total of its lines. Two sets of charges count as different just when a payer's charge or a grant's days are. | Listing a grant's days, comparing the right draft and fallback with the right revision, and that a revision prints as its draft did. |
 | An account's totals add up to its months' latest amounts. Each payer's total is the sum of its charges in those latest revisions, and so is the sum of its rows. | Listing and loading the revisions, noticing damage, choosing the grants to show, and printing the account. |
