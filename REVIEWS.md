@@ -93,3 +93,122 @@ After a survey that exits with 3:
 And on size: **a revision can be huge if projects each link to their own pick of a dataset's files.**
 With 20 projects that each link to a random 30% of 200,000 files, it was 1.9 GB. Printing one grant's
 statement or the account then took 17 s and 5.3 GB.
+
+## 2027-01-08, at 01f41fb
+The code is the same as in the last review, so its bugs still stand. I looked mainly at labs that
+change between surveys. These went right, with the built program on ext4:
+- 1,000 random histories of moves, copies, deletions, markers, locks and snapshots, surveyed out of
+  order. None crashed, each day added up to its survey, and each closed month printed as its draft.
+- 1,000 in which folders were only locked and unlocked, and 1,000 in which they were moved, deleted,
+  locked or unmarked after January. No grant's use in January changed.
+- Odd amounts, months, time zones, markers and spellings of `--surveys`, stray files among the
+  surveys, a full or closed output, and a low limit on open files.
+- 5,000 projects, and a 1 MiB marker, each in under a second.
+
+I didn't try mounts, NFS or power cuts either. `a`, `b`, the bill and a locked folder are as above.
+Each `x` has 8,192,000 bytes.
+
+### Bugs
+**1. A new project that takes a link's name is charged for what that link led to, months before.**
+Here `b` doesn't exist at first, and `a` holds `x`.
+
+    ln -s a b                                    # then survey, as 2026-01-31, and close 2026-01
+    rm b; mkdir b
+    echo 'B 2026-01-01 2026-12-31' > b/.grant    # then survey, as 2026-06-30, and bill 2026-01
+
+- Right: January stays at A 1,000.00, as it does if the link never existed. Project `b` has never
+  held or linked to any of `a`'s data. A project is a folder, and in January there was none at `b`.
+- Seen: "2026-01 is out of date, and needs amend". `amend` then saves A 500.00 and B 500.00. Both
+  surveys exit with 0.
+- It also happens when a link is replaced by a copy of its target. `a` links to `data`, which has a
+  marker for D. After `rm a/data; cp -r data a/data` in June, A's January goes from 500.25 to 0.50,
+  and D's from 499.75 to 999.50.
+- And when a project is copied to the place of its shortcut, and the original is deleted, its grant
+  pays two shares of a common dataset in earlier months: 666.50 in place of 500.00.
+
+**2. Moving a marker up or down one folder makes a project's second link cost it a second share.**
+
+    mkdir a/work                                 # and data holds x
+    ln -s ../data a/l; ln -s ../data b/l
+    ln -s ../../data a/work/l                    # then survey, as 2026-01-31, and close 2026-01
+    mv a/.grant a/work/                          # then survey, as 2026-06-30, and bill 2026-01
+
+- Right: A 500.00 and B 500.00, as it prints without `a/l`. SPEC.md says that "linking to a dataset
+  twice never increases a project's share". A never had more than one marker, and each survey found
+  just two projects.
+- Seen: January is out of date, and its draft has A 666.50 and B 333.50. Both surveys exit with 0.
+  It's the same if the marker moves up, from `a/work` to `a`.
+- NOTES.md's rules for a new marker and for a deleted one lead to this when they meet.
+
+**3. A locked folder's hard-linked files count twice if it's estimated from a snapshot that's a copy.**
+Unlike in the last review's bug 2, no file or link changes.
+
+    ln -s ../data a/l; ln -s ../data b/l; ln data/x a/x
+    cp -a ../lab ../snap                         # then survey snap, as 2025-12-01, --snapshot-of lab
+    chmod 111 data                               # then survey lab, as 2026-01-01, and bill 2026-01
+
+- Right: 8,200,192 bytes, A 500.00 and B 500.00, as it prints if the first survey is of `lab` itself.
+  NOTES.md says that "every byte is counted once, however many names it has", and that a snapshot's
+  survey is taken to be of the same storage.
+- Seen: 16,392,192 bytes, A 749.88 and B 250.12. The next month's survey and bill repeat it.
+- The bytes double too if the lock is in the snapshot, and the live storage was surveyed first. With
+  a copied snapshot and one lock, 522 of 1,000 random labs went wrong, and none without hard links.
+
+**4. A locked project stops paying for a dataset that its link still reaches.**
+
+    ln -s ../data/genome a/l                     # data/genome holds x
+    ln -s ../data/genome b/l                     # then survey, as 2025-12-01
+    mv data datasets; ln -s datasets data        # so that old links still work
+    chmod 0 a                                    # then survey, as 2026-01-01, and bill 2026-01
+
+- Right: A 500.00 and B 500.00, as it prints without the lock, or if the links are to `data` itself.
+  NOTES.md says that an unreadable folder gets the links that the nearest survey has for it. `a/l`
+  hasn't changed, and the survey can read the whole way from `data/genome` to the dataset.
+- Seen: A 0.50 and B 999.50. The survey only says that `a` is estimated.
+- Without `b/l`, the dataset is unclaimed, and `--fallback B` charges it all to B.
+
+**5. A bill stops warning of a folder that was never read, once the folder above it is locked too.**
+
+    chmod 0 a/raw                                # a/raw and b each hold x. Survey, as 2026-01-01
+    chmod 0 a                                    # then survey, as 2026-02-01, and bill 2026-02
+
+- Right: "Unreadable folders of unknown size: 1", as in January's heading. NOTES.md says that a
+  folder that no survey could read is listed with an unknown size, and B still bears its cost.
+- Seen: B pays 999.50 in both months, but February has no such line, and nothing is `unknown`.
+  It lists `a` as an estimated 0.004 MB, which is its marker.
+
+### For the owner to decide
+I saw each of these, and the last review lists none of them. Most follow from a rule in NOTES.md.
+
+With no warning from the survey:
+- **A new project at a deleted one's path takes over its past.** `a` was deleted by March. An empty
+  `a` that was made in October, with C for all of 2026, moved A's 500.00 for January to C.
+- **Deleting a mistaken marker doesn't undo it.** One for B was at the top for a single survey in
+  June. B's January went from 0.25 to 749.88, and stayed there after the marker was deleted.
+- **Correcting a misspelled grant can leave it in the bill.** After `AA` from Jan 1 was changed to
+  `A` from Jan 10, AA still paid 290.32.
+- **A backup of a project is a second project.** After `cp -a a a.bak`, A paid 666.67, not 500.00.
+- **A snapshot's links with full paths can be dropped in silence,** if it's surveyed without `--date`
+  or `--snapshot-of`, or the latter names the wrong folder. A paid 0.50, not 500.00.
+- **Grant names that look the same can be two grants,** as with a pasted zero-width space, or an
+  accent that's encoded another way. `--grant A` then prints half of A's charge.
+- **A grant that's written `#4471` is a comment,** so its project is unclaimed.
+- **`close` keeps some typing mistakes for good.** It closed 2016-01 from a survey of 2026, and took
+  the amount `1.200` as 1.20, though it refuses `1.234`.
+
+After a survey that exits with 3:
+- **`--replace` can lose that day's correction.** A was cut back to Jan 10, `scratch` was emptied, and
+  a survey on Jan 31 saw both. Redoing it with `a` and `scratch` locked had A pay until Jan 31, and
+  brought the deleted data back.
+- **A folder that can be entered but not listed hides what could be read by name,** as home folders
+  often do. A correction in its marker was missed, and a readable dataset in it that `a` links to
+  cost nothing.
+- **Data that's moved into a locked folder is free,** and the bill shows no unknown size. A paid 1.00
+  where its data came to about 500.00.
+- **A new file with a rewritten file's old inode and size wipes out its estimate,** with no hard link
+  involved. A paid 0.50, not 500.00. Files of one size, such as images or checkpoints, invite this.
+
+And on size:
+- **Locking a folder slows a survey if its files have very many names.** With 10 files that each have
+  50,000 hard links in it and one outside, a survey went from 0.8 s to 12 s.
+- **A year's `account` took 23 s** with weekly surveys of 50,000 files, each hard-linked into 10 projects.
