@@ -2,6 +2,7 @@
 import ./bills { Bill }
 import ./helpers { date, january, survey_of }
 import ./markers
+import ./money { Amount }
 import ./statements
 import ./surveys { Gap, Survey }
 
@@ -23,10 +24,10 @@ fn lab_on(day: Str, marker: Str, mice: Str = "mice") -> Survey {
   survey
 }
 
-// Returns the title of each statement in a bill for 3,100.00.
-fn charges(surveys: [Survey]) -> Text {
+// Returns the title of each statement in a bill.
+fn charges(surveys: [Survey], amount: Amount = 3100.00) -> Text {
   days = january(surveys)
-  parts = statements.whole_bill(Bill(3100.00, days), days)
+  parts = statements.whole_bill(Bill(amount, days), days)
   parts.split_text("\n\n").list()[3..].map(part => part.lines()[0]).join("; ")
 }
 
@@ -120,4 +121,43 @@ test "a new project that has a deleted one's inode and grant doesn't change that
   before = lab_on("2025-12-31", nih_until("12-31"))
   expect charges([before, lab_on("2026-01-31", "NIH 2026-01-21 2026-12-31", "rats")])
     == "Grant NIH: 1,300.00; Grant NSF: 1,550.00; Unclaimed: 250.00"
+}
+
+const even_split = "Grant NIH: 1,550.00; Grant NSF: 1,550.00; Unclaimed: 0.00"
+
+fn Survey.add_marker(edit self, project: Str, marker: Str, inode: Int) {
+  @markers[project] = markers.parse(marker)
+  @read_on[project] = @date
+  @project_inodes[project] = inode
+}
+
+test "a new project doesn't pay for what a link of its name once led to" {
+  var surveys = ["2026-01-31", "2026-06-30"].map(day => lab_on(day, nih_until("12-31")))
+  surveys[0].links["rats"] = "mice"
+  surveys[1].add_marker("rats", "DOE 2026-01-01 2026-12-31", 50)
+  expect charges(surveys) == even_split
+}
+
+test "replacing a link by a copy of its marked target doesn't change an earlier month" {
+  var surveys = ["2026-01-31", "2026-06-30"].map(day => lab_on(day, nih_until("12-31")))
+  for edit survey in surveys {
+    survey.add_marker("data/genome", "DOE 2026-01-01 2026-12-31", 30)
+  }
+
+  _ = surveys[1].links.swap_remove("mice/genome")
+  surveys[1].add_marker("mice/genome", "DOE 2026-01-01 2026-12-31", 60)
+  expect charges(surveys, 9300.00)
+    == "Grant DOE: 2,480.00; Grant NIH: 3,410.00; Grant NSF: 3,410.00; Unclaimed: 0.00"
+}
+
+test "a project is followed when it's moved to a link's place, or into a new project there" {
+  mice = each("rats", "rats/mice")
+  var before = lab_on("2026-01-31", nih_until("01-05"))
+  before.links["rats"] = "flies"
+  before.folders["mice/pilot"] = 10_000_000
+  var after = lab_on("2026-06-30", nih_until("12-31"), mice)
+  if mice != "rats" { after.add_marker("rats", "NEW 2026-01-01 2026-12-31", 50) }
+  after.add_marker("{mice}/pilot", "DOE 2026-01-01 2026-12-31", 60)
+  expect charges([before, after])
+    == "Grant DOE: 1,550.00; Grant NIH: 775.00; Grant NSF: 775.00; Unclaimed: 0.00"
 }
