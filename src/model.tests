@@ -3,8 +3,10 @@
 import file_details
 import system { FakeDisk }
 import ./bills { Bill }
+import ./daily
 import ./helpers { date, january }
 import ./labs { Folder, Funder, Lab, Project, Step, date_of, parts_of_block }
+import ./markers
 import ./money { Money }
 import ./scan
 import ./surveys { Survey }
@@ -284,4 +286,24 @@ test "a second link doesn't raise a share, even if the dataset is locked before 
     expect survey.total_bytes() == 12 * 512
     expect Bill(100.00, january([survey])).lines_of("nih").sum(line => line.charge) == 50.00
   }
+}
+
+test "a new project changes no earlier day, whichever link or file had its name" (
+  projects: List<Project>,
+  steps: List<Step>,
+  funder: Funder,
+) {
+  set_time_limit(120s)
+  var lab = Lab(projects)
+  for step in steps { lab.apply(step) }
+  (first, later) = (survey_on("2026-01-31"), survey_on("2026-06-30"))
+  expected = daily.text(january([first, later]))
+  var replaced = copy later
+  for name in lab.links.map(link => link.name) + lab.files.flat_map(file => file.names) {
+    place = name.trim_prefix("/here/lab/")
+    replaced.forget(Set.of([copy place]))
+    replaced.markers[place] = markers.parse("{funder.name} 2026-01-01 2026-12-31")
+  }
+
+  expect daily.text(january([first, replaced])) == expected
 }
