@@ -52,6 +52,8 @@ SPEC.md doesn't settle these. Each has the answer that the program gives today.
   a project, even under an outer marker. Its sizes come from the nearest survey, as always.
 - A new marker applies to an earlier survey on the days that it has a grant for. If it has one for
   that survey's own date, it applies on all the days that go by that survey.
+- A marker never applies to a survey that has a symbolic link or a file in its folder's place. That
+  place is found by following any moves.
 
 **Moves**
 - A project that's moved or renamed within the storage is the same project, and its grants pay for

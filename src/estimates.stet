@@ -77,6 +77,9 @@ fn is_outside(place: Str, branches: Set<Text>) -> Bool {
   places.nearest(place, at => branches.has(at)) is none
 }
 
+// Whether another survey's link or file may be in a gap. It isn't if a project has taken its name.
+fn Survey.may_still_have(self, name: Str) -> Bool { @hides_file(name) and not @markers.has(name) }
+
 // Estimates what's in the gaps, by assuming that it's what another survey has there.
 pub fn Survey.fill_gaps(edit self, other: Survey) {
   // Estimating a gap never passes it off as read.
@@ -112,7 +115,7 @@ pub fn Survey.fill_gaps(edit self, other: Survey) {
   }
 
   for link, target in other.links {
-    if @hides_file(link) and not @links.has(link) { @links[link] = target }
+    if @may_still_have(link) and not @links.has(link) { @links[link] = target }
   }
 
   for folder, device in other.devices {
@@ -220,7 +223,7 @@ fn Survey.restore_hidden_folders(
 }
 
 fn Survey.restore_hidden_names(edit self, file: LinkedFile, counted: Map<FileId, Size>) {
-  hidden = file.names.filter(name => @hides_file(name))
+  hidden = file.names.filter(name => @may_still_have(name))
   if hidden.is_empty() { return }
   if counted.get(@linked_id(file)) is some(at) {
     for name in hidden { _ = @linked_files[at].names.push_unique(name) }

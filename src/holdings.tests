@@ -139,3 +139,12 @@ test "a file that was read despite a gap isn't estimated too, though it has sinc
   survey.fill_gaps(earlier)
   expect listing(survey) == "data ~11 []"
 }
+
+test "an estimate brings back no link or file in the place of a project that was just read" {
+  var earlier = lab([("a", "data/set")]), survey = lab([])
+  earlier.markers.clear()
+  earlier.linked_files = [LinkedFile { inode: 1, names: ["b"], bytes: 8 }]
+  survey.gaps["."] = Gap { ..locked, is_whole_branch: false }
+  survey.fill_gaps(earlier)
+  expect survey.links.is_empty() and survey.linked_files.is_empty()
+}

@@ -92,6 +92,16 @@ pub fn Survey.readable_folders_among(self, candidates: [Text]) -> Set<Text> {
   Set.of(candidates.filter(place => found.has(place) and @gap_over(place) is none))
 }
 
+// Returns the candidates that are symbolic links, or names of files that are listed one by one.
+pub fn Survey.non_folders_among(self, candidates: Set<Text>) -> Set<Text> {
+  var found = Set.of(candidates.keys().filter(place => @links.has(place)))
+  for file in @linked_files {
+    found.extend(file.names.filter(name => candidates.has(name)))
+  }
+
+  found
+}
+
 pub fn Survey.add_file(edit self, folder: Str, inode: Int, bytes: ByteCount) {
   @folders.get_or_insert(folder, 0) += bytes
   @inodes.get_or_insert(folder, []).push(inode)

@@ -151,7 +151,8 @@ fn add_earlier_markers(edit markers: Map<ProjectId, Marker>, earlier: Reading) {
 
 // A marker that was written after a survey still claims its branch there: on the days that it has a
 // grant for, and on all of them if it has one for the survey's own date. One that was deleted since
-// the `previous` survey claims it on the earlier days that it has a grant for.
+// the `previous` survey claims it on the earlier days that it has a grant for. No marker claims a
+// link or a file that the survey has in its folder's place.
 fn holdings_by_day(
   take survey: Survey,
   roster: Roster,
@@ -160,9 +161,11 @@ fn holdings_by_day(
   days: [Date],
 ) -> Map<Date, Frozen<List<Holding>>> {
   surveyed = Set.of(survey.markers.keys())
+  non_folders = survey.non_folders_among(Set.of(roster.ids.keys()))
   var by_day = Map<Date, Frozen<List<Holding>>>(), held = Frozen.of(List<Holding>())
   for day in days {
     var claimed = by_place(if day < survey.date { previous } else { markers }, roster)
+    claimed.retain((place, _) => not non_folders.has(place))
     claimed.retain((place, marker) => {
       surveyed.has(place)
         or marker.grant_on(day) is not none
