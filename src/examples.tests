@@ -161,3 +161,35 @@ test "a project is followed when it's moved to a link's place, or into a new pro
   expect charges([before, after])
     == "Grant DOE: 1,550.00; Grant NIH: 775.00; Grant NSF: 775.00; Unclaimed: 0.00"
 }
+
+// mice/work has 1 MB and a link of its own. NIH's marker is in each of the `marked` folders.
+fn lab_with_work(day: Str, marked: [Str]) -> Survey {
+  var survey = lab_on(day, "")
+  survey.remove_marker("mice")
+  survey.folders["mice/work"] = 1_000_000
+  survey.links["mice/work/genome"] = "data/genome"
+  for (folder, inode) in [("mice", 10), ("mice/work", 70)] {
+    if marked.has(folder) { survey.add_marker(folder, nih_until("12-31"), inode) }
+    survey.project_inodes[folder] = inode
+    survey.project_births[folder] = inode
+  }
+
+  survey
+}
+
+test "moving a marker down or up doesn't cost a second share" {
+  (first, last) = each(("2026-01-31", "2026-06-30"), ("2025-12-31", "2026-01-31"))
+  (from, to) = each(("mice", "mice/work"), ("mice/work", "mice"))
+  expect charges([lab_with_work(first, [from]), lab_with_work(last, [to])], 3410.00)
+    == if last == "2026-01-31" and to == "mice/work" {
+      "Grant NIH: 1,850.00; Grant NSF: 1,550.00; Unclaimed: 10.00"
+    } else {
+      "Grant NIH: 1,860.00; Grant NSF: 1,550.00; Unclaimed: 0.00"
+    }
+}
+
+test "a second marker for the same grant is a second project, once a survey has both" {
+  after = lab_with_work("2026-06-30", ["mice", "mice/work"])
+  expect charges([lab_with_work("2026-01-31", ["mice"]), after], 10230.00)
+    == "Grant NIH: 6,820.00; Grant NSF: 3,410.00; Unclaimed: 0.00"
+}
