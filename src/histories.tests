@@ -83,6 +83,23 @@ fn with_unmarked_projects(history: [Seen], since: Int, at: Int, day: Int, names:
   lab
 }
 
+// Whether only the nearest project around this one counts on a day. `surveys` starts at the latest
+// one by that day.
+fn gives_way(path: Str, lab: Lab, names: Names, day: Int, surveys: [Seen]) -> Bool {
+  around = lab.markers.keys().filter(other => other != path and labs.is_under(path, other))
+  nearest = around.max_by(other => other.size) else return false
+  (some(inner), some(outer)) = (lineage.name_at(names, path), lineage.name_at(names, nearest))
+    else panic("each project has a name")
+  funders_of(inner, surveys).has_any(funders_of(outer, surveys))
+    and grant_for(inner, day, surveys) == grant_for(outer, day, surveys)
+    and not surveys.any(seen => seen.names.has(inner) and seen.names.has(outer))
+}
+
+fn funders_of(project: Str, surveys: [Seen]) -> Set<labs.Funder> {
+  versions = surveys.filter_map(seen => seen.lab.markers[try seen.names.get(project)])
+  Set.of(versions.flat_map(terms => terms.map(term => term.funder)))
+}
+
 // The weight of each day, grant, project and basis, in sixtieths of a byte.
 fn expected_weights(history: [Seen]) -> Map<Text, Int> {
   marked = history.map(seen => seen.names)
@@ -92,7 +109,9 @@ fn expected_weights(history: [Seen]) -> Map<Text, Int> {
     at = history.find_min_by(other => (other.day - day).abs()) else panic("there is a survey")
     since = history.find_last_where(other => other.day <= day) else 0
     seen = history[at]
-    lab = with_unmarked_projects(history, since, at, day, names[at])
+    claimed = with_unmarked_projects(history, since, at, day, names[at])
+    var lab = copy claimed
+    lab.markers.retain((path, _) => not gives_way(path, claimed, names[at], day, history[since..]))
     for file in lab.files.filter(file => file.blocks > 0) {
       var users = lab.users_of(file.names)
       if users.is_empty() { users.push("") }
@@ -149,6 +168,41 @@ test "whatever happens to a lab, each day is charged as the model says" (
   set_time_limit(120s)
   scenarios.run(main.main, autostart: false, () => {
     history = survey_through(projects, rounds)
+    expect printed_weights() == expected_weights(history)
+  })
+}
+
+// The markers of a folder and of one inside it, in one survey. With no lines, there's no marker.
+data Nesting { outer: Periods, inner: Periods, days_later: Pause, then_locked: Folder? }
+type Periods = List<Period> where it.size <= 2
+type Nestings = List<Nesting> where 2 <= it.size <= 4
+
+// There are few, so that two markers often agree.
+table Period | line: Line {
+  early      | Line { funder: :nih, start: -5, length: 20 }
+  whole      | Line { funder: :nih, start: -5, length: 60 }
+  late       | Line { funder: :nsf, start: 21, length: 60 }
+}
+
+fn replace_marker(folder: Folder, periods: [Period]) -> List<Change> {
+  [Change.remove_marker(folder)] + periods.map(period => Change.add_line(folder, period.line))
+}
+
+test "however two nested markers come and go, each day is charged as the model says" (
+  nestings: Nestings,
+) with scenarios {
+  set_time_limit(120s)
+  rounds = nestings.map(nesting => {
+    Nesting { outer, inner, days_later, then_locked } = nesting
+    Round {
+      changes: replace_marker(:datasets, outer) + replace_marker(:genome, inner),
+      days_later,
+      then_locked,
+    }
+  })
+
+  scenarios.run(main.main, autostart: false, () => {
+    history = survey_through([], rounds)
     expect printed_weights() == expected_weights(history)
   })
 }

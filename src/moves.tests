@@ -1,7 +1,7 @@
 // Tells a lab's history twice, with and without its moves, and expects the same payers.
 import ./helpers { january, survey_of }
 import ./labs { Line, date_of }
-import ./markers
+import ./markers { Marker }
 import ./surveys { Survey }
 
 type Spot = Int where 0 <= it <= 3
@@ -54,8 +54,7 @@ fn Survey.add_folder(edit self, place: Str, inode: Int, last_day: LastDay?) {
 
 fn Survey.rewrite_marker(edit self, place: Str, rewrite: Rewrite) {
   match rewrite {
-    :other_line(Line { funder, start, length }) =>
-      @markers[place] = markers.parse("{funder.name} {date_of(start)} {date_of(start + length)}")
+    :other_line(line) => @markers[place] = marker_of([line])
     :faulty => @markers[place] = markers.parse("nih")
     :deleted => _ = @markers.swap_remove(place)
   }
@@ -80,4 +79,68 @@ test "however projects are moved, each day has the payers that it would have wit
 ) {
   expect payers(surveys_of(rounds, has_births, has_moves: true))
     == payers(surveys_of(rounds, has_births, has_moves: false))
+}
+
+table Level | place: Str {
+  upper     | "zoo/a"
+  middle    | "zoo/a/b"
+  lower     | "zoo/a/b/c"
+}
+
+// A marker that moves among the levels passes none of these.
+table Neighbor | place: Str {
+  around       | "zoo"
+  beside       | "other"
+  within       | "zoo/a/d"
+  below        | "zoo/a/b/c/d"
+}
+
+type Lines = List<Line> where 1 <= it.size <= 3
+type Stops = List<(Pause, Level)> where 2 <= it.size <= 5
+
+fn marker_of(lines: [Line]) -> Marker {
+  markers.parse(
+    lines
+      .map(line => {
+        "{line.funder.name} {date_of(line.start)} {date_of(line.start + line.length)}"
+      })
+      .join("\n")
+  )
+}
+
+// Returns who pays for each part of a dataset that every folder links to, day by day.
+fn dataset_payers(
+  lines: [Line],
+  stops: [(Pause, Level)],
+  neighbors: [(Neighbor, Line?)],
+) -> List<Text> {
+  var surveys = List<Survey>(), day = -10
+  for (pause, level) in stops {
+    day += pause
+    var survey = survey_of("{date_of(day)}", [])
+    survey.folders["data"] = 1000
+    survey.markers[level.place] = marker_of(lines)
+    for folder in Level.all { survey.links["{folder.place}/data"] = "data" }
+    for (neighbor, own_line) in neighbors {
+      survey.links["{neighbor.place}/data"] = "data"
+      survey.markers[neighbor.place] = if own_line is some(line) {
+        marker_of([line])
+      } else {
+        marker_of(lines)
+      }
+    }
+
+    surveys.push(survey)
+  }
+
+  payers(surveys)
+}
+
+test "however a marker is moved up and down, a dataset has the payers that it would have had" (
+  lines: Lines,
+  stops: Stops,
+  neighbors: List<(Neighbor, Line?)>,
+) {
+  unmoved = stops.map(((pause, _)) => (pause, stops[0].1))
+  expect dataset_payers(lines, stops, neighbors) == dataset_payers(lines, unmoved, neighbors)
 }
