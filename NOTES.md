@@ -22,6 +22,7 @@ SPEC.md doesn't settle these. Each has the answer that the program gives today.
    the sum of its charges in those latest revisions.
 10. `--fallback` moves no other grant's charge by more than a cent of rounding.
 11. A month that's closed with a fallback prints, and adds up in an account, just as its draft did.
+12. Just moving a marker up or down, past no other project, never costs a second share.
 
 ## Other rules
 **Space**
@@ -54,6 +55,9 @@ SPEC.md doesn't settle these. Each has the answer that the program gives today.
   that survey's own date, it applies on all the days that go by that survey.
 - A marker never applies to a survey that has a symbolic link or a file in its folder's place. That
   place is found by following any moves.
+- When a project and the nearest one around it have a grant in common, only the outer counts on a
+  day that both give to the same grant, or to none, unless the latest survey by that day, or any
+  later one, has both markers. The nearest may itself give way to one around it.
 
 **Moves**
 - A project that's moved or renamed within the storage is the same project, and its grants pay for

@@ -51,6 +51,11 @@ pub fn Marker.grant_on(self, day: Date) -> Grant? {
   term.grant
 }
 
+// Whether two markers have a grant in common, and give this day to the same grant or to none.
+pub fn Marker.agrees_with(self, other: Marker, day: Date) -> Bool {
+  @grant_on(day) == other.grant_on(day) and @grants().has_any(other.grants())
+}
+
 // Applies what a later survey found in the same marker. A grant that it names has just the dates
 // that it gives. One that it has dropped keeps its old dates, since people remove finished grants.
 pub fn Marker.revised_by(self, later: Marker) -> Marker {

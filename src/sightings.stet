@@ -18,6 +18,11 @@ pub type Reading {
 
   claim every place, _ in @markers { @survey.markers.has(place) }
 
+// The roster may also have projects whose markers are gone.
+pub fn Reading.marked_projects(self) -> Set<ProjectId> {
+  Set.of(@markers.map((place, _) => @roster.ids[place]))
+}
+
 // What a project's folder had when it was read.
 data Sighting { date: Date, place: Text, marker: Marker? }
 

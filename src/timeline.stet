@@ -4,6 +4,7 @@ part proofs/timeline
 import time { Date, YearMonth }
 import ./holdings { Holding }
 import ./markers { Grant, Marker, Term }
+import ./places
 import ./projects { ProjectId, Roster }
 import ./sightings { Reading }
 import ./surveys { Survey }
@@ -107,12 +108,15 @@ pub fn Timeline.new<E>(
   }
 
   rosters = dates[first..].map(date => by_survey[date].roster)
+  marked = dates[first..].map(date => by_survey[date].marked_projects())
   var snapshots = List<Snapshot>()
   for at in first..=last {
     survey = Survey { ..load(dates[at]), markers: by_survey[dates[at]].markers }
-    previous = dates[max(at - 1, first)]
+    before = max(at - 1, first)
+    previous = MarkersSince { markers: corrected[dates[before]], marked: marked[before - first..] }
+    current = MarkersSince { markers: corrected[dates[at]], marked: marked[at - first..] }
     var roster = rosters[at - first]
-    roster.add_earlier(by_survey[previous].roster, survey)
+    roster.add_earlier(rosters[before - first], survey)
     roster.add_later(rosters[at - first + 1..])
     days = days_of(month).filter(day => nearest_date(dates, day) == survey.date)
     snapshots.push(Snapshot {
@@ -120,7 +124,7 @@ pub fn Timeline.new<E>(
       root: survey.root,
       total_bytes: survey.total_bytes(),
       gaps_of_unknown_size: survey.gaps_of_unknown_size(),
-      holdings: holdings_by_day(survey, roster, corrected[previous], corrected[dates[at]], days),
+      holdings: holdings_by_day(survey, roster, previous, current, days),
       roster,
       markers: corrected[dates[at]],
     })
@@ -149,6 +153,25 @@ fn add_earlier_markers(edit markers: Map<ProjectId, Marker>, earlier: Reading) {
   }
 }
 
+// What one survey and all the later ones have.
+data MarkersSince {
+  markers: Map<ProjectId, Marker>,
+  marked: [Set<ProjectId>],  // the projects that each of those surveys has a marker for
+}
+
+// A marker that's moved up or down is a deleted one in one folder, and a new one in another. Both
+// can claim a day, so the inner one is left out, or its grant would pay for two shares.
+fn MarkersSince.remove_repeats(self, edit claimed: Map<Text, Marker>, roster: Roster, day: Date) {
+  repeats = Set.of(claimed.keys().filter(place => {
+    around = places.nearest(place, at => at != place and claimed.has(at)) else return false
+    (inner, outer) = (roster.ids[place], roster.ids[around])
+    not @marked.any(found => found.has(inner) and found.has(outer))
+      and claimed[place].agrees_with(claimed[around], day)
+  }))
+
+  claimed.retain((place, _) => not repeats.has(place))
+}
+
 // A marker that was written after a survey still claims its branch there: on the days that it has a
 // grant for, and on all of them if it has one for the survey's own date. One that was deleted since
 // the `previous` survey claims it on the earlier days that it has a grant for. No marker claims a
@@ -156,22 +179,24 @@ fn add_earlier_markers(edit markers: Map<ProjectId, Marker>, earlier: Reading) {
 fn holdings_by_day(
   take survey: Survey,
   roster: Roster,
-  previous: Map<ProjectId, Marker>,
-  markers: Map<ProjectId, Marker>,
+  previous: MarkersSince,
+  current: MarkersSince,
   days: [Date],
 ) -> Map<Date, Frozen<List<Holding>>> {
   surveyed = Set.of(survey.markers.keys())
   non_folders = survey.non_folders_among(Set.of(roster.ids.keys()))
   var by_day = Map<Date, Frozen<List<Holding>>>(), held = Frozen.of(List<Holding>())
   for day in days {
-    var claimed = by_place(if day < survey.date { previous } else { markers }, roster)
+    since = if day < survey.date { previous } else { current }
+    var claimed = by_place(since.markers, roster)
     claimed.retain((place, _) => not non_folders.has(place))
     claimed.retain((place, marker) => {
       surveyed.has(place)
         or marker.grant_on(day) is not none
-        or markers.get(roster.ids[place])?.grant_on(survey.date) is not none
+        or current.markers.get(roster.ids[place])?.grant_on(survey.date) is not none
     })
 
+    since.remove_repeats(edit claimed, roster, day)
     if by_day.is_empty() or claimed.keys() != survey.markers.keys() {
       survey.markers = claimed
       held = Frozen.of(holdings.of(survey))
