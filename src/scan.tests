@@ -358,3 +358,49 @@ test "whatever a failing disk hides, an earlier survey makes up for it exactly" 
     expect survey.links == whole.links
   })
 }
+
+// The fake disk never uses an inode again, so a test changes those in the other survey.
+fn Survey.renumber(edit self, new_inode: fn(Int) -> Int) {
+  for edit file in @linked_files { file.inode = new_inode(file.inode) }
+  for _, edit inodes in @inodes { inodes = inodes.map(new_inode) }
+}
+
+fn inode_of(file: Path) -> Int { file_details.metadata_of(io.open(file)).inode }
+
+test "a new file that gets a locked file's inode neither joins its estimate nor wipes it out" {
+  if each(false, true) {
+    file_details.make_hard_link("lab/data/set/one", "lab/data/spare")
+  }
+
+  var survey = survey_lab()
+  bytes = each(512, 16384)
+  io.save("lab/a/new", "x".repeat(bytes))
+  file_details.make_hard_link("lab/a/new", "backup")
+  (freed, reused) = (inode_of("lab/data/set/one"), inode_of("lab/a/new"))
+  survey.renumber(inode => if inode == freed { reused } else { inode })
+  file_details.chmod("lab/data", 0)
+  for _ in 0..2 {
+    survey = survey_lab(survey)
+    expect survey.linked_files[0].names == ["a/new"]
+    expect survey.total_bytes() == 512 + 12288 + bytes
+  }
+}
+
+test "a hard-linked file counts once, whichever survey is of a copy" {
+  io.make_folders("copy/a")
+  io.make_folders("copy/data/set")
+  io.copy_file("lab/a/.grant", "copy/a/.grant")
+  for name in ["one", "two"] { io.copy_file("lab/data/set/{name}", "copy/data/set/{name}") }
+  (first, second) = each(("copy", "lab"), ("lab", "copy"))
+  for root in [first, second] {
+    file_details.make_hard_link("./{root}/data/set/one", "./{root}/a/one")
+  }
+
+  var survey = run(system.any_path(first), date("2025-12-01"), false, none, "lab").survey
+  file_details.chmod("./{second}/data", 0)
+  for _ in 0..2 {
+    survey = run(system.any_path(second), date("2026-01-01"), false, survey, "lab").survey
+    expect survey.total_bytes() == 512 + 12288
+    expect survey.linked_files.map(file => file.names.join(" ")) == ["a/one data/set/one"]
+  }
+}
