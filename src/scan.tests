@@ -1,6 +1,6 @@
 import system { FakeDisk }
 import ./helpers { date }
-import ./labs { Change, Lab, Project }
+import ./labs { Change, Folder, Lab, Project, Step }
 
 fn lab_disk() -> FakeDisk {
   var disk = FakeDisk.new()
@@ -402,5 +402,40 @@ test "a hard-linked file counts once, whichever survey is of a copy" {
     survey = run(system.any_path(second), date("2026-01-01"), false, survey, "lab").survey
     expect survey.total_bytes() == 512 + 12288
     expect survey.linked_files.map(file => file.names.join(" ")) == ["a/one data/set/one"]
+  }
+}
+
+fn Survey.linked_sizes(self) -> Map<List<Text>, ByteCount> {
+  Map.of(@linked_files, file => (file.names.sorted(), file.bytes))
+}
+
+test "an unchanged lab is estimated exactly, though other files have the inodes that it had" (
+  steps: List<Step>,
+  locked: Folder,
+) {
+  set_time_limit(120s)
+  var lab = Lab([])
+  for step in steps { lab.apply(step) }
+  actual = survey_lab()
+  var sizes = Map.of(actual.linked_files, file => (file.inode, ByteCount.of(file.bytes)))
+  for folder, inodes in actual.inodes {
+    for at, inode in inodes { sizes[inode] = actual.sizes[folder][at] }
+  }
+
+  file_details.chmod(system.any_path(locked.path), 0)
+  for shift in [-2, -1, 1, 2] {
+    // A file with the same size as well would be taken for the same file.
+    var survey = copy actual
+    survey.renumber(inode => if sizes.get(inode + shift) == sizes.get(inode) {
+      -inode
+    } else {
+      inode + shift
+    })
+
+    for _ in 0..2 {
+      survey = survey_lab(survey)
+      expect survey.total_bytes() == actual.total_bytes()
+      expect survey.folders == actual.folders and survey.linked_sizes() == actual.linked_sizes()
+    }
   }
 }
