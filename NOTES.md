@@ -12,9 +12,10 @@ SPEC.md doesn't settle these. Each has the answer that the program gives today.
 2. No grant pays for a day outside its dates, also as the fallback or after its project is moved. A
    closed bill goes by the dates as they were known then, and a later correction is reported until
    it's amended.
-3. Linking to a dataset twice never increases a project's share.
+3. Linking to a dataset twice never increases a project's share, within README.md's limit on hard
+   links into a locked dataset.
 4. Space that couldn't be read is always labeled as estimated, and so is a day with no survey.
-5. Every byte is counted once, however many names it has.
+5. Every byte is counted once, however many names it has, within README.md's limits on locked folders.
 6. Nobody pays a cent or more above their exact share.
 7. A survey changes nothing in the storage, and a saved survey is never lost or half written.
 8. A saved revision never changes and is never lost. It's saved whole or not at all.
@@ -85,6 +86,11 @@ SPEC.md doesn't settle these. Each has the answer that the program gives today.
 - An estimate leaves out a file that's found elsewhere with the same inode and size, on the same
   file system. Any other moved file is both measured and estimated until the folder is read again.
   So is every moved file, if the folder was last read by a version that saved no sizes of files.
+- A readable file with names that the survey can't find is one of an estimate's files if two of
+  these three match: its inode, its size, one of its names. Otherwise it's another file. A file's
+  name is only saved if it had a link of either kind, and what wasn't saved doesn't match.
+- Those files are paired one to one. If inodes and names suggest different pairs, whichever pairs more
+  files wins. A tie goes to the inodes, or to the names if the two surveys' roots differ.
 - A locked folder that's renamed loses its estimate. Its size is unknown, and its projects pay
   nothing, until it's read again.
 - Adding a survey only brings up to date the markers that a later one copied. That one's sizes,

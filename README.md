@@ -90,6 +90,11 @@ summary exits with 101. [NOTES.md](NOTES.md) has the finer rules.
   the other survey from a snapshot of its day, with `--date` and `--replace`.
 - **A file that's moved and resized before its folder is locked counts twice,** until that folder
   is read again. Survey before you lock it, or as a user who can read it.
+- **A hard link to a file that was added or rewritten since its locked dataset was last read can cost
+  extra.** No survey can settle that. The file is only known as the dataset's if two of its inode, its
+  size and one of its names still match. Otherwise whoever links to it pays for it, as well as for
+  their share of the estimate. The same goes for a new or renamed hard link, if one of the two surveys
+  is of a copy. Survey as a user who can read the dataset.
 - **Deleting a month's latest revision by hand isn't noticed.** The one before it takes its place,
   or the month is open again. Back up the folder of surveys, whose files such as
   2026-01.revision-1.json are the revisions. Their checksums catch damage, and not forgery.
@@ -107,8 +112,8 @@ by the surveys that a draft is made from, so a closed month keeps its old dates 
 | A grant pays for a project only within the dates that the project's marker last gave it, even if the project has moved. A marker that gives one day to two grants is never accepted. | Listing the saved surveys, loading their markers, and reading the dates in a marker. Telling which folders are one project. That a copied marker gives way to a newer reading. Which older lines and deleted markers still apply, and so that a grant pays for all the days that it should. |
 | Space that no project uses goes to no grant but the fallback, and only within the dates that some project's marker last gave it. Any one project is enough, even a deleted one, so ending the grant in one marker may not stop it. A fallback changes no share of the data that a project uses. | That the fallback pays on all the days that it should, that no other grant's charge moves by more than a cent, and refusing a fallback that isn't in the bill. |
 | Each byte that a survey lists is held once, by just the projects whose branches and links lead to it. Shared data is cut into as many parts as it has users, and each gets exactly one. | Walking the disk, finding where a link ends and listing each file once. Which folders count as projects on a day. Taking paths apart. |
-| Another symbolic link to data that a project already uses gives that project no more data, and no fewer others to share it with. | Hard links, and that a second link of either kind moves no money. A hard link into an unreadable folder can: see [REVIEWS.md](REVIEWS.md). |
-| Data is labeled unreadable just when the survey lists it in a folder that it couldn't read. An estimate changes no marker or symbolic link that was read, and no size of a readable folder, leaving aside files that are linked to one by one. A share is only labeled measured on its survey's own day. | What an estimate does to the size and users of a file that has hard links, or a symbolic link straight to it. That can go wrong: see [REVIEWS.md](REVIEWS.md). Noticing and sizing what can't be read, leaving out what has moved away, listing and counting the folders whose size is unknown, and printing the label. |
+| Another symbolic link to data that a project already uses gives that project no more data, and no fewer others to share it with. | Hard links, and that a second link of either kind moves no money. A hard link into an unreadable folder can: see [Limits](#limits). |
+| Data is labeled unreadable just when the survey lists it in a folder that it couldn't read. An estimate changes no marker or symbolic link that was read, and no size of a readable folder, leaving aside files that are linked to one by one. A share is only labeled measured on its survey's own day. | What an estimate does to the size and users of a file that has hard links, or a symbolic link straight to it. That can go wrong: see [Limits](#limits). Noticing and sizing what can't be read, leaving out what has moved away, listing and counting the folders whose size is unknown, and printing the label. |
 | Without `--replace`, a survey is only saved if its date wasn't among those listed after taking the lock. | That the lock keeps other surveys out, and that a survey is saved whole. |
 | A revision's payers add up to its amount, and each has the total of its lines. Two sets of charges count as different just when a payer's charge or a grant's days are. | Listing a grant's days, comparing the right draft and fallback with the right revision, and that a revision prints as its draft did. |
 | An account's totals add up to its months' latest amounts. Each payer's total is the sum of its charges in those latest revisions, and so is the sum of its rows. | Listing and loading the revisions, noticing damage, choosing the grants to show, and printing the account. |

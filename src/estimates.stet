@@ -122,14 +122,17 @@ pub fn Survey.fill_gaps(edit self, other: Survey) {
     if @gap_over(folder) is not none and not @devices.has(folder) { @devices[folder] = device }
   }
 
-  counted = @partly_hidden_files()
+  counted = @match_files(other)
   unlinked = @unlinked_since(other)
-  moved = @moved_since(other)
+  var moved = @moved_since(other)
+
+  // A file that's been matched with one of the estimate's isn't another of them as well.
+  for _, at in counted { _ = moved.swap_remove(@linked_id(@linked_files[at])) }
   @restore_hidden_folders(other, counted, unlinked, moved)
-  for file in other.linked_files {
-    id = @linked_id(file)
-    if counted.has(id) or not (unlinked.has(id) or moved.get(id) == file.bytes) {
-      @restore_hidden_names(file, counted)
+  for at, file in other.linked_files {
+    (id, counted_at) = (@linked_id(file), counted.get(:linked(at)))
+    if counted_at is not none or (unlinked.get(id) != file.bytes and moved.get(id) != file.bytes) {
+      @restore_hidden_names(file, counted_at)
     }
   }
 }
@@ -156,35 +159,24 @@ fn Survey.moved_since(self, other: Survey) -> Map<FileId, ByteCount> {
 }
 
 // After a passing disk error, some of a gap's files are in their folders' sizes already. This
-// returns the old sizes of those that `other` lists apart.
+// returns the sizes of those that `other` lists apart, with the same inode and size.
 fn Survey.unlinked_since(self, other: Survey) -> Map<FileId, ByteCount> {
-  var measured = Set<FileId>()
-  for folder, inodes in @inodes {
-    if @gap_over(folder) is not none {
-      measured.extend(inodes.map(inode => @file_id(folder, inode)))
+  var measured = Map<FileId, ByteCount>()
+  for folder, _ in @inodes {
+    if @gap_over(folder) is none { continue }
+    for file in @files_in(folder) {
+      if file.bytes is some(bytes) { measured[@file_id(folder, file.inode)] = bytes }
     }
   }
 
-  files = other.linked_files.filter(file => measured.has(@linked_id(file)))
+  files = other.linked_files.filter(file => measured.get(@linked_id(file)) == file.bytes)
   Map.of(files, file => (@linked_id(file), file.bytes))
-}
-
-// Returns the position of each file that has been counted but may have a name in a gap.
-fn Survey.partly_hidden_files(self) -> Map<FileId, Size> {
-  var positions = Map<FileId, Size>()
-  for at, file in @linked_files {
-    if file.link_count > file.names.size or file.names.any(name => @hides_file(name)) {
-      positions[@linked_id(file)] = at
-    }
-  }
-
-  positions
 }
 
 fn Survey.restore_hidden_folders(
   edit self,
   other: Survey,
-  counted: Map<FileId, Size>,
+  counted: Map<HiddenFile, Size>,
   unlinked: Map<FileId, ByteCount>,
   moved: Map<FileId, ByteCount>,
 ) {
@@ -195,13 +187,12 @@ fn Survey.restore_hidden_folders(
   for folder, known_bytes in other.folders {
     if @gap_over(folder) is none { continue }
     var bytes: Int = known_bytes, files = List<PlainFile>()
-    for file in other.files_in(folder) {
-      id = @file_id(folder, file.inode)
-      if counted.get(id) is some(at) {
+    for position, file in other.files_in(folder) {
+      if counted.get(:plain(folder, position)) is some(at) {
         // It has been linked to since. Its name here wasn't saved, but only the folder matters.
         @linked_files[at].names.push("{folder}/?")
-        bytes -= file.bytes else @linked_files[at].bytes
-      } else if moved.get(id) is some(size) and file.bytes == size {
+        bytes -= @linked_files[at].bytes
+      } else if moved.get(@file_id(folder, file.inode)) is some(size) and file.bytes == size {
         bytes -= size
       } else {
         files.push(file)
@@ -222,10 +213,10 @@ fn Survey.restore_hidden_folders(
   }
 }
 
-fn Survey.restore_hidden_names(edit self, file: LinkedFile, counted: Map<FileId, Size>) {
+fn Survey.restore_hidden_names(edit self, file: LinkedFile, counted_at: Size?) {
   hidden = file.names.filter(name => @may_still_have(name))
   if hidden.is_empty() { return }
-  if counted.get(@linked_id(file)) is some(at) {
+  if counted_at is some(at) {
     for name in hidden { _ = @linked_files[at].names.push_unique(name) }
   } else {
     @linked_files.push(LinkedFile { ..file, names: hidden })

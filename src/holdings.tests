@@ -114,10 +114,11 @@ test "a locked project keeps its marker and links, and its hard links aren't cou
   ]
   var survey = lab([])
   _ = survey.markers.swap_remove("a")
-  survey.linked_files = [LinkedFile { inode: 1, names: ["b/renamed"], bytes: 8, link_count: 2 }]
+  (name, bytes) = each(("b/renamed", 7), ("b/f", 8))
+  survey.linked_files = [LinkedFile { inode: 1, names: [name], bytes, link_count: 2 }]
   survey.gaps["a"] = locked
   survey.fill_gaps(earlier)
-  expect listing(survey) == "data/set 120 [a], a ~8 [a b], a ~4 [a]"
+  expect listing(survey) == "data/set 120 [a], a ~{bytes} [a b], a ~4 [a]"
 }
 
 test "a file whose names were all seen isn't taken for a hidden one that had its inode" {
@@ -133,8 +134,7 @@ test "a file that was read despite a gap isn't estimated too, though it has sinc
   var earlier = Survey { ..lab([]), folders: Map() }, survey = copy earlier
   earlier.linked_files = [LinkedFile { inode: 1, names: ["a/f", "data/f"], bytes: 8 }]
   earlier.folders["data"] = 3
-  survey.folders["data"] = 8
-  survey.inodes["data"] = [1]
+  survey.add_file("data", 1, 8)
   survey.gaps["data"] = Gap { ..locked, is_whole_branch: each(false, true) }
   survey.fill_gaps(earlier)
   expect listing(survey) == "data ~11 []"

@@ -193,7 +193,7 @@ test "a locked folder's files count once, whatever links to them were made since
   }
 }
 
-test "a locked folder's files count once, though some were moved out or have grown" (
+test "a locked folder's files count once, unless they grew and have only new names outside it" (
   steps: List<Step>,
   since: List<(Step, u8, Folder)>,
   locked: Folder,
@@ -203,6 +203,7 @@ test "a locked folder's files count once, though some were moved out or have gro
   var lab = Lab([])
   for step in [Step.file(locked, 3)] + steps { lab.apply(step) }
   var survey = survey_on("2026-01-01")
+  old_files = lab.files
   for (link, choice, to) in since {
     // No survey could know of a file that's new to the locked folder.
     if link is not :file(_, _) { lab.apply(link) }
@@ -210,10 +211,20 @@ test "a locked folder's files count once, though some were moved out or have gro
   }
 
   lab.grow_files_across(locked)
+  var blocks = lab.files.sum(file => file.blocks)
+  for at, was in old_files {
+    file = lab.files[at]
+    keeps_name =
+      file.names.any(name => was.names.has(name) and not labs.is_under(name, locked.path))
+    if was.has_name_in(locked) and file.blocks != was.blocks and not keeps_name {
+      blocks += was.blocks
+    }
+  }
+
   file_details.chmod(system.any_path(locked.path), if is_listable { 0o400 } else { 0 })
   for day in ["2026-01-02", "2026-01-03"] {
     survey = survey_on(day, survey)
-    expect survey.total_bytes() == 512 * lab.files.sum(file => file.blocks)
+    expect survey.total_bytes() == 512 * blocks
   }
 }
 

@@ -181,11 +181,18 @@ test "a file that's moved out of a folder before it's locked counts once" {
 }
 
 test "a file that's linked to and grows takes nothing from the locked files beside it" {
-  before = survey_lab()
+  var before = survey_lab()
   file_details.make_hard_link("lab/data/set/one", "lab/a/one")
+  was_link_seen = each(false, true)
+  if was_link_seen { before = survey_lab() }
   file_details.append("lab/a/one", "x".repeat(8192), 0o600)
   file_details.chmod("lab/data", 0)
-  expect survey_lab(before).folders.get("data/set") == 4096
+
+  // With only its inode in common, it's taken for another file, and the old one's estimate stays.
+  extra = if was_link_seen { 0 } else { 8192 }
+  after = survey_lab(before)
+  expect after.folders.get("data/set") == 4096 + extra
+  expect after.total_bytes() == 512 + 4096 + 16384 + extra
 }
 
 test "a locked project isn't taken to have moved just because another has its inode" {

@@ -1,5 +1,5 @@
 // What a survey found on one day. Who uses the data is worked out later, from these facts.
-part estimates
+part estimates, matching
 
 import json { Json }
 import system { FsError }
