@@ -446,3 +446,12 @@ test "an unchanged lab is estimated exactly, though other files have the inodes 
     }
   }
 }
+
+test "a locked project's link follows a link that's left at a renamed folder's old name" {
+  file_details.make_symlink("../data/set", "lab/a/x")
+  before = survey_lab()
+  io.rename("lab/data", "lab/datasets")
+  file_details.make_symlink("datasets", "lab/data")
+  file_details.chmod("lab/a", 0)
+  expect survey_lab(before).links["a/x"] == "datasets/set"
+}
