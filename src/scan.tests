@@ -455,3 +455,46 @@ test "a locked project's link follows a link that's left at a renamed folder's o
   file_details.chmod("lab/a", 0)
   expect survey_lab(before).links["a/x"] == "datasets/set"
 }
+
+table Piece | path: Str {
+  datasets  | "/here/lab/data"
+  dataset   | "/here/lab/data/set"
+  file      | "/here/lab/data/set/one"
+}
+
+// A piece is moved, and a link to it is put either where it last was or at its first path.
+data Relocation { piece: Piece, links_first_path: Bool, goes_outside: Bool }
+type Relocations = List<Relocation> where 1 <= it.size <= 5
+
+fn Relocation.carry_out(self, number: Int) {
+  from = io.real_path(system.any_path(@piece.path))
+  var to = system.any_path("/here/lab/moved-{number}")
+  io.rename(system.any_path(from), to)
+  if @goes_outside {
+    file_details.make_symlink(to, "/here/detour-{number}")
+    to = system.any_path("/here/detour-{number}")
+  }
+
+  link = system.any_path(if @links_first_path { @piece.path } else { from })
+  io.remove(link)
+  file_details.make_symlink(to, link)
+}
+
+test "however a dataset is rearranged behind links, a locked project's link ends where it really does" (
+  target: Piece,
+  relocations: Relocations,
+  is_listable: Bool,
+) {
+  file_details.make_symlink(system.any_path(target.path), "lab/a/x")
+  file_details.make_symlink("a/x", "lab/shortcut")
+  var survey = survey_lab()
+  for number, relocation in relocations {
+    relocation.carry_out(number)
+    actual = survey_lab()
+    file_details.chmod("lab/a", if is_listable { 0o400 } else { 0 })
+    survey = survey_lab(survey)
+    file_details.chmod("lab/a", 0o700)
+    expect survey.links == actual.links
+    expect survey.folders == actual.folders and survey.linked_files == actual.linked_files
+  }
+}
