@@ -97,7 +97,9 @@ SPEC.md doesn't settle these. Each has the answer that the program gives today.
   links and list of projects stay, even an unknown size, and pass on while the folder is locked.
 - A link through a locked folder is followed through the links that the folder had, even outside the
   storage. If none was ever seen there, the rest of its path is taken as it's written.
-- With `--replace`, the nearest survey is the one being replaced, unless the next nearest has data
+- Where an estimated link's old target is now a link, or passes through one, it's followed. Each
+  survey starts again from where the link ended when it was last read. Saved surveys aren't redone.
+ survey is the one being replaced, unless the next nearest has data
   for the same unreadable folders and more. The storage is then surveyed twice.
 - Surveys in one folder are taken to be of the same storage, even if their roots differ, as those of
   snapshots do. A bill lists the root of each.

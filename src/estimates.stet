@@ -77,6 +77,17 @@ fn is_outside(place: Str, branches: Set<Text>) -> Bool {
   places.nearest(place, at => branches.has(at)) is none
 }
 
+// An estimated link is always followed from here, since the links on its way may change again.
+pub fn Survey.target_as_read(self, link: Str) -> Text? {
+  @old_targets.get(link) else @links.get(link)
+}
+
+pub fn Survey.redirect(edit self, link: Str, end: Str) {
+  target = @target_as_read(link) else panic("only a link that the survey has is redirected")
+  if end == target { _ = @old_targets.swap_remove(link) } else { @old_targets[link] = target }
+  @links[link] = end
+}
+
 // Whether another survey's link or file may be in a gap. It isn't if a project has taken its name.
 fn Survey.may_still_have(self, name: Str) -> Bool { @hides_file(name) and not @markers.has(name) }
 
@@ -115,7 +126,9 @@ pub fn Survey.fill_gaps(edit self, other: Survey) {
   }
 
   for link, target in other.links {
-    if @may_still_have(link) and not @links.has(link) { @links[link] = target }
+    if not @may_still_have(link) or @links.has(link) { continue }
+    @links[link] = target
+    if other.old_targets.get(link) is some(as_read) { @old_targets[link] = as_read }
   }
 
   for folder, device in other.devices {

@@ -44,6 +44,7 @@ pub fn run(
       date,
       root: io.real_path(root),
       outside_links: other?.outside_links else Map(),
+      old_targets: Map(),  // `fill_gaps` copies those of the links that are still hidden.
     },
     snapshot_of: snapshot_of.map(folder => io.real_path(folder)),
     only_device: if crosses_mounts { none } else { device },
@@ -52,6 +53,10 @@ pub fn run(
 
   scan.walk(top, (edit state, entry, place) => state.explore(entry, place, other))
   scan.link_aliases()
+  changed = scan.follow_hidden_links(other)
+  if edit other is some(known) {
+    for link, end in changed { known.redirect(link, end) }
+  }
 
   // Links that are hidden now may be restored, and then their targets' sizes are needed too.
   var targets = Set.of(scan.survey.links.values())
@@ -158,21 +163,44 @@ fn read_marker(entry: WalkEntry) -> Marker? {
 // A snapshot's links are followed as if it were mounted in the place of the live storage.
 fn Scan.live_root(self) -> Str { @snapshot_of else @survey.root }
 
+// Returns the place where a link in this folder ends up, or none if that isn't in the storage.
+fn Scan.end_of(edit self, folder: Str, text: Str, other: Survey?) -> Text? {
+  end = try symlinks.resolve("{@live_root()}/{folder}", text, path => @look_up(path, other))
+  places.below(@live_root(), end)
+}
+
 fn Scan.add_link(edit self, place: Str, text: [u8], other: Survey?) {
-  folder = "{@live_root()}/{places.parent(place)}"
-  end = symlinks.resolve(folder, system.decode_file_name(text), path => @look_up(path, other))
-  if end is some(path) and places.below(@live_root(), path) is some(target) {
+  if @end_of(places.parent(place), system.decode_file_name(text), other) is some(target) {
     @survey.links[place] = target
   } else if text.starts_with("/") {
     @stray_links.push(place)
   }
 }
 
+// Returns the new end of each link that `other` has in a gap, if the links on its way have changed.
+// One that leads to nothing in the storage keeps its target, in case that comes back.
+fn Scan.follow_hidden_links(edit self, other: Survey?) -> Map<Text, Text> {
+  known = other else return Map()
+  var changed = Map<Text, Text>()
+  for link, was in known.links {
+    if not @survey.hides_file(link) { continue }
+    target = known.target_as_read(link) else was
+
+    // After a disk error, the estimate stays as it was.
+    found = @end_of(places.top, target, other) catch _ { continue }
+    var end = found else target
+    follow_aliases(edit end, @aliases)
+    if end != was { changed[link] = end }
+  }
+
+  changed
+}
+
 // A locked folder is taken to have the links that it had before.
 fn Scan.look_up(edit self, path: Str, other: Survey?) -> Found {
   place = places.below(@live_root(), path) else return @look_up_outside(path)
   found = symlinks.look_up("{@survey.root}/{place}")
-  if found is :unknown and other?.links.get(place) is some(target) {
+  if found is :unknown and other?.target_as_read(place) is some(target) {
     return :link("{@live_root()}/{target}")
   }
 
@@ -206,13 +234,14 @@ fn Scan.meet_folder(edit self, place: Str, id: FileId) -> WalkAction {
 
 // Treats each alias as a link to the place where its folder was first met.
 fn Scan.link_aliases(edit self) {
-  for _, edit target in @survey.links {
-    while places.nearest(target, at => @aliases.has(at)) is some(alias) {
-      target = (@aliases[alias] + target[alias.size..]).trim_prefix("./")
-    }
-  }
-
+  for _, edit target in @survey.links { follow_aliases(edit target, @aliases) }
   for alias, first in @aliases { @survey.links[alias] = first }
+}
+
+fn follow_aliases(edit target: Text, aliases: Map<Text, Text>) {
+  while places.nearest(target, at => aliases.has(at)) is some(alias) {
+    target = (aliases[alias] + target[alias.size..]).trim_prefix("./")
+  }
 }
 
 // Only regular files count. If a folder or a symbolic link did, adding a link could raise a share.

@@ -41,6 +41,8 @@ pub data Survey {
   project_births: Map<Text, Int> = Map(),  // when those were made, in ns, if the disk says
   // The text of each link outside the storage that one inside has led to, by full path.
   outside_links: Map<Text, Text> = Map(),
+  // Where an estimated link ended when it was last read, if that now leads somewhere else.
+  old_targets: Map<Text, Text> = Map(),
 }
 
 pub Survey is Json { is_saved = true }
@@ -177,5 +179,6 @@ pub fn Survey.outline(take self) -> Survey {
     sizes: Map(),
     linked_files: [],
     outside_links: Map(),
+    old_targets: Map(),
   }
 }
