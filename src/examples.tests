@@ -36,8 +36,15 @@ test "a marker that's copied from a later survey doesn't hide one that was read 
   var first = Survey { ..last, date: date("2025-12-31") }
   first.read_on["flies"] = first.date
   first.gaps["mice"] = locked
-  expect charges([first, lab_on("2026-01-10", nih_until("01-25")), last])
+  surveys = [first, lab_on("2026-01-10", nih_until("01-25")), last]
+  expect charges(surveys)
     == "Grant DOE: 300.00; Grant NIH: 1,250.00; Grant NSF: 1,550.00; Unclaimed: 0.00"
+  days = january(surveys)
+  expect statements.one_grant(Bill(3100.00, days), days, "NIH").lines().last_items(3) == [
+    "mice     data/genome  Jan 1-9,11-25    24    8.000    1/2   96.000  960.00  estimated: no survey",
+    "mice     mice         Jan 6-9,11-25    19    1.000    all   19.000  190.00  estimated: no survey",
+    "mice     mice         Jan 1-5           5    1.000    all    5.000   50.00  estimated: unreadable",
+  ]
 }
 
 test "a grant's own statement says that it bears space of unknown size" {
@@ -192,4 +199,17 @@ test "a second marker for the same grant is a second project, once a survey has 
   after = lab_with_work("2026-06-30", ["mice", "mice/work"])
   expect charges([lab_with_work("2026-01-31", ["mice"]), after], 10230.00)
     == "Grant NIH: 6,820.00; Grant NSF: 3,410.00; Unclaimed: 0.00"
+}
+
+test "a line's dates leave out the days when its grant had lapsed" {
+  marker = "{nih_until("01-10")}\nNIH 2026-01-21 2026-12-31"
+  days = january([lab_on("2026-01-01", marker), lab_on("2026-01-31", marker)])
+  expect statements.one_grant(Bill(3100.00, days), days, "NIH").lines().last_items(6) == [
+    "Grant NIH: 1,050.00",
+    "Project  Data         Dates           Days  Mean MB  Share  MB-days  Charge  Basis",
+    "mice     data/genome  Jan 1,31           2    8.000    1/2    8.000   80.00  measured",
+    "mice     mice         Jan 1,31           2    1.000    all    2.000   20.00  measured",
+    "mice     data/genome  Jan 2-10,21-30    19    8.000    1/2   76.000  760.00  estimated: no survey",
+    "mice     mice         Jan 2-10,21-30    19    1.000    all   19.000  190.00  estimated: no survey",
+  ]
 }
