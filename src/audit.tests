@@ -51,14 +51,28 @@ fn DailyRow.item(self) -> Item {
   Item { project, place: @place, share, basis: @basis }
 }
 
-data Line { item: Item, dates: Text, days: Int, mean: Int?, byte_days: Int, cents: Int }
+data Line { item: Item, dates: List<Int>, days: Int, mean: Int?, byte_days: Int, cents: Int }
+
+// Returns each day that a cell such as "Jan 2-10,21" shows. Its runs are in order and don't touch.
+fn read_dates(text: Str) -> List<Int> {
+  runs = text.strip_prefix("Jan ") else panic("expected January")
+  var days = List<Int>()
+  for run in runs.split(',') {
+    (first, last) = run.cut('-')
+    if days.last() is some(before) { expect number(first) > before + 1 }
+    if last is some(end) { expect number(end) > number(first) }
+    for day in number(first)..=number(last else first) { days.push(day) }
+  }
+
+  days
+}
 
 fn read_line(text: Str) -> Line {
   [project, place, dates, days, mean, share, byte_days, charge, basis, ..] =
     cells(text) else panic("expected 9 cells")
   Line {
     item: Item { project, place, share, basis },
-    dates,
+    dates: read_dates(dates),
     days: number(days),
     mean: if mean == "unknown" { none } else { number(mean) },
     byte_days: number(byte_days),
@@ -144,7 +158,8 @@ fn check_lines(lines: [Line], rows: [DailyRow], price: Price) {
 
 fn check_item(lines: [Line], rows: [DailyRow]) {
   days = Set.of(rows.map(row => number(row.day[8..]))).keys()
-  expect lines.sum(line => line.days) == days.size
+  expect lines.flat_map(line => line.dates).sorted() == days
+  expect lines.all(line => line.days == line.dates.size)
 
   // The daily figures don't say why space is unclaimed, and a project can have two reasons.
   [line] = lines else {
@@ -152,8 +167,6 @@ fn check_item(lines: [Line], rows: [DailyRow]) {
     return
   }
 
-  (first, last) = (days[0], days[days.size - 1])
-  expect line.dates == if first == last { "Jan {first}" } else { "Jan {first}-{last}" }
   byte_days = rows.sum(row => row.bytes)
   is_unknown = byte_days == 0 and line.item.basis == "estimated: unreadable"
   expect line.mean == if is_unknown { none } else { byte_days.mul_div(1, days.size, :half_up) }
