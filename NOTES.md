@@ -24,6 +24,8 @@ SPEC.md doesn't settle these. Each has the answer that the program gives today.
 10. `--fallback` moves no other grant's charge by more than a cent of rounding.
 11. A month that's closed with a fallback prints, and adds up in an account, just as its draft did.
 12. Just moving a marker up or down, past no other project, never costs a second share.
+13. No statement shows a day outside its grant's dates, though a saved revision prints as it was
+    issued. The heading's table of surveys is about the whole month.
 
 ## Other rules
 **Space**

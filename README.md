@@ -28,7 +28,8 @@ next marker. Data that projects reach by symbolic or hard links is divided equal
 - **daily** prints the figures behind the bill. A row weighs `bytes / sharers`, and is unclaimed if
   it has no grant.
 
-Each day has the sizes of the nearest survey, and each line of a statement gives its basis:
+Each day has the sizes of the nearest survey. Each line of a statement lists just its own days, as in
+`Jan 2-10,21-30`, and gives its basis:
 
 | Basis | Meaning |
 |-|-|

@@ -9,8 +9,8 @@ import ./timeline { Timeline }
 import ./usage { Share }
 
 // One share's use in a month. `byte_days` is for the whole holding, before it's divided.
-pub data Use { share: Share, first: Date, last: Date, days: Int, byte_days: i128 }
-  where byte_days >= 0 and days >= 1
+pub data Use { share: Share, days: List<Date>, byte_days: i128 }
+  where byte_days >= 0 and days.size >= 1
 
 pub data Line { use: Use, charge: Money }
 
@@ -100,12 +100,11 @@ fn uses_in(timeline: Timeline) -> List<Use> {
   for day in timeline.days() {
     for held in timeline.usage_on(day) {
       edit use = uses.get_or_insert_by(held.share, () => {
-        Use { share: held.share, first: day, last: day, days: 1, byte_days: 0 }
+        Use { share: held.share, days: [day], byte_days: 0 }
       })
 
       // Two holdings in one place can give a project the same share of each.
-      if use.last != day { use.days += 1 }
-      use.last = day
+      if use.days.last() != day { use.days.push(day) }
       use.byte_days += held.bytes
     }
   }

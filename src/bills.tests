@@ -2,7 +2,7 @@ import ./helpers { january, survey_of }
 import ./surveys { LinkedFile }
 
 fn Bill.summary(self) -> Text {
-  @lines.map(line => "{line.use.share.payer} {line.use.days} {line.charge}").join(", ")
+  @lines.map(line => "{line.use.share.payer} {line.use.days.size} {line.charge}").join(", ")
 }
 
 test "a bill is divided by space and time" {
@@ -31,7 +31,8 @@ test "two holdings on one line count each day once" {
     LinkedFile { inode: 2, names: ["a/g", "c/g", "data/g"], bytes: 20 },
   ]
   lines = Bill(1.00, january([survey])).lines_of("A").filter(line => line.use.share.place == "data")
-  expect lines.map(line => "{line.use.days} {line.use.byte_days} {line.charge}") == ["31 930 0.50"]
+  expect lines.map(line => "{line.use.days.size} {line.use.byte_days} {line.charge}")
+    == ["31 930 0.50"]
 }
 
 test "nobody is charged for empty storage" {

@@ -48,7 +48,6 @@ pub fn Charges.new(bill: Bill, timeline: Timeline) -> Charges {
   }
 }
 
-// A bill's lines don't settle this, since they only have their first and last days and a count.
 fn days_by_grant(timeline: Timeline) -> Map<Grant, Set<Date>> {
   var days = Map<Grant, Set<Date>>()
   for day in timeline.days() {

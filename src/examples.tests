@@ -119,9 +119,11 @@ test "a renewal follows a project through two moves, and its lines have each sur
   ]
   expect charges(surveys) == "Grant NIH: 1,550.00; Grant NSF: 1,550.00; Unclaimed: 0.00"
   uses = Bill(3100.00, january(surveys)).lines_of("NIH").map(line => line.use)
-  expect Set.of(uses.map(use => "{use.share.project else ""} {use.first.day}-{use.last.day}"))
-      .keys()
-    == ["mice 1-15", "mice2 31-31", "mice2 16-30"]
+  expect Set.of(
+    uses.map(
+      use => "{use.share.project else ""} {use.days[0].day}-{use.days[use.days.size - 1].day}"
+    )
+  ).keys() == ["mice 1-15", "mice2 31-31", "mice2 16-30"]
 }
 
 test "a new project that has a deleted one's inode and grant doesn't change that one's dates" {

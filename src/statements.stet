@@ -52,12 +52,7 @@ fn heading(bill: Bill, timeline: Timeline, unit: Unit) -> Text {
   for run in days.chunks_by(day => timeline.source_of(day).date) {
     source = timeline.source_of(run[0])
     held += source.total_bytes * run.size
-    rows.push([
-      day_range(run[0], run[run.size - 1]),
-      "{source.date}",
-      source.root,
-      unit.format(source.total_bytes),
-    ])
+    rows.push([list_days(run), "{source.date}", source.root, unit.format(source.total_bytes)])
   }
 
   "Storage bill for {timeline.month}: {cash(bill.amount)} for {unit.format(held)} {unit.label}-days\n"
@@ -129,14 +124,14 @@ fn itemized(lines: [Line], unit: Unit, last_heading: Str? = none) -> Text {
 }
 
 fn item_row(line: Line, unit: Unit) -> List<Text> {
-  Use { share, first, last, days, byte_days } = line.use
+  Use { share, days, byte_days } = line.use
   is_unknown = share.basis is :unreadable and byte_days == 0
   var row: List<Text> = [
     share.project else "-",
     share.place,
-    day_range(first, last),
-    "{days}",
-    if is_unknown { "unknown" } else { unit.format(byte_days, divided_by: days) },
+    list_days(days),
+    "{days.size}",
+    if is_unknown { "unknown" } else { unit.format(byte_days, divided_by: days.size) },
     if share.sharers == 1 { "all" } else { "1/{share.sharers}" },
     unit.format(byte_days, divided_by: share.sharers),
     cash(line.charge),
@@ -148,10 +143,19 @@ fn item_row(line: Line, unit: Unit) -> List<Text> {
 
 fn total(lines: [Line]) -> Money { lines.sum(line => line.charge) }
 
-// Both days are in one month.
-fn day_range(first: Date, last: Date) -> Text {
-  start = "{time.month_names[first.month - 1][..3]} {first.day}"
-  if first == last { start } else { "{start}-{last.day}" }
+// Writes days of one month, which are in order, as in Jan 2-10,21.
+fn list_days(days: [Date]) -> Text {
+  var runs = List<(Int, Int)>()
+  for date in days {
+    if edit runs.last() is some(run) and run.1 + 1 == date.day {
+      run.1 = date.day
+    } else {
+      runs.push((date.day, date.day))
+    }
+  }
+
+  listed = runs.map(((first, last)) => if first == last { "{first}" } else { "{first}-{last}" })
+  "{time.month_names[days[0].month - 1][..3]} {listed.join(",")}"
 }
 
 table Unit | label: Str | bytes: Int {
@@ -163,7 +167,7 @@ table Unit | label: Str | bytes: Int {
 // A bill has one unit throughout, so that a reader can add up its columns.
 fn unit_for(bill: Bill) -> Unit {
   Unit.all.first_where(
-    unit => bill.lines.any(line => line.use.byte_days / line.use.days >= unit.bytes)
+    unit => bill.lines.any(line => line.use.byte_days / line.use.days.size >= unit.bytes)
   ) else :kilobyte
 }
 
