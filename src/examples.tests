@@ -1,5 +1,6 @@
 // The owner's examples. mice (1 MB) and flies (NSF, 1 MB) both link to data/genome (8 MB).
 import ./bills { Bill }
+import ./daily
 import ./helpers { date, january, survey_of }
 import ./markers
 import ./money { Amount }
@@ -214,4 +215,19 @@ test "a line's dates leave out the days when its grant had lapsed" {
     "mice     data/genome  Jan 2-10,21-30    19    8.000    1/2   76.000  760.00  estimated: no survey",
     "mice     mice         Jan 2-10,21-30    19    1.000    all   19.000  190.00  estimated: no survey",
   ]
+}
+
+test "a folder whose size is estimated gets no empty line for space that no project uses" {
+  var after = lab_on("2026-01-31", nih_until("12-31"))
+  for folder in ["data", "home"] { after.gaps[folder] = locked }
+  (fallback, why): (markers.Grant?, Str) = each((none, " no project uses it"), ("NSF", ""))
+  days = january([lab_on("2025-12-31", nih_until("12-31")), after], fallback)
+  lines = statements.whole_bill(Bill(3100.00, days), days)
+    .lines()
+    .map(line => line.words().list().join(" "))
+  expect lines[2].starts_with("Unreadable folders of unknown size: 1.")
+  expect lines.has("Grant NIH: 1,550.00") and lines.has("Grant NSF: 1,550.00")
+  expect lines.filter(line => line.starts_with("- "))
+    == ["- home Jan 16-31 16 unknown all 0.000 0.00 estimated: unreadable{why}"]
+  expect not daily.text(days).contains(",,data,")
 }
