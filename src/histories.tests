@@ -132,15 +132,22 @@ fn Seen.basis(self, file: labs.File, day: Int) -> Str {
   if day == @day { "measured" } else { "estimated: no survey" }
 }
 
+// Returns the folder of unknown size in the survey that a day goes by.
+fn unknown_on(day: Int, history: [Seen]) -> Folder? {
+  seen = history.min_by(other => (other.day - day).abs()) else panic("there is a survey")
+  folder = try seen.locked
+  if seen.lab.files.any(file => file.blocks > 0 and file.has_name_in(folder)) {
+    none
+  } else {
+    folder
+  }
+}
+
 // The lines that a bill's heading has after its first two.
 fn expected_warnings(history: [Seen]) -> List<Text> {
   var unknown = Set<Folder>()
   for day in 1..=31 {
-    seen = history.min_by(other => (other.day - day).abs()) else panic("there is a survey")
-    folder = seen.locked else continue
-    if not seen.lab.files.any(file => file.blocks > 0 and file.has_name_in(folder)) {
-      _ = unknown.add(folder)
-    }
+    if unknown_on(day, history) is some(folder) { _ = unknown.add(folder) }
   }
 
   if unknown.is_empty() { return [] }
@@ -169,6 +176,25 @@ test "whatever happens to a lab, each day is charged as the model says" (
   scenarios.run(main.main, autostart: false, () => {
     history = survey_through(projects, rounds)
     expect printed_weights() == expected_weights(history)
+  })
+}
+
+test "a locked folder always has a row, but an empty one with no project only if its size is unknown" (
+  projects: Projects,
+  changes: Changes,
+  locked: Folder,
+) with scenarios {
+  set_time_limit(120s)
+  scenarios.run(main.main, autostart: false, () => {
+    history = survey_through(projects, [Round { changes, days_later: 20, then_locked: locked }])
+    rows = printed_daily().filter(row => row.basis == "estimated: unreadable")
+    for day in 11..=31 {
+      of_day = rows.filter(row => row.day == "{date_of(day)}")
+      expect not of_day.is_empty()
+      if unknown_on(day, history) is none {
+        expect of_day.all(row => row.project != "" or row.bytes > 0)
+      }
+    }
   })
 }
 

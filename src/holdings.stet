@@ -65,6 +65,13 @@ pub fn of(survey: Survey) -> List<Holding> {
         + kind.bytes_in_files(survey, survey.linked_files)
   }
 
+  // Space that nobody uses is only listed with an unknown size if its whole gap has one.
+  claim every holding in result {
+    if holding.is_unreadable and holding.bytes == 0 and holding.users.is_empty() {
+      survey.gaps_of_unknown_size().has(holding.place)
+    }
+  }
+
   regions = Regions(survey)
   spec folders = survey.folders.entry_list()
   spec var done = 0
