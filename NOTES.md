@@ -39,6 +39,9 @@ SPEC.md doesn't settle these. Each has the answer that the program gives today.
 - A folder that no survey could read is listed as estimated, with an unknown size, and weighs
   nothing. A bill's heading counts each path once that's unreadable, with no bytes measured or
   estimated, in any survey that a day of the month goes by. At zero, that line is left out.
+- Only such a folder gets an `unknown` line as "no project uses it" or for the fallback, or those
+  empty rows in `daily`, and only on that survey's days. A project that links to a part of a locked
+  folder that has no estimate gets its own `unknown` line.
 - If nothing at all is stored, the whole bill is unclaimed.
 
 **Markers**

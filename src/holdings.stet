@@ -109,8 +109,12 @@ pub fn of(survey: Survey) -> List<Holding> {
     add(edit groups, regions, folder_holding(survey, regions, place, 0))
   }
 
-  groups.values()
+  unknown = Set.of(survey.gaps_of_unknown_size())
+  groups.values().filter(holding => not holding.is_blank() or unknown.has(holding.place))
 }
+
+// Whether this says no more than that a folder couldn't be read.
+fn Holding.is_blank(self) -> Bool { @is_unreadable and @bytes == 0 and @users.is_empty() }
 
 fn folder_holding(survey: Survey, regions: Regions, folder: Str, bytes: ByteCount) -> Holding {
   proved require regions.are_of(survey)

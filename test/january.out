@@ -28,7 +28,6 @@ Unclaimed: 117.00
 Project  Data  Dates      Days  Mean kB  Share  kB-days  Charge  Basis                  Why
 -        old   Jan 31        1    1.024    all    1.024    2.00  measured               no project uses it
 -        old   Jan 1-30     30    1.024    all   30.720   60.00  estimated: no survey   no project uses it
--        data  Jan 16-31    16  unknown    all    0.000    0.00  estimated: unreadable  no project uses it
 mice     mice  Jan 31        1    1.536    all    1.536    3.00  measured               no grant for these days
 mice     mice  Jan 21-30    10    1.536    all   15.360   30.00  estimated: no survey   no grant for these days
 mice     data  Jan 21-31    11    2.048    1/2   11.264   22.00  estimated: unreadable  no grant for these days
