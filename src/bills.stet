@@ -12,6 +12,10 @@ import ./usage { Share }
 pub data Use { share: Share, days: List<Date>, byte_days: i128 }
   where byte_days >= 0 and days.size >= 1
 
+pub spec fn Use.is_within_dates(self, timeline: Timeline) -> Bool {
+  every day in @days { timeline.may_charge(@share, day) }
+}
+
 pub data Line { use: Use, charge: Money }
 
 pub type Bill {
@@ -60,6 +64,9 @@ pub fn Bill.new(amount: Amount, timeline: Timeline) -> Bill {
     result.unused == amount
   }
 
+  // No line has a day outside its grant's dates.
+  claim every line in result.lines { line.use.is_within_dates(timeline) }
+
   // A grant's lines make one run, so its total is within a cent too.
   claim every last in 0..result.lines.size {
     every at in 0..last {
@@ -96,9 +103,15 @@ pub fn Bill.lines_of(self, grant: Grant?) -> List<Line> {
 }
 
 fn uses_in(timeline: Timeline) -> List<Use> {
+  claim every use in result { use.is_within_dates(timeline) }
+
   var uses = Map<Share, Use>()
   for day in timeline.days() {
+    invariant every share, use in uses { use.share == share and use.is_within_dates(timeline) }
+
     for held in timeline.usage_on(day) {
+      invariant every share, use in uses { use.share == share and use.is_within_dates(timeline) }
+
       edit use = uses.get_or_insert_by(held.share, () => {
         Use { share: held.share, days: [day], byte_days: 0 }
       })

@@ -235,20 +235,23 @@ fn Timeline.fallback_on(self, day: Date) -> Grant? {
   if @markers_on(day).any((_, marker) => marker.grant_on(day) == grant) { grant } else { none }
 }
 
+// Whether a day is within the dates of a share's grant, as the newest survey that names it has
+// them.
+pub spec fn Timeline.may_charge(self, share: Share, day: Date) -> Bool {
+  :grant(grant) = share.payer else return true
+  if share.project is some(place) {
+    @source_of(day).roster.ids.get(place) is some(project)
+      and has_day(@readings, project, grant, day)
+  } else {
+    @fallback == grant and any project: ProjectId { has_day(@readings, project, grant, day) }
+  }
+}
+
 pub fn Timeline.usage_on(self, day: Date) -> List<Usage> {
   require day.year_month() == @month
 
-  // No grant pays for a day outside its dates, as the newest survey that names it has them.
-  claim every held in result {
-    if held.share.payer is :grant(grant) {
-      if held.share.project is some(place) {
-        @source_of(day).roster.ids.get(place) is some(project)
-          and has_day(@readings, project, grant, day)
-      } else {
-        @fallback == grant and any project: ProjectId { has_day(@readings, project, grant, day) }
-      }
-    }
-  }
+  // No grant pays for a day outside its dates.
+  claim every held in result { @may_charge(held.share, day) }
 
   source = @source_of(day)
   markers = by_place(@markers_on(day), source.roster)
