@@ -17,7 +17,7 @@ ln -s ../data/genome lab/mice/genome
 expect_exit 0 "$PROGRAM" survey lab -s saved --date 2025-12-01
 size=$(cut -d: -f2 out)
 
-trap 'chmod 700 lab lab/data' EXIT
+trap 'chmod 700 lab lab/data lab/mice' EXIT
 chmod 0 lab/data
 if ! obeying_modes true || obeying_modes ls lab/data 2> err; then
   echo "modes can't be enforced here" > "$SKIP_FILE"
@@ -39,3 +39,36 @@ done
 
 chmod 0 lab
 expect_exit 1 obeying_modes "$PROGRAM" survey lab -s saved
+chmod 700 lab lab/data
+
+# From here on, two projects have one dataset, and mice also has a hard link into it.
+mkdir lab/flies
+echo 'NSF 2026-01-01 2026-12-31' > lab/flies/.grant
+ln -s ../data/genome lab/flies/genome
+ln lab/data/genome/all lab/mice/all
+
+expect_even_split() {
+  chmod 0 "$1"
+  expect_exit 3 obeying_modes "$PROGRAM" survey lab -s saved --date "$2-01"
+  chmod 700 "$1"
+  expect_exit 0 "$PROGRAM" bill "$2" 1000 -s saved
+  expect_text out 'Grant NIH: 500.00'
+  expect_text out 'Grant NSF: 500.00'
+}
+
+# A copy has other inodes.
+rm -r saved
+cp -a lab copy
+expect_exit 0 "$PROGRAM" survey copy -s saved --date 2025-12-01 --snapshot-of lab
+expect_even_split lab/data 2026-01
+expect_even_split lab/data 2026-02
+
+# The dataset is renamed twice while mice can't be read.
+rm lab/mice/all
+expect_exit 0 "$PROGRAM" survey lab -s saved --date 2026-03-01
+mv lab/data lab/datasets
+ln -s datasets lab/data
+expect_even_split lab/mice 2026-04
+mv lab/datasets lab/archive
+ln -sfn archive lab/data
+expect_even_split lab/mice 2026-05
