@@ -79,6 +79,8 @@ pub fn of(survey: Survey) -> List<Holding> {
   for folder, bytes in survey.folders {
     invariant done == folders.size - _rest.size()  // A loop over a Map has no position of its own.
     invariant groups.values().sum(holding => holding.bytes) == survey.folders.values()[..done].sum()
+
+    // Each kind of data has the bytes of the folders so far. The next loop adds the files to that.
     invariant every kind: Kind {
       kind.bytes_held(groups.values()) == kind.bytes_in_folders(survey, folders[..done])
     }
