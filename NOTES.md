@@ -3,9 +3,9 @@
 ## Open questions
 SPEC.md doesn't settle these. Each has the answer that the program gives today.
 
-- **Who pays for the space that no project uses, on days outside the fallback grant's dates?**
-  Nobody: on those days it stays unclaimed, as "no project uses it". The ticket for `--fallback`
-  makes no such exception, but SPEC.md says that no grant pays for a day outside its dates.
+- **Is a marker that's moved up out of a locked folder one project, or two?** Two, so its grant pays
+  a second share, in earlier months too. The survey has both markers, as it copies the inner one,
+  and can't tell the move from a second marker. Rule 12 only holds if it can read the old folder.
 
 ## Rules that must always hold
 1. The charges and the unclaimed share add up to the bill, to the cent.
@@ -94,8 +94,8 @@ SPEC.md doesn't settle these. Each has the answer that the program gives today.
 - A readable file with names that the survey can't find is one of an estimate's files if two of
   these three match: its inode, its size, one of its names. Otherwise it's another file. A file's
   name is only saved if it had a link of either kind, and what wasn't saved doesn't match.
-- Those files are paired one to one. If inodes and names suggest different pairs, whichever pairs more
-  files wins. A tie goes to the inodes, or to the names if the two surveys' roots differ.
+- Those files are paired one to one. If inodes and names suggest different pairs, whichever pairs
+  more files wins. A tie goes to the inodes, or to the names if the two surveys' roots differ.
 - A locked folder that's renamed loses its estimate. Its size is unknown, and its projects pay
   nothing, until it's read again.
 - Adding a survey only brings up to date the markers that a later one copied. That one's sizes,
@@ -122,6 +122,7 @@ SPEC.md doesn't settle these. Each has the answer that the program gives today.
 **The fallback**
 - A day is within the fallback's dates if any project's marker gives it that day, by the rules for
   markers above. That project needn't hold anything on that day.
+- Outside the fallback's dates, the space stays unclaimed, as "no project uses it".
 - Its lines come first in its statement, with `-` as the project, and keep their basis. In `daily`,
   its rows keep their place and their empty project.
 - A grant that isn't in the month's bill without the option is refused, as it is by `--grant`. If a

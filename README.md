@@ -40,6 +40,8 @@ Each day has the sizes of the nearest survey. Each line of a statement lists jus
 To correct a bill, mend the marker and survey again, with `--replace` if you already have today.
 A correction follows a project that you've moved or renamed within the storage, and a deleted
 marker's grants keep their dates until the first survey without it.
+Moving a marker up or down, past no other project, costs no second share: on the days that both of
+its folders would count, only the outer one does.
 Since later surveys can change a bill, `--as-of DATE` leaves them out.
 
 ### Charging the space that no project uses
@@ -78,7 +80,10 @@ summary exits with 101. [NOTES.md](NOTES.md) has the finer rules.
 ## Limits
 - **Copying a project and deleting the original makes a new project,** as does `mv` to another file
   system. Its marker doesn't correct the old one's dates, so correct those and survey first.
-- **Some surveys can't tell a move from a new folder that got a deleted one's inode number.** That
+- **A marker that's moved to another folder doesn't correct its old folder's dates either.** And if
+  the next survey can't read that folder, it takes the marker to be in both, which costs two shares.
+  Survey again with `--replace`, as a user who can read it.
+ tell a move from a new folder that got a deleted one's inode number.** That
   takes the folder's time of birth, which older surveys and some file systems lack. It's then a move
   only if the inode and file system are the same, and the marker still has a line with the same
   grant and first day. So keep such a line until you've surveyed the project in its new place.
@@ -91,11 +96,11 @@ summary exits with 101. [NOTES.md](NOTES.md) has the finer rules.
   the other survey from a snapshot of its day, with `--date` and `--replace`.
 - **A file that's moved and resized before its folder is locked counts twice,** until that folder
   is read again. Survey before you lock it, or as a user who can read it.
-- **A hard link to a file that was added or rewritten since its locked dataset was last read can cost
-  extra.** No survey can settle that. The file is only known as the dataset's if two of its inode, its
-  size and one of its names still match. Otherwise whoever links to it pays for it, as well as for
-  their share of the estimate. The same goes for a new or renamed hard link, if one of the two surveys
-  is of a copy. Survey as a user who can read the dataset.
+- **A hard link to a file that was added or rewritten since its locked dataset was last read can
+  cost extra.** No survey can settle that. The file is only known as the dataset's if two of its
+  inode, its size and one of its names still match. Otherwise whoever links to it pays for it, as
+  well as for their share of the estimate. The same goes for a new or renamed hard link, if one of
+  the two surveys is of a copy. Survey as a user who can read the dataset.
 - **Deleting a month's latest revision by hand isn't noticed.** The one before it takes its place,
   or the month is open again. Back up the folder of surveys, whose files such as
   2026-01.revision-1.json are the revisions. Their checksums catch damage, and not forgery.
@@ -110,11 +115,11 @@ by the surveys that a draft is made from, so a closed month keeps its old dates 
 |-|-|
 | A bill's lines and its unclaimed remainder add up to the amount, to the cent, and no line is negative. | Totaling and printing the statements. |
 | Each line, and each grant's lines together, are less than a cent from their exact share, going by the lines' byte-days and sharers. With no byte-days at all, the whole bill is unclaimed. | Choosing the nearest survey for a day, and adding the days up into lines. That a project's total is as close. |
-| A grant pays for a project only within the dates that the project's marker last gave it, even if the project has moved. A marker that gives one day to two grants is never accepted. | Listing the saved surveys, loading their markers, and reading the dates in a marker. Telling which folders are one project. That a copied marker gives way to a newer reading. Which older lines and deleted markers still apply, and so that a grant pays for all the days that it should. |
+| A grant pays for a project only within the dates that the project's marker last gave it, even if the project has moved, and no line of a bill has any other day. A marker that gives one day to two grants is never accepted. | Listing the saved surveys, loading their markers, and reading the dates in a marker. Telling which folders are one project. That a copied marker gives way to a newer reading. Which older lines and deleted markers still apply, and so that a grant pays for all the days that it should. Printing a line's days. |
 | Space that no project uses goes to no grant but the fallback, and only within the dates that some project's marker last gave it. Any one project is enough, even a deleted one, so ending the grant in one marker may not stop it. A fallback changes no share of the data that a project uses. | That the fallback pays on all the days that it should, that no other grant's charge moves by more than a cent, and refusing a fallback that isn't in the bill. |
-| Each byte that a survey lists is held once, by just the projects whose branches and links lead to it. Shared data is cut into as many parts as it has users, and each gets exactly one. | Walking the disk, finding where a link ends and listing each file once. Which folders count as projects on a day. Taking paths apart. |
+| Each byte that a survey lists is held once, by just the projects whose branches and links lead to it. Shared data is cut into as many parts as it has users, and each gets exactly one. | Walking the disk, finding where a link ends and listing each file once. Which folders count as projects on a day, and so that moving a marker costs no second share. Taking paths apart. |
 | Another symbolic link to data that a project already uses gives that project no more data, and no fewer others to share it with. | Hard links, and that a second link of either kind moves no money. A hard link into an unreadable folder can: see [Limits](#limits). |
-| Data is labeled unreadable just when the survey lists it in a folder that it couldn't read. An estimate changes no marker or symbolic link that was read, and no size of a readable folder, leaving aside files that are linked to one by one. A share is only labeled measured on its survey's own day. | What an estimate does to the size and users of a file that has hard links, or a symbolic link straight to it. That can go wrong: see [Limits](#limits). Noticing and sizing what can't be read, leaving out what has moved away, listing and counting the folders whose size is unknown, and printing the label. |
+| Data is labeled unreadable just when the survey lists it in a folder that it couldn't read. An estimate changes no marker or symbolic link that was read, and no size of a readable folder, leaving aside files that are linked to one by one. A share is only labeled measured on its survey's own day. Unreadable space that no project uses is only listed with no bytes if its folder is among that survey's folders of unknown size. | What an estimate does to the size and users of a file that has hard links, or a symbolic link straight to it. That can go wrong: see [Limits](#limits). Noticing and sizing what can't be read, leaving out what has moved away, following an estimated link, listing and counting the folders whose size is unknown, and printing the label. |
 | Without `--replace`, a survey is only saved if its date wasn't among those listed after taking the lock. | That the lock keeps other surveys out, and that a survey is saved whole. |
 | A revision's payers add up to its amount, and each has the total of its lines. Two sets of charges count as different just when a payer's charge or a grant's days are. | Listing a grant's days, comparing the right draft and fallback with the right revision, and that a revision prints as its draft did. |
 | An account's totals add up to its months' latest amounts. Each payer's total is the sum of its charges in those latest revisions, and so is the sum of its rows. | Listing and loading the revisions, noticing damage, choosing the grants to show, and printing the account. |
@@ -129,7 +134,9 @@ surveys, and lock their folders. They compare what `daily` prints with a plain m
 (src/histories.tests), and work the printed bill out again from those figures (src/audit.tests).
 They also try each grant as the fallback, snapshots, and surveys that are saved out of order.
 src/model.tests tries second links, late and deleted markers, and moves out of locked folders.
-src/moves.tests compares histories with and without their moves. src/ledgers.tests surveys, closes
-and amends in generated orders, and compares each revision and the account with what the drafts
-printed. Others try kills, power cuts, disk errors and two commands at once. The scripts in test/
-run the built program on a real disk. Other file systems and bind mounts are only tested with fakes.
+src/surveys.tests tries the ways that a readable file can be like an estimated one. src/moves.tests
+compares histories with and without their moves of folders and markers. src/ledgers.tests surveys,
+closes and amends in generated orders, and compares each revision and the account with what the
+drafts printed. Others try kills, power cuts, disk errors and two commands at once. The scripts in
+test/ run the built program on a real disk. Other file systems and bind mounts are only tested with
+fakes.
