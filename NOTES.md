@@ -6,6 +6,9 @@ SPEC.md doesn't settle these. Each has the answer that the program gives today.
 - **Is a marker that's moved up out of a locked folder one project, or two?** Two, so its grant pays
   a second share, in earlier months too. The survey has both markers, as it copies the inner one,
   and can't tell the move from a second marker. Rule 12 only holds if it can read the old folder.
+- **Does a moved marker take along the lines that were removed from it earlier?** No. If such a line
+  still pays for a day in the outer folder, and the inner gives that day to none, both can count. The
+  inner's share is then unclaimed.
 
 ## Rules that must always hold
 1. The charges and the unclaimed share add up to the bill, to the cent.

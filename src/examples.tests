@@ -133,8 +133,6 @@ test "a new project that has a deleted one's inode and grant doesn't change that
     == "Grant NIH: 1,300.00; Grant NSF: 1,550.00; Unclaimed: 250.00"
 }
 
-const even_split = "Grant NIH: 1,550.00; Grant NSF: 1,550.00; Unclaimed: 0.00"
-
 fn Survey.add_marker(edit self, project: Str, marker: Str, inode: Int) {
   @markers[project] = markers.parse(marker)
   @read_on[project] = @date
@@ -145,7 +143,7 @@ test "a new project doesn't pay for what a link of its name once led to" {
   var surveys = ["2026-01-31", "2026-06-30"].map(day => lab_on(day, nih_until("12-31")))
   surveys[0].links["rats"] = "mice"
   surveys[1].add_marker("rats", "DOE 2026-01-01 2026-12-31", 50)
-  expect charges(surveys) == even_split
+  expect charges(surveys) == "Grant NIH: 1,550.00; Grant NSF: 1,550.00; Unclaimed: 0.00"
 }
 
 test "replacing a link by a copy of its marked target doesn't change an earlier month" {
@@ -230,4 +228,21 @@ test "a folder whose size is estimated gets no empty line for space that no proj
   expect lines.filter(line => line.starts_with("- "))
     == ["- home Jan 16-31 16 unknown all 0.000 0.00 estimated: unreadable{why}"]
   expect not daily.text(days).contains(",,data,")
+}
+
+test "both folders count on a day that only the outer one's removed line pays for" {
+  var surveys = [lab_with_work("2026-01-31", ["mice"]), lab_with_work("2026-06-30", ["mice/work"])]
+  kept = "NIH 2026-01-04 2026-12-31"
+  surveys[0].markers["mice"] = markers.parse("DOE 2025-07-01 2026-01-03\n{kept}")
+  surveys[1].markers["mice/work"] = markers.parse(kept)
+  expect charges(surveys, 3410.00)
+    == "Grant DOE: 110.00; Grant NIH: 1,680.00; Grant NSF: 1,510.00; Unclaimed: 110.00"
+}
+
+test "a deleted project's marker doesn't apply to a link in its place, though its grant goes on" {
+  var after = lab_on("2026-01-31", "")
+  after.forget(Set.of(["mice"]))
+  after.links["mice"] = "flies"
+  expect charges([lab_on("2025-12-31", nih_until("12-31")), after], 2940.00)
+    == "Grant NIH: 750.00; Grant NSF: 2,190.00; Unclaimed: 0.00"
 }
