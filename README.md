@@ -78,33 +78,77 @@ was printed has a month that's out of date. A survey or a revision that's saved 
 summary exits with 101. [NOTES.md](NOTES.md) has the finer rules.
 
 ## Limits
+### When you survey
+- **Storage that isn't mounted is surveyed as empty,** with exit code 0, so look at the size that
+  `survey` prints. Mount it and survey again with `--replace`, or delete that survey's file.
+- **Folders that move during a survey can be counted twice, or not at all.** Survey at a quiet time,
+  or survey a snapshot.
+- **An added survey doesn't redo another's estimated sizes.** Add snapshots oldest first, or redo
+  the other survey from a snapshot of its day, with `--date` and `--replace`.
+
+### When you edit a marker
+- **Renewing a grant by changing its first day unclaims its past.** Move its last day or add a line
+  instead. If it has happened, put the old line back and survey again.
+- **Deleting a mistaken marker or a misspelled grant doesn't undo it.** If only today's survey saw
+  it, survey again with `--replace`. Otherwise give the grant a day long ago, as in
+  `NHI 2000-01-01 2000-01-01`, and survey before you delete it. It then pays nothing, though the
+  folder is still a project in the surveys that saw its marker.
+
+### When you move or copy a project
+- **A backup of a project is a second project,** with its own share of each dataset. Keep it outside
+  the storage, or delete its marker before you survey.
 - **Copying a project and deleting the original makes a new project,** as does `mv` to another file
   system. Its marker doesn't correct the old one's dates, so correct those and survey first.
-- **A marker that's moved to another folder doesn't correct its old folder's dates either.** And if
-  the next survey can't read that folder, it takes the marker to be in both, which costs two shares.
-  Survey again with `--replace`, as a user who can read it.
- tell a move from a new folder that got a deleted one's inode number.** That
+- **Some surveys can't tell a move from a new folder that got a deleted one's inode number.** That
   takes the folder's time of birth, which older surveys and some file systems lack. It's then a move
   only if the inode and file system are the same, and the marker still has a line with the same
   grant and first day. So keep such a line until you've surveyed the project in its new place.
 - **`cp -al` copies a dataset's marker too,** so the dataset's grant pays for the copy, and whoever
   made it doesn't. `survey` names those markers, but can't tell which is the original. Delete the
   copy's marker, and survey again with `--replace`.
-- **A renamed locked folder loses its estimate.** Its size is unknown, and its projects pay nothing.
-  Survey again with `--replace`, as a user who can read it, or after giving it its old name back.
-- **An added survey doesn't redo another's estimated sizes.** Add snapshots oldest first, or redo
-  the other survey from a snapshot of its day, with `--date` and `--replace`.
+
+### When you move a marker
+- **A marker that's moved to another folder doesn't correct its old folder's dates.** Correct those
+  and survey first.
+- **A marker that's moved into another project's folder reads as a correction of that project,** so
+  it can change earlier months.
+- **A marker that's moved up out of a folder that the next survey can't read costs two shares,** in
+  earlier months too, since the survey takes it to be in both folders. Survey again with
+  `--replace`, as a user who can read the old one.
+- **A moved marker doesn't take along the lines that were removed from it earlier.** If such a line
+  still pays for a day in the outer folder, and the inner gives that day to no grant, both folders
+  can count. The inner one's share is then unclaimed.
+
+### When a folder is locked
+A folder is *locked* if the user who surveys can't read it. The way around each of these is to
+survey as a user who can, with `--replace` if that day already has a survey.
+- **Renaming a locked folder, or the project that it's in, loses its estimate.** Its size is unknown,
+  and its projects pay nothing for it. You can also give it its old name back, and replace the survey.
+- **Data that's moved into a locked folder is free,** and the bill doesn't warn of it.
+- **Locking the parent of a folder that was never read can hide the warning of unknown size.**
 - **A file that's moved and resized before its folder is locked counts twice,** until that folder
-  is read again. Survey before you lock it, or as a user who can read it.
+  is read again. Surveying before you lock it avoids that.
 - **A hard link to a file that was added or rewritten since its locked dataset was last read can
-  cost extra.** No survey can settle that. The file is only known as the dataset's if two of its
-  inode, its size and one of its names still match. Otherwise whoever links to it pays for it, as
-  well as for their share of the estimate. The same goes for a new or renamed hard link, if one of
-  the two surveys is of a copy. Survey as a user who can read the dataset.
-- **Deleting a month's latest revision by hand isn't noticed.** The one before it takes its place,
-  or the month is open again. Back up the folder of surveys, whose files such as
-  2026-01.revision-1.json are the revisions. Their checksums catch damage, and not forgery.
+  cost extra.** The file is only known as the dataset's if two of its inode, its size and one of its
+  names still match. Otherwise whoever links to it pays for it, as well as for their share of the
+  estimate. The same goes for a new or renamed hard link, if one of the two surveys is of a copy.
+
+### When you bill
+- **The fallback's dates can come from a deleted or a later project,** so ending the grant in one
+  marker may not stop it. Check the dates on its `-` lines. Correct the later project's marker, or
+  make the deleted project's folder again with a corrected one, and then survey.
+- **A widely shared dataset with a symbolic link for each file can take minutes to bill.** That's
+  how git-annex and DataLad lay one out. Once the month is closed, `--revision N` prints it without
+  working out a draft.
 - **`account` works out a draft for each closed month,** so it takes as long as all their bills.
+
+### When you look after the folder of surveys
+Back it up. Its files such as 2026-01-31.json are the surveys, and those such as
+2026-01.revision-1.json are the revisions.
+- **Deleting a month's latest revision by hand isn't noticed.** The one before it takes its place,
+  or the month is open again.
+- **A changed digit in a survey isn't noticed.** Only revisions have checksums, and those catch
+  damage but not forgery.
 
 ## What's proved, and what's only tested
 The proofs don't rule out a crash. Each covers one stage on the way from the disk to the printed
