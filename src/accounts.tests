@@ -1,5 +1,5 @@
 import ./bills { Bill }
-import ./helpers { january, survey_of }
+import ./support/helpers { january, survey_of }
 import ./money { Amount }
 
 // In each revision, one grant pays the whole amount.

@@ -1,4 +1,4 @@
-import ./helpers { january, survey_of }
+import ./support/helpers { january, survey_of }
 import ./surveys { LinkedFile }
 
 fn Bill.summary(self) -> Text {

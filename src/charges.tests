@@ -1,4 +1,4 @@
-import ./helpers { date, january, survey_of }
+import ./support/helpers { date, january, survey_of }
 
 fn charges_for(amount: Amount, projects: [(Str, Str, Int)]) -> Charges {
   days = january([survey_of("2026-01-31", projects)])

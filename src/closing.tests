@@ -1,35 +1,24 @@
-// Closes months by the real commands. The lab is the owner's example: mice (1 MB) and flies (NSF,
-// 1 MB) both link to data/genome (8 MB). February's survey finds that NIH ended early.
+// Closes months of the example lab by the real commands. February's survey finds that NIH ended
+// early.
 import io
-import json
 import server/scenarios {
   CommandResult, check_all_or_nothing, check_concurrent, main_host, run_command, write_file,
 }
-import ./helpers { survey_of }
 import ./main
+import ./support/commands { failure, run, save }
+import ./support/example_lab { lab_on }
 
 const nih_all_year = "NIH 2025-07-01 2026-12-31"
 const nih_ended_early = "NIH 2025-07-01 2026-01-05\nDOE 2026-01-11 2026-12-31"
 
-fn save_survey(day: Str, mice_marker: Str) {
-  flies_marker = "NSF 2025-07-01 2026-12-31"
-  var survey =
-    survey_of(day, [("flies", flies_marker, 1_000_000), ("mice", mice_marker, 1_000_000)])
-  survey.folders["data/genome"] = 8_000_000
-  for project in ["flies", "mice"] { survey.links["{project}/genome"] = "data/genome" }
-  write_file("s/{day}.json", json.encode(survey))
-}
-
 fn with_surveys(scene: fn()) {
   scenarios.run(main.main, autostart: false, () => {
-    save_survey("2025-12-31", nih_all_year)
-    save_survey("2026-01-31", nih_all_year)
-    save_survey("2026-02-28", nih_ended_early)
+    save(lab_on("2025-12-31", nih_all_year))
+    save(lab_on("2026-01-31", nih_all_year))
+    save(lab_on("2026-02-28", nih_ended_early))
     scene()
   })
 }
-
-fn run(command: Str) -> CommandResult { run_command("{command} -s s") }
 
 fn saved_files() -> Map<Text, Text> {
   main_host()
@@ -38,7 +27,7 @@ fn saved_files() -> Map<Text, Text> {
 
 fn expect_refusal(command: Str, message: Str) {
   before = saved_files()
-  expect run(command) == CommandResult { exit_code: 1, stderr: "grantbill: {message}\n" }
+  expect run(command) == failure(message)
   expect saved_files() == before
 }
 
@@ -56,9 +45,9 @@ test "months are closed in any order, but only once" with scenarios {
 
 test "a month is only closed with a survey from its last day on" with scenarios {
   with_surveys(() => {
-    save_survey("2026-03-30", nih_ended_early)
+    save(lab_on("2026-03-30", nih_ended_early))
     expect_refusal("close 2026-03 3100", unsurveyed_end)
-    save_survey("2026-04-01", nih_ended_early)
+    save(lab_on("2026-04-01", nih_ended_early))
     expect_refusal("close 2026-03 3100 --as-of 2026-03-31", unsurveyed_end)
     expect run("close 2026-03 3100").exit_code == 0
   })
@@ -97,7 +86,7 @@ test "a closed month prints as it did, whatever happens to the surveys" with sce
     expected = as_revision(1, run("{report} --as-of 2026-01-31").stdout)
     _ = run(close_january)
     expect run(report).stdout == expected
-    save_survey("2026-01-31", "NIH 2026-07-01 2027-06-30")
+    save(lab_on("2026-01-31", "NIH 2026-07-01 2027-06-30"))
     expect run(report).stdout == expected
     for day in ["2025-12-31", "2026-01-31", "2026-02-28"] { remove_file("{day}.json") }
     expect run(report).stdout == expected
@@ -201,11 +190,11 @@ test "a month is out of date just while a draft has other charges or days" with 
   with_surveys(() => {
     _ = run("close 2026-01 {amount} --as-of 2026-01-31")
     expect outcome(report) == (3, needs_amend)
-    save_survey("2026-02-28", "NIH 2025-07-01 2026-01-31")
+    save(lab_on("2026-02-28", "NIH 2025-07-01 2026-01-31"))
     expect outcome(report) == (0, "")
 
     // This only changes which days are measured.
-    save_survey("2026-01-15", nih_all_year)
+    save(lab_on("2026-01-15", nih_all_year))
     expect outcome(report) == (0, "")
   })
 }
@@ -260,7 +249,7 @@ test "an amendment can change the amount, and lists a grant that's gone or pays 
     with scenarios {
   with_surveys(() => {
     _ = run("close 2026-01 0")
-    save_survey("2026-02-28", nih_all_year)
+    save(lab_on("2026-02-28", nih_all_year))
     expect run("amend 2026-01 0 --reason days").stdout.lines().has("Grant DOE  0.00  0.00    0.00")
     expect run("amend 2026-01 0.50 --reason price").exit_code == 0
     expect run("amend 2026-01 0.10 --reason refund").stdout == """
@@ -286,7 +275,7 @@ test "an amendment needs a closed month, a change, a survey and a sound latest r
     for day in ["2026-01-31", "2026-02-28"] { remove_file("{day}.json") }
     expect_refusal(amend_january, unsurveyed_end)
 
-    save_survey("2026-01-31", nih_all_year)
+    save(lab_on("2026-01-31", nih_all_year))
     expect run(amend_january).exit_code == 0
     write_file("s/2026-01.revision-1.json", "")
     expect run("amend 2026-01 1 --reason price").exit_code == 0

@@ -1,29 +1,12 @@
 // The owner's examples. mice (1 MB) and flies (NSF, 1 MB) both link to data/genome (8 MB).
 import ./bills { Bill }
 import ./daily
-import ./helpers { date, january, survey_of }
+import ./support/example_lab { lab_on, nih_until }
+import ./support/helpers { add_marker, date, january, locked_branch, remove_marker, squeezed_lines }
 import ./markers
 import ./money { Amount }
 import ./statements
-import ./surveys { Gap, Survey }
-
-const locked = Gap { is_whole_branch: true, reason: "access is denied" }
-
-fn nih_until(last: Str) -> Text { "NIH 2025-07-01 2026-{last}" }
-
-fn lab_on(day: Str, marker: Str, mice: Str = "mice") -> Survey {
-  flies_marker = "NSF 2025-07-01 2026-12-31"
-  var survey = survey_of(day, [("flies", flies_marker, 1_000_000), (mice, marker, 1_000_000)])
-  survey.folders["data/genome"] = 8_000_000
-  survey.devices["."] = 1
-  for (project, inode) in [("flies", 20), (mice, 10)] {
-    survey.links["{project}/genome"] = "data/genome"
-    survey.read_on[project] = survey.date
-    survey.project_inodes[project] = inode
-  }
-
-  survey
-}
+import ./surveys { Survey }
 
 // Returns the title of each statement in a bill.
 fn charges(surveys: [Survey], amount: Amount = 3100.00) -> Text {
@@ -36,7 +19,7 @@ test "a marker that's copied from a later survey doesn't hide one that was read 
   last = lab_on("2026-01-31", "DOE 2026-01-26 2026-12-31")
   var first = Survey { ..last, date: date("2025-12-31") }
   first.read_on["flies"] = first.date
-  first.gaps["mice"] = locked
+  first.gaps["mice"] = locked_branch
   surveys = [first, lab_on("2026-01-10", nih_until("01-25")), last]
   expect charges(surveys)
     == "Grant DOE: 300.00; Grant NIH: 1,250.00; Grant NSF: 1,550.00; Unclaimed: 0.00"
@@ -51,7 +34,7 @@ test "a marker that's copied from a later survey doesn't hide one that was read 
 test "a grant's own statement says that it bears space of unknown size" {
   var after = lab_on("2026-01-31", "")
   after.forget(Set.of(["mice"]))
-  after.gaps["mice-old"] = locked
+  after.gaps["mice-old"] = locked_branch
   days = january([lab_on("2025-12-31", nih_until("12-31")), after])
   lines = statements.one_grant(Bill(2940.00, days), days, "NSF").lines()
   expect lines.has("Grant NSF: 2,190.00")
@@ -65,21 +48,15 @@ test "a grant's own statement says that it bears space of unknown size" {
 
 test "a locked folder that has an estimate adds nothing to the heading" {
   var after = lab_on("2026-01-31", nih_until("12-31"))
-  after.gaps["data"] = locked
+  after.gaps["data"] = locked_branch
   days = january([lab_on("2025-12-31", nih_until("12-31")), after])
   lines = statements.one_grant(Bill(3100.00, days), days, "NSF").lines()
   expect lines.has("Grant NSF: 1,550.00") and lines[2] == ""
 }
 
-fn Survey.remove_marker(edit self, project: Str) {
-  _ = @markers.swap_remove(project)
-  _ = @read_on.swap_remove(project)
-  _ = @project_inodes.swap_remove(project)
-}
-
 test "a finished grant pays to its last day, though its marker is then deleted" {
   var after = lab_on("2026-01-31", "")
-  after.remove_marker("mice")
+  remove_marker(edit after, "mice")
   expect charges([lab_on("2025-12-31", nih_until("01-25")), after])
     == "Grant NIH: 1,250.00; Grant NSF: 1,790.00; Unclaimed: 60.00"
 }
@@ -94,7 +71,7 @@ test "under an outer marker, a deleted one keeps just its own days before the su
     survey.markers["zoo"] = markers.parse("DOE 2025-07-01 2026-12-31")
   }
 
-  surveys[1].remove_marker("zoo/mice")
+  remove_marker(edit surveys[1], "zoo/mice")
   expect charges(surveys) == expected
 }
 
@@ -133,27 +110,21 @@ test "a new project that has a deleted one's inode and grant doesn't change that
     == "Grant NIH: 1,300.00; Grant NSF: 1,550.00; Unclaimed: 250.00"
 }
 
-fn Survey.add_marker(edit self, project: Str, marker: Str, inode: Int) {
-  @markers[project] = markers.parse(marker)
-  @read_on[project] = @date
-  @project_inodes[project] = inode
-}
-
 test "a new project doesn't pay for what a link of its name once led to" {
   var surveys = ["2026-01-31", "2026-06-30"].map(day => lab_on(day, nih_until("12-31")))
   surveys[0].links["rats"] = "mice"
-  surveys[1].add_marker("rats", "DOE 2026-01-01 2026-12-31", 50)
+  add_marker(edit surveys[1], "rats", "DOE 2026-01-01 2026-12-31", 50)
   expect charges(surveys) == "Grant NIH: 1,550.00; Grant NSF: 1,550.00; Unclaimed: 0.00"
 }
 
 test "replacing a link by a copy of its marked target doesn't change an earlier month" {
   var surveys = ["2026-01-31", "2026-06-30"].map(day => lab_on(day, nih_until("12-31")))
   for edit survey in surveys {
-    survey.add_marker("data/genome", "DOE 2026-01-01 2026-12-31", 30)
+    add_marker(edit survey, "data/genome", "DOE 2026-01-01 2026-12-31", 30)
   }
 
   _ = surveys[1].links.swap_remove("mice/genome")
-  surveys[1].add_marker("mice/genome", "DOE 2026-01-01 2026-12-31", 60)
+  add_marker(edit surveys[1], "mice/genome", "DOE 2026-01-01 2026-12-31", 60)
   expect charges(surveys, 9300.00)
     == "Grant DOE: 2,480.00; Grant NIH: 3,410.00; Grant NSF: 3,410.00; Unclaimed: 0.00"
 }
@@ -164,8 +135,11 @@ test "a project is followed when it's moved to a link's place, or into a new pro
   before.links["rats"] = "flies"
   before.folders["mice/pilot"] = 10_000_000
   var after = lab_on("2026-06-30", nih_until("12-31"), mice)
-  if mice != "rats" { after.add_marker("rats", "NEW 2026-01-01 2026-12-31", 50) }
-  after.add_marker("{mice}/pilot", "DOE 2026-01-01 2026-12-31", 60)
+  if mice != "rats" {
+    add_marker(edit after, "rats", "NEW 2026-01-01 2026-12-31", 50)
+  }
+
+  add_marker(edit after, "{mice}/pilot", "DOE 2026-01-01 2026-12-31", 60)
   expect charges([before, after])
     == "Grant DOE: 1,550.00; Grant NIH: 775.00; Grant NSF: 775.00; Unclaimed: 0.00"
 }
@@ -173,11 +147,11 @@ test "a project is followed when it's moved to a link's place, or into a new pro
 // mice/work has 1 MB and a link of its own. NIH's marker is in each of the `marked` folders.
 fn lab_with_work(day: Str, marked: [Str]) -> Survey {
   var survey = lab_on(day, "")
-  survey.remove_marker("mice")
+  remove_marker(edit survey, "mice")
   survey.folders["mice/work"] = 1_000_000
   survey.links["mice/work/genome"] = "data/genome"
   for (folder, inode) in [("mice", 10), ("mice/work", 70)] {
-    if marked.has(folder) { survey.add_marker(folder, nih_until("12-31"), inode) }
+    if marked.has(folder) { add_marker(edit survey, folder, nih_until("12-31"), inode) }
     survey.project_inodes[folder] = inode
     survey.project_births[folder] = inode
   }
@@ -217,12 +191,10 @@ test "a line's dates leave out the days when its grant had lapsed" {
 
 test "a folder whose size is estimated gets no empty line for space that no project uses" {
   var after = lab_on("2026-01-31", nih_until("12-31"))
-  for folder in ["data", "home"] { after.gaps[folder] = locked }
+  for folder in ["data", "home"] { after.gaps[folder] = locked_branch }
   (fallback, why): (markers.Grant?, Str) = each((none, " no project uses it"), ("NSF", ""))
   days = january([lab_on("2025-12-31", nih_until("12-31")), after], fallback)
-  lines = statements.whole_bill(Bill(3100.00, days), days)
-    .lines()
-    .map(line => line.words().list().join(" "))
+  lines = squeezed_lines(statements.whole_bill(Bill(3100.00, days), days))
   expect lines[2].starts_with("Unreadable folders of unknown size: 1.")
   expect lines.has("Grant NIH: 1,550.00") and lines.has("Grant NSF: 1,550.00")
   expect lines.filter(line => line.starts_with("- "))

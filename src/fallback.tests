@@ -1,36 +1,23 @@
-// Tries --fallback by the real commands. The lab is the owner's example: mice (NIH, 1 MB) and flies
-// (NSF, 1 MB) both link to data/genome (8 MB), and no project uses scratch (2 MB).
-import json
-import server/scenarios { CommandResult, run_command, write_file }
-import ./helpers { survey_of }
+// Tries --fallback by the real commands, on the example lab with 2 MB of scratch space added.
+import server/scenarios { CommandResult }
 import ./main
-import ./surveys { Gap, Survey }
+import ./support/commands { failure, run, save }
+import ./support/example_lab { lab_on }
+import ./support/helpers { locked_branch, squeezed_lines, survey_of }
+import ./surveys { Survey }
 
-fn lab_on(day: Str, nih_ends: Str = "2026-01-20") -> Survey {
-  var survey = survey_of(day, [
-    ("flies", "NSF 2025-07-01 2026-12-31", 0),
-    ("mice", "NIH 2025-07-01 {nih_ends}", 0),
-  ])
-  survey.folders = Map.of_pairs([
-    ("data/genome", 8_000_000),
-    ("flies", 1_000_000),
-    ("mice", 1_000_000),
-    ("scratch", 2_000_000),
-  ])
-  for project in ["flies", "mice"] { survey.links["{project}/genome"] = "data/genome" }
+fn lab_with_scratch(day: Str, nih_ends: Str = "2026-01-20") -> Survey {
+  var survey = lab_on(day, "NIH 2025-07-01 {nih_ends}")
+  survey.folders["scratch"] = 2_000_000
   survey
 }
 
-fn save(survey: Survey) { write_file("s/{survey.date}.json", json.encode(survey)) }
-
 fn with_surveys(scene: fn()) {
   scenarios.run(main.main, autostart: false, () => {
-    for day in ["2025-12-31", "2026-01-31"] { save(lab_on(day)) }
+    for day in ["2025-12-31", "2026-01-31"] { save(lab_with_scratch(day)) }
     scene()
   })
 }
-
-fn run(command: Str) -> CommandResult { run_command("{command} -s s") }
 
 const bill_with_nsf = """
   Storage bill for 2026-01: 3,720.00 for 372.000 MB-days
@@ -78,9 +65,9 @@ test "the space that no project uses comes first in the fallback's statement" wi
 test "the fallback's own statement has that space, and labels what couldn't be read"
     with scenarios {
   with_surveys(() => {
-    save(lab_on("2025-12-31", nih_ends: "2026-06-30"))
-    var last = lab_on("2026-01-31", nih_ends: "2026-06-30")
-    last.gaps["scratch"] = Gap { is_whole_branch: true, reason: "access is denied" }
+    save(lab_with_scratch("2025-12-31", nih_ends: "2026-06-30"))
+    var last = lab_with_scratch("2026-01-31", nih_ends: "2026-06-30")
+    last.gaps["scratch"] = locked_branch
     save(last)
     stdout = """
       Storage bill for 2026-01: 3,720.00 for 372.000 MB-days
@@ -129,10 +116,8 @@ test "the daily rows keep their place and their empty project, and name the fall
 
 test "after the fallback's last day, the space stays unclaimed" with scenarios {
   with_surveys(() => {
-    lines = run("bill 2026-01 3720 --fallback NIH").stdout
-      .lines()
+    lines = squeezed_lines(run("bill 2026-01 3720 --fallback NIH").stdout)
       .filter(line => line.starts_with("- ") or line.contains(": 1,"))
-      .map(line => line.words().list().join(" "))
     expect lines == [
       "Grant NIH: 1,400.00",
       "- scratch Jan 1-20 20 2.000 all 40.000 400.00 estimated: no survey",
@@ -143,10 +128,7 @@ test "after the fallback's last day, the space stays unclaimed" with scenarios {
   })
 }
 
-const not_billed = CommandResult {
-  exit_code: 1,
-  stderr: "grantbill: that grant pays for nothing in that month\n",
-}
+const not_billed = failure("that grant pays for nothing in that month")
 
 test "a fallback has to be in the month's bill without the option" with scenarios {
   report = each("bill 2026-01 3720", "bill 2026-01 3720 --grant NSF", "daily 2026-01")
@@ -215,10 +197,7 @@ test "a month is closed with a fallback, and an amendment without one drops it" 
 
 const amend = "amend 2026-01 3720 --reason why"
 
-const nothing_to_amend = CommandResult {
-  exit_code: 1,
-  stderr: "grantbill: that month isn't out of date, and the amount is the same\n",
-}
+const nothing_to_amend = failure("that month isn't out of date, and the amount is the same")
 
 test "an amendment adds or changes the fallback, and the month is then up to date" with scenarios {
   with_surveys(() => {
@@ -249,7 +228,7 @@ test "a correction to the fallback's dates is reported, even if it leaves it non
     _ = run("close 2026-01 3720 --fallback NIH")
     closed = run("bill 2026-01 3720")
     expect closed.exit_code == 0
-    save(lab_on("2026-02-28", nih_ends))
+    save(lab_with_scratch("2026-02-28", nih_ends))
     expect run("bill 2026-01 3720") == CommandResult {
       exit_code: 3,
       stdout: closed.stdout,

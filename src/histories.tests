@@ -4,9 +4,9 @@ import file_details
 import io
 import system
 import server/scenarios { CommandResult, main_host, run_command }
-import ./audit { DailyRow }
-import ./labs { Change, Folder, Lab, Line, Project, date_of, parts_of_block }
-import ./lineage { Names }
+import ./support/audit { DailyRow }
+import ./support/labs { Change, Folder, Lab, Line, Project, date_of, parts_of_block }
+import ./support/lineage { Names }
 import ./main
 
 // The lab changes and is surveyed. With `then_locked`, it's also surveyed on the next day, while

@@ -2,7 +2,7 @@ import file_details
 import system { FakeDisk }
 import server/scenarios { check_all_or_nothing, write_file }
 import ./bills { Bill }
-import ./helpers { date, january, survey_of }
+import ./support/helpers { date, january, survey_of }
 import ./money
 
 fn save_a_survey() -> u8 {

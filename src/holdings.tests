@@ -1,6 +1,5 @@
-import ./helpers { date }
+import ./support/helpers { date, locked_branch, locked_files }
 import ./markers { Marker }
-import ./surveys { Gap }
 
 // Two projects, and a dataset with a folder inside it.
 fn lab(links: [(Text, Text)]) -> Survey {
@@ -61,11 +60,9 @@ test "a file with several names counts once, for each project that reaches one" 
   expect listing(survey) == "data/set 120 [], data/set 7 [a b]"
 }
 
-const locked = Gap { is_whole_branch: true, reason: "denied" }
-
 test "a gap that was never read is listed for whoever links into it" {
   var survey = Survey { ..lab([("a/x", "data/set/part")]), folders: Map() }
-  survey.gaps["data/set"] = locked
+  survey.gaps["data/set"] = locked_branch
   expect listing(survey) == "data/set ~0 [], data/set ~0 [a]"
 }
 
@@ -73,7 +70,7 @@ test "a gap keeps its last known size, and stays an estimate from survey to surv
   var earlier = lab([("a/x", "data/set")])
   for _ in 0..2 {
     var survey = Survey { ..earlier, folders: Map.of_pairs([("data/set", 90)]) }
-    survey.gaps["data/set/part"] = locked
+    survey.gaps["data/set/part"] = locked_branch
     survey.fill_gaps(earlier)
     expect listing(survey) == "data/set 90 [a], data/set/part ~20 [a]"
     earlier = survey
@@ -82,7 +79,7 @@ test "a gap keeps its last known size, and stays an estimate from survey to surv
 
 test "unreadable files don't make the folders beside them estimates" {
   var survey = Survey { ..lab([]), folders: Map.of_pairs([("data/set", 5), ("data/set/part", 3)]) }
-  survey.gaps["data/set"] = Gap { ..locked, is_whole_branch: false }
+  survey.gaps["data/set"] = locked_files
   survey.fill_gaps(lab([]))
   expect listing(survey) == "data/set ~100 [], data/set/part 3 []"
 }
@@ -92,7 +89,7 @@ test "a marker that was just read isn't replaced, though files beside it are est
   earlier.markers["a"] = markers.parse("A 2026-01-01 2026-12-31")
   just_read = markers.parse(each("A 2026-01-01 2026-01-05", ""))
   survey.markers["a"] = just_read
-  survey.gaps["a"] = Gap { ..locked, is_whole_branch: each(false, true) }
+  survey.gaps["a"] = each(locked_files, locked_branch)
   survey.fill_gaps(earlier)
   expect survey.markers["a"] == just_read
 }
@@ -101,7 +98,7 @@ test "a marker with a mistake stays faulty, though files beside it are estimated
   var earlier = lab([]), survey = lab([])
   earlier.markers["a"] = markers.parse("A 2026-01-01 2026-12-31")
   survey.markers["a"] = markers.parse("A 2026-01-01 2026-01-5")
-  survey.gaps["a"] = Gap { ..locked, is_whole_branch: false }
+  survey.gaps["a"] = locked_files
   survey.fill_gaps(earlier)
   expect survey.markers["a"].fault is not none
 }
@@ -116,7 +113,7 @@ test "a locked project keeps its marker and links, and its hard links aren't cou
   _ = survey.markers.swap_remove("a")
   (name, bytes) = each(("b/renamed", 7), ("b/f", 8))
   survey.linked_files = [LinkedFile { inode: 1, names: [name], bytes, link_count: 2 }]
-  survey.gaps["a"] = locked
+  survey.gaps["a"] = locked_branch
   survey.fill_gaps(earlier)
   expect listing(survey) == "data/set 120 [a], a ~{bytes} [a b], a ~4 [a]"
 }
@@ -125,7 +122,7 @@ test "a file whose names were all seen isn't taken for a hidden one that had its
   earlier = Survey { ..lab([]), inodes: Map.of_pairs([("data/set", [1])]) }
   var survey = Survey { ..lab([]), folders: Map() }
   survey.linked_files = [LinkedFile { inode: 1, names: ["a/f", "a/g"], bytes: 8, link_count: 2 }]
-  survey.gaps["data"] = locked
+  survey.gaps["data"] = locked_branch
   survey.fill_gaps(earlier)
   expect listing(survey) == "data ~120 [], a 8 [a]"
 }
@@ -135,7 +132,7 @@ test "a file that was read despite a gap isn't estimated too, though it has sinc
   earlier.linked_files = [LinkedFile { inode: 1, names: ["a/f", "data/f"], bytes: 8 }]
   earlier.folders["data"] = 3
   survey.add_file("data", 1, 8)
-  survey.gaps["data"] = Gap { ..locked, is_whole_branch: each(false, true) }
+  survey.gaps["data"] = each(locked_files, locked_branch)
   survey.fill_gaps(earlier)
   expect listing(survey) == "data ~11 []"
 }
@@ -144,7 +141,7 @@ test "an estimate brings back no link or file in the place of a project that was
   var earlier = lab([("a", "data/set")]), survey = lab([])
   earlier.markers.clear()
   earlier.linked_files = [LinkedFile { inode: 1, names: ["b"], bytes: 8 }]
-  survey.gaps["."] = Gap { ..locked, is_whole_branch: false }
+  survey.gaps["."] = locked_files
   survey.fill_gaps(earlier)
   expect survey.links.is_empty() and survey.linked_files.is_empty()
 }

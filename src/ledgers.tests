@@ -1,11 +1,11 @@
 // Surveys, closes and amends in a generated order, and compares the commands with a model that only
 // remembers what the drafts printed. The model calls none of the program's code.
 import io
-import json
-import server/scenarios { CommandResult, main_host, run_command, write_file }
-import ./audit
-import ./helpers { survey_of }
-import ./labs { Funder, Line, date_of }
+import server/scenarios { main_host }
+import ./support/audit
+import ./support/commands { run, save }
+import ./support/helpers { squeezed_lines, survey_of }
+import ./support/labs { Funder, Line, date_of }
 import ./main
 
 table Month | label: Str | last_day: Int {
@@ -35,8 +35,6 @@ type Step =
 type Steps = List<Step> where 4 <= it.size <= 14
 
 data Draft { price: Price, fallback: Funder?, bill: Text, daily: Text }
-
-fn run(command: Str) -> CommandResult { run_command("{command} -s s") }
 
 fn option_for(fallback: Funder?) -> Text {
   if fallback is some(funder) { "--fallback {funder.name}" } else { "" }
@@ -89,7 +87,7 @@ fn Model.apply(edit self, step: Step) {
       var survey =
         survey_of(date, [("mice", marker(mice), Int(bytes)), ("flies", marker(flies), 100)])
       if scratch > 0 { survey.folders["scratch"] = Int(scratch) }
-      write_file("s/{date}.json", json.encode(survey))
+      save(survey)
       _ = @survey_days.add(when.day)
     }
     :remove_survey(when) => {
@@ -208,7 +206,6 @@ test "whatever is surveyed, closed and amended, each revision stays and the acco
 
     account = run("account 2025-12 2026-01")
     expect account.exit_code == if stale.is_empty() { 0 } else { 3 }
-    expect account.stdout.lines().map(line => line.words().list().join(" "))
-      == model.account_lines(stale)
+    expect squeezed_lines(account.stdout) == model.account_lines(stale)
   })
 }

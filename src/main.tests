@@ -4,6 +4,8 @@ import server/scenarios {
   CommandResult, check_all_or_nothing, check_concurrent, main_host, read_file, run_command,
   write_file,
 }
+import ./support/commands { failure }
+import ./support/helpers { squeezed_lines }
 
 const block = 512
 const january_bill: [u8] = embed "../test/january.out"
@@ -31,10 +33,6 @@ fn lock_out(folder: Path) {
 }
 
 fn survey_on(day: Str) -> CommandResult { run_command("survey lab -s saved --date {day}") }
-
-fn failure(message: Str) -> CommandResult {
-  CommandResult { exit_code: 1, stderr: "grantbill: {message}\n" }
-}
 
 test "a survey is saved under its date, and only replaced on request" with scenarios {
   with_lab(() => {
@@ -275,7 +273,7 @@ test "a folder that was never read is shown with an unknown size" with scenarios
   with_lab(() => {
     lock_out("lab/data")
     _ = survey_on("2026-01-15")
-    lines = run_command(bill_january).stdout.lines().map(line => line.words().list().join(" "))
+    lines = squeezed_lines(run_command(bill_january).stdout)
     expect lines.has("flies data Jan 1-31 31 unknown 1/2 0.000 0.00 estimated: unreadable")
   })
 }

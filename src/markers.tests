@@ -1,4 +1,4 @@
-import ./helpers { date }
+import ./support/helpers { date }
 
 test "a grant pays from its first day to its last, and for no other" {
   marker = parse("\u{feff}# Mice\r\nNIH 2026-01-10 2026-01-20\r\n\n NSF\t2026-01-22  9999-12-31")

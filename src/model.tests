@@ -4,8 +4,8 @@ import file_details
 import system { FakeDisk }
 import ./bills { Bill }
 import ./daily
-import ./helpers { date, january }
-import ./labs { Folder, Funder, Lab, Project, Step, date_of, parts_of_block }
+import ./support/helpers { date, january }
+import ./support/labs { Folder, Funder, Lab, Project, Step, date_of, parts_of_block }
 import ./markers
 import ./money { Money }
 import ./scan

@@ -1,6 +1,6 @@
 // Tells a lab's history twice, with and without its moves, and expects the same payers.
-import ./helpers { january, survey_of }
-import ./labs { Line, date_of }
+import ./support/helpers { january, survey_of }
+import ./support/labs { Line, date_of }
 import ./markers { Marker }
 import ./surveys { Survey }
 

@@ -1,4 +1,4 @@
-import ./helpers { survey_of }
+import ./support/helpers { survey_of }
 
 const nih = "NIH 2025-07-01 2026-12-31"
 const doe = "DOE 2027-01-01 2027-12-31"

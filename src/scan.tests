@@ -1,6 +1,6 @@
 import system { FakeDisk }
-import ./helpers { date }
-import ./labs { Change, Folder, Lab, Project, Step }
+import ./support/helpers { date }
+import ./support/labs { Change, Folder, Lab, Project, Step }
 
 fn lab_disk() -> FakeDisk {
   var disk = FakeDisk.new()

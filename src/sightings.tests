@@ -1,4 +1,4 @@
-import ./helpers { date, survey_of }
+import ./support/helpers { date, locked_branch, survey_of }
 import ./surveys { Gap }
 
 fn reading(day: Str, grant: Str) -> Survey {
@@ -7,7 +7,7 @@ fn reading(day: Str, grant: Str) -> Survey {
 
 fn estimate(day: Str, from: Survey) -> Survey {
   var survey = survey_of("2026-01-{day}", [])
-  survey.gaps["p"] = Gap { is_whole_branch: true, reason: "access is denied" }
+  survey.gaps["p"] = locked_branch
   survey.fill_gaps(from)
   survey
 }

@@ -1,9 +1,5 @@
-import ./helpers { january, survey_of }
-import ./surveys { Gap, LinkedFile, Survey }
-
-fn squeezed_lines(text: Str) -> List<Text> {
-  text.lines().map(line => line.words().list().join(" "))
-}
+import ./support/helpers { january, locked_branch, squeezed_lines, survey_of }
+import ./surveys { LinkedFile, Survey }
 
 test "sizes are printed in the largest unit that a line fills" {
   (bytes, unit, mean, month) = each(
@@ -50,10 +46,7 @@ test "the summary adds up to the bill even if nothing is stored" {
 
 fn survey_with_gaps(day: Str, places: [Str]) -> Survey {
   var survey = survey_of(day, [])
-  for place in places {
-    survey.gaps[place] = Gap { is_whole_branch: true, reason: "" }
-  }
-
+  for place in places { survey.gaps[place] = locked_branch }
   survey
 }
 

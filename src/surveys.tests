@@ -1,8 +1,8 @@
-import ./helpers { survey_of }
+import ./support/helpers { locked_branch, survey_of }
 
 fn with_data_locked() -> Survey {
   var survey = survey_of("2026-01-01", [])
-  survey.gaps["data"] = Gap { is_whole_branch: true, reason: "access is denied" }
+  survey.gaps["data"] = locked_branch
   survey
 }
 

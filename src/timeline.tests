@@ -1,4 +1,4 @@
-import ./helpers { date, january, survey_of }
+import ./support/helpers { date, january, survey_of }
 
 const all_year = "A 2026-01-01 2026-12-31"
 

@@ -1,0 +1,20 @@
+// The lab in the owner's examples. mice (1 MB) and flies (NSF, 1 MB) both link to data/genome (8
+// MB).
+import ../surveys { Survey }
+import ./helpers { add_marker, survey_of }
+
+pub fn nih_until(last: Str) -> Text { "NIH 2025-07-01 2026-{last}" }
+
+// `marker` is that of mice, and `mice` is where its folder is.
+pub fn lab_on(day: Str, marker: Str, mice: Str = "mice") -> Survey {
+  var survey = survey_of(day, [])
+  survey.folders["data/genome"] = 8_000_000
+  survey.devices["."] = 1
+  for (project, text, inode) in [("flies", "NSF 2025-07-01 2026-12-31", 20), (mice, marker, 10)] {
+    add_marker(edit survey, project, text, inode)
+    survey.folders[project] = 1_000_000
+    survey.links["{project}/genome"] = "data/genome"
+  }
+
+  survey
+}
