@@ -132,7 +132,10 @@ test "a revision has to exist, and can't be a draft" with scenarios {
     }
 
     for option in ["--draft", "--as-of 2026-01-31"] {
-      expect run("{report} --revision 1 {option}").exit_code == 2
+      expect run("{report} --revision 1 {option}") == CommandResult {
+        exit_code: 2,
+        stderr: "grantbill: --revision can't go with --draft or --as-of (see --help)\n",
+      }
     }
   })
 }

@@ -48,6 +48,18 @@ test "a survey is saved under its date, and only replaced on request" with scena
   })
 }
 
+test "empty files take no space, and empty markers still make projects" with scenarios {
+  scenarios.run(main, autostart: false, () => {
+    write_file("lab/mice/.grant", "")
+    write_file("lab/mice/pilot/.grant", "")
+    write_file("lab/home/notes", "")
+    expect survey_on("2026-01-31")
+      == CommandResult { stdout: "Saved the survey for 2026-01-31: 0 bytes, 2 projects.\n" }
+    expect survey_on("2026-01-31")
+      == failure("there's already a survey for that day. To redo it, add --replace")
+  })
+}
+
 test "a survey is saved despite gaps and faulty markers, and says so" with scenarios {
   with_lab(() => {
     _ = survey_on("2026-01-01")
