@@ -178,7 +178,7 @@ surveys, and lock their folders. They compare what `daily` prints with a plain m
 (src/histories.tests), and work the printed bill out again from those figures (src/support/audit.tests).
 They also try each grant as the fallback, snapshots, and surveys that are saved out of order.
 src/model.tests tries second links, late and deleted markers, and moves out of locked folders.
-src/surveys.tests tries the ways that a readable file can be like an estimated one. src/moves.tests
+src/matching.tests tries the ways that a readable file can be like an estimated one. src/moves.tests
 compares histories with and without their moves of folders and markers. src/ledgers.tests surveys,
 closes and amends in generated orders, and compares each revision and the account with what the
 drafts printed. Others try kills, power cuts, disk errors and two commands at once. The scripts in

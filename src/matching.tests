@@ -1,4 +1,5 @@
-import ./support/helpers { locked_branch, survey_of }
+import ./support/dataset_lab { lab, listing }
+import ./support/helpers { locked_branch, locked_files, survey_of }
 
 fn with_data_locked() -> Survey {
   var survey = survey_of("2026-01-01", [])
@@ -75,4 +76,23 @@ test "a new file that's read despite a gap doesn't take the estimate of one that
   survey.add_file("data", 1, 8)
   survey.fill_gaps(known)
   expect survey.total_bytes() == 808
+}
+
+test "a file whose names were all seen isn't taken for a hidden one that had its inode" {
+  earlier = Survey { ..lab([]), inodes: Map.of_pairs([("data/set", [1])]) }
+  var survey = Survey { ..lab([]), folders: Map() }
+  survey.linked_files = [LinkedFile { inode: 1, names: ["a/f", "a/g"], bytes: 8, link_count: 2 }]
+  survey.gaps["data"] = locked_branch
+  survey.fill_gaps(earlier)
+  expect listing(survey) == "data ~120 [], a 8 [a]"
+}
+
+test "a file that was read despite a gap isn't estimated too, though it has since lost a name" {
+  var earlier = Survey { ..lab([]), folders: Map() }, survey = copy earlier
+  earlier.linked_files = [LinkedFile { inode: 1, names: ["a/f", "data/f"], bytes: 8 }]
+  earlier.folders["data"] = 3
+  survey.add_file("data", 1, 8)
+  survey.gaps["data"] = each(locked_files, locked_branch)
+  survey.fill_gaps(earlier)
+  expect listing(survey) == "data ~11 []"
 }

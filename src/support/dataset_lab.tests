@@ -1,0 +1,26 @@
+// A small survey that tests change by hand, and a short way to write what it holds.
+import ../holdings
+import ../markers { Marker }
+import ../surveys { Survey }
+import ./helpers { date }
+
+// Two projects, and a dataset with a folder inside it.
+pub fn lab(links: [(Text, Text)]) -> Survey {
+  Survey {
+    date: date("2026-01-01"),
+    root: "/lab",
+    markers: Map.of_pairs([("a", Marker {}), ("b", Marker {})]),
+    links: Map.of_pairs(links),
+    folders: Map.of_pairs([("data/set", 100), ("data/set/part", 20)]),
+  }
+}
+
+// A ~ marks a size that's estimated.
+pub fn listing(survey: Survey) -> Text {
+  holdings.of(survey)
+    .map(held => {
+      mark = if held.is_unreadable { "~" } else { "" }
+      "{held.place} {mark}{held.bytes} [{held.users.keys().sorted().join(" ")}]"
+    })
+    .join(", ")
+}
