@@ -1,25 +1,6 @@
 // Fills a survey's gaps from another survey, without counting again what has turned up elsewhere.
 part of surveys
 
-// A file that's counted in its folder's size. Early versions didn't save its own.
-data PlainFile { inode: Int, bytes: ByteCount? }
-
-fn Survey.files_in(self, folder: Str) -> List<PlainFile> {
-  inodes = @inodes.get(folder) else return []
-  sizes = @sizes.get(folder) else []
-  List.filled_by(inodes.size, at => PlainFile { inode: inodes[at], bytes: sizes.get(at) else none })
-}
-
-// This is for another survey's files too, since device numbers can change when the machine
-// restarts.
-fn Survey.file_id(self, folder: Str, inode: Int) -> FileId {
-  FileId { device: @device_of(folder), inode }
-}
-
-fn Survey.linked_id(self, file: LinkedFile) -> FileId {
-  @file_id(places.parent(file.names[0]), file.inode)
-}
-
 // Returns the gaps in which `other` has any data.
 pub fn Survey.gaps_known_to(self, other: Survey) -> Set<Text> {
   names = other.linked_files.flat_map(file => file.names)
@@ -135,64 +116,12 @@ pub fn Survey.fill_gaps(edit self, other: Survey) {
     if @gap_over(folder) is not none and not @devices.has(folder) { @devices[folder] = device }
   }
 
-  counted = @match_files(other)
-  unlinked = @unlinked_since(other)
-  var moved = @moved_since(other)
-
-  // A file that's been matched with one of the estimate's isn't another of them as well.
-  for _, at in counted { _ = moved.swap_remove(@linked_id(@linked_files[at])) }
-  @restore_hidden_folders(other, counted, unlinked, moved)
-  for at, file in other.linked_files {
-    (id, counted_at) = (@linked_id(file), counted.get(:linked(at)))
-    if counted_at is not none or (unlinked.get(id) != file.bytes and moved.get(id) != file.bytes) {
-      @restore_hidden_names(file, counted_at)
-    }
-  }
+  matches = Matches(self, other)
+  @restore_hidden_folders(other, matches)
+  @restore_linked_files(other, matches)
 }
 
-// Returns the sizes of files outside the gaps, including all that `other` has inside one. A file
-// has only moved if its size is the same too, since a copy of the storage has other inodes.
-fn Survey.moved_since(self, other: Survey) -> Map<FileId, ByteCount> {
-  var hidden = Set.of(other.linked_files.map(file => file.inode))
-  for folder, inodes in other.inodes {
-    if @gap_over(folder) is not none { hidden.extend(inodes) }
-  }
-
-  var moved = Map.of(@linked_files, file => (@linked_id(file), file.bytes))
-  for folder, _ in @inodes {
-    if @gap_over(folder) is not none { continue }
-    for file in @files_in(folder) {
-      if hidden.has(file.inode) and file.bytes is some(bytes) {
-        moved[@file_id(folder, file.inode)] = bytes
-      }
-    }
-  }
-
-  moved
-}
-
-// After a passing disk error, some of a gap's files are in their folders' sizes already. This
-// returns the sizes of those that `other` lists apart, with the same inode and size.
-fn Survey.unlinked_since(self, other: Survey) -> Map<FileId, ByteCount> {
-  var measured = Map<FileId, ByteCount>()
-  for folder, _ in @inodes {
-    if @gap_over(folder) is none { continue }
-    for file in @files_in(folder) {
-      if file.bytes is some(bytes) { measured[@file_id(folder, file.inode)] = bytes }
-    }
-  }
-
-  files = other.linked_files.filter(file => measured.get(@linked_id(file)) == file.bytes)
-  Map.of(files, file => (@linked_id(file), file.bytes))
-}
-
-fn Survey.restore_hidden_folders(
-  edit self,
-  other: Survey,
-  counted: Map<HiddenFile, Size>,
-  unlinked: Map<FileId, ByteCount>,
-  moved: Map<FileId, ByteCount>,
-) {
+fn Survey.restore_hidden_folders(edit self, other: Survey, matches: Matches) {
   claim every folder: Str {
     @is_in_gap(folder) or @folders.get(folder) == (old @folders).get(folder)
   }
@@ -201,19 +130,21 @@ fn Survey.restore_hidden_folders(
     if @gap_over(folder) is none { continue }
     var bytes: Int = known_bytes, files = List<PlainFile>()
     for position, file in other.files_in(folder) {
-      if counted.get(:plain(folder, position)) is some(at) {
-        // It has been linked to since. Its name here wasn't saved, but only the folder matters.
-        @linked_files[at].names.push("{folder}/?")
-        bytes -= @linked_files[at].bytes
-      } else if moved.get(@file_id(folder, file.inode)) is some(size) and file.bytes == size {
-        bytes -= size
-      } else {
-        files.push(file)
+      match matches.status_of(:plain(folder, position), @file_id(folder, file.inode), file.bytes) {
+        :paired(at) => {
+          // It has been linked to since. Its name here wasn't saved, but only the folder matters.
+          @linked_files[at].names.push("{folder}/?")
+          bytes -= @linked_files[at].bytes
+        }
+        :measured(size) => bytes -= size
+        :uncounted => files.push(file)
       }
     }
 
+    // The estimate replaces what was read of this folder, so it takes in the files that it would
+    // otherwise lose.
     for file in @files_in(folder) {
-      size = unlinked.get(@file_id(folder, file.inode)) else continue
+      size = matches.read_despite_errors.get(@file_id(folder, file.inode)) else continue
       bytes += size
       files.push(PlainFile { ..file, bytes: size })
     }
@@ -226,12 +157,14 @@ fn Survey.restore_hidden_folders(
   }
 }
 
-fn Survey.restore_hidden_names(edit self, file: LinkedFile, counted_at: Size?) {
-  hidden = file.names.filter(name => @may_still_have(name))
-  if hidden.is_empty() { return }
-  if counted_at is some(at) {
-    for name in hidden { _ = @linked_files[at].names.push_unique(name) }
-  } else {
-    @linked_files.push(LinkedFile { ..file, names: hidden })
+fn Survey.restore_linked_files(edit self, other: Survey, matches: Matches) {
+  for position, file in other.linked_files {
+    hidden = file.names.filter(name => @may_still_have(name))
+    if hidden.is_empty() { continue }
+    match matches.status_of(:linked(position), @linked_id(file), file.bytes) {
+      :paired(at) => for name in hidden { _ = @linked_files[at].names.push_unique(name) }
+      :measured(_) => {}
+      :uncounted => @linked_files.push(LinkedFile { ..file, names: hidden })
+    }
   }
 }

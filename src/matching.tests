@@ -1,3 +1,4 @@
+import ./places
 import ./support/dataset_lab { lab, listing }
 import ./support/helpers { locked_branch, locked_files, survey_of }
 

@@ -1,15 +1,19 @@
 // What a survey found on one day. Who uses the data is worked out later, from these facts.
-part estimates, matching
+part estimates
 
 import json { Json }
 import system { FsError }
 import time { Date }
 import ./markers { Marker }
+import ./matching { Matches }
 import ./places
 
 pub type ByteCount = Int where it >= 0
 
 pub data FileId { device: Int, inode: Int }
+
+// A file that's counted in its folder's size. Early versions didn't save its own.
+pub data PlainFile { inode: Int, bytes: ByteCount? }
 
 // A file that has hard links, or that a symbolic link leads to, and so may have other users than
 // the rest of its folder.
@@ -110,6 +114,12 @@ pub fn Survey.add_file(edit self, folder: Str, inode: Int, bytes: ByteCount) {
   @sizes.get_or_insert(folder, []).push(bytes)
 }
 
+pub fn Survey.files_in(self, folder: Str) -> List<PlainFile> {
+  inodes = @inodes.get(folder) else return []
+  sizes = @sizes.get(folder) else []
+  List.filled_by(inodes.size, at => PlainFile { inode: inodes[at], bytes: sizes.get(at) else none })
+}
+
 // Returns the names of each file that's the marker of several folders.
 pub fn Survey.shared_markers(self) -> List<List<Text>> {
   @linked_files.filter_map(file => {
@@ -121,6 +131,16 @@ pub fn Survey.shared_markers(self) -> List<List<Text>> {
 // A survey that lists no devices is all on one.
 pub fn Survey.device_of(self, folder: Str) -> Int {
   places.nearest(folder, at => @devices.has(at)).map(start => @devices[start]) else 0
+}
+
+// This is for another survey's files too, since device numbers can change when the machine
+// restarts.
+pub fn Survey.file_id(self, folder: Str, inode: Int) -> FileId {
+  FileId { device: @device_of(folder), inode }
+}
+
+pub fn Survey.linked_id(self, file: LinkedFile) -> FileId {
+  @file_id(places.parent(file.names[0]), file.inode)
 }
 
 // Device numbers can change when the machine restarts, so a file system is known by the folder
