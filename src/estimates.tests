@@ -1,6 +1,7 @@
 // Estimates gaps in surveys that are made by hand. matching.tests has the files that may have been
 // counted already, estimates_on_disk.tests has real surveys, and estimates_in_labs.tests has
 // generated ones.
+import ./markers
 import ./support/dataset_lab { lab, listing }
 import ./support/helpers { locked_branch, locked_files }
 
@@ -9,7 +10,7 @@ test "a gap keeps its last known size, and stays an estimate from survey to surv
   for _ in 0..2 {
     var survey = Survey { ..earlier, folders: Map.of_pairs([("data/set", 90)]) }
     survey.gaps["data/set/part"] = locked_branch
-    survey.fill_gaps(earlier)
+    fill_gaps(edit survey, earlier)
     expect listing(survey) == "data/set 90 [a], data/set/part ~20 [a]"
     earlier = survey
   }
@@ -18,7 +19,7 @@ test "a gap keeps its last known size, and stays an estimate from survey to surv
 test "unreadable files don't make the folders beside them estimates" {
   var survey = Survey { ..lab([]), folders: Map.of_pairs([("data/set", 5), ("data/set/part", 3)]) }
   survey.gaps["data/set"] = locked_files
-  survey.fill_gaps(lab([]))
+  fill_gaps(edit survey, lab([]))
   expect listing(survey) == "data/set ~100 [], data/set/part 3 []"
 }
 
@@ -28,7 +29,7 @@ test "a marker that was just read isn't replaced, though files beside it are est
   just_read = markers.parse(each("A 2026-01-01 2026-01-05", ""))
   survey.markers["a"] = just_read
   survey.gaps["a"] = each(locked_files, locked_branch)
-  survey.fill_gaps(earlier)
+  fill_gaps(edit survey, earlier)
   expect survey.markers["a"] == just_read
 }
 
@@ -37,7 +38,7 @@ test "a marker with a mistake stays faulty, though files beside it are estimated
   earlier.markers["a"] = markers.parse("A 2026-01-01 2026-12-31")
   survey.markers["a"] = markers.parse("A 2026-01-01 2026-01-5")
   survey.gaps["a"] = locked_files
-  survey.fill_gaps(earlier)
+  fill_gaps(edit survey, earlier)
   expect survey.markers["a"].fault is not none
 }
 
@@ -52,7 +53,7 @@ test "a locked project keeps its marker and links, and its hard links aren't cou
   (name, bytes) = each(("b/renamed", 7), ("b/f", 8))
   survey.linked_files = [LinkedFile { inode: 1, names: [name], bytes, link_count: 2 }]
   survey.gaps["a"] = locked_branch
-  survey.fill_gaps(earlier)
+  fill_gaps(edit survey, earlier)
   expect listing(survey) == "data/set 120 [a], a ~{bytes} [a b], a ~4 [a]"
 }
 
@@ -61,6 +62,6 @@ test "an estimate brings back no link or file in the place of a project that was
   earlier.markers.clear()
   earlier.linked_files = [LinkedFile { inode: 1, names: ["b"], bytes: 8 }]
   survey.gaps["."] = locked_files
-  survey.fill_gaps(earlier)
+  fill_gaps(edit survey, earlier)
   expect survey.links.is_empty() and survey.linked_files.is_empty()
 }

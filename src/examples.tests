@@ -32,8 +32,7 @@ test "a marker that's copied from a later survey doesn't hide one that was read 
 }
 
 test "a grant's own statement says that it bears space of unknown size" {
-  var after = lab_on("2026-01-31", "")
-  after.forget(Set.of(["mice"]))
+  var after = lab_on("2026-01-31", "").without(Set.of(["mice"]))
   after.gaps["mice-old"] = locked_branch
   days = january([lab_on("2025-12-31", nih_until("12-31")), after])
   lines = statements.one_grant(Bill(2940.00, days), days, "NSF").lines()
@@ -76,8 +75,7 @@ test "under an outer marker, a deleted one keeps just its own days before the su
 }
 
 test "a link that takes a deleted project's name doesn't keep that project going" {
-  var after = lab_on("2026-01-31", "")
-  after.forget(Set.of(["mice"]))
+  var after = lab_on("2026-01-31", "").without(Set.of(["mice"]))
   after.links["mice"] = "flies"
   expect charges([lab_on("2025-12-31", nih_until("01-25")), after])
     == "Grant NIH: 790.82; Grant NSF: 2,309.18; Unclaimed: 0.00"
@@ -212,8 +210,7 @@ test "both folders count on a day that only the outer one's removed line pays fo
 }
 
 test "a deleted project's marker doesn't apply to a link in its place, though its grant goes on" {
-  var after = lab_on("2026-01-31", "")
-  after.forget(Set.of(["mice"]))
+  var after = lab_on("2026-01-31", "").without(Set.of(["mice"]))
   after.links["mice"] = "flies"
   expect charges([lab_on("2025-12-31", nih_until("12-31")), after], 2940.00)
     == "Grant NIH: 750.00; Grant NSF: 2,190.00; Unclaimed: 0.00"

@@ -1,3 +1,4 @@
+import ./estimates { fill_gaps }
 import ./places
 import ./support/dataset_lab { lab, listing }
 import ./support/helpers { locked_branch, locked_files, survey_of }
@@ -37,7 +38,7 @@ test "a file with a hidden name is one of the estimate's just when two of three 
   }
 
   var total = survey.total_bytes()
-  survey.fill_gaps(known)
+  fill_gaps(edit survey, known)
   for at, file in files {
     is_same = [file.has_inode, file.has_size, file.name is :same].count(matches => matches) >= 2
     folders = survey.linked_files[at].names.map(name => places.parent(name)).join(" ")
@@ -66,7 +67,7 @@ test "files of one size keep their hidden names, though they take each other's i
     }
   }
 
-  survey.fill_gaps(known)
+  fill_gaps(edit survey, known)
   expect survey.linked_files.map(file => file.names[1..].join(" "))
     == List.filled_by(numbers.size, at => "data/{at}")
 }
@@ -75,7 +76,7 @@ test "a new file that's read despite a gap doesn't take the estimate of one that
   var known = survey_of("2025-12-01", []), survey = with_data_locked()
   known.add_linked(1, ["data/set/f"], 800)
   survey.add_file("data", 1, 8)
-  survey.fill_gaps(known)
+  fill_gaps(edit survey, known)
   expect survey.total_bytes() == 808
 }
 
@@ -84,7 +85,7 @@ test "a file whose names were all seen isn't taken for a hidden one that had its
   var survey = Survey { ..lab([]), folders: Map() }
   survey.linked_files = [LinkedFile { inode: 1, names: ["a/f", "a/g"], bytes: 8, link_count: 2 }]
   survey.gaps["data"] = locked_branch
-  survey.fill_gaps(earlier)
+  fill_gaps(edit survey, earlier)
   expect listing(survey) == "data ~120 [], a 8 [a]"
 }
 
@@ -94,6 +95,6 @@ test "a file that was read despite a gap isn't estimated too, though it has sinc
   earlier.folders["data"] = 3
   survey.add_file("data", 1, 8)
   survey.gaps["data"] = each(locked_files, locked_branch)
-  survey.fill_gaps(earlier)
+  fill_gaps(edit survey, earlier)
   expect listing(survey) == "data ~11 []"
 }

@@ -183,7 +183,7 @@ test "a new project changes no earlier day, whichever link or file had its name"
   var replaced = copy later
   for name in lab.links.map(link => link.name) + lab.files.flat_map(file => file.names) {
     place = name.trim_prefix("/here/lab/")
-    replaced.forget(Set.of([copy place]))
+    replaced = replaced.without(Set.of([copy place]))
     replaced.markers[place] = markers.parse("{funder.name} 2026-01-01 2026-12-31")
   }
 

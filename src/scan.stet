@@ -6,6 +6,7 @@ import io
 import system { FsError, OpenFile }
 import time { Date }
 import unix { FileInfo, Metadata }
+import ./estimates
 import ./markers { Marker }
 import ./places
 import ./surveys { ByteCount, FileId, Gap, LinkedFile, Survey }
@@ -20,19 +21,19 @@ pub type Scan {
   pub readonly stray_links: List<Text> = [],  // with full paths that lead to nothing in the storage
   snapshot_of: Text? = none,
   only_device: Int?,
-  known_births: Map<Int, List<Int>> = Map(),  // of the other survey's projects, by inode
+  known_births: Map<Int, List<Int>> = Map(),  // of the source's projects, by inode
   folder_places: Map<FileId, Text> = Map(),
   aliases: Map<Text, Text> = Map(),           // folders that were met before, through a bind mount
   file_positions: Map<FileId, Size> = Map(),  // in `survey.linked_files`
 }
 
-// What can't be read is estimated from `other`. This only fails if `root` itself can't be opened,
+// What can't be read is estimated from `source`. This only fails if `root` itself can't be opened,
 // or `snapshot_of` can't be found.
 pub fn run(
   root: Path,
   date: Date,
   crosses_mounts: Bool,
-  take other: Survey?,
+  take source: Survey?,
   snapshot_of: Path? = none,
 ) -> Scan {
   claim if succeeds { result.survey.date == date }
@@ -43,31 +44,19 @@ pub fn run(
     survey: Survey {
       date,
       root: io.real_path(root),
-      outside_links: other?.outside_links else Map(),
-      old_targets: Map(),  // `fill_gaps` copies those of the links that are still hidden.
+      outside_links: source?.outside_links else Map(),
     },
     snapshot_of: snapshot_of.map(folder => io.real_path(folder)),
     only_device: if crosses_mounts { none } else { device },
-    known_births: other?.births_by_inode() else Map(),
+    known_births: source?.births_by_inode() else Map(),
   }
 
-  scan.walk(top, (edit state, entry, place) => state.explore(entry, place, other))
+  scan.walk(top, (edit state, entry, place) => state.explore(entry, place, source))
   scan.link_aliases()
-  changed = scan.follow_hidden_links(other)
-  if edit other is some(known) {
-    for link, end in changed { known.redirect(link, end) }
-  }
-
-  // Links that are hidden now may be restored, and then their targets' sizes are needed too.
-  var targets = Set.of(scan.survey.links.values())
-  if other is some(known) { targets.extend(known.links.values()) }
+  new_ends = scan.follow_hidden_links(source)
+  targets = scan.link_targets(source, new_ends)
   scan.walk(top, (edit state, entry, place) => state.measure(entry, place, targets))
-
-  if edit other is some(known) {
-    known.forget(scan.survey.projects_moved_since(known))
-    scan.survey.fill_gaps(known)
-  }
-
+  if take source is some(known) { estimates.fill_gaps(edit scan.survey, known, new_ends) }
   scan
 }
 
@@ -107,10 +96,10 @@ fn Scan.add_gap(edit self, folder: Str, reason: FsError, is_whole_branch: Bool) 
   }
 }
 
-fn Scan.explore(edit self, entry: WalkEntry, place: Str, other: Survey?) -> WalkAction {
+fn Scan.explore(edit self, entry: WalkEntry, place: Str, source: Survey?) -> WalkAction {
   :found(kind) = entry.event else return :enter
   @add_marker(entry, place)
-  if kind is :link { @add_link(place, file_trees.link_target_of(entry), other) }
+  if kind is :link { @add_link(place, file_trees.link_target_of(entry), source) }
   if kind is not :folder { return :skip }
   found = file_trees.metadata_of(entry) else return :skip
   action = @meet_folder(place, FileId { device: found.device, inode: found.inode })
@@ -164,30 +153,30 @@ fn read_marker(entry: WalkEntry) -> Marker? {
 fn Scan.live_root(self) -> Str { @snapshot_of else @survey.root }
 
 // Returns the place where a link in this folder ends up, or none if that isn't in the storage.
-fn Scan.end_of(edit self, folder: Str, text: Str, other: Survey?) -> Text? {
-  end = try symlinks.resolve("{@live_root()}/{folder}", text, path => @look_up(path, other))
+fn Scan.end_of(edit self, folder: Str, text: Str, source: Survey?) -> Text? {
+  end = try symlinks.resolve("{@live_root()}/{folder}", text, path => @look_up(path, source))
   places.below(@live_root(), end)
 }
 
-fn Scan.add_link(edit self, place: Str, text: [u8], other: Survey?) {
-  if @end_of(places.parent(place), system.decode_file_name(text), other) is some(target) {
+fn Scan.add_link(edit self, place: Str, text: [u8], source: Survey?) {
+  if @end_of(places.parent(place), system.decode_file_name(text), source) is some(target) {
     @survey.links[place] = target
   } else if text.starts_with("/") {
     @stray_links.push(place)
   }
 }
 
-// Returns the new end of each link that `other` has in a gap, if the links on its way have changed.
-// One that leads to nothing in the storage keeps its target, in case that comes back.
-fn Scan.follow_hidden_links(edit self, other: Survey?) -> Map<Text, Text> {
-  known = other else return Map()
+// Returns the new end of each link that `source` has in a gap, if the links on its way have
+// changed. One that leads to nothing in the storage keeps its target, in case that comes back.
+fn Scan.follow_hidden_links(edit self, source: Survey?) -> Map<Text, Text> {
+  known = source else return Map()
   var changed = Map<Text, Text>()
   for link, was in known.links {
     if not @survey.hides_file(link) { continue }
     target = known.target_as_read(link) else was
 
     // After a disk error, the estimate stays as it was.
-    found = @end_of(places.top, target, other) catch _ { continue }
+    found = @end_of(places.top, target, source) catch _ { continue }
     var end = found else target
     follow_aliases(edit end, @aliases)
     if end != was { changed[link] = end }
@@ -196,11 +185,21 @@ fn Scan.follow_hidden_links(edit self, other: Survey?) -> Map<Text, Text> {
   changed
 }
 
+// Links that are hidden now may be estimated, and then their targets' sizes are needed too.
+fn Scan.link_targets(self, source: Survey?, new_ends: Map<Text, Text>) -> Set<Text> {
+  var targets = Set.of(@survey.links.values())
+  if source is some(known) {
+    for link, target in known.links { _ = targets.add(new_ends.get(link) else target) }
+  }
+
+  targets
+}
+
 // A locked folder is taken to have the links that it had before.
-fn Scan.look_up(edit self, path: Str, other: Survey?) -> Found {
+fn Scan.look_up(edit self, path: Str, source: Survey?) -> Found {
   place = places.below(@live_root(), path) else return @look_up_outside(path)
   found = symlinks.look_up("{@survey.root}/{place}")
-  if found is :unknown and other?.target_as_read(place) is some(target) {
+  if found is :unknown and source?.target_as_read(place) is some(target) {
     return :link("{@live_root()}/{target}")
   }
 

@@ -1,3 +1,4 @@
+import ./estimates { fill_gaps }
 import ./support/helpers { date, locked_branch, survey_of }
 import ./surveys { Gap }
 
@@ -8,7 +9,7 @@ fn reading(day: Str, grant: Str) -> Survey {
 fn estimate(day: Str, from: Survey) -> Survey {
   var survey = survey_of("2026-01-{day}", [])
   survey.gaps["p"] = locked_branch
-  survey.fill_gaps(from)
+  fill_gaps(edit survey, from)
   survey
 }
 

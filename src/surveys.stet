@@ -1,11 +1,8 @@
 // What a survey found on one day. Who uses the data is worked out later, from these facts.
-part estimates
-
 import json { Json }
 import system { FsError }
 import time { Date }
 import ./markers { Marker }
-import ./matching { Matches }
 import ./places
 
 pub type ByteCount = Int where it >= 0
@@ -84,6 +81,39 @@ fn nearest_gap(gaps: Map<Text, Gap>, folder: Str) -> Str? {
 }
 
 pub fn Survey.hides_file(self, name: Str) -> Bool { @gap_over(places.parent(name)) is not none }
+
+// Returns the gaps in which `other` has any data.
+pub fn Survey.gaps_known_to(self, other: Survey) -> Set<Text> {
+  names = other.linked_files.flat_map(file => file.names)
+  folders = other.folders.keys() + names.map(name => copy places.parent(name))
+  Set.of(folders.filter_map(folder => copy try @gap_over(folder)))
+}
+
+// Returns the gaps in which no bytes were measured or estimated.
+pub fn Survey.gaps_of_unknown_size(self) -> List<Text> {
+  var unknown = @gaps
+  for folder, bytes in @folders {
+    if bytes > 0 { remove_gaps_over(edit unknown, folder) }
+  }
+
+  for file in @linked_files {
+    if file.bytes == 0 { continue }
+    for name in file.names { remove_gaps_over(edit unknown, places.parent(name)) }
+  }
+
+  unknown.keys()
+}
+
+fn remove_gaps_over(edit gaps: Map<Text, Gap>, folder: Str) {
+  while not gaps.is_empty() and nearest_gap(gaps, folder) is some(place) {
+    _ = gaps.swap_remove(copy place)
+  }
+}
+
+// An estimated link is always followed from here, since the links on its way may change again.
+pub fn Survey.target_as_read(self, link: Str) -> Text? {
+  @old_targets.get(link) else @links.get(link)
+}
 
 // Returns the candidates that are folders which were read, and have anything in them.
 pub fn Survey.readable_folders_among(self, candidates: [Text]) -> Set<Text> {
@@ -184,6 +214,26 @@ pub fn Survey.has_read(self, project: Str) -> Bool {
   }
 
   @marker_date(project) == @date
+}
+
+// Leaves out the projects, links and files in these branches. The gaps and devices stay, since they
+// describe the disk and not what's on it.
+pub fn Survey.without(take self, branches: Set<Text>) -> Survey {
+  if branches.is_empty() { return self }
+  @markers.retain((folder, _) => is_outside(folder, branches))
+  @links.retain((link, _) => is_outside(link, branches))
+  @old_targets.retain((link, _) => is_outside(link, branches))
+  @folders.retain((folder, _) => is_outside(folder, branches))
+  @linked_files = @linked_files.filter_map(file => {
+    names = file.names.filter(name => is_outside(name, branches))
+    if names.is_empty() { none } else { LinkedFile { ..file, names } }
+  })
+
+  self
+}
+
+fn is_outside(place: Str, branches: Set<Text>) -> Bool {
+  places.nearest(place, at => branches.has(at)) is none
 }
 
 // Leaves out the files and links, so that a bill can hold many surveys at once.
