@@ -2,7 +2,7 @@
 part proofs/holdings
 
 import ./places
-import ./reach { Regions, is_user }
+import ./reach { Layout, Regions, is_user }
 import ./surveys { ByteCount, LinkedFile, Survey }
 
 // Data that the same projects use.
@@ -24,15 +24,15 @@ pub spec fn Kind.fits(self, holding: Holding) -> Bool {
     and every project: Str { @users.has(project) == holding.users.has(project) }
 }
 
-pub spec fn Kind.fits_folder(self, survey: Survey, folder: Str) -> Bool {
+pub spec fn Kind.fits_folder(self, survey: Survey, layout: Layout, folder: Str) -> Bool {
   @is_unreadable == survey.is_in_gap(folder)
-    and every project: Str { @users.has(project) == is_user(survey, project, folder) }
+    and every project: Str { @users.has(project) == is_user(layout, project, folder) }
 }
 
-pub spec fn Kind.fits_file(self, survey: Survey, file: LinkedFile) -> Bool {
+pub spec fn Kind.fits_file(self, survey: Survey, layout: Layout, file: LinkedFile) -> Bool {
   @is_unreadable == (any name in file.names { survey.is_in_gap(places.parent(name)) })
     and every project: Str {
-      @users.has(project) == any name in file.names { is_user(survey, project, name) }
+      @users.has(project) == any name in file.names { is_user(layout, project, name) }
     }
 }
 
@@ -47,22 +47,27 @@ pub spec fn Kind.bytes_held(self, holdings: [Holding]) -> Int {
 pub spec fn Kind.bytes_in_folders(
   self,
   survey: Survey,
+  layout: Layout,
   folders: [MapEntry<Text, ByteCount>],
 ) -> Int {
-  folders.sum(folder => if @fits_folder(survey, folder.key) { folder.value } else { 0 })
+  folders.sum(folder => if @fits_folder(survey, layout, folder.key) { folder.value } else { 0 })
 }
 
-pub spec fn Kind.bytes_in_files(self, survey: Survey, files: [LinkedFile]) -> Int {
-  files.sum(file => if @fits_file(survey, file) { file.bytes } else { 0 })
+pub spec fn Kind.bytes_in_files(self, survey: Survey, layout: Layout, files: [LinkedFile]) -> Int {
+  files.sum(file => if @fits_file(survey, layout, file) { file.bytes } else { 0 })
 }
 
-pub fn of(survey: Survey) -> List<Holding> {
+// `projects` needn't be the folders with markers in this survey, since other surveys can add to
+// those.
+pub fn of(survey: Survey, projects: Set<Text>) -> List<Holding> {
+  spec given = Layout { projects, links: survey.links }
+
   // Every byte is held once, by just the projects that use it, and is marked if it's in a gap.
   claim result.sum(holding => holding.bytes) == survey.all_bytes()
   claim every kind: Kind {
     kind.bytes_held(result)
-      == kind.bytes_in_folders(survey, survey.folders.entry_list())
-        + kind.bytes_in_files(survey, survey.linked_files)
+      == kind.bytes_in_folders(survey, given, survey.folders.entry_list())
+        + kind.bytes_in_files(survey, given, survey.linked_files)
   }
 
   // Space that nobody uses is only listed with an unknown size if its whole gap has one.
@@ -72,7 +77,8 @@ pub fn of(survey: Survey) -> List<Holding> {
     }
   }
 
-  regions = Regions(survey)
+  layout = Layout { projects, links: survey.links }
+  regions = Regions(layout)
   spec folders = survey.folders.entry_list()
   spec var done = 0
   var groups = Map<Group, Holding>()
@@ -82,10 +88,10 @@ pub fn of(survey: Survey) -> List<Holding> {
 
     // Each kind of data has the bytes of the folders so far. The next loop adds the files to that.
     invariant every kind: Kind {
-      kind.bytes_held(groups.values()) == kind.bytes_in_folders(survey, folders[..done])
+      kind.bytes_held(groups.values()) == kind.bytes_in_folders(survey, layout, folders[..done])
     }
 
-    add(edit groups, regions, folder_holding(survey, regions, folder, bytes))
+    add(edit groups, regions, folder_holding(survey, layout, regions, folder, bytes))
     spec done += 1
   }
 
@@ -94,11 +100,11 @@ pub fn of(survey: Survey) -> List<Holding> {
       == survey.folders.values().sum() + survey.linked_files[..at].sum(file => file.bytes)
     invariant every kind: Kind {
       kind.bytes_held(groups.values())
-        == kind.bytes_in_folders(survey, folders)
-          + kind.bytes_in_files(survey, survey.linked_files[..at])
+        == kind.bytes_in_folders(survey, layout, folders)
+          + kind.bytes_in_files(survey, layout, survey.linked_files[..at])
     }
 
-    add(edit groups, regions, file_holding(survey, regions, file))
+    add(edit groups, regions, file_holding(survey, layout, regions, file))
   }
 
   // Each project that reaches into a gap is told of it, even if nothing is known of its size.
@@ -108,7 +114,7 @@ pub fn of(survey: Survey) -> List<Holding> {
     invariant every kind: Kind { kind.bytes_held(groups.values()) == kind.bytes_held(sized) }
 
     if survey.gap_over(place) is none { continue }
-    add(edit groups, regions, folder_holding(survey, regions, place, 0))
+    add(edit groups, regions, folder_holding(survey, layout, regions, place, 0))
   }
 
   unknown = Set.of(survey.gaps_of_unknown_size())
@@ -118,29 +124,37 @@ pub fn of(survey: Survey) -> List<Holding> {
 // Whether this says no more than that a folder couldn't be read.
 fn Holding.is_blank(self) -> Bool { @is_unreadable and @bytes == 0 and @users.is_empty() }
 
-fn folder_holding(survey: Survey, regions: Regions, folder: Str, bytes: ByteCount) -> Holding {
-  proved require regions.are_of(survey)
+fn folder_holding(
+  survey: Survey,
+  layout: Layout,
+  regions: Regions,
+  folder: Str,
+  bytes: ByteCount,
+) -> Holding {
+  proved require regions.are_of(layout)
   claim result.bytes == bytes
-  claim every kind: Kind { kind.fits(result) == kind.fits_folder(survey, folder) }
+  claim every kind: Kind {
+    kind.fits(result) == kind.fits_folder(survey, layout, folder)
+  }
 
   held_in(survey, folder, bytes, regions.users_of(folder))
 }
 
-fn file_holding(survey: Survey, regions: Regions, file: LinkedFile) -> Holding {
-  proved require regions.are_of(survey)
+fn file_holding(survey: Survey, layout: Layout, regions: Regions, file: LinkedFile) -> Holding {
+  proved require regions.are_of(layout)
   claim result.bytes == file.bytes
-  claim every kind: Kind { kind.fits(result) == kind.fits_file(survey, file) }
+  claim every kind: Kind { kind.fits(result) == kind.fits_file(survey, layout, file) }
 
   var users = Set<Text>()
   for at, name in file.names {
     invariant every project: Str {
-      users.has(project) == any seen in file.names[..at] { is_user(survey, project, seen) }
+      users.has(project) == any seen in file.names[..at] { is_user(layout, project, seen) }
     }
 
     users.add_all(regions.users_of(name))
   }
 
-  held_in(survey, places.parent(main_name(file, survey)), file.bytes, users)
+  held_in(survey, places.parent(main_name(file, survey, layout.projects)), file.bytes, users)
 }
 
 fn held_in(survey: Survey, folder: Str, bytes: ByteCount, users: Set<Text>) -> Holding {
@@ -193,11 +207,11 @@ fn area_of(folder: Str, regions: Regions) -> Text {
 
 // Chooses the name that a file is listed under. A hidden name comes first, as the file is then an
 // estimate. After that, a name outside every project is likely to be the dataset's own.
-fn main_name(file: LinkedFile, survey: Survey) -> Str {
+fn main_name(file: LinkedFile, survey: Survey, projects: Set<Text>) -> Str {
   claim survey.is_in_gap(places.parent(result))
     == any name in file.names { survey.is_in_gap(places.parent(name)) }
 
   file.names.first_where(name => survey.hides_file(name))
-    else file.names.first_where(name => places.nearest(name, at => survey.markers.has(at)) is none)
+    else file.names.first_where(name => places.nearest(name, at => projects.has(at)) is none)
     else file.names[0]
 }

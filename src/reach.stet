@@ -1,37 +1,39 @@
-// Finds the projects that use each place. A project is a folder with a marker. It uses its own
-// branch, whatever its links lead to, and whatever the links in there lead to in turn.
+// Finds the projects that use each place. A project uses its own branch, whatever its links lead
+// to, and whatever the links in there lead to in turn.
 //
 // Markers and the targets of links cut the tree into regions, in each of which everything has the
 // same users. A region is named by the place where it starts.
 part proofs/reach
 
 import ./places
-import ./surveys { Survey }
+
+// The folders that count as projects, and where each symbolic link ends up.
+pub data Layout { projects: read Set<Text>, links: read Map<Text, Text> }
 
 pub spec data Steps { count: Int }
 
 // What it means for a project to use a place. Regions are just a quick way to work this out.
-pub spec fn is_user(survey: Survey, project: Str, place: Str) -> Bool {
-  survey.markers.has(project) and any steps: Steps { gets_to(survey, project, place, steps.count) }
+pub spec fn is_user(layout: Layout, project: Str, place: Str) -> Bool {
+  layout.projects.has(project) and any steps: Steps { gets_to(layout, project, place, steps.count) }
 }
 
-pub spec fn gets_to(survey: Survey, project: Str, place: Str, steps: Int) -> Bool {
+pub spec fn gets_to(layout: Layout, project: Str, place: Str, steps: Int) -> Bool {
   decreases steps
 
   if steps <= 0 { return place == project }
-  (not survey.markers.has(place) and gets_to(survey, project, places.parent(place), steps - 1))
-    or any link, target in survey.links {
+  (not layout.projects.has(place) and gets_to(layout, project, places.parent(place), steps - 1))
+    or any link, target in layout.links {
       target == place
         and not places.is_within(link, target)
-        and gets_to(survey, project, link, steps - 1)
+        and gets_to(layout, project, link, steps - 1)
     }
 }
 
 // Linking twice never increases a share. If a project already uses a link's target, then wherever
 // the link is put, that project uses nothing more, and nobody who shared with it drops out.
 pub proof fn second_link_adds_nothing(
-  before: Survey,
-  after: Survey,
+  before: Layout,
+  after: Layout,
   project: Str,
   link: Str,
   target: Str,
@@ -52,8 +54,8 @@ pub proof fn second_link_adds_nothing(
   }
 }
 
-pub spec fn adds_link(before: Survey, after: Survey, link: Str, target: Str) -> Bool {
-  identical(after.markers, before.markers)
+pub spec fn adds_link(before: Layout, after: Layout, link: Str, target: Str) -> Bool {
+  identical(after.projects, before.projects)
     and not before.links.has(link)
     and after.links.get(link) == target
     and every other: Str {
@@ -138,21 +140,21 @@ pub spec fn Regions.has_user(self, place: Str, project: Str) -> Bool {
   @users.get(start_of(@users.keys(), place)) is some(users) and users.has(project)
 }
 
-pub spec fn Regions.are_of(self, survey: Survey) -> Bool {
+pub spec fn Regions.are_of(self, layout: Layout) -> Bool {
   every place: Str {
-    every project: Str { @has_user(place, project) == is_user(survey, project, place) }
+    every project: Str { @has_user(place, project) == is_user(layout, project, place) }
   }
 }
 
-pub fn Regions.new(survey: Survey) -> Regions {
-  claim result.are_of(survey)
+pub fn Regions.new(layout: Layout) -> Regions {
+  claim result.are_of(layout)
 
-  projects = survey.markers.keys().sorted()
-  starts = projects + survey.links.values() + [places.top]
+  projects = layout.projects.keys().sorted()
+  starts = projects + layout.links.values() + [places.top]
   var regions = Regions { users: Map.of(starts, start => (start, Set<Text>())) }
-  routes = regions.routes(survey)
+  routes = regions.routes(layout)
   spec keys = regions.users.keys()
-  prove are_starts(keys, survey)
+  prove are_starts(keys, layout)
   for at, project in projects {
     invariant regions.users.keys() == keys
     invariant regions.follow(routes, projects[..at])
@@ -160,7 +162,7 @@ pub fn Regions.new(survey: Survey) -> Regions {
     regions.add_user(project, routes.reached_from(project))
   }
 
-  proof routes_find_the_users(regions, routes, survey, projects)
+  proof routes_find_the_users(regions, routes, layout, projects)
   regions
 }
 
@@ -187,53 +189,53 @@ fn Regions.add_user(edit self, project: Text, reached: Set<Text>) {
   }
 }
 
-spec fn is_step_down(survey: Survey, starts: [Text], from: Str, to: Str) -> Bool {
-  starts.has(to) and not survey.markers.has(to) and from == start_of(starts, places.parent(to))
+spec fn is_step_down(layout: Layout, starts: [Text], from: Str, to: Str) -> Bool {
+  starts.has(to) and not layout.projects.has(to) and from == start_of(starts, places.parent(to))
 }
 
-spec fn is_linked(survey: Survey, starts: [Text], from: Str, to: Str) -> Bool {
-  any link, target in survey.links {
+spec fn is_linked(layout: Layout, starts: [Text], from: Str, to: Str) -> Bool {
+  any link, target in layout.links {
     target == to and not places.is_within(link, target) and from == start_of(starts, link)
   }
 }
 
-spec fn Routes.are_of(self, survey: Survey, starts: [Text]) -> Bool {
+spec fn Routes.are_of(self, layout: Layout, starts: [Text]) -> Bool {
   every from: Str {
     every to: Str {
       @has(from, to)
-        == (is_step_down(survey, starts, from, to) or is_linked(survey, starts, from, to))
+        == (is_step_down(layout, starts, from, to) or is_linked(layout, starts, from, to))
     }
   }
 }
 
-fn Regions.routes(self, survey: Survey) -> Routes {
+fn Regions.routes(self, layout: Layout) -> Routes {
   spec starts = @users.keys()
-  claim result.are_of(survey, starts)
+  claim result.are_of(layout, starts)
 
   var routes = Routes {}
   for region, _ in @users {
     invariant every from: Str {
       every to: Str {
-        routes.has(from, to) == (is_step_down(survey, starts, from, to) and not _rest.has(to))
+        routes.has(from, to) == (is_step_down(layout, starts, from, to) and not _rest.has(to))
       }
     }
 
     // A branch ends where another project starts.
-    if not survey.markers.has(region) { routes.add(@region_of(places.parent(region)), region) }
+    if not layout.projects.has(region) { routes.add(@region_of(places.parent(region)), region) }
   }
 
-  for link, target in survey.links {
+  for link, target in layout.links {
     invariant every from: Str {
       every to: Str {
         if routes.has(from, to) {
-          is_step_down(survey, starts, from, to) or is_linked(survey, starts, from, to)
+          is_step_down(layout, starts, from, to) or is_linked(layout, starts, from, to)
         } else {
-          not is_step_down(survey, starts, from, to)
+          not is_step_down(layout, starts, from, to)
         }
       }
     }
 
-    invariant every done, to in survey.links {
+    invariant every done, to in layout.links {
       _rest.has(done) or places.is_within(done, to) or routes.has(start_of(starts, done), to)
     }
 

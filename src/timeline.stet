@@ -177,7 +177,7 @@ fn MarkersSince.remove_repeats(self, edit claimed: Map<Text, Marker>, roster: Ro
 // the `previous` survey claims it on the earlier days that it has a grant for. No marker claims a
 // link or a file that the survey has in its folder's place.
 fn holdings_by_day(
-  take survey: Survey,
+  survey: Survey,
   roster: Roster,
   previous: MarkersSince,
   current: MarkersSince,
@@ -186,6 +186,7 @@ fn holdings_by_day(
   surveyed = Set.of(survey.markers.keys())
   non_folders = survey.non_folders_among(Set.of(roster.ids.keys()))
   var by_day = Map<Date, Frozen<List<Holding>>>(), held = Frozen.of(List<Holding>())
+  var projects = Set<Text>()
   for day in days {
     since = if day < survey.date { previous } else { current }
     var claimed = by_place(since.markers, roster)
@@ -197,9 +198,9 @@ fn holdings_by_day(
     })
 
     since.remove_repeats(edit claimed, roster, day)
-    if by_day.is_empty() or claimed.keys() != survey.markers.keys() {
-      survey.markers = claimed
-      held = Frozen.of(holdings.of(survey))
+    if by_day.is_empty() or Set.of(claimed.keys()) != projects {
+      projects = Set.of(claimed.keys())
+      held = Frozen.of(holdings.of(survey, projects))
     }
 
     by_day[day] = held

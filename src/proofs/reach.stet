@@ -52,28 +52,28 @@ proof fn closed_set_has_all(routes: Routes, start: Str, regions: Set<Text>) {
   }
 }
 
-proof fn user_in(survey: Survey, project: Str, place: Str, steps: Steps) {
-  require survey.markers.has(project), gets_to(survey, project, place, steps.count)
-  claim is_user(survey, project, place)
+proof fn user_in(layout: Layout, project: Str, place: Str, steps: Steps) {
+  require layout.projects.has(project), gets_to(layout, project, place, steps.count)
+  claim is_user(layout, project, place)
 }
 
-proof fn one_more_step(survey: Survey, project: Str, from: Str, to: Str) {
-  require is_user(survey, project, from)
-  require (from == places.parent(to) and not survey.markers.has(to))
-    or (survey.links.get(from) == to and not places.is_within(from, to))
-  claim is_user(survey, project, to)
+proof fn one_more_step(layout: Layout, project: Str, from: Str, to: Str) {
+  require is_user(layout, project, from)
+  require (from == places.parent(to) and not layout.projects.has(to))
+    or (layout.links.get(from) == to and not places.is_within(from, to))
+  claim is_user(layout, project, to)
 
   prove every steps: Steps {
-    if gets_to(survey, project, from, steps.count) { is_user(survey, project, to) }
+    if gets_to(layout, project, from, steps.count) { is_user(layout, project, to) }
   } by {
-    user_in(survey, project, to, Steps { count: max(steps.count, 0) + 1 })
+    user_in(layout, project, to, Steps { count: max(steps.count, 0) + 1 })
   }
 }
 
-spec fn are_starts(starts: [Text], survey: Survey) -> Bool {
+spec fn are_starts(starts: [Text], layout: Layout) -> Bool {
   starts.has(places.top)
-    and (every project, _ in survey.markers { starts.has(project) })
-    and every _, target in survey.links { starts.has(target) }
+    and (every project in layout.projects { starts.has(project) })
+    and every _, target in layout.links { starts.has(target) }
 }
 
 proof fn start_is_listed(starts: [Text], place: Str) {
@@ -84,85 +84,85 @@ proof fn start_is_listed(starts: [Text], place: Str) {
   if not starts.has(place) { start_is_listed(starts, places.parent(place)) }
 }
 
-proof fn uses_whole_region(survey: Survey, starts: [Text], project: Str, place: Str) {
-  require are_starts(starts, survey), is_user(survey, project, start_of(starts, place))
-  claim is_user(survey, project, place)
+proof fn uses_whole_region(layout: Layout, starts: [Text], project: Str, place: Str) {
+  require are_starts(starts, layout), is_user(layout, project, start_of(starts, place))
+  claim is_user(layout, project, place)
   decreases places.distance_from_top(place)
 
   if not starts.has(place) {
-    uses_whole_region(survey, starts, project, places.parent(place))
-    one_more_step(survey, project, places.parent(place), place)
+    uses_whole_region(layout, starts, project, places.parent(place))
+    one_more_step(layout, project, places.parent(place), place)
   }
 }
 
 proof fn route_passes_use_on(
   routes: Routes,
-  survey: Survey,
+  layout: Layout,
   starts: [Text],
   project: Str,
   from: Str,
   to: Str,
 ) {
-  require are_starts(starts, survey), routes.are_of(survey, starts)
-  require is_user(survey, project, from), routes.has(from, to)
-  claim is_user(survey, project, to)
+  require are_starts(starts, layout), routes.are_of(layout, starts)
+  require is_user(layout, project, from), routes.has(from, to)
+  claim is_user(layout, project, to)
 
-  if is_step_down(survey, starts, from, to) {
+  if is_step_down(layout, starts, from, to) {
     // It goes down through the region to the parent, and then one step more.
-    uses_whole_region(survey, starts, project, places.parent(to))
-    one_more_step(survey, project, places.parent(to), to)
+    uses_whole_region(layout, starts, project, places.parent(to))
+    one_more_step(layout, project, places.parent(to), to)
   } else {
-    prove every link, target in survey.links {
+    prove every link, target in layout.links {
       if target == to and not places.is_within(link, target) and from == start_of(starts, link) {
-        is_user(survey, project, to)
+        is_user(layout, project, to)
       }
     } by {
-      uses_whole_region(survey, starts, project, link)
+      uses_whole_region(layout, starts, project, link)
 
       // It uses the link, and so the target.
-      one_more_step(survey, project, link, to)
+      one_more_step(layout, project, link, to)
     }
   }
 }
 
 proof fn reached_is_used(
   routes: Routes,
-  survey: Survey,
+  layout: Layout,
   starts: [Text],
   project: Str,
   end: Str,
   steps: Int,
 ) {
-  require are_starts(starts, survey), routes.are_of(survey, starts)
-  require survey.markers.has(project), routes.lead(project, end, steps)
-  claim is_user(survey, project, end)
+  require are_starts(starts, layout), routes.are_of(layout, starts)
+  require layout.projects.has(project), routes.lead(project, end, steps)
+  claim is_user(layout, project, end)
   decreases steps
 
   if steps <= 0 {
     // A project uses its own folder.
-    user_in(survey, project, end, Steps { count: 0 })
+    user_in(layout, project, end, Steps { count: 0 })
   } else {
     prove every from, regions in routes.onward {
       if regions.has(end) and routes.lead(project, from, steps - 1) {
-        is_user(survey, project, end)
+        is_user(layout, project, end)
       }
     } by {
-      reached_is_used(routes, survey, starts, project, from, steps - 1)
-      route_passes_use_on(routes, survey, starts, project, from, end)
+      reached_is_used(routes, layout, starts, project, from, steps - 1)
+      route_passes_use_on(routes, layout, starts, project, from, end)
     }
   }
 }
 
 proof fn used_is_reached(
   routes: Routes,
-  survey: Survey,
+  layout: Layout,
   starts: [Text],
   project: Str,
   place: Str,
   steps: Int,
 ) {
-  require are_starts(starts, survey), routes.are_of(survey, starts)
-  require survey.markers.has(project), gets_to(survey, project, place, steps)
+  require are_starts(starts, layout), routes.are_of(layout, starts)
+  require layout.projects.has(project), gets_to(layout, project, place, steps)
   claim routes.connect(project, start_of(starts, place))
   decreases steps
 
@@ -170,20 +170,20 @@ proof fn used_is_reached(
   if steps <= 0 {
     // A project's folder starts a region.
     connected_in(routes, project, project, Steps { count: 0 })
-  } else if not survey.markers.has(place) and gets_to(survey, project, above, steps - 1) {
-    used_is_reached(routes, survey, starts, project, above, steps - 1)
+  } else if not layout.projects.has(place) and gets_to(layout, project, above, steps - 1) {
+    used_is_reached(routes, layout, starts, project, above, steps - 1)
     if starts.has(place) {
       one_more_route(routes, project, start_of(starts, above), place)
     }
   } else {
-    prove every link, target in survey.links {
+    prove every link, target in layout.links {
       if target == place
           and not places.is_within(link, target)
-          and gets_to(survey, project, link, steps - 1) {
+          and gets_to(layout, project, link, steps - 1) {
         routes.connect(project, place)
       }
     } by {
-      used_is_reached(routes, survey, starts, project, link, steps - 1)
+      used_is_reached(routes, layout, starts, project, link, steps - 1)
 
       // The link's region has a route to the target.
       one_more_route(routes, project, start_of(starts, link), place)
@@ -193,28 +193,28 @@ proof fn used_is_reached(
 
 proof fn routes_find_user(
   routes: Routes,
-  survey: Survey,
+  layout: Layout,
   starts: [Text],
   project: Str,
   place: Str,
 ) {
-  require are_starts(starts, survey), routes.are_of(survey, starts), survey.markers.has(project)
-  claim routes.connect(project, start_of(starts, place)) == is_user(survey, project, place)
+  require are_starts(starts, layout), routes.are_of(layout, starts), layout.projects.has(project)
+  claim routes.connect(project, start_of(starts, place)) == is_user(layout, project, place)
 
   region = start_of(starts, place)
   prove every steps: Steps {
-    if gets_to(survey, project, place, steps.count) { routes.connect(project, region) }
+    if gets_to(layout, project, place, steps.count) { routes.connect(project, region) }
   } by {
-    used_is_reached(routes, survey, starts, project, place, steps.count)
+    used_is_reached(routes, layout, starts, project, place, steps.count)
   }
 
   prove every steps: Steps {
-    if routes.lead(project, region, steps.count) { is_user(survey, project, place) }
+    if routes.lead(project, region, steps.count) { is_user(layout, project, place) }
   } by {
-    reached_is_used(routes, survey, starts, project, region, steps.count)
+    reached_is_used(routes, layout, starts, project, region, steps.count)
 
     // No marker lies between a region's start and a place in it.
-    uses_whole_region(survey, starts, project, place)
+    uses_whole_region(layout, starts, project, place)
   }
 }
 
@@ -226,41 +226,41 @@ spec fn Regions.follow(self, routes: Routes, projects: [Text]) -> Bool {
   }
 }
 
-proof fn routes_find_the_users(regions: Regions, routes: Routes, survey: Survey, projects: [Text]) {
-  require are_starts(regions.users.keys(), survey), routes.are_of(survey, regions.users.keys())
+proof fn routes_find_the_users(regions: Regions, routes: Routes, layout: Layout, projects: [Text]) {
+  require are_starts(regions.users.keys(), layout), routes.are_of(layout, regions.users.keys())
   require regions.follow(routes, projects)
-  require every project: Str { projects.has(project) == survey.markers.has(project) }
-  claim regions.are_of(survey)
+  require every project: Str { projects.has(project) == layout.projects.has(project) }
+  claim regions.are_of(layout)
 
   starts = regions.users.keys()
   prove every place: Str {
     every project: Str {
-      regions.has_user(place, project) == is_user(survey, project, place)
+      regions.has_user(place, project) == is_user(layout, project, place)
     }
   } by {
     start_is_listed(starts, place)
-    if survey.markers.has(project) { routes_find_user(routes, survey, starts, project, place) }
+    if layout.projects.has(project) { routes_find_user(routes, layout, starts, project, place) }
   }
 }
 
 // Whether `second` gives a project all that the links in `first` do.
-spec fn has_links_of(first: Survey, second: Survey, project: Str) -> Bool {
-  identical(first.markers, second.markers) and every link, target in first.links {
+spec fn has_links_of(first: Layout, second: Layout, project: Str) -> Bool {
+  identical(first.projects, second.projects) and every link, target in first.links {
     second.links.get(link) == target or is_user(second, project, target)
   }
 }
 
-proof fn steps_carry_over(first: Survey, second: Survey, project: Str, place: Str, steps: Int) {
+proof fn steps_carry_over(first: Layout, second: Layout, project: Str, place: Str, steps: Int) {
   require has_links_of(first, second, project)
-  require first.markers.has(project), gets_to(first, project, place, steps)
+  require first.projects.has(project), gets_to(first, project, place, steps)
   claim is_user(second, project, place)
   decreases steps
 
   above = places.parent(place)
   if steps <= 0 {
-    // Both surveys have the project.
+    // Both layouts have the project.
     user_in(second, project, place, Steps { count: 0 })
-  } else if not first.markers.has(place) and gets_to(first, project, above, steps - 1) {
+  } else if not first.projects.has(place) and gets_to(first, project, above, steps - 1) {
     steps_carry_over(first, second, project, above, steps - 1)
     one_more_step(second, project, above, place)
   } else {
@@ -279,7 +279,7 @@ proof fn steps_carry_over(first: Survey, second: Survey, project: Str, place: St
   }
 }
 
-proof fn use_carries_over(first: Survey, second: Survey, project: Str, place: Str) {
+proof fn use_carries_over(first: Layout, second: Layout, project: Str, place: Str) {
   require has_links_of(first, second, project), is_user(first, project, place)
   claim is_user(second, project, place)
 

@@ -17,7 +17,7 @@ pub fn lab(links: [(Text, Text)]) -> Survey {
 
 // A ~ marks a size that's estimated.
 pub fn listing(survey: Survey) -> Text {
-  holdings.of(survey)
+  holdings.of(survey, Set.of(survey.markers.keys()))
     .map(held => {
       mark = if held.is_unreadable { "~" } else { "" }
       "{held.place} {mark}{held.bytes} [{held.users.keys().sorted().join(" ")}]"
