@@ -8,7 +8,7 @@ pub data ProjectId { number: Int }
 // Where the projects are in one survey. One that was renamed during the survey has two places.
 pub type Roster {
   pub readonly ids: Map<Text, ProjectId> = Map(),
-  places: Map<ProjectId, List<Text>> = Map(),
+  pub readonly places: Map<ProjectId, List<Text>> = Map(),
 }
 
 fn Roster.add(edit self, place: Str, project: ProjectId) {
@@ -144,7 +144,7 @@ pub fn Roster.add_earlier(edit self, previous: Roster, survey: Survey) {
 }
 
 // Adds the projects that are marked in later surveys, each going by the first that has it.
-pub fn Roster.add_later(edit self, rosters: [Roster]) {
+pub fn Roster.add_later(edit self, rosters: [read Roster]) {
   var absent = Set<ProjectId>()
   for later in rosters {
     for place in later.ids.keys().filter(place => not @places.has(later.ids[place])).sorted() {

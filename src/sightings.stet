@@ -19,26 +19,30 @@ pub type Reading {
   claim every place, _ in @markers { @survey.markers.has(place) }
 
 // The roster may also have projects whose markers are gone.
-pub fn Reading.marked_projects(self) -> Set<ProjectId> {
-  Set.of(@markers.map((place, _) => @roster.ids[place]))
+pub fn Reading.has_marker_of(self, project: ProjectId) -> Bool {
+  @roster.places.get(project) is some(folders) and folders.any(place => @markers.has(place))
 }
 
 // What a project's folder had when it was read.
 data Sighting { date: Date, place: Text, marker: Marker? }
 
-// Returns a reading for each survey from `since` on. `dates` is in order. An earlier survey is only
-// loaded if a copy is as old.
-pub fn markers_by_survey<E>(
+// Returns a reading for each survey from `dates[first]` on. `dates` is in order. An earlier survey
+// is only loaded if a copy is as old.
+pub fn load_readings<E>(
   dates: [Date],
-  since: Date,
+  first: Size,
   load: fn(Date) -> Survey fails E,
-) -> Map<Date, Reading> {
+) -> List<Reading> {
   claim if succeeds {
-    every date, reading in result { reading.survey.date == date }
+    result.size == dates.size - first
+      and every at, reading in result { reading.survey.date == dates[first + at] }
   }
 
-  var outlines = List<Survey>(), oldest = since
-  for date in reverse dates {
+  var outlines = List<Survey>(), oldest = dates[first]
+  for at, date in reverse dates {
+    invariant outlines.size == dates.size - at
+    invariant every age, loaded in outlines { loaded.date == dates[dates.size - 1 - age] }
+
     if date < oldest { break }
     outline = load(date).outline()
     for project, _ in outline.markers { oldest = min(oldest, outline.marker_date(project)) }
@@ -46,15 +50,26 @@ pub fn markers_by_survey<E>(
   }
 
   outlines.reverse()
-  var newest = Map<ProjectId, Sighting>(), by_survey = Map<Date, Reading>()
+  var readings = read_in_turn(outlines)
+  wanted = dates.size - first
+  readings.split_off(readings.size - wanted)
+}
+
+fn read_in_turn(take outlines: List<Survey>) -> List<Reading> {
+  claim result.size == old outlines.size
+  claim every at, reading in result { reading.survey.date == (old outlines)[at].date }
+
+  var newest = Map<ProjectId, Sighting>(), readings = List<Reading>()
   rosters = projects.identify(outlines)
   for at, survey in take outlines {
+    invariant readings.size == at
+    invariant every done, reading in readings { reading.survey.date == (old outlines)[done].date }
+
     add_sightings(edit newest, survey, rosters[at])
-    date = survey.date
-    by_survey[date] = Reading(survey, rosters[at], newest)
+    readings.push(Reading(survey, rosters[at], newest))
   }
 
-  by_survey
+  readings
 }
 
 fn Reading.new(take survey: Survey, roster: Roster, newest: Map<ProjectId, Sighting>) -> Reading {

@@ -17,11 +17,11 @@ fn estimate(day: Str, from: Survey) -> Survey {
 fn last_grant(surveys: [Survey]) -> Text? {
   dates = surveys.map(survey => survey.date)
   last = dates[dates.size - 1]
-  by_survey = markers_by_survey(dates, each(dates[0], last), day => {
+  readings = load_readings(dates, each(0, dates.size - 1), day => {
     surveys.first_where(survey => survey.date == day) else panic("that date was listed")
   })
 
-  by_survey[last].markers.get("p")?.grant_on(last)
+  readings[readings.size - 1].markers.get("p")?.grant_on(last)
 }
 
 test "a copy, even of a copy, gives way to a newer reading" {
@@ -67,7 +67,7 @@ test "a survey that's older than every copy isn't loaded" {
   source = reading("02", "A")
   var loaded = List<Int>()
   dates = date("2026-01-01").through(date("2026-01-03"))
-  _ = markers_by_survey(dates, dates[2], day => {
+  _ = load_readings(dates, 2, day => {
     loaded.push(day.day)
     if day == source.date { source } else { estimate("03", source) }
   })

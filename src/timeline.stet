@@ -1,16 +1,15 @@
 // Turns occasional surveys into the bytes that were held on each day of a month.
-part proofs/timeline
-
 import time { Date, YearMonth }
+import ./corrections { Corrections, has_day }
 import ./holdings { Holding }
-import ./markers { Grant, Marker, Term }
+import ./markers { Grant, Marker }
 import ./places
 import ./projects { ProjectId, Roster }
-import ./sightings { Reading }
+import ./sightings
 import ./surveys { Survey }
 import ./usage { Share }
 
-// What a bill needs of one survey. `markers` includes the corrections of every later survey.
+// What a bill needs of one survey.
 pub data Snapshot {
   date: Date,
   root: Text,
@@ -18,47 +17,14 @@ pub data Snapshot {
   gaps_of_unknown_size: List<Text>,
   holdings: Map<Date, Frozen<List<Holding>>>,  // for each day that goes by this survey
   roster: Roster,  // including the projects that only other surveys have markers for
-  markers: Map<ProjectId, Marker>,
-}
-
-pub spec fn has_term(reading: Reading, project: ProjectId, term: Term) -> Bool {
-  any place, marker in reading.markers {
-    reading.roster.ids.get(place) == project and marker.terms.has(term)
-  }
-}
-
-pub spec fn names(reading: Reading, project: ProjectId, grant: Grant) -> Bool {
-  any term: Term { term.grant == grant and has_term(reading, project, term) }
-}
-
-// Whether a term is in the newest reading that names its grant for this project, at any path.
-pub spec fn is_current(readings: [Reading], project: ProjectId, term: Term) -> Bool {
-  any at in 0..readings.size {
-    has_term(readings[at], project, term)
-      and every newer in 0..at { not names(readings[newer], project, term.grant) }
-  }
-}
-
-pub spec fn has_day(readings: [Reading], project: ProjectId, grant: Grant, day: Date) -> Bool {
-  any term: Term {
-    is_current(readings, project, term) and term.grant == grant and term.first <= day <= term.last
-  }
-}
-
-pub spec fn are_current(readings: [Reading], markers: Map<ProjectId, Marker>) -> Bool {
-  every project, marker in markers {
-    every term in marker.terms { is_current(readings, project, term) }
-  }
 }
 
 pub type Timeline {
   pub readonly month: YearMonth,
-  pub readonly fallback: Grant?,                    // pays for the space that no project uses
-  snapshots: List<Snapshot>,                        // oldest first
-  pub readonly readings: ProofOnly<List<Reading>>,  // newest first
+  pub readonly fallback: Grant?,  // pays for the space that no project uses
+  pub readonly corrections: Corrections,
+  snapshots: List<Snapshot>,  // oldest first
 } where snapshots.size > 0
-  // No dates are kept that a later survey has corrected.
-  claim every snapshot in @snapshots { are_current(@readings, snapshot.markers) }
 
 // `bytes` is the size of the whole holding, of which this is one share.
 pub data Usage { share: Share, bytes: i128 } where bytes >= 0
@@ -80,92 +46,59 @@ pub fn Timeline.new<E>(
 
   // It starts at the newest survey and skips none, so it misses no correction.
   claim if succeeds {
-    result.readings.size <= survey_dates.size and every age, reading in result.readings {
-      reading.survey.date == survey_dates.sorted()[survey_dates.size - 1 - age]
+    readings = result.corrections.readings
+    readings.size <= survey_dates.size and every at, reading in readings {
+      reading.survey.date == survey_dates.sorted()[survey_dates.size - readings.size + at]
     }
   }
 
   dates = survey_dates.sorted()
   first = dates.find_last_where(date => date <= month.first_day()) else 0
   last = dates.find_where(date => date >= month.last_day()) else (dates.size - 1)
-  by_survey = sightings.markers_by_survey(dates, dates[first], load)
-  var corrected = Map<Date, Map<ProjectId, Marker>>(), markers = Map<ProjectId, Marker>()
-  spec var readings: List<Reading> = []
-  for at in reverse first..dates.size {
-    invariant readings.size == dates.size - at
-
-    // `markers` forgets no grant, so an older survey can't bring back dates that were corrected.
-    invariant are_current(readings, markers) and has_every_grant(readings, markers)
-    invariant every _, kept in corrected { are_current(readings, kept) }
-
-    reading = by_survey[dates[at]]
-    spec later = markers
-    add_earlier_markers(edit markers, reading)
-    proof older_reading_keeps_terms(readings, reading)
-    proof merging_keeps_current(readings, reading, later, markers)
-    spec readings += [reading]
-    if at <= last { corrected[dates[at]] = markers }
-  }
-
-  rosters = dates[first..].map(date => by_survey[date].roster)
-  marked = dates[first..].map(date => by_survey[date].marked_projects())
+  corrections = Corrections(sightings.load_readings(dates, first, load), dates[last])
   var snapshots = List<Snapshot>()
-  for at in first..=last {
-    survey = Survey { ..load(dates[at]), markers: by_survey[dates[at]].markers }
-    before = max(at - 1, first)
-    previous = MarkersSince { markers: corrected[dates[before]], marked: marked[before - first..] }
-    current = MarkersSince { markers: corrected[dates[at]], marked: marked[at - first..] }
-    var roster = rosters[at - first]
-    roster.add_earlier(rosters[before - first], survey)
-    roster.add_later(rosters[at - first + 1..])
-    days = days_of(month).filter(day => nearest_date(dates, day) == survey.date)
-    snapshots.push(Snapshot {
-      date: survey.date,
-      root: survey.root,
-      total_bytes: survey.total_bytes(),
-      gaps_of_unknown_size: survey.gaps_of_unknown_size(),
-      holdings: holdings_by_day(survey, roster, previous, current, days),
-      roster,
-      markers: corrected[dates[at]],
-    })
+  for date in dates[first..last + 1] {
+    days = days_of(month).filter(day => nearest_date(dates, day) == date)
+    snapshots.push(Snapshot(load(date), corrections, days))
   }
 
-  Timeline { month, fallback, snapshots, readings: proof_only(readings) }
+  Timeline { month, fallback, corrections, snapshots }
 }
 
-fn add_earlier_markers(edit markers: Map<ProjectId, Marker>, earlier: Reading) {
-  claim every project: ProjectId { is_merged(earlier, old markers, markers, project) }
-
-  for place, marker in earlier.markers {
-    invariant every id: ProjectId { is_partly_merged(earlier, old markers, markers, id) }
-    invariant every done, merged in earlier.markers {
-      _rest.has(done)
-        or (earlier.roster.ids.get(done) is some(id)
-          and every term in merged.terms { keeps_grant(markers, id, term.grant) })
-    }
-
-    project = earlier.roster.ids[place]
-    markers[project] = if markers.get(project) is some(later) {
-      marker.revised_by(later)
-    } else {
-      marker
-    }
+fn Snapshot.new(survey: Survey, corrections: Corrections, days: [Date]) -> Snapshot {
+  readings = corrections.readings_on(survey.date)
+  var roster = readings[0].roster
+  if corrections.readings.last_where(reading => reading.survey.date < survey.date)
+      is some(previous) {
+    roster.add_earlier(previous.roster, survey)
   }
-}
 
-// What one survey and all the later ones have.
-data MarkersSince {
-  markers: Map<ProjectId, Marker>,
-  marked: [Set<ProjectId>],  // the projects that each of those surveys has a marker for
+  var rosters = List<read Roster>()
+  for reading in readings[1..] { rosters.push(reading.roster) }
+  roster.add_later(rosters)
+  Snapshot {
+    date: survey.date,
+    root: survey.root,
+    total_bytes: survey.total_bytes(),
+    gaps_of_unknown_size: survey.gaps_of_unknown_size(),
+    holdings: holdings_by_day(survey, roster, corrections, days),
+    roster,
+  }
 }
 
 // A marker that's moved up or down is a deleted one in one folder, and a new one in another. Both
 // can claim a day, so the inner one is left out, or its grant would pay for two shares.
-fn MarkersSince.remove_repeats(self, edit claimed: Map<Text, Marker>, roster: Roster, day: Date) {
+fn remove_repeats(
+  edit claimed: Map<Text, Marker>,
+  corrections: Corrections,
+  roster: Roster,
+  day: Date,
+) {
   repeats = Set.of(claimed.keys().filter(place => {
     around = places.nearest(place, at => at != place and claimed.has(at)) else return false
     (inner, outer) = (roster.ids[place], roster.ids[around])
-    not @marked.any(found => found.has(inner) and found.has(outer))
+    not corrections.readings_on(day)
+        .any(found => found.has_marker_of(inner) and found.has_marker_of(outer))
       and claimed[place].agrees_with(claimed[around], day)
   }))
 
@@ -179,25 +112,24 @@ fn MarkersSince.remove_repeats(self, edit claimed: Map<Text, Marker>, roster: Ro
 fn holdings_by_day(
   survey: Survey,
   roster: Roster,
-  previous: MarkersSince,
-  current: MarkersSince,
+  corrections: Corrections,
   days: [Date],
 ) -> Map<Date, Frozen<List<Holding>>> {
-  surveyed = Set.of(survey.markers.keys())
+  surveyed = corrections.readings_on(survey.date)[0].markers
   non_folders = survey.non_folders_among(Set.of(roster.ids.keys()))
   var by_day = Map<Date, Frozen<List<Holding>>>(), held = Frozen.of(List<Holding>())
   var projects = Set<Text>()
   for day in days {
-    since = if day < survey.date { previous } else { current }
-    var claimed = by_place(since.markers, roster)
+    var claimed = by_place(corrections.markers_on(day), roster)
     claimed.retain((place, _) => not non_folders.has(place))
     claimed.retain((place, marker) => {
       surveyed.has(place)
         or marker.grant_on(day) is not none
-        or current.markers.get(roster.ids[place])?.grant_on(survey.date) is not none
+        or corrections.markers_on(survey.date).get(roster.ids[place])?.grant_on(survey.date)
+          is not none
     })
 
-    since.remove_repeats(edit claimed, roster, day)
+    remove_repeats(edit claimed, corrections, roster, day)
     if by_day.is_empty() or Set.of(claimed.keys()) != projects {
       projects = Set.of(claimed.keys())
       held = Frozen.of(holdings.of(survey, projects))
@@ -223,17 +155,14 @@ pub fn Timeline.source_of(self, day: Date) -> read Snapshot {
   @snapshots.first_where(snapshot => snapshot.date == date) else panic("there is a snapshot")
 }
 
-// The markers go back to the survey before the day even if the one after is nearer, since by then
-// a grant that has ended may have been taken out.
-fn Timeline.markers_on(self, day: Date) -> read Map<ProjectId, Marker> {
-  at = @snapshots.find_last_where(snapshot => snapshot.date <= day) else 0
-  @snapshots[at].markers
-}
-
 // The fallback has no marker of its own, so its dates are those that any project's marker gives it.
 fn Timeline.fallback_on(self, day: Date) -> Grant? {
   grant = try @fallback
-  if @markers_on(day).any((_, marker) => marker.grant_on(day) == grant) { grant } else { none }
+  if @corrections.markers_on(day).any((_, marker) => marker.grant_on(day) == grant) {
+    grant
+  } else {
+    none
+  }
 }
 
 // Whether a day is within the dates of a share's grant, as the newest survey that names it has
@@ -242,9 +171,10 @@ pub spec fn Timeline.may_charge(self, share: Share, day: Date) -> Bool {
   :grant(grant) = share.payer else return true
   if share.project is some(place) {
     @source_of(day).roster.ids.get(place) is some(project)
-      and has_day(@readings, project, grant, day)
+      and has_day(@corrections.readings, project, grant, day)
   } else {
-    @fallback == grant and any project: ProjectId { has_day(@readings, project, grant, day) }
+    @fallback == grant
+      and any project: ProjectId { has_day(@corrections.readings, project, grant, day) }
   }
 }
 
@@ -255,7 +185,7 @@ pub fn Timeline.usage_on(self, day: Date) -> List<Usage> {
   claim every held in result { @may_charge(held.share, day) }
 
   source = @source_of(day)
-  markers = by_place(@markers_on(day), source.roster)
+  markers = by_place(@corrections.markers_on(day), source.roster)
   usage_of(source.holdings[day], source.date, markers, day, @fallback_on(day))
 }
 

@@ -1,5 +1,5 @@
 // Shows that merging markers, from the newest survey back, keeps only terms that are current.
-part of timeline
+part of corrections
 
 spec fn keeps_term(markers: Map<ProjectId, Marker>, project: ProjectId, term: Term) -> Bool {
   markers.get(project) is some(marker) and marker.terms.has(term)
@@ -50,7 +50,7 @@ spec fn is_partly_merged(
 proof fn older_reading_keeps_terms(readings: [Reading], older: Reading) {
   claim every project: ProjectId {
     every term: Term {
-      if is_current(readings, project, term) { is_current(readings + [older], project, term) }
+      if is_current(readings, project, term) { is_current([older] + readings, project, term) }
     }
   }
 }
@@ -63,6 +63,6 @@ proof fn merging_keeps_current(
 ) {
   require are_current(readings, later), has_every_grant(readings, later)
   require every project: ProjectId { is_merged(older, later, merged, project) }
-  claim are_current(readings + [older], merged)
-  claim has_every_grant(readings + [older], merged)
+  claim are_current([older] + readings, merged)
+  claim has_every_grant([older] + readings, merged)
 }
