@@ -1,16 +1,16 @@
 // Turns occasional surveys into the bytes that were held on each day of a month.
 import time { Date, YearMonth }
+import ./census { Census }
 import ./corrections { Corrections, has_day }
 import ./holdings { Holding }
 import ./markers { Grant, Marker }
-import ./places
 import ./projects { ProjectId, Roster }
 import ./sightings
 import ./surveys { Survey }
 import ./usage { Share }
 
 // What a bill needs of one survey.
-pub data Snapshot {
+pub data Digest {
   date: Date,
   root: Text,
   total_bytes: i128,
@@ -23,8 +23,8 @@ pub type Timeline {
   pub readonly month: YearMonth,
   pub readonly fallback: Grant?,  // pays for the space that no project uses
   pub readonly corrections: Corrections,
-  snapshots: List<Snapshot>,  // oldest first
-} where snapshots.size > 0
+  digests: List<Digest>,  // oldest first
+} where digests.size > 0
 
 // `bytes` is the size of the whole holding, of which this is one share.
 pub data Usage { share: Share, bytes: i128 } where bytes >= 0
@@ -56,86 +56,40 @@ pub fn Timeline.new<E>(
   first = dates.find_last_where(date => date <= month.first_day()) else 0
   last = dates.find_where(date => date >= month.last_day()) else (dates.size - 1)
   corrections = Corrections(sightings.load_readings(dates, first, load), dates[last])
-  var snapshots = List<Snapshot>()
+  var digests = List<Digest>()
   for date in dates[first..last + 1] {
     days = days_of(month).filter(day => nearest_date(dates, day) == date)
-    snapshots.push(Snapshot(load(date), corrections, days))
+    digests.push(Digest(load(date), corrections, days))
   }
 
-  Timeline { month, fallback, corrections, snapshots }
+  Timeline { month, fallback, corrections, digests }
 }
 
-fn Snapshot.new(survey: Survey, corrections: Corrections, days: [Date]) -> Snapshot {
-  readings = corrections.readings_on(survey.date)
-  var roster = readings[0].roster
-  if corrections.readings.last_where(reading => reading.survey.date < survey.date)
-      is some(previous) {
-    roster.add_earlier(previous.roster, survey)
-  }
-
-  var rosters = List<read Roster>()
-  for reading in readings[1..] { rosters.push(reading.roster) }
-  roster.add_later(rosters)
-  Snapshot {
+fn Digest.new(survey: Survey, corrections: Corrections, days: [Date]) -> Digest {
+  census = Census(survey, corrections)
+  Digest {
     date: survey.date,
     root: survey.root,
     total_bytes: survey.total_bytes(),
     gaps_of_unknown_size: survey.gaps_of_unknown_size(),
-    holdings: holdings_by_day(survey, roster, corrections, days),
-    roster,
+    holdings: holdings_by_day(survey, census, days),
+    roster: census.roster,
   }
 }
 
-// A marker that's moved up or down is a deleted one in one folder, and a new one in another. Both
-// can claim a day, so the inner one is left out, or its grant would pay for two shares.
-fn remove_repeats(
-  edit claimed: Map<Text, Marker>,
-  corrections: Corrections,
-  roster: Roster,
-  day: Date,
-) {
-  repeats = Set.of(claimed.keys().filter(place => {
-    around = places.nearest(place, at => at != place and claimed.has(at)) else return false
-    (inner, outer) = (roster.ids[place], roster.ids[around])
-    not corrections.readings_on(day)
-        .any(found => found.has_marker_of(inner) and found.has_marker_of(outer))
-      and claimed[place].agrees_with(claimed[around], day)
-  }))
-
-  claimed.retain((place, _) => not repeats.has(place))
-}
-
-// A marker that was written after a survey still claims its branch there: on the days that it has a
-// grant for, and on all of them if it has one for the survey's own date. One that was deleted since
-// the `previous` survey claims it on the earlier days that it has a grant for. No marker claims a
-// link or a file that the survey has in its folder's place.
+// Holdings are slow to work out, so days in a row with the same projects share theirs.
 fn holdings_by_day(
   survey: Survey,
-  roster: Roster,
-  corrections: Corrections,
+  census: Census,
   days: [Date],
 ) -> Map<Date, Frozen<List<Holding>>> {
-  surveyed = corrections.readings_on(survey.date)[0].markers
-  non_folders = survey.non_folders_among(Set.of(roster.ids.keys()))
   var by_day = Map<Date, Frozen<List<Holding>>>(), held = Frozen.of(List<Holding>())
-  var projects = Set<Text>()
+  var day_before: Set<Text>? = none
   for day in days {
-    var claimed = by_place(corrections.markers_on(day), roster)
-    claimed.retain((place, _) => not non_folders.has(place))
-    claimed.retain((place, marker) => {
-      surveyed.has(place)
-        or marker.grant_on(day) is not none
-        or corrections.markers_on(survey.date).get(roster.ids[place])?.grant_on(survey.date)
-          is not none
-    })
-
-    remove_repeats(edit claimed, corrections, roster, day)
-    if by_day.is_empty() or Set.of(claimed.keys()) != projects {
-      projects = Set.of(claimed.keys())
-      held = Frozen.of(holdings.of(survey, projects))
-    }
-
+    projects = census.projects_on(day)
+    if projects != day_before { held = Frozen.of(holdings.of(survey, projects)) }
     by_day[day] = held
+    day_before = projects
   }
 
   by_day
@@ -149,10 +103,10 @@ fn days_of(month: YearMonth) -> List<Date> { month.first_day().through(month.las
 
 pub fn Timeline.days(self) -> List<Date> { days_of(@month) }
 
-// Returns the snapshot that a day's sizes come from.
-pub fn Timeline.source_of(self, day: Date) -> read Snapshot {
-  date = nearest_date(@snapshots.map(snapshot => snapshot.date), day)
-  @snapshots.first_where(snapshot => snapshot.date == date) else panic("there is a snapshot")
+// Returns the digest of the survey that a day's sizes come from.
+pub fn Timeline.source_of(self, day: Date) -> read Digest {
+  date = nearest_date(@digests.map(digest => digest.date), day)
+  @digests.first_where(digest => digest.date == date) else panic("there is a digest")
 }
 
 // The fallback has no marker of its own, so its dates are those that any project's marker gives it.
