@@ -175,7 +175,7 @@ runtime refuses any write outside the folder of surveys.
 
 The tests build generated labs (src/support/labs.tests), change their markers, files and links between
 surveys, and lock their folders. They compare what `daily` prints with a plain model
-(src/histories.tests), and work the printed bill out again from those figures (src/support/audit.tests).
+(src/changing_labs.tests), and work the printed bill out again from those figures (src/support/audit.tests).
 They also try each grant as the fallback, snapshots, and surveys that are saved out of order.
 src/model.tests tries second links, late and deleted markers, and moves out of locked folders.
 src/matching.tests tries the ways that a readable file can be like an estimated one. src/moves.tests

@@ -1,4 +1,6 @@
-import ./support/helpers { survey_of }
+import ./bills { Bill }
+import ./support/example_lab { charges, lab_on, nih_until }
+import ./support/helpers { add_marker, january, survey_of }
 
 const nih = "NIH 2025-07-01 2026-12-31"
 const doe = "DOE 2027-01-01 2027-12-31"
@@ -81,4 +83,46 @@ test "if both surveys know when a folder was made, its marker doesn't matter" {
 test "an older survey doesn't overrule two that can tell" {
   (first, second) = (seen(1, [("a", nih, 1)]), born(seen(2, [("a", nih, 1)]), 7))
   expect paths([first, second, born(seen(3, [("b", nih, 1)]), 8)]) == "a a, b"
+}
+
+test "a grant that's cut short stops paying, though its project was moved" {
+  before = lab_on("2025-12-31", nih_until("12-31"))
+  expect charges([before, lab_on("2026-01-31", nih_until("01-05"), "done/mice")])
+    == "Grant NIH: 250.00; Grant NSF: 1,550.00; Unclaimed: 1,300.00"
+}
+
+test "a renewal follows a project through two moves, and its lines have each survey's path" {
+  surveys = [
+    lab_on("2025-12-31", nih_until("01-05")),
+    lab_on("2026-01-31", nih_until("01-05"), "mice2"),
+    lab_on("2026-02-28", nih_until("12-31"), "mice3"),
+  ]
+  expect charges(surveys) == "Grant NIH: 1,550.00; Grant NSF: 1,550.00; Unclaimed: 0.00"
+  uses = Bill(3100.00, january(surveys)).lines_of("NIH").map(line => line.use)
+  expect Set.of(
+    uses.map(
+      use => "{use.share.project else ""} {use.days[0].day}-{use.days[use.days.size - 1].day}"
+    )
+  ).keys() == ["mice 1-15", "mice2 31-31", "mice2 16-30"]
+}
+
+test "a new project that has a deleted one's inode and grant doesn't change that one's dates" {
+  before = lab_on("2025-12-31", nih_until("12-31"))
+  expect charges([before, lab_on("2026-01-31", "NIH 2026-01-21 2026-12-31", "rats")])
+    == "Grant NIH: 1,300.00; Grant NSF: 1,550.00; Unclaimed: 250.00"
+}
+
+test "a project is followed when it's moved to a link's place, or into a new project there" {
+  mice = each("rats", "rats/mice")
+  var before = lab_on("2026-01-31", nih_until("01-05"))
+  before.links["rats"] = "flies"
+  before.folders["mice/pilot"] = 10_000_000
+  var after = lab_on("2026-06-30", nih_until("12-31"), mice)
+  if mice != "rats" {
+    add_marker(edit after, "rats", "NEW 2026-01-01 2026-12-31", 50)
+  }
+
+  add_marker(edit after, "{mice}/pilot", "DOE 2026-01-01 2026-12-31", 60)
+  expect charges([before, after])
+    == "Grant DOE: 1,550.00; Grant NIH: 775.00; Grant NSF: 775.00; Unclaimed: 0.00"
 }

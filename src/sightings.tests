@@ -1,5 +1,8 @@
+import ./bills { Bill }
 import ./estimates { fill_gaps }
-import ./support/helpers { date, locked_branch, survey_of }
+import ./statements
+import ./support/example_lab { charges, lab_on, nih_until }
+import ./support/helpers { date, january, locked_branch, survey_of }
 import ./surveys { Gap }
 
 fn reading(day: Str, grant: Str) -> Survey {
@@ -73,4 +76,20 @@ test "a survey that's older than every copy isn't loaded" {
   })
 
   expect loaded == [3, 2]
+}
+
+test "a marker that's copied from a later survey doesn't hide one that was read in between" {
+  last = lab_on("2026-01-31", "DOE 2026-01-26 2026-12-31")
+  var first = Survey { ..last, date: date("2025-12-31") }
+  first.read_on["flies"] = first.date
+  first.gaps["mice"] = locked_branch
+  surveys = [first, lab_on("2026-01-10", nih_until("01-25")), last]
+  expect charges(surveys)
+    == "Grant DOE: 300.00; Grant NIH: 1,250.00; Grant NSF: 1,550.00; Unclaimed: 0.00"
+  days = january(surveys)
+  expect statements.one_grant(Bill(3100.00, days), days, "NIH").lines().last_items(3) == [
+    "mice     data/genome  Jan 1-9,11-25    24    8.000    1/2   96.000  960.00  estimated: no survey",
+    "mice     mice         Jan 6-9,11-25    19    1.000    all   19.000  190.00  estimated: no survey",
+    "mice     mice         Jan 1-5           5    1.000    all    5.000   50.00  estimated: unreadable",
+  ]
 }

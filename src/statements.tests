@@ -1,3 +1,5 @@
+import ./daily
+import ./support/example_lab { lab_on, nih_until }
 import ./support/helpers { january, locked_branch, squeezed_lines, survey_of }
 import ./surveys { LinkedFile, Survey }
 
@@ -77,4 +79,52 @@ test "a folder's size is known if any of what it hides has bytes" {
 
   survey.gaps["outer"].is_whole_branch = false
   expect unknown_count([survey]) == if bytes == 0 { 4 } else { 1 }
+}
+
+test "a grant's own statement says that it bears space of unknown size" {
+  var after = lab_on("2026-01-31", "").without(Set.of(["mice"]))
+  after.gaps["mice-old"] = locked_branch
+  days = january([lab_on("2025-12-31", nih_until("12-31")), after])
+  lines = one_grant(Bill(2940.00, days), days, "NSF").lines()
+  expect lines.has("Grant NSF: 2,190.00")
+  expect lines.first_items(4) == [
+    "Storage bill for 2026-01: 2,940.00 for 294.000 MB-days",
+    "Days measured: 1. Days estimated from the nearest survey: 30.",
+    "Unreadable folders of unknown size: 1. Their cost is spread over the known space.",
+    "",
+  ]
+}
+
+test "a locked folder that has an estimate adds nothing to the heading" {
+  var after = lab_on("2026-01-31", nih_until("12-31"))
+  after.gaps["data"] = locked_branch
+  days = january([lab_on("2025-12-31", nih_until("12-31")), after])
+  lines = one_grant(Bill(3100.00, days), days, "NSF").lines()
+  expect lines.has("Grant NSF: 1,550.00") and lines[2] == ""
+}
+
+test "a line's dates leave out the days when its grant had lapsed" {
+  marker = "{nih_until("01-10")}\nNIH 2026-01-21 2026-12-31"
+  days = january([lab_on("2026-01-01", marker), lab_on("2026-01-31", marker)])
+  expect one_grant(Bill(3100.00, days), days, "NIH").lines().last_items(6) == [
+    "Grant NIH: 1,050.00",
+    "Project  Data         Dates           Days  Mean MB  Share  MB-days  Charge  Basis",
+    "mice     data/genome  Jan 1,31           2    8.000    1/2    8.000   80.00  measured",
+    "mice     mice         Jan 1,31           2    1.000    all    2.000   20.00  measured",
+    "mice     data/genome  Jan 2-10,21-30    19    8.000    1/2   76.000  760.00  estimated: no survey",
+    "mice     mice         Jan 2-10,21-30    19    1.000    all   19.000  190.00  estimated: no survey",
+  ]
+}
+
+test "a folder whose size is estimated gets no empty line for space that no project uses" {
+  var after = lab_on("2026-01-31", nih_until("12-31"))
+  for folder in ["data", "home"] { after.gaps[folder] = locked_branch }
+  (fallback, why): (markers.Grant?, Str) = each((none, " no project uses it"), ("NSF", ""))
+  days = january([lab_on("2025-12-31", nih_until("12-31")), after], fallback)
+  lines = squeezed_lines(whole_bill(Bill(3100.00, days), days))
+  expect lines[2].starts_with("Unreadable folders of unknown size: 1.")
+  expect lines.has("Grant NIH: 1,550.00") and lines.has("Grant NSF: 1,550.00")
+  expect lines.filter(line => line.starts_with("- "))
+    == ["- home Jan 16-31 16 unknown all 0.000 0.00 estimated: unreadable{why}"]
+  expect not daily.text(days).contains(",,data,")
 }

@@ -1,7 +1,10 @@
 // The lab in the owner's examples. mice (1 MB) and flies (NSF, 1 MB) both link to data/genome (8
 // MB).
+import ../bills { Bill }
+import ../money { Amount }
+import ../statements
 import ../surveys { Survey }
-import ./helpers { add_marker, survey_of }
+import ./helpers { add_marker, january, survey_of }
 
 pub fn nih_until(last: Str) -> Text { "NIH 2025-07-01 2026-{last}" }
 
@@ -17,4 +20,11 @@ pub fn lab_on(day: Str, marker: Str, mice: Str = "mice") -> Survey {
   }
 
   survey
+}
+
+// Returns the title of each statement in a bill.
+pub fn charges(surveys: [Survey], amount: Amount = 3100.00) -> Text {
+  days = january(surveys)
+  parts = statements.whole_bill(Bill(amount, days), days)
+  parts.split_text("\n\n").list()[3..].map(part => part.lines()[0]).join("; ")
 }
