@@ -6,8 +6,8 @@ import ./money { Amount }
 fn closed_month(month: Str, revisions: [(Str, Amount)]) -> ClosedMonth {
   var entries = List<Entry>()
   for at, (grant, amount) in revisions {
-    days = january([survey_of("2026-01-31", [("p", "{grant} 2026-01-01 2026-12-31", 1)])])
-    entries.push(Entry(Revision(at + 1, "why", Bill(amount, days), days)))
+    timeline = january([survey_of("2026-01-31", [("p", "{grant} 2026-01-01 2026-12-31", 1)])])
+    entries.push(Entry(Revision(at + 1, "why", Bill(amount, timeline), timeline)))
   }
 
   ClosedMonth { month: YearMonth.parse(month) else panic("a test's month is valid"), entries }

@@ -1,8 +1,8 @@
 import ./support/helpers { date, january, survey_of }
 
 fn charges_for(amount: Amount, projects: [(Str, Str, Int)]) -> Charges {
-  days = january([survey_of("2026-01-31", projects)])
-  Charges(Bill(amount, days), days)
+  timeline = january([survey_of("2026-01-31", projects)])
+  Charges(Bill(amount, timeline), timeline)
 }
 
 const all_year = "A 2026-01-01 2026-12-31"

@@ -49,8 +49,8 @@ test "a new folder of surveys is private" with Fs, Disk, FileInfo, FileControl =
 }
 
 fn revision_for(number: Int, amount: Int = 31) -> Revision {
-  days = january([survey_of("2026-01-31", [("p", "A 2026-01-01 2026-01-10", 1)])])
-  Revision(number, "late", Bill(money.Money.units(amount * 100), days), days)
+  timeline = january([survey_of("2026-01-31", [("p", "A 2026-01-01 2026-01-10", 1)])])
+  Revision(number, "late", Bill(money.Money.units(amount * 100), timeline), timeline)
 }
 
 test "revisions read back as they were saved, and are never replaced"

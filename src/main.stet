@@ -8,14 +8,16 @@ import ./accounts { Account, ClosedMonth, Entry }
 import ./bills { Bill }
 import ./charges { Charges }
 import ./daily
+import ./drafts { Draft }
 import ./history { History }
 import ./markers { Grant }
 import ./money { Amount, cash }
+import ./refusals { OtherAmount, Refusal }
 import ./revisions { Reason, Revision }
 import ./scan { Scan }
+import ./sources
 import ./statements
 import ./timeline { Timeline }
-import ./surveys { Survey }
 
 // Divides a storage bill among grants, by the space and time that their projects used.
 //
@@ -124,31 +126,6 @@ AccountOptions is cli.Cli {
 const exit_failed = 1
 const exit_needs_attention = 3
 
-table Refusal       | message: LogLine {
-  future_date       | "that date is in the future"
-  already_surveyed  | "there's already a survey for that day. To redo it, add --replace"
-  no_surveys        | "there's no survey to go by"
-  grant_not_billed  | "that grant pays for nothing in that month"
-  unsurveyed_end    | "there's no survey on or after that month's last day"
-  already_closed    | "that month is already closed. To change its bill, use amend"
-  no_such_revision  | "that month has no such revision"
-  not_closed        | "that month isn't closed"
-  nothing_to_amend  | "that month isn't out of date, and the amount is the same"
-  grant_has_no_rows | "that grant was charged nothing in those closed months"
-}
-
-Refusal is Shown {
-  fn text(self) -> LogLine { @message }
-}
-
-data OtherAmount { closed_for: Amount }
-
-OtherAmount is Shown {
-  fn text(self) -> LogLine {
-    "that revision's amount is {system.unquoted_line(cash(@closed_for))}. For another amount, add --draft or use amend"
-  }
-}
-
 fn take_survey(root: Path, options: SurveyOptions) -> u8 {
   // A survey is only replaced on request, going by a listing that was made after taking the lock.
   claim before History.dates(_) { History.lock returned _ }
@@ -164,33 +141,12 @@ fn take_survey(root: Path, options: SurveyOptions) -> u8 {
   _lock = history.lock()
   dates = history.dates()
   if dates.has(date) and not options.replace { fail Refusal.already_surveyed }
-  found = scan_with_estimates(root, date, options, history, dates)
+  found = sources.scan_with_best(history, dates, date, (take source) => {
+    scan.run(root, date, options.cross_mounts, source, options.snapshot_of?.path())
+  })
+
   history.save(found.survey)
   report_scan(found, options)
-}
-
-fn scan_with_estimates(
-  root: Path,
-  date: Date,
-  options: SurveyOptions,
-  history: History,
-  dates: [Date],
-) -> Scan {
-  claim if succeeds { result.survey.date == date }
-
-  live = options.snapshot_of?.path()
-  found = scan.run(root, date, options.cross_mounts, load_nearest(history, dates, date), live)
-  if not dates.has(date) or found.survey.gaps.is_empty() { return found }
-
-  // The survey that's being replaced may have been of the wrong folder, or have missed a disk.
-  next = load_nearest(history, dates.filter(other => other != date), date) else return found
-  (filled, known) = (found.survey.gaps_known_to(found.survey), found.survey.gaps_known_to(next))
-  knows_more = known.has_all(filled) and known.size > filled.size
-  if knows_more { scan.run(root, date, options.cross_mounts, next, live) } else { found }
-}
-
-fn load_nearest(history: History, dates: [Date], date: Date) -> Survey? {
-  history.load(try timeline.nearest_date(dates, date))
 }
 
 fn report_scan(found: Scan, options: SurveyOptions) -> u8 {
@@ -235,36 +191,6 @@ fn report_scan(found: Scan, options: SurveyOptions) -> u8 {
   exit_code
 }
 
-fn survey_dates(history: History, as_of: Date?) -> List<Date> {
-  var dates = history.dates()
-  if as_of is some(last) { dates.retain(date => date <= last) }
-  dates
-}
-
-fn load_timeline(history: History, month: YearMonth, as_of: Date?, fallback: Grant?) -> Timeline {
-  dates = survey_dates(history, as_of)
-  if dates.is_empty() { fail Refusal.no_surveys }
-  load_surveys(history, month, dates, fallback)
-}
-
-// A bill is only kept once a survey has seen how the month ended.
-fn load_finished_month(
-  history: History,
-  month: YearMonth,
-  as_of: Date?,
-  fallback: Grant?,
-) -> Timeline {
-  dates = survey_dates(history, as_of)
-  if not dates.any(date => date >= month.last_day()) { fail Refusal.unsurveyed_end }
-  load_surveys(history, month, dates, fallback)
-}
-
-fn load_surveys(history: History, month: YearMonth, dates: [Date], fallback: Grant?) -> Timeline {
-  days = Timeline(month, dates, fallback, date => history.load(date))
-  if fallback is some(grant) and not days.has_project_of(grant) { fail Refusal.grant_not_billed }
-  days
-}
-
 // Returns the revision with this number, or else the latest. It's none if the month is open.
 fn load_closed(history: History, month: YearMonth, number: Int?) -> Revision? {
   latest = history.closed_months().get(month)
@@ -277,14 +203,14 @@ type Freshness = up_to_date | out_of_date | unchecked
 
 // Compares a closed month's charges with a draft. If there can't be one, it logs why.
 fn check_freshness(history: History, month: YearMonth, closed: Charges) -> Freshness {
-  days = load_timeline(history, month, none, closed.fallback) catch e {
+  timeline = Draft { month, fallback: closed.fallback }.timeline(history) catch e {
     // The fallback had a project in the closed bill, and has none now.
     if e is Refusal(:grant_not_billed) { return :out_of_date }
     Log.line("grantbill: couldn't check whether {month} is out of date: {e}")
     return :unchecked
   }
 
-  if Charges(Bill(closed.amount, days), days).differ_from(closed) {
+  if Charges(Bill(closed.amount, timeline), timeline).differ_from(closed) {
     :out_of_date
   } else {
     :up_to_date
@@ -310,16 +236,16 @@ fn print_bill(month: YearMonth, amount: Amount, options: BillOptions) -> u8 {
     return if options.revision is none { report_freshness(history, revision) } else { 0 }
   }
 
-  days = load_timeline(history, month, options.as_of, options.fallback)
-  io.write_stdout(draft_bill(days, amount, options.grant))
+  timeline = Draft { month, as_of: options.as_of, fallback: options.fallback }.timeline(history)
+  io.write_stdout(draft_bill(timeline, amount, options.grant))
   0
 }
 
-fn draft_bill(days: Timeline, amount: Amount, grant: Grant?) -> Text {
-  bill = Bill(amount, days)
-  name = grant else return statements.whole_bill(bill, days)
+fn draft_bill(timeline: Timeline, amount: Amount, grant: Grant?) -> Text {
+  bill = Bill(amount, timeline)
+  name = grant else return statements.whole_bill(bill, timeline)
   if not bill.grants().has(name) { fail Refusal.grant_not_billed }
-  statements.one_grant(bill, days, name)
+  statements.one_grant(bill, timeline, name)
 }
 
 fn closed_bill(revision: Revision, amount: Amount, grant: Grant?) -> Text {
@@ -338,8 +264,8 @@ fn print_daily(month: YearMonth, options: DailyOptions) -> u8 {
     return if options.revision is none { report_freshness(history, revision) } else { 0 }
   }
 
-  days = load_timeline(history, month, options.as_of, options.fallback)
-  io.with_stdout(add => daily.write(days, rows => add(rows)))
+  timeline = Draft { month, as_of: options.as_of, fallback: options.fallback }.timeline(history)
+  io.with_stdout(add => daily.write(timeline, rows => add(rows)))
   0
 }
 
@@ -355,8 +281,9 @@ fn close_month(month: YearMonth, amount: Amount, options: CloseOptions) {
   history = History { folder: options.surveys.path() }
   _lock = history.lock_existing()
   if history.closed_months().has(month) { fail Refusal.already_closed }
-  days = load_finished_month(history, month, options.as_of, options.fallback)
-  history.add_revision(Revision(1, "closed", Bill(amount, days), days))
+  timeline =
+    Draft { month, as_of: options.as_of, fallback: options.fallback }.finished_timeline(history)
+  history.add_revision(Revision(1, "closed", Bill(amount, timeline), timeline))
   Console.print("Closed {month}: {cash(amount)}, revision 1.")
 }
 
@@ -371,8 +298,8 @@ fn amend_month(month: YearMonth, amount: Amount, options: AmendOptions) {
   _lock = history.lock_existing()
   latest = history.closed_months().get(month) else fail Refusal.not_closed
   was = history.load_revision(month, latest).charges
-  days = load_finished_month(history, month, none, options.fallback)
-  next = Revision(latest + 1, options.reason, Bill(amount, days), days)
+  timeline = Draft { month, fallback: options.fallback }.finished_timeline(history)
+  next = Revision(latest + 1, options.reason, Bill(amount, timeline), timeline)
   if amount == was.amount and not next.charges.differ_from(was) { fail Refusal.nothing_to_amend }
   history.add_revision(next)
   Console.print("Amended {month}: {cash(amount)}, revision {next.number}.")

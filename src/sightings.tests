@@ -86,8 +86,8 @@ test "a marker that's copied from a later survey doesn't hide one that was read 
   surveys = [first, lab_on("2026-01-10", nih_until("01-25")), last]
   expect charges(surveys)
     == "Grant DOE: 300.00; Grant NIH: 1,250.00; Grant NSF: 1,550.00; Unclaimed: 0.00"
-  days = january(surveys)
-  expect statements.one_grant(Bill(3100.00, days), days, "NIH").lines().last_items(3) == [
+  timeline = january(surveys)
+  expect statements.one_grant(Bill(3100.00, timeline), timeline, "NIH").lines().last_items(3) == [
     "mice     data/genome  Jan 1-9,11-25    24    8.000    1/2   96.000  960.00  estimated: no survey",
     "mice     mice         Jan 6-9,11-25    19    1.000    all   19.000  190.00  estimated: no survey",
     "mice     mice         Jan 1-5           5    1.000    all    5.000   50.00  estimated: unreadable",

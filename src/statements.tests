@@ -11,8 +11,8 @@ test "sizes are printed in the largest unit that a line fills" {
     (1_000_000_000, "GB", "1.000", "31.000"),
     (2_500_000_500_000, "GB", "2,500.001", "77,500.016"),
   )
-  days = january([survey_of("2025-12-31", [("p", "A 2026-01-01 2026-12-31", bytes)])])
-  lines = squeezed_lines(one_grant(Bill(1.00, days), days, "A"))
+  timeline = january([survey_of("2025-12-31", [("p", "A 2026-01-01 2026-12-31", bytes)])])
+  lines = squeezed_lines(one_grant(Bill(1.00, timeline), timeline, "A"))
   expect lines[0] == "Storage bill for 2026-01: 1.00 for {month} {unit}-days"
   expect lines.has("Jan 1-31 2025-12-31 /lab {mean}")
   expect lines.last_items(2) == [
@@ -22,12 +22,12 @@ test "sizes are printed in the largest unit that a line fills" {
 }
 
 test "the heading counts the measured days, and has each survey's days and size" {
-  days = january([
+  timeline = january([
     survey_of("2026-01-01", [("p", "", 1000)]),
     survey_of("2026-01-02", [("p", "", 2000)]),
     survey_of("2026-02-08", [("p", "", 3000)]),
   ])
-  expect squeezed_lines(whole_bill(Bill(1.00, days), days)).first_items(7) == [
+  expect squeezed_lines(whole_bill(Bill(1.00, timeline), timeline)).first_items(7) == [
     "Storage bill for 2026-01: 1.00 for 72.000 kB-days",
     "Days measured: 2. Days estimated from the nearest survey: 29.",
     "",
@@ -39,8 +39,8 @@ test "the heading counts the measured days, and has each survey's days and size"
 }
 
 test "the summary adds up to the bill even if nothing is stored" {
-  days = january([survey_of("2026-01-01", [("p", "A 2026-01-01 2026-12-31", 0)])])
-  lines = squeezed_lines(whole_bill(Bill(5.00, days), days))
+  timeline = january([survey_of("2026-01-01", [("p", "A 2026-01-01 2026-12-31", 0)])])
+  lines = squeezed_lines(whole_bill(Bill(5.00, timeline), timeline))
   expect lines.has("Grant A 0.00 0.00 0.00 0.00")
   expect lines.has("Unclaimed 0.00 0.00 0.00 5.00")
   expect lines.has("Total 0.00 0.00 0.00 5.00")
@@ -53,8 +53,8 @@ fn survey_with_gaps(day: Str, places: [Str]) -> Survey {
 }
 
 fn unknown_count(surveys: [Survey]) -> Int? {
-  days = january(surveys)
-  line = whole_bill(Bill(1.00, days), days).lines()[2]
+  timeline = january(surveys)
+  line = whole_bill(Bill(1.00, timeline), timeline).lines()[2]
   (count, _) = (try line.strip_prefix("Unreadable folders of unknown size: ")).cut('.')
   count.to_int()
 }
@@ -84,8 +84,8 @@ test "a folder's size is known if any of what it hides has bytes" {
 test "a grant's own statement says that it bears space of unknown size" {
   var after = lab_on("2026-01-31", "").without(Set.of(["mice"]))
   after.gaps["mice-old"] = locked_branch
-  days = january([lab_on("2025-12-31", nih_until("12-31")), after])
-  lines = one_grant(Bill(2940.00, days), days, "NSF").lines()
+  timeline = january([lab_on("2025-12-31", nih_until("12-31")), after])
+  lines = one_grant(Bill(2940.00, timeline), timeline, "NSF").lines()
   expect lines.has("Grant NSF: 2,190.00")
   expect lines.first_items(4) == [
     "Storage bill for 2026-01: 2,940.00 for 294.000 MB-days",
@@ -98,15 +98,15 @@ test "a grant's own statement says that it bears space of unknown size" {
 test "a locked folder that has an estimate adds nothing to the heading" {
   var after = lab_on("2026-01-31", nih_until("12-31"))
   after.gaps["data"] = locked_branch
-  days = january([lab_on("2025-12-31", nih_until("12-31")), after])
-  lines = one_grant(Bill(3100.00, days), days, "NSF").lines()
+  timeline = january([lab_on("2025-12-31", nih_until("12-31")), after])
+  lines = one_grant(Bill(3100.00, timeline), timeline, "NSF").lines()
   expect lines.has("Grant NSF: 1,550.00") and lines[2] == ""
 }
 
 test "a line's dates leave out the days when its grant had lapsed" {
   marker = "{nih_until("01-10")}\nNIH 2026-01-21 2026-12-31"
-  days = january([lab_on("2026-01-01", marker), lab_on("2026-01-31", marker)])
-  expect one_grant(Bill(3100.00, days), days, "NIH").lines().last_items(6) == [
+  timeline = january([lab_on("2026-01-01", marker), lab_on("2026-01-31", marker)])
+  expect one_grant(Bill(3100.00, timeline), timeline, "NIH").lines().last_items(6) == [
     "Grant NIH: 1,050.00",
     "Project  Data         Dates           Days  Mean MB  Share  MB-days  Charge  Basis",
     "mice     data/genome  Jan 1,31           2    8.000    1/2    8.000   80.00  measured",
@@ -120,11 +120,11 @@ test "a folder whose size is estimated gets no empty line for space that no proj
   var after = lab_on("2026-01-31", nih_until("12-31"))
   for folder in ["data", "home"] { after.gaps[folder] = locked_branch }
   (fallback, why): (markers.Grant?, Str) = each((none, " no project uses it"), ("NSF", ""))
-  days = january([lab_on("2025-12-31", nih_until("12-31")), after], fallback)
-  lines = squeezed_lines(whole_bill(Bill(3100.00, days), days))
+  timeline = january([lab_on("2025-12-31", nih_until("12-31")), after], fallback)
+  lines = squeezed_lines(whole_bill(Bill(3100.00, timeline), timeline))
   expect lines[2].starts_with("Unreadable folders of unknown size: 1.")
   expect lines.has("Grant NIH: 1,550.00") and lines.has("Grant NSF: 1,550.00")
   expect lines.filter(line => line.starts_with("- "))
     == ["- home Jan 16-31 16 unknown all 0.000 0.00 estimated: unreadable{why}"]
-  expect not daily.text(days).contains(",,data,")
+  expect not daily.text(timeline).contains(",,data,")
 }

@@ -24,7 +24,7 @@ pub fn lab_on(day: Str, marker: Str, mice: Str = "mice") -> Survey {
 
 // Returns the title of each statement in a bill.
 pub fn charges(surveys: [Survey], amount: Amount = 3100.00) -> Text {
-  days = january(surveys)
-  parts = statements.whole_bill(Bill(amount, days), days)
+  timeline = january(surveys)
+  parts = statements.whole_bill(Bill(amount, timeline), timeline)
   parts.split_text("\n\n").list()[3..].map(part => part.lines()[0]).join("; ")
 }
