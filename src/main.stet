@@ -4,9 +4,8 @@ import system
 import time { Date, YearMonth }
 import zone
 import ./account_statements { Heading }
-import ./accounts { Account, ClosedMonth, Entry }
 import ./bills { Bill }
-import ./charges { Charges }
+import ./closing { Amendment }
 import ./daily
 import ./drafts { Draft }
 import ./history { History }
@@ -191,35 +190,9 @@ fn report_scan(found: Scan, options: SurveyOptions) -> u8 {
   exit_code
 }
 
-// Returns the revision with this number, or else the latest. It's none if the month is open.
-fn load_closed(history: History, month: YearMonth, number: Int?) -> Revision? {
-  latest = history.closed_months().get(month)
-  chosen = try (number else latest)
-  if chosen < 1 or chosen > (latest else 0) { fail Refusal.no_such_revision }
-  history.load_revision(month, chosen)
-}
-
-type Freshness = up_to_date | out_of_date | unchecked
-
-// Compares a closed month's charges with a draft. If there can't be one, it logs why.
-fn check_freshness(history: History, month: YearMonth, closed: Charges) -> Freshness {
-  timeline = Draft { month, fallback: closed.fallback }.timeline(history) catch e {
-    // The fallback had a project in the closed bill, and has none now.
-    if e is Refusal(:grant_not_billed) { return :out_of_date }
-    Log.line("grantbill: couldn't check whether {month} is out of date: {e}")
-    return :unchecked
-  }
-
-  if Charges(Bill(closed.amount, timeline), timeline).differ_from(closed) {
-    :out_of_date
-  } else {
-    :up_to_date
-  }
-}
-
 // Returns the exit code for having printed a month's latest revision.
 fn report_freshness(history: History, latest: Revision) -> u8 {
-  match check_freshness(history, latest.month, latest.charges) {
+  match closing.check_freshness(history, latest.month, latest.charges) {
     :up_to_date => 0
     :out_of_date =>
       io.report(exit_needs_attention, "grantbill: {latest.month} is out of date, and needs amend")
@@ -231,7 +204,8 @@ fn print_bill(month: YearMonth, amount: Amount, options: BillOptions) -> u8 {
   claim never uses files except [files.read]
 
   history = History { folder: options.surveys.path() }
-  if not options.is_draft() and load_closed(history, month, options.revision) is some(revision) {
+  if not options.is_draft()
+      and closing.find_revision(history, month, options.revision) is some(revision) {
     io.write_stdout(closed_bill(revision, amount, options.grant))
     return if options.revision is none { report_freshness(history, revision) } else { 0 }
   }
@@ -259,7 +233,8 @@ fn print_daily(month: YearMonth, options: DailyOptions) -> u8 {
   claim never uses files except [files.read]
 
   history = History { folder: options.surveys.path() }
-  if not options.is_draft() and load_closed(history, month, options.revision) is some(revision) {
+  if not options.is_draft()
+      and closing.find_revision(history, month, options.revision) is some(revision) {
     io.write_stdout(revision.printout.daily)
     return if options.revision is none { report_freshness(history, revision) } else { 0 }
   }
@@ -270,53 +245,17 @@ fn print_daily(month: YearMonth, options: DailyOptions) -> u8 {
 }
 
 fn close_month(month: YearMonth, amount: Amount, options: CloseOptions) {
-  // A month is only closed once, going by a listing that was made after taking the lock.
-  claim before History.closed_months(_) { History.lock_existing returned _ }
-  claim before History.add_revision(_, revision) {
-    last History.closed_months returned closed
-      and not closed.has(revision.month)
-      and revision.number == 1
-  }
-
   history = History { folder: options.surveys.path() }
-  _lock = history.lock_existing()
-  if history.closed_months().has(month) { fail Refusal.already_closed }
-  timeline =
-    Draft { month, as_of: options.as_of, fallback: options.fallback }.finished_timeline(history)
-  history.add_revision(Revision(1, "closed", Bill(amount, timeline), timeline))
+  closing.close(history, Draft { month, as_of: options.as_of, fallback: options.fallback }, amount)
   Console.print("Closed {month}: {cash(amount)}, revision 1.")
 }
 
 fn amend_month(month: YearMonth, amount: Amount, options: AmendOptions) {
-  // The new revision follows the latest one in a listing that was made after taking the lock.
-  claim before History.closed_months(_) { History.lock_existing returned _ }
-  claim before History.add_revision(_, revision) {
-    last History.closed_months returned closed and closed.get(revision.month) == revision.number - 1
-  }
-
   history = History { folder: options.surveys.path() }
-  _lock = history.lock_existing()
-  latest = history.closed_months().get(month) else fail Refusal.not_closed
-  was = history.load_revision(month, latest).charges
-  timeline = Draft { month, fallback: options.fallback }.finished_timeline(history)
-  next = Revision(latest + 1, options.reason, Bill(amount, timeline), timeline)
-  if amount == was.amount and not next.charges.differ_from(was) { fail Refusal.nothing_to_amend }
-  history.add_revision(next)
-  Console.print("Amended {month}: {cash(amount)}, revision {next.number}.")
-  for line in statements.changes(was, next.charges).lines() { Console.print(line) }
-}
-
-fn load_account(history: History, months: [YearMonth]) -> Account {
-  latest_numbers = history.closed_months()
-  var closed = List<ClosedMonth>()
-  for month in months {
-    latest = latest_numbers.get(month) else continue
-    var entries = List<Entry>()
-    for number in 1..=latest { entries.push(Entry(history.load_revision(month, number))) }
-    closed.push(ClosedMonth { month, entries })
-  }
-
-  Account(closed)
+  draft = Draft { month, fallback: options.fallback }
+  Amendment { was, now } = closing.amend(history, draft, amount, options.reason)
+  Console.print("Amended {month}: {cash(amount)}, revision {now.number}.")
+  for line in statements.changes(was, now.charges).lines() { Console.print(line) }
 }
 
 fn print_account(options: AccountOptions) -> u8 {
@@ -324,7 +263,7 @@ fn print_account(options: AccountOptions) -> u8 {
 
   history = History { folder: options.surveys.path() }
   months = options.first.through(options.last)
-  account = load_account(history, months)
+  account = closing.load_account(history, months)
   if options.grant is some(grant) and account.rows_of(grant).is_empty() {
     fail Refusal.grant_has_no_rows
   }
@@ -338,7 +277,7 @@ fn print_account(options: AccountOptions) -> u8 {
 
   for closed in account.months {
     heading.not_closed.retain(month => month != closed.month)
-    if check_freshness(history, closed.month, closed.latest()) is not :up_to_date {
+    if closing.check_freshness(history, closed.month, closed.latest()) is not :up_to_date {
       heading.out_of_date.push(closed.month)
     }
   }
