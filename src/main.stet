@@ -8,6 +8,7 @@ import ./bills { Bill }
 import ./closing { Amendment }
 import ./daily
 import ./drafts { Draft }
+import ./editions { Edition }
 import ./history { History }
 import ./markers { Grant }
 import ./money { Amount, cash }
@@ -46,11 +47,6 @@ data BillOptions {
   draft: Bool,        // work from the surveys, even if the month is closed
   revision: Int?,     // print this revision of a closed month
 }
-  where revision is none or not (draft or as_of is not none),
-    "--revision can't go with --draft or --as-of",
-    revision is none or fallback is none, "--revision can't go with --fallback"
-
-fn BillOptions.is_draft(self) -> Bool { @draft or @as_of is not none or @fallback is not none }
 
 data DailyOptions {
   surveys: cli.File,  // the folder that surveys are kept in
@@ -59,11 +55,6 @@ data DailyOptions {
   draft: Bool,        // work from the surveys, even if the month is closed
   revision: Int?,     // print this revision of a closed month
 }
-  where revision is none or not (draft or as_of is not none),
-    "--revision can't go with --draft or --as-of",
-    revision is none or fallback is none, "--revision can't go with --fallback"
-
-fn DailyOptions.is_draft(self) -> Bool { @draft or @as_of is not none or @fallback is not none }
 
 data CloseOptions {
   surveys: cli.File,  // the folder that surveys are kept in
@@ -190,8 +181,9 @@ fn report_scan(found: Scan, options: SurveyOptions) -> u8 {
   exit_code
 }
 
-// Returns the exit code for having printed a month's latest revision.
-fn report_freshness(history: History, latest: Revision) -> u8 {
+// Returns the exit code for having printed an edition.
+fn report_freshness(history: History, edition: Edition) -> u8 {
+  :latest(latest) = edition else return 0
   match closing.check_freshness(history, latest.month, latest.charges) {
     :up_to_date => 0
     :out_of_date =>
@@ -204,15 +196,14 @@ fn print_bill(month: YearMonth, amount: Amount, options: BillOptions) -> u8 {
   claim never uses files except [files.read]
 
   history = History { folder: options.surveys.path() }
-  if not options.is_draft()
-      and closing.find_revision(history, month, options.revision) is some(revision) {
-    io.write_stdout(closed_bill(revision, amount, options.grant))
-    return if options.revision is none { report_freshness(history, revision) } else { 0 }
-  }
+  draft = Draft { month, as_of: options.as_of, fallback: options.fallback }
+  edition = editions.load(history, draft, options.draft, options.revision)
+  io.write_stdout(match edition {
+    :draft(timeline) => draft_bill(timeline, amount, options.grant)
+    :latest(revision) | :numbered(revision) => closed_bill(revision, amount, options.grant)
+  })
 
-  timeline = Draft { month, as_of: options.as_of, fallback: options.fallback }.timeline(history)
-  io.write_stdout(draft_bill(timeline, amount, options.grant))
-  0
+  report_freshness(history, edition)
 }
 
 fn draft_bill(timeline: Timeline, amount: Amount, grant: Grant?) -> Text {
@@ -233,15 +224,14 @@ fn print_daily(month: YearMonth, options: DailyOptions) -> u8 {
   claim never uses files except [files.read]
 
   history = History { folder: options.surveys.path() }
-  if not options.is_draft()
-      and closing.find_revision(history, month, options.revision) is some(revision) {
-    io.write_stdout(revision.printout.daily)
-    return if options.revision is none { report_freshness(history, revision) } else { 0 }
+  draft = Draft { month, as_of: options.as_of, fallback: options.fallback }
+  edition = editions.load(history, draft, options.draft, options.revision)
+  match edition {
+    :draft(timeline) => io.with_stdout(add => daily.write(timeline, rows => add(rows)))
+    :latest(revision) | :numbered(revision) => io.write_stdout(revision.printout.daily)
   }
 
-  timeline = Draft { month, as_of: options.as_of, fallback: options.fallback }.timeline(history)
-  io.with_stdout(add => daily.write(timeline, rows => add(rows)))
-  0
+  report_freshness(history, edition)
 }
 
 fn close_month(month: YearMonth, amount: Amount, options: CloseOptions) {
@@ -313,6 +303,7 @@ fn run(command: Command) -> u8 {
 }
 
 fn main() -> u8 {
-  command = cli.read<Command>("grantbill") catch e { return cli.report(e) }
-  run(command) catch e { io.report(exit_failed, "grantbill: {e}") }
+  run(cli.read<Command>("grantbill")) catch e {
+    if e is cli.Error(wrong) { cli.report(wrong) } else { io.report(exit_failed, "grantbill: {e}") }
+  }
 }
