@@ -2,7 +2,7 @@
 import file_details
 import io
 import system
-import ./scan
+import ./scan { Storage }
 import ./support/disks { answer_birth, lab_disk, survey_lab }
 import ./support/helpers { date }
 import ./support/labs { Folder, Lab, Step }
@@ -213,10 +213,12 @@ test "a hard-linked file counts once, whichever survey is of a copy" {
     file_details.make_hard_link("./{root}/data/set/one", "./{root}/a/one")
   }
 
-  var survey = scan.run(system.any_path(first), date("2025-12-01"), false, none, "lab").survey
+  var storage = Storage { root: system.any_path(first), snapshot_of: "lab" }
+  var survey = scan.run(storage, date("2025-12-01"), none).survey
+  storage.root = system.any_path(second)
   file_details.chmod("./{second}/data", 0)
   for _ in 0..2 {
-    survey = scan.run(system.any_path(second), date("2026-01-01"), false, survey, "lab").survey
+    survey = scan.run(storage, date("2026-01-01"), survey).survey
     expect survey.total_bytes() == 512 + 12288
     expect survey.linked_files.map(file => file.names.join(" ")) == ["a/one data/set/one"]
   }

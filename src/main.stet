@@ -14,7 +14,7 @@ import ./markers { Grant }
 import ./money { Amount, cash }
 import ./refusals { OtherAmount, Refusal }
 import ./revisions { Reason, Revision }
-import ./scan { Scan }
+import ./scan { Scan, Storage }
 import ./sources
 import ./statements
 import ./timeline { Timeline }
@@ -127,14 +127,13 @@ fn take_survey(root: Path, options: SurveyOptions) -> u8 {
   date = options.date else today
   if date > today { fail Refusal.future_date }
 
+  live = options.snapshot_of?.path()
+  storage = Storage { root, crosses_mounts: options.cross_mounts, snapshot_of: live }
   history = History { folder: options.surveys.path() }
   _lock = history.lock()
   dates = history.dates()
   if dates.has(date) and not options.replace { fail Refusal.already_surveyed }
-  found = sources.scan_with_best(history, dates, date, (take source) => {
-    scan.run(root, date, options.cross_mounts, source, options.snapshot_of?.path())
-  })
-
+  found = sources.scan_with_best(storage, date, history, dates)
   history.save(found.survey)
   report_scan(found, options)
 }

@@ -15,6 +15,10 @@ import ./symlinks { Found }
 const block_bytes = 512
 const max_marker_bytes = 1 << 20  // Anyone may write a marker, so one mustn't exhaust memory.
 
+// What to survey. If `root` is a snapshot, `snapshot_of` is the live folder that its links may
+// name.
+pub data Storage { root: Path, crosses_mounts: Bool = false, snapshot_of: Path? = none }
+
 pub type Scan {
   pub readonly survey: Survey,
   pub readonly skipped_mounts: Set<Text> = Set(),
@@ -27,17 +31,12 @@ pub type Scan {
   file_positions: Map<FileId, Size> = Map(),  // in `survey.linked_files`
 }
 
-// What can't be read is estimated from `source`. This only fails if `root` itself can't be opened,
-// or `snapshot_of` can't be found.
-pub fn run(
-  root: Path,
-  date: Date,
-  crosses_mounts: Bool,
-  take source: Survey?,
-  snapshot_of: Path? = none,
-) -> Scan {
+// What can't be read is estimated from `source`. This only fails if the root itself can't be
+// opened, or the live folder can't be found.
+pub fn run(storage: Storage, date: Date, take source: Survey?) -> Scan {
   claim if succeeds { result.survey.date == date }
 
+  Storage { root, crosses_mounts, snapshot_of } = storage
   top: Path = "{root}/."  // This lets `root` be a link.
   device = file_details.metadata_of(io.Folder.open_to_read(root)).device
   var scan = Scan {

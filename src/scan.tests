@@ -85,7 +85,7 @@ test "another file system is only entered on request" {
   Fs.mount("lab/scratch")
   io.save("lab/scratch/file", "x")
   crosses_mounts = each(false, true)
-  scan = run("lab", date("2026-01-01"), crosses_mounts, none)
+  scan = run(Storage { root: "lab", crosses_mounts }, date("2026-01-01"), none)
   expect scan.survey.folders.has("scratch") == crosses_mounts
   expect scan.skipped_mounts.has("scratch") != crosses_mounts
 }

@@ -1,7 +1,7 @@
 // Helpers for tests that survey the folder lab/ on a fake disk.
 import system { FakeDisk }
 import unix { FileInfo }
-import ../scan
+import ../scan { Storage }
 import ../surveys { Survey }
 import ./helpers { date }
 
@@ -13,12 +13,12 @@ pub fn lab_disk() -> FakeDisk {
   disk
 }
 
-pub fn survey_lab(other: Survey? = none, crosses_mounts: Bool = false) -> Survey {
-  scan.run("lab", date("2026-01-01"), crosses_mounts, other).survey
+pub fn survey_lab(source: Survey? = none, crosses_mounts: Bool = false) -> Survey {
+  scan.run(Storage { root: "lab", crosses_mounts }, date("2026-01-01"), source).survey
 }
 
-pub fn survey_on(day: Str, other: Survey? = none) -> Survey {
-  scan.run("lab", date(day), false, other).survey
+pub fn survey_on(day: Str, source: Survey? = none) -> Survey {
+  scan.run(Storage { root: "lab" }, date(day), source).survey
 }
 
 pub fn answer_birth(created: Int?) {
