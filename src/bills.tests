@@ -1,4 +1,4 @@
-import ./support/helpers { january, survey_of }
+import ./support/helpers { january, set_size, survey_of }
 import ./surveys { LinkedFile }
 
 fn Bill.summary(self) -> Text {
@@ -50,7 +50,7 @@ test "the largest sizes don't overflow" {
 test "rounding many small lines doesn't move money from the estimates to the measured day" {
   var survey = survey_of("2026-01-31", [("a", "A 2026-01-01 2026-12-31", 0)])
   for dataset in 0..31 {
-    survey.folders["data/{dataset}"] = 1
+    set_size(edit survey, "data/{dataset}", 1)
     survey.links["a/{dataset}"] = "data/{dataset}"
   }
 

@@ -1,6 +1,6 @@
 import ./markers
 import ./support/example_lab { charges, lab_on, nih_until }
-import ./support/helpers { add_marker, remove_marker }
+import ./support/helpers { add_marker, remove_marker, set_size }
 
 test "a finished grant pays to its last day, though its marker is then deleted" {
   var after = lab_on("2026-01-31", "")
@@ -53,7 +53,7 @@ test "replacing a link by a copy of its marked target doesn't change an earlier 
 fn lab_with_work(day: Str, marked: [Str]) -> Survey {
   var survey = lab_on(day, "")
   remove_marker(edit survey, "mice")
-  survey.folders["mice/work"] = 1_000_000
+  set_size(edit survey, "mice/work", 1_000_000)
   survey.links["mice/work/genome"] = "data/genome"
   for (folder, inode) in [("mice", 10), ("mice/work", 70)] {
     if marked.has(folder) { add_marker(edit survey, folder, nih_until("12-31"), inode) }

@@ -2,7 +2,7 @@
 // there. `fill_gaps` has all the steps.
 import ./matching { Matches }
 import ./places
-import ./surveys { LinkedFile, PlainFile, Survey }
+import ./surveys { Folder, LinkedFile, PlainFile, Survey }
 
 // `new_ends` says where the source's hidden links end now, for those that have changed. Finding
 // that takes the disk, so it's the scan's job.
@@ -93,18 +93,15 @@ fn restore_folders(edit survey: Survey, source: Survey, matches: Matches) {
     survey.is_in_gap(folder) or survey.folders.get(folder) == (old survey.folders).get(folder)
   }
 
-  for folder, known_bytes in source.folders {
-    if survey.gap_over(folder) is none { continue }
-    var bytes: Int = known_bytes, files = List<PlainFile>()
-    for position, file in source.files_in(folder) {
-      match matches.status_of(
-        :plain(folder, position),
-        survey.file_id(folder, file.inode),
-        file.bytes,
-      ) {
+  for place, known in source.folders {
+    if survey.gap_over(place) is none { continue }
+    var bytes: Int = known.bytes, files = List<PlainFile>()
+    for position, file in known.files {
+      id = survey.file_id(place, file.inode)
+      match matches.status_of(:plain(place, position), id, file.bytes) {
         :paired(at) => {
           // It has been linked to since. Its name here wasn't saved, but only the folder matters.
-          survey.linked_files[at].names.push("{folder}/?")
+          survey.linked_files[at].names.push("{place}/?")
           bytes -= survey.linked_files[at].bytes
         }
         :measured(size) => bytes -= size
@@ -114,17 +111,14 @@ fn restore_folders(edit survey: Survey, source: Survey, matches: Matches) {
 
     // The estimate replaces what was read of this folder, so it takes in the files that it would
     // otherwise lose.
-    for file in survey.files_in(folder) {
-      size = matches.read_despite_errors.get(survey.file_id(folder, file.inode)) else continue
+    measured = survey.folders.get(place) else Folder { bytes: 0 }
+    for file in measured.files {
+      size = matches.read_despite_errors.get(survey.file_id(place, file.inode)) else continue
       bytes += size
       files.push(PlainFile { ..file, bytes: size })
     }
 
-    if bytes > (survey.folders.get(folder) else 0) {
-      survey.folders[folder] = bytes
-      survey.inodes[folder] = files.map(file => file.inode)
-      survey.sizes[folder] = files.map(file => file.bytes)
-    }
+    if bytes > measured.bytes { survey.folders[place] = Folder { bytes, files } }
   }
 }
 

@@ -3,12 +3,12 @@
 // generated ones.
 import ./markers
 import ./support/dataset_lab { lab, listing }
-import ./support/helpers { locked_branch, locked_files }
+import ./support/helpers { folders_of, locked_branch, locked_files }
 
 test "a gap keeps its last known size, and stays an estimate from survey to survey" {
   var earlier = lab([("a/x", "data/set")])
   for _ in 0..2 {
-    var survey = Survey { ..earlier, folders: Map.of_pairs([("data/set", 90)]) }
+    var survey = Survey { ..earlier, folders: folders_of([("data/set", 90)]) }
     survey.gaps["data/set/part"] = locked_branch
     fill_gaps(edit survey, earlier)
     expect listing(survey) == "data/set 90 [a], data/set/part ~20 [a]"
@@ -17,7 +17,7 @@ test "a gap keeps its last known size, and stays an estimate from survey to surv
 }
 
 test "unreadable files don't make the folders beside them estimates" {
-  var survey = Survey { ..lab([]), folders: Map.of_pairs([("data/set", 5), ("data/set/part", 3)]) }
+  var survey = Survey { ..lab([]), folders: folders_of([("data/set", 5), ("data/set/part", 3)]) }
   survey.gaps["data/set"] = locked_files
   fill_gaps(edit survey, lab([]))
   expect listing(survey) == "data/set ~100 [], data/set/part 3 []"

@@ -95,11 +95,15 @@ test "a locked project keeps its link to a single file" {
   expect Survey { ..survey_lab(before), gaps: Map() } == before
 }
 
+fn Survey.folder_sizes(self) -> Map<Text, ByteCount> {
+  Map.of_pairs(@folders.map((place, folder) => (place, folder.bytes)))
+}
+
 test "a file that's moved out of a folder before it's locked counts once" {
   before = survey_lab()
   io.rename("lab/data/set/one", "lab/a/one")
   file_details.chmod("lab/data", 0)
-  expect survey_lab(before).folders == Map.of_pairs([("a", 512 + 8192), ("data/set", 4096)])
+  expect survey_lab(before).folder_sizes() == Map.of_pairs([("a", 512 + 8192), ("data/set", 4096)])
 }
 
 test "a file that's linked to and grows takes nothing from the locked files beside it" {
@@ -113,7 +117,7 @@ test "a file that's linked to and grows takes nothing from the locked files besi
   // With only its inode in common, it's taken for another file, and the old one's estimate stays.
   extra = if was_link_seen { 0 } else { 8192 }
   after = survey_lab(before)
-  expect after.folders.get("data/set") == 4096 + extra
+  expect after.folders.get("data/set")?.bytes == 4096 + extra
   expect after.total_bytes() == 512 + 4096 + 16384 + extra
 }
 
@@ -130,7 +134,9 @@ test "a hidden file isn't taken for one with the same inode on another file syst
   io.save("lab/a/f", "x")
   file_details.make_hard_link("lab/a/f", "backup")
   var before = survey_lab(crosses_mounts: true)
-  before.inodes["data/set"][0] = before.linked_files[0].inode  // The fake disk never repeats one.
+
+  // The fake disk never repeats an inode.
+  before.folders["data/set"].files[0].inode = before.linked_files[0].inode
   file_details.chmod(each("lab/data", "lab/data/set"), 0)
   expect Survey { ..survey_lab(before, crosses_mounts: true), gaps: Map() } == before
 }
@@ -157,8 +163,7 @@ test "an estimate is the same whatever inode numbers another file system uses" (
   }))
 
   var before = survey_lab(crosses_mounts: true)
-  for edit inode in before.inodes["data/set"] { inode = clashes.get(inode) else inode }
-  for edit file in before.linked_files { file.inode = clashes.get(file.inode) else file.inode }
+  before.renumber(inode => clashes.get(inode) else inode)
   file_details.chmod("lab/data", 0)
   expect Survey { ..survey_lab(before, crosses_mounts: true), gaps: Map() } == before
 }
@@ -179,7 +184,9 @@ test "whatever a failing disk hides, an earlier survey makes up for it exactly" 
 // The fake disk never uses an inode again, so a test changes those in the other survey.
 fn Survey.renumber(edit self, new_inode: fn(Int) -> Int) {
   for edit file in @linked_files { file.inode = new_inode(file.inode) }
-  for _, edit inodes in @inodes { inodes = inodes.map(new_inode) }
+  for _, edit folder in @folders {
+    for edit file in folder.files { file.inode = new_inode(file.inode) }
+  }
 }
 
 fn inode_of(file: Path) -> Int { file_details.metadata_of(io.open(file)).inode }
@@ -237,8 +244,8 @@ test "an unchanged lab is estimated exactly, though other files have the inodes 
   for step in steps { lab.apply(step) }
   actual = survey_lab()
   var sizes = Map.of(actual.linked_files, file => (file.inode, ByteCount.of(file.bytes)))
-  for folder, inodes in actual.inodes {
-    for at, inode in inodes { sizes[inode] = actual.sizes[folder][at] }
+  for _, folder in actual.folders {
+    for file in folder.files { sizes[file.inode] = file.bytes }
   }
 
   file_details.chmod(system.any_path(locked.path), 0)
@@ -254,7 +261,8 @@ test "an unchanged lab is estimated exactly, though other files have the inodes 
     for _ in 0..2 {
       survey = survey_lab(survey)
       expect survey.total_bytes() == actual.total_bytes()
-      expect survey.folders == actual.folders and survey.linked_sizes() == actual.linked_sizes()
+      expect survey.folder_sizes() == actual.folder_sizes()
+      expect survey.linked_sizes() == actual.linked_sizes()
     }
   }
 }

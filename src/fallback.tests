@@ -3,12 +3,12 @@ import server/scenarios { CommandResult }
 import ./main
 import ./support/commands { failure, run, save }
 import ./support/example_lab { lab_on }
-import ./support/helpers { locked_branch, squeezed_lines, survey_of }
+import ./support/helpers { locked_branch, set_size, squeezed_lines, survey_of }
 import ./surveys { Survey }
 
 fn lab_with_scratch(day: Str, nih_ends: Str = "2026-01-20") -> Survey {
   var survey = lab_on(day, "NIH 2025-07-01 {nih_ends}")
-  survey.folders["scratch"] = 2_000_000
+  set_size(edit survey, "scratch", 2_000_000)
   survey
 }
 

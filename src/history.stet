@@ -5,6 +5,7 @@ import io
 import json { Json, RawJson }
 import time { Date, YearMonth }
 import ./revisions { Revision }
+import ./saved_surveys
 import ./surveys { Survey }
 
 pub data History { folder: Path }
@@ -24,7 +25,7 @@ pub fn History.dates(self) -> List<Date> {
 pub fn History.load(self, date: Date) -> Survey {
   path = @file(date)
   contents = io.read(path)
-  survey = json.decode_saved<Survey>(contents) catch e {
+  survey = saved_surveys.decode(contents) catch e {
     fail DamagedSurvey { file: path.display(), detail: "{e}" }
   }
 
@@ -45,7 +46,9 @@ pub fn History.lock(self) -> io.Lock {
   @lock_existing()
 }
 
-pub fn History.save(self, survey: Survey) { io.save(@file(survey.date), json.encode(survey)) }
+pub fn History.save(self, survey: Survey) {
+  io.save(@file(survey.date), saved_surveys.encode(survey))
+}
 
 pub data DamagedRevision { file: Text, detail: Text }
 

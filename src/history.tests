@@ -35,7 +35,7 @@ test "a survey reads back as it was saved" (survey: Survey)
 
 test "a survey that's cut short, impossible or misnamed is refused"
     with Fs, Disk, FileInfo, FileControl = FakeDisk.new() {
-  whole = json.encode(survey_of("2026-01-15", [("p", "", 77)]))
+  whole = saved_surveys.encode(survey_of("2026-01-15", [("p", "", 77)]))
   io.save(
     "2026-01-15.json",
     each(copy whole[..30], whole.replace("77", "-1"), whole.replace("-15", "-16")),

@@ -3,7 +3,7 @@ part proofs/holdings
 
 import ./places
 import ./reach { Layout, Regions, is_user }
-import ./surveys { ByteCount, LinkedFile, Survey }
+import ./surveys { ByteCount, Folder, LinkedFile, Survey }
 
 // Data that the same projects use.
 pub data Holding {
@@ -48,9 +48,13 @@ pub spec fn Kind.bytes_in_folders(
   self,
   survey: Survey,
   layout: Layout,
-  folders: [MapEntry<Text, ByteCount>],
+  folders: [MapEntry<Text, Folder>],
 ) -> Int {
-  folders.sum(folder => if @fits_folder(survey, layout, folder.key) { folder.value } else { 0 })
+  folders.sum(folder => if @fits_folder(survey, layout, folder.key) {
+    folder.value.bytes
+  } else {
+    0
+  })
 }
 
 pub spec fn Kind.bytes_in_files(self, survey: Survey, layout: Layout, files: [LinkedFile]) -> Int {
@@ -82,22 +86,24 @@ pub fn of(survey: Survey, projects: Set<Text>) -> List<Holding> {
   spec folders = survey.folders.entry_list()
   spec var done = 0
   var groups = Map<Group, Holding>()
-  for folder, bytes in survey.folders {
+  for place, folder in survey.folders {
     invariant done == folders.size - _rest.size()  // A loop over a Map has no position of its own.
-    invariant groups.values().sum(holding => holding.bytes) == survey.folders.values()[..done].sum()
+    invariant groups.values().sum(holding => holding.bytes)
+      == survey.folders.values()[..done].sum(known => known.bytes)
 
     // Each kind of data has the bytes of the folders so far. The next loop adds the files to that.
     invariant every kind: Kind {
       kind.bytes_held(groups.values()) == kind.bytes_in_folders(survey, layout, folders[..done])
     }
 
-    add(edit groups, regions, folder_holding(survey, layout, regions, folder, bytes))
+    add(edit groups, regions, folder_holding(survey, layout, regions, place, folder.bytes))
     spec done += 1
   }
 
   for at, file in survey.linked_files {
     invariant groups.values().sum(holding => holding.bytes)
-      == survey.folders.values().sum() + survey.linked_files[..at].sum(file => file.bytes)
+      == survey.folders.values().sum(known => known.bytes)
+        + survey.linked_files[..at].sum(file => file.bytes)
     invariant every kind: Kind {
       kind.bytes_held(groups.values())
         == kind.bytes_in_folders(survey, layout, folders)

@@ -1,6 +1,6 @@
 import ./markers { Marker }
 import ./support/dataset_lab { lab, listing }
-import ./support/helpers { locked_branch }
+import ./support/helpers { locked_branch, set_size }
 
 test "data that nobody links to has no users" { expect listing(lab([])) == "data/set 120 []" }
 
@@ -29,8 +29,8 @@ test "the nearest marker decides whose branch it is, and others may link to it" 
   var survey = lab([("b/x", "a")])
   survey.markers["."] = Marker {}
   survey.markers["a/inner"] = Marker {}
-  survey.folders["a"] = 1
-  survey.folders["a/inner/raw"] = 2
+  set_size(edit survey, "a", 1)
+  set_size(edit survey, "a/inner/raw", 2)
   expect listing(survey) == "data/set 120 [.], a 1 [a b], a/inner/raw 2 [a/inner]"
 }
 

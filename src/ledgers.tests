@@ -4,7 +4,7 @@ import io
 import server/scenarios { main_host }
 import ./support/audit
 import ./support/commands { run, save }
-import ./support/helpers { squeezed_lines, survey_of }
+import ./support/helpers { set_size, squeezed_lines, survey_of }
 import ./support/labs { Funder, Line, date_of }
 import ./main
 
@@ -86,7 +86,7 @@ fn Model.apply(edit self, step: Step) {
       date = "{date_of(when.day)}"
       var survey =
         survey_of(date, [("mice", marker(mice), Int(bytes)), ("flies", marker(flies), 100)])
-      if scratch > 0 { survey.folders["scratch"] = Int(scratch) }
+      if scratch > 0 { set_size(edit survey, "scratch", Int(scratch)) }
       save(survey)
       _ = @survey_days.add(when.day)
     }

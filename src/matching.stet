@@ -102,12 +102,12 @@ fn find_candidates(survey: Survey, source: Survey) -> List<Candidate> {
     }
   }
 
-  for folder, _ in source.folders {
-    if survey.gap_over(folder) is none { continue }
-    for at, file in source.files_in(folder) {
-      counted = by_id.get(survey.file_id(folder, file.inode)) else continue
+  for place, folder in source.folders {
+    if survey.gap_over(place) is none { continue }
+    for at, file in folder.files {
+      counted = by_id.get(survey.file_id(place, file.inode)) else continue
       candidates.push(Candidate {
-        hidden: :plain(folder, at),
+        hidden: :plain(place, at),
         counted,
         same_inode: true,
         same_size: file.bytes == survey.linked_files[counted].bytes,
@@ -127,16 +127,16 @@ fn hides_name_of(survey: Survey, file: LinkedFile) -> Bool {
 fn possible_moves(survey: Survey, source: Survey, paired: [Size]) -> Map<FileId, ByteCount> {
   // Most plain files have none of these inodes, and would only take up memory.
   var sought = Set.of(source.linked_files.map(file => file.inode))
-  for folder, inodes in source.inodes {
-    if survey.gap_over(folder) is not none { sought.extend(inodes) }
+  for place, folder in source.folders {
+    if survey.gap_over(place) is not none { sought.extend(folder.files.map(file => file.inode)) }
   }
 
   var sizes = Map.of(survey.linked_files, file => (survey.linked_id(file), file.bytes))
-  for folder, _ in survey.inodes {
-    if survey.gap_over(folder) is not none { continue }
-    for file in survey.files_in(folder) {
+  for place, folder in survey.folders {
+    if survey.gap_over(place) is not none { continue }
+    for file in folder.files {
       if sought.has(file.inode) and file.bytes is some(bytes) {
-        sizes[survey.file_id(folder, file.inode)] = bytes
+        sizes[survey.file_id(place, file.inode)] = bytes
       }
     }
   }
@@ -153,10 +153,10 @@ fn possible_moves(survey: Survey, source: Survey, paired: [Size]) -> Map<FileId,
 // returns the sizes of those that the source lists apart, with the same inode and size.
 fn read_despite_errors(survey: Survey, source: Survey) -> Map<FileId, ByteCount> {
   var measured = Map<FileId, ByteCount>()
-  for folder, _ in survey.inodes {
-    if survey.gap_over(folder) is none { continue }
-    for file in survey.files_in(folder) {
-      if file.bytes is some(bytes) { measured[survey.file_id(folder, file.inode)] = bytes }
+  for place, folder in survey.folders {
+    if survey.gap_over(place) is none { continue }
+    for file in folder.files {
+      if file.bytes is some(bytes) { measured[survey.file_id(place, file.inode)] = bytes }
     }
   }
 

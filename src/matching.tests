@@ -1,7 +1,7 @@
 import ./estimates { fill_gaps }
 import ./places
 import ./support/dataset_lab { lab, listing }
-import ./support/helpers { locked_branch, locked_files, survey_of }
+import ./support/helpers { locked_branch, locked_files, set_size, survey_of }
 
 fn with_data_locked() -> Survey {
   var survey = survey_of("2026-01-01", [])
@@ -81,7 +81,8 @@ test "a new file that's read despite a gap doesn't take the estimate of one that
 }
 
 test "a file whose names were all seen isn't taken for a hidden one that had its inode" {
-  earlier = Survey { ..lab([]), inodes: Map.of_pairs([("data/set", [1])]) }
+  var earlier = lab([])
+  earlier.folders["data/set"].files = [surveys.PlainFile { inode: 1, bytes: none }]
   var survey = Survey { ..lab([]), folders: Map() }
   survey.linked_files = [LinkedFile { inode: 1, names: ["a/f", "a/g"], bytes: 8, link_count: 2 }]
   survey.gaps["data"] = locked_branch
@@ -92,7 +93,7 @@ test "a file whose names were all seen isn't taken for a hidden one that had its
 test "a file that was read despite a gap isn't estimated too, though it has since lost a name" {
   var earlier = Survey { ..lab([]), folders: Map() }, survey = copy earlier
   earlier.linked_files = [LinkedFile { inode: 1, names: ["a/f", "data/f"], bytes: 8 }]
-  earlier.folders["data"] = 3
+  set_size(edit earlier, "data", 3)
   survey.add_file("data", 1, 8)
   survey.gaps["data"] = each(locked_files, locked_branch)
   fill_gaps(edit survey, earlier)

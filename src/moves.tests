@@ -1,5 +1,5 @@
 // Tells a lab's history twice, with and without its moves, and expects the same payers.
-import ./support/helpers { january, survey_of }
+import ./support/helpers { january, set_size, survey_of }
 import ./support/labs { Line, date_of }
 import ./markers { Marker }
 import ./surveys { Survey }
@@ -25,7 +25,7 @@ fn surveys_of(rounds: [Round], has_births: Bool, has_moves: Bool) -> List<Survey
   for at, round in rounds {
     day += round.days_later
     var survey = survey_of("{date_of(day)}", [])
-    survey.folders["data"] = 1000
+    set_size(edit survey, "data", 1000)
     var free: List<Text> = ["a", "b", "done/a", "done/b"]
     for project, state in round.states {
       if not exists_in(project, at) { continue }
@@ -45,7 +45,7 @@ fn surveys_of(rounds: [Round], has_births: Bool, has_moves: Bool) -> List<Survey
 
 // A folder's size is its inode, so that its shares can be told apart wherever it is.
 fn Survey.add_folder(edit self, place: Str, inode: Int, last_day: LastDay?) {
-  @folders[place] = inode
+  set_size(edit self, place, inode)
   @links["{place}/data"] = "data"
   last = last_day else return
   @markers[place] = markers.parse("nih 2025-07-01 {date_of(last)}")
@@ -118,7 +118,7 @@ fn dataset_payers(
   for (pause, level) in stops {
     day += pause
     var survey = survey_of("{date_of(day)}", [])
-    survey.folders["data"] = 1000
+    set_size(edit survey, "data", 1000)
     survey.markers[level.place] = marker_of(lines)
     for folder in Level.all { survey.links["{folder.place}/data"] = "data" }
     for (neighbor, own_line) in neighbors {

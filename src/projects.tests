@@ -1,6 +1,6 @@
 import ./bills { Bill }
 import ./support/example_lab { charges, lab_on, nih_until }
-import ./support/helpers { add_marker, january, survey_of }
+import ./support/helpers { add_marker, january, set_size, survey_of }
 
 const nih = "NIH 2025-07-01 2026-12-31"
 const doe = "DOE 2027-01-01 2027-12-31"
@@ -116,7 +116,7 @@ test "a project is followed when it's moved to a link's place, or into a new pro
   mice = each("rats", "rats/mice")
   var before = lab_on("2026-01-31", nih_until("01-05"))
   before.links["rats"] = "flies"
-  before.folders["mice/pilot"] = 10_000_000
+  set_size(edit before, "mice/pilot", 10_000_000)
   var after = lab_on("2026-06-30", nih_until("12-31"), mice)
   if mice != "rats" {
     add_marker(edit after, "rats", "NEW 2026-01-01 2026-12-31", 50)

@@ -1,10 +1,8 @@
 // Bills surveys that are written out as they're saved, so that a change to Survey can't hide a
 // change to that form.
-import json
 import server/scenarios { CommandResult, write_file }
 import ./main
 import ./support/commands { run }
-import ./surveys { Survey }
 
 // Each survey is given as its date and its file's text.
 fn expect_bill(surveys: [(Str, Str)], arguments: Str, stdout: Str) {
@@ -191,5 +189,5 @@ test "a survey with every field is written just as it was read" {
     + `"gaps":{"c":{"is_whole_branch":true,"reason":"access is denied"}},"devices":{".":1},`
     + `"project_inodes":{"a":10,"b":20,"unmarked":40},"project_births":{"a":7,"unmarked":8},`
     + `"outside_links":{"/home/lab":"../lab"},"old_targets":{"c/x":"data/old"}}`
-  expect json.encode(json.decode_saved<Survey>(saved)) == saved
+  expect encode(decode(saved)) == saved
 }

@@ -9,7 +9,7 @@ test "a survey has each marker, and the space in each folder" {
   expect survey.root == "/here/lab"
   expect survey.markers == Map.of_pairs([("a", markers.parse("A 2026-01-01 2026-12-31"))])
   expect survey.read_on == Map.of_pairs([("a", survey.date)])
-  expect survey.folders.get("data/set") == 12288
+  expect survey.folders.get("data/set")?.bytes == 12288
   expect survey.gaps.is_empty()
 }
 
@@ -176,8 +176,8 @@ test "whatever a failing disk hides is in a gap" {
   whole = survey_lab()
   simulate(() => {
     survey = survey_lab() catch _ { return }  // The top couldn't be opened, so nothing is saved.
-    for folder, bytes in whole.folders {
-      expect survey.folders.get(folder) == bytes or survey.gap_over(folder) is not none
+    for place, folder in whole.folders {
+      expect survey.folders.get(place) == folder or survey.gap_over(place) is not none
     }
 
     expect survey.links == whole.links or survey.hides_file("a/x")

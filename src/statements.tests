@@ -1,6 +1,6 @@
 import ./daily
 import ./support/example_lab { lab_on, nih_until }
-import ./support/helpers { january, locked_branch, squeezed_lines, survey_of }
+import ./support/helpers { january, locked_branch, set_size, squeezed_lines, survey_of }
 import ./surveys { LinkedFile, Survey }
 
 test "sizes are printed in the largest unit that a line fills" {
@@ -61,7 +61,7 @@ fn unknown_count(surveys: [Survey]) -> Int? {
 
 test "a folder of unknown size counts once, if it's in a survey that a day goes by" {
   var last = survey_with_gaps("2026-01-30", ["a", "b", "c"])
-  last.folders["a"] = 1
+  set_size(edit last, "a", 1)
   expect unknown_count([
     survey_with_gaps("2025-11-01", ["too-early"]),
     survey_with_gaps("2026-01-02", ["a", "b"]),
@@ -73,7 +73,7 @@ test "a folder of unknown size counts once, if it's in a survey that a day goes 
 test "a folder's size is known if any of what it hides has bytes" {
   bytes = each(0, 1)
   var survey = survey_with_gaps("2026-01-15", ["outer", "outer/inner", "a", "b"])
-  survey.folders["outer/inner/deep"] = bytes
+  set_size(edit survey, "outer/inner/deep", bytes)
   survey.linked_files = [LinkedFile { inode: 1, names: ["a/f", "b/f"], bytes }]
   expect unknown_count([survey]) == if bytes == 0 { 4 } else { none }
 

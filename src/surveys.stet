@@ -1,5 +1,4 @@
 // What a survey found on one day. Who uses the data is worked out later, from these facts.
-import json { Json }
 import system { FsError }
 import time { Date }
 import ./markers { Marker }
@@ -11,6 +10,9 @@ pub data FileId { device: Int, inode: Int }
 
 // A file that's counted in its folder's size. Early versions didn't save its own.
 pub data PlainFile { inode: Int, bytes: ByteCount? }
+
+// The plain files directly in a folder. Early versions only saved their total.
+pub data Folder { bytes: ByteCount, files: List<PlainFile> = [] }
 
 // A file that has hard links, or that a symbolic link leads to, and so may have other users than
 // the rest of its folder.
@@ -28,13 +30,11 @@ pub data Gap { is_whole_branch: Bool, reason: Text }
 // The names of files, the keys of the maps and the targets of links are places.
 pub data Survey {
   date: Date,
-  root: Text,                                  // the full path of the folder that was surveyed
-  markers: Map<Text, Marker> = Map(),          // by the folder that each is in
-  read_on: Map<Text, Date> = Map(),            // when this survey or another read each marker
-  links: Map<Text, Text> = Map(),              // where each symbolic link ends up
-  folders: Map<Text, ByteCount> = Map(),       // the plain files directly in each
-  inodes: Map<Text, List<Int>> = Map(),        // those same files, in case they turn up elsewhere
-  sizes: Map<Text, List<ByteCount?>> = Map(),  // in the same order as `inodes`
+  root: Text,                          // the full path of the folder that was surveyed
+  markers: Map<Text, Marker> = Map(),  // by the folder that each is in
+  read_on: Map<Text, Date> = Map(),    // when this survey or another read each marker
+  links: Map<Text, Text> = Map(),      // where each symbolic link ends up
+  folders: Map<Text, Folder> = Map(),
   linked_files: List<LinkedFile> = [],
   gaps: Map<Text, Gap> = Map(),
   devices: Map<Text, Int> = Map(),         // by the folder where each file system starts
@@ -46,17 +46,15 @@ pub data Survey {
   old_targets: Map<Text, Text> = Map(),
 }
 
-pub Survey is Json { is_saved = true }
-
 pub spec fn Survey.all_bytes(self) -> Int {
-  @folders.values().sum() + @linked_files.sum(file => file.bytes)
+  @folders.values().sum(folder => folder.bytes) + @linked_files.sum(file => file.bytes)
 }
 
 pub fn Survey.total_bytes(self) -> i128 {
   claim result == @all_bytes()
 
   var total = i128(0)
-  for _, bytes in @folders { total += bytes }
+  for _, folder in @folders { total += folder.bytes }
   for file in @linked_files { total += file.bytes }
   total
 }
@@ -92,8 +90,8 @@ pub fn Survey.gaps_known_to(self, other: Survey) -> Set<Text> {
 // Returns the gaps in which no bytes were measured or estimated.
 pub fn Survey.gaps_of_unknown_size(self) -> List<Text> {
   var unknown = @gaps
-  for folder, bytes in @folders {
-    if bytes > 0 { remove_gaps_over(edit unknown, folder) }
+  for place, folder in @folders {
+    if folder.bytes > 0 { remove_gaps_over(edit unknown, place) }
   }
 
   for file in @linked_files {
@@ -138,16 +136,10 @@ pub fn Survey.non_folders_among(self, candidates: Set<Text>) -> Set<Text> {
   found
 }
 
-pub fn Survey.add_file(edit self, folder: Str, inode: Int, bytes: ByteCount) {
-  @folders.get_or_insert(folder, 0) += bytes
-  @inodes.get_or_insert(folder, []).push(inode)
-  @sizes.get_or_insert(folder, []).push(bytes)
-}
-
-pub fn Survey.files_in(self, folder: Str) -> List<PlainFile> {
-  inodes = @inodes.get(folder) else return []
-  sizes = @sizes.get(folder) else []
-  List.filled_by(inodes.size, at => PlainFile { inode: inodes[at], bytes: sizes.get(at) else none })
+pub fn Survey.add_file(edit self, place: Str, inode: Int, bytes: ByteCount) {
+  edit folder = @folders.get_or_insert(place, Folder { bytes: 0 })
+  folder.bytes += bytes
+  folder.files.push(PlainFile { inode, bytes })
 }
 
 // Returns the names of each file that's the marker of several folders.
@@ -245,8 +237,6 @@ pub fn Survey.outline(take self) -> Survey {
     ..self,
     links: Map(),
     folders: Map(),
-    inodes: Map(),
-    sizes: Map(),
     linked_files: [],
     outside_links: Map(),
     old_targets: Map(),

@@ -1,4 +1,4 @@
-import ./support/helpers { date, january, survey_of }
+import ./support/helpers { date, january, set_size, survey_of }
 
 const all_year = "A 2026-01-01 2026-12-31"
 
@@ -78,7 +78,7 @@ test "a faulty marker's branch is unclaimed" {
 
 fn with_scratch(day: Str, projects: [(Str, Str, Int)]) -> Survey {
   var survey = survey_of(day, projects)
-  survey.folders["scratch"] = 1
+  set_size(edit survey, "scratch", 1)
   survey
 }
 

@@ -2,7 +2,7 @@
 import ../holdings
 import ../markers { Marker }
 import ../surveys { Survey }
-import ./helpers { date }
+import ./helpers { date, folders_of }
 
 // Two projects, and a dataset with a folder inside it.
 pub fn lab(links: [(Text, Text)]) -> Survey {
@@ -11,7 +11,7 @@ pub fn lab(links: [(Text, Text)]) -> Survey {
     root: "/lab",
     markers: Map.of_pairs([("a", Marker {}), ("b", Marker {})]),
     links: Map.of_pairs(links),
-    folders: Map.of_pairs([("data/set", 100), ("data/set/part", 20)]),
+    folders: folders_of([("data/set", 100), ("data/set/part", 20)]),
   }
 }
 

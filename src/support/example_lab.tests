@@ -4,18 +4,18 @@ import ../bills { Bill }
 import ../money { Amount }
 import ../statements
 import ../surveys { Survey }
-import ./helpers { add_marker, january, survey_of }
+import ./helpers { add_marker, january, set_size, survey_of }
 
 pub fn nih_until(last: Str) -> Text { "NIH 2025-07-01 2026-{last}" }
 
 // `marker` is that of mice, and `mice` is where its folder is.
 pub fn lab_on(day: Str, marker: Str, mice: Str = "mice") -> Survey {
   var survey = survey_of(day, [])
-  survey.folders["data/genome"] = 8_000_000
+  set_size(edit survey, "data/genome", 8_000_000)
   survey.devices["."] = 1
   for (project, text, inode) in [("flies", "NSF 2025-07-01 2026-12-31", 20), (mice, marker, 10)] {
     add_marker(edit survey, project, text, inode)
-    survey.folders[project] = 1_000_000
+    set_size(edit survey, project, 1_000_000)
     survey.links["{project}/genome"] = "data/genome"
   }
 

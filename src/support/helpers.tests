@@ -1,6 +1,6 @@
 import time { Date }
 import ../markers { Grant }
-import ../surveys { Gap, Survey }
+import ../surveys { Folder, Gap, Survey }
 import ../timeline { Timeline }
 
 pub const locked_branch = Gap { is_whole_branch: true, reason: "access is denied" }
@@ -13,7 +13,7 @@ pub fn survey_of(day: Str, projects: [(Str, Str, Int)]) -> Survey {
   var survey = Survey { date: date(day), root: "/lab" }
   for (folder, marker, bytes) in projects {
     survey.markers[folder] = markers.parse(marker)
-    survey.folders[folder] = bytes
+    set_size(edit survey, folder, bytes)
   }
 
   survey
@@ -40,4 +40,12 @@ pub fn remove_marker(edit survey: Survey, project: Str) {
   _ = survey.markers.swap_remove(project)
   _ = survey.read_on.swap_remove(project)
   _ = survey.project_inodes.swap_remove(project)
+}
+
+pub fn set_size(edit survey: Survey, place: Str, bytes: Int) {
+  survey.folders[place] = Folder { bytes }
+}
+
+pub fn folders_of(sizes: [(Str, Int)]) -> Map<Text, Folder> {
+  Map.of(sizes, ((place, bytes)) => (copy place, Folder { bytes }))
 }

@@ -1,0 +1,83 @@
+// The form that a survey is saved in. Each version added maps beside the older ones, and may find
+// any of the later ones missing.
+import json { Json }
+import time { Date }
+import ./markers { Marker }
+import ./surveys { ByteCount, Folder, Gap, LinkedFile, PlainFile, Survey }
+
+data SavedSurvey {
+  date: Date,
+  root: Text,
+  markers: Map<Text, Marker> = Map(),
+  read_on: Map<Text, Date> = Map(),
+  links: Map<Text, Text> = Map(),
+  folders: Map<Text, ByteCount> = Map(),
+  inodes: Map<Text, List<Int>> = Map(),
+  sizes: Map<Text, List<ByteCount?>> = Map(),  // in the same order as `inodes`
+  linked_files: List<LinkedFile> = [],
+  gaps: Map<Text, Gap> = Map(),
+  devices: Map<Text, Int> = Map(),
+  project_inodes: Map<Text, Int> = Map(),
+  project_births: Map<Text, Int> = Map(),
+  outside_links: Map<Text, Text> = Map(),
+  old_targets: Map<Text, Text> = Map(),
+}
+
+SavedSurvey is Json { is_saved = true }
+
+pub fn encode(survey: Survey) -> Text {
+  var saved = SavedSurvey {
+    date: survey.date,
+    root: survey.root,
+    markers: survey.markers,
+    read_on: survey.read_on,
+    links: survey.links,
+    linked_files: survey.linked_files,
+    gaps: survey.gaps,
+    devices: survey.devices,
+    project_inodes: survey.project_inodes,
+    project_births: survey.project_births,
+    outside_links: survey.outside_links,
+    old_targets: survey.old_targets,
+  }
+
+  for place, folder in survey.folders { saved.add_folder(place, folder) }
+  json.encode(saved)
+}
+
+pub fn decode(contents: [u8]) -> Survey {
+  saved = json.decode_saved<SavedSurvey>(contents)
+  Survey {
+    folders: saved.join_folders(),
+    date: saved.date,
+    root: saved.root,
+    markers: saved.markers,
+    read_on: saved.read_on,
+    links: saved.links,
+    linked_files: saved.linked_files,
+    gaps: saved.gaps,
+    devices: saved.devices,
+    project_inodes: saved.project_inodes,
+    project_births: saved.project_births,
+    outside_links: saved.outside_links,
+    old_targets: saved.old_targets,
+  }
+}
+
+fn SavedSurvey.add_folder(edit self, place: Str, folder: Folder) {
+  @folders[place] = folder.bytes
+  @inodes[place] = folder.files.map(file => file.inode)
+  @sizes[place] = folder.files.map(file => file.bytes)
+}
+
+fn SavedSurvey.join_folders(self) -> Map<Text, Folder> {
+  var folders = Map<Text, Folder>()
+  for place, bytes in @folders { folders[place] = Folder { bytes, files: @files_in(place) } }
+  folders
+}
+
+fn SavedSurvey.files_in(self, place: Str) -> List<PlainFile> {
+  inodes = @inodes.get(place) else return []
+  sizes = @sizes.get(place) else []
+  List.filled_by(inodes.size, at => PlainFile { inode: inodes[at], bytes: sizes.get(at) else none })
+}
