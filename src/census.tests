@@ -1,6 +1,5 @@
-import ./markers
 import ./support/example_lab { charges, lab_on, nih_until }
-import ./support/helpers { add_marker, remove_marker, set_size }
+import ./support/helpers { add_project, remove_marker, set_marker, set_size }
 
 test "a finished grant pays to its last day, though its marker is then deleted" {
   var after = lab_on("2026-01-31", "")
@@ -15,9 +14,7 @@ test "under an outer marker, a deleted one keeps just its own days before the su
     ("12-31", "Grant DOE: 50.00; Grant NIH: 1,500.00; Grant NSF: 1,550.00; Unclaimed: 0.00"),
   )
   var surveys = ["2025-12-31", "2026-01-31"].map(day => lab_on(day, nih_until(last), "zoo/mice"))
-  for edit survey in surveys {
-    survey.markers["zoo"] = markers.parse("DOE 2025-07-01 2026-12-31")
-  }
+  for edit survey in surveys { set_marker(edit survey, "zoo", "DOE 2025-07-01 2026-12-31") }
 
   remove_marker(edit surveys[1], "zoo/mice")
   expect charges(surveys) == expected
@@ -33,18 +30,18 @@ test "a link that takes a deleted project's name doesn't keep that project going
 test "a new project doesn't pay for what a link of its name once led to" {
   var surveys = ["2026-01-31", "2026-06-30"].map(day => lab_on(day, nih_until("12-31")))
   surveys[0].links["rats"] = "mice"
-  add_marker(edit surveys[1], "rats", "DOE 2026-01-01 2026-12-31", 50)
+  add_project(edit surveys[1], "rats", "DOE 2026-01-01 2026-12-31", 50)
   expect charges(surveys) == "Grant NIH: 1,550.00; Grant NSF: 1,550.00; Unclaimed: 0.00"
 }
 
 test "replacing a link by a copy of its marked target doesn't change an earlier month" {
   var surveys = ["2026-01-31", "2026-06-30"].map(day => lab_on(day, nih_until("12-31")))
   for edit survey in surveys {
-    add_marker(edit survey, "data/genome", "DOE 2026-01-01 2026-12-31", 30)
+    add_project(edit survey, "data/genome", "DOE 2026-01-01 2026-12-31", 30)
   }
 
   _ = surveys[1].links.swap_remove("mice/genome")
-  add_marker(edit surveys[1], "mice/genome", "DOE 2026-01-01 2026-12-31", 60)
+  add_project(edit surveys[1], "mice/genome", "DOE 2026-01-01 2026-12-31", 60)
   expect charges(surveys, 9300.00)
     == "Grant DOE: 2,480.00; Grant NIH: 3,410.00; Grant NSF: 3,410.00; Unclaimed: 0.00"
 }
@@ -56,9 +53,8 @@ fn lab_with_work(day: Str, marked: [Str]) -> Survey {
   set_size(edit survey, "mice/work", 1_000_000)
   survey.links["mice/work/genome"] = "data/genome"
   for (folder, inode) in [("mice", 10), ("mice/work", 70)] {
-    if marked.has(folder) { add_marker(edit survey, folder, nih_until("12-31"), inode) }
-    survey.project_inodes[folder] = inode
-    survey.project_births[folder] = inode
+    add_project(edit survey, folder, nih_until("12-31"), inode, birth: inode)
+    if not marked.has(folder) { remove_marker(edit survey, folder) }
   }
 
   survey
@@ -84,8 +80,8 @@ test "a second marker for the same grant is a second project, once a survey has 
 test "both folders count on a day that only the outer one's removed line pays for" {
   var surveys = [lab_with_work("2026-01-31", ["mice"]), lab_with_work("2026-06-30", ["mice/work"])]
   kept = "NIH 2026-01-04 2026-12-31"
-  surveys[0].markers["mice"] = markers.parse("DOE 2025-07-01 2026-01-03\n{kept}")
-  surveys[1].markers["mice/work"] = markers.parse(kept)
+  set_marker(edit surveys[0], "mice", "DOE 2025-07-01 2026-01-03\n{kept}")
+  set_marker(edit surveys[1], "mice/work", kept)
   expect charges(surveys, 3410.00)
     == "Grant DOE: 110.00; Grant NIH: 1,680.00; Grant NSF: 1,510.00; Unclaimed: 110.00"
 }

@@ -2,7 +2,7 @@
 // there. `fill_gaps` has all the steps.
 import ./matching { Matches }
 import ./places
-import ./surveys { Folder, LinkedFile, PlainFile, Survey }
+import ./surveys { Folder, LinkedFile, PlainFile, Project, Survey }
 
 // `new_ends` says where the source's hidden links end now, for those that have changed. Finding
 // that takes the disk, so it's the scan's job.
@@ -13,8 +13,8 @@ pub fn fill_gaps(edit survey: Survey, take source: Survey, new_ends: Map<Text, T
   // An estimate never replaces a marker or a link that was read, or adds one outside a gap.
   claim every folder: Str {
     if not survey.is_in_gap(folder)
-        or ((old survey.markers).get(folder) is some(found) and found.was_read()) {
-      survey.markers.get(folder) == (old survey.markers).get(folder)
+        or ((old survey.projects).get(folder) is some(found) and found.marker.was_read()) {
+      survey.projects.get(folder) == (old survey.projects).get(folder)
     }
   }
 
@@ -46,27 +46,23 @@ pub fn fill_gaps(edit survey: Survey, take source: Survey, new_ends: Map<Text, T
 // common.
 fn moved_projects(survey: Survey, source: Survey) -> Set<Text> {
   found = Map.of_pairs(
-    survey.project_inodes.map((folder, inode) => (survey.file_id(folder, inode), folder))
+    survey.identities().map((place, identity) => (survey.file_id(place, identity.inode), place))
   )
-  Set.of(source.markers.filter_map((project, marker) => {
-    now_at = try found.get(survey.file_id(project, try source.project_inodes.get(project)))
-    is_hidden = now_at != project and survey.gap_over(project) is not none
-    is_same = survey.has_same_birth(now_at, source, project) == true
-      or (survey.markers.get(now_at) is some(now) and marker.grants().has_any(now.grants()))
-    if is_hidden and is_same { project } else { none }
+  Set.of(source.projects.filter_map((place, project) => {
+    now_at = try found.get(survey.file_id(place, try project.identity?.inode))
+    if now_at == place or survey.gap_over(place) is none { return none }
+    shares_grant = survey.projects.get(now_at) is some(now)
+      and project.marker.grants().has_any(now.marker.grants())
+    is_same = shares_grant or survey.has_same_birth(now_at, source, place) == true
+    if is_same { place } else { none }
   }))
 }
 
 fn restore_projects(edit survey: Survey, source: Survey) {
-  for folder, marker in source.markers {
-    was_read = survey.markers.get(folder) is some(found) and found.was_read()
-    if survey.gap_over(folder) is none or was_read { continue }
-    survey.markers[folder] = marker
-    survey.read_on[folder] = source.marker_date(folder)
-    inode = source.project_inodes.get(folder) else continue
-    survey.project_inodes[folder] = inode
-    _ = survey.project_births.swap_remove(folder)
-    if source.project_births.get(folder) is some(birth) { survey.project_births[folder] = birth }
+  for place, project in source.projects {
+    was_read = survey.projects.get(place) is some(found) and found.marker.was_read()
+    if survey.gap_over(place) is none or was_read { continue }
+    survey.set_project(place, Project { ..project, read_on: source.marker_date(place) })
   }
 }
 
@@ -136,5 +132,5 @@ fn restore_linked_files(edit survey: Survey, source: Survey, matches: Matches) {
 
 // Whether the source's link or file may be in a gap. It isn't if a project has taken its name.
 fn may_still_have(survey: Survey, name: Str) -> Bool {
-  survey.hides_file(name) and not survey.markers.has(name)
+  survey.hides_file(name) and not survey.projects.has(name)
 }

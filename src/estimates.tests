@@ -3,7 +3,7 @@
 // generated ones.
 import ./markers
 import ./support/dataset_lab { lab, listing }
-import ./support/helpers { folders_of, locked_branch, locked_files }
+import ./support/helpers { folders_of, locked_branch, locked_files, remove_marker, set_marker }
 
 test "a gap keeps its last known size, and stays an estimate from survey to survey" {
   var earlier = lab([("a/x", "data/set")])
@@ -25,21 +25,21 @@ test "unreadable files don't make the folders beside them estimates" {
 
 test "a marker that was just read isn't replaced, though files beside it are estimated" {
   var earlier = lab([]), survey = lab([])
-  earlier.markers["a"] = markers.parse("A 2026-01-01 2026-12-31")
-  just_read = markers.parse(each("A 2026-01-01 2026-01-05", ""))
-  survey.markers["a"] = just_read
+  set_marker(edit earlier, "a", "A 2026-01-01 2026-12-31")
+  just_read = each("A 2026-01-01 2026-01-05", "")
+  set_marker(edit survey, "a", just_read)
   survey.gaps["a"] = each(locked_files, locked_branch)
   fill_gaps(edit survey, earlier)
-  expect survey.markers["a"] == just_read
+  expect survey.projects["a"].marker == markers.parse(just_read)
 }
 
 test "a marker with a mistake stays faulty, though files beside it are estimated" {
   var earlier = lab([]), survey = lab([])
-  earlier.markers["a"] = markers.parse("A 2026-01-01 2026-12-31")
-  survey.markers["a"] = markers.parse("A 2026-01-01 2026-01-5")
+  set_marker(edit earlier, "a", "A 2026-01-01 2026-12-31")
+  set_marker(edit survey, "a", "A 2026-01-01 2026-01-5")
   survey.gaps["a"] = locked_files
   fill_gaps(edit survey, earlier)
-  expect survey.markers["a"].fault is not none
+  expect survey.projects["a"].marker.fault is not none
 }
 
 test "a locked project keeps its marker and links, and its hard links aren't counted again" {
@@ -49,7 +49,7 @@ test "a locked project keeps its marker and links, and its hard links aren't cou
     LinkedFile { inode: 2, names: ["a/g", "b/since-removed"], bytes: 4 },
   ]
   var survey = lab([])
-  _ = survey.markers.swap_remove("a")
+  remove_marker(edit survey, "a")
   (name, bytes) = each(("b/renamed", 7), ("b/f", 8))
   survey.linked_files = [LinkedFile { inode: 1, names: [name], bytes, link_count: 2 }]
   survey.gaps["a"] = locked_branch
@@ -59,7 +59,7 @@ test "a locked project keeps its marker and links, and its hard links aren't cou
 
 test "an estimate brings back no link or file in the place of a project that was just read" {
   var earlier = lab([("a", "data/set")]), survey = lab([])
-  earlier.markers.clear()
+  earlier.projects.clear()
   earlier.linked_files = [LinkedFile { inode: 1, names: ["b"], bytes: 8 }]
   survey.gaps["."] = locked_files
   fill_gaps(edit survey, earlier)

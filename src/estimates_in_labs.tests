@@ -2,6 +2,7 @@
 import file_details
 import system { FakeDisk }
 import ./bills { Bill }
+import ./markers { Marker }
 import ./money { Money }
 import ./support/disks { survey_on }
 import ./support/helpers { january }
@@ -77,9 +78,13 @@ test "a project that has left a locked folder leaves nothing behind in the estim
   lab.move(folder.path, "/here/lab/moved")
 
   (actual, estimate) = (survey_on("2026-01-02"), survey_while_locked(locked, known))
-  expect estimate.markers == actual.markers
+  expect markers_in(estimate) == markers_in(actual)
   expect estimate.total_bytes() == actual.total_bytes()
   expect estimate.links.all((link, _) => not labs.is_under("/here/lab/{link}", folder.path))
+}
+
+fn markers_in(survey: Survey) -> Map<Text, Marker> {
+  Map.of_pairs(survey.projects.map((place, project) => (place, project.marker)))
 }
 
 fn survey_while_locked(folder: Folder, other: Survey) -> Survey {

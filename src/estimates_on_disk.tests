@@ -10,13 +10,17 @@ import ./surveys { ByteCount, Survey }
 
 with Fs, Disk, FileInfo, FileControl = lab_disk()
 
+fn Survey.births(self) -> Map<Text, Int> {
+  Map.of_pairs(@identities().filter_map((place, identity) => (place, try identity.birth)))
+}
+
 test "a survey has the birth of a project's folder if the disk does, and an estimate keeps it" {
   created: Int? = each(none, 0, 1_767_225_600_123_456_789)
   answer_birth(created)
   survey = survey_lab()
-  expect survey.project_births.get("a") == if created == 0 { none } else { created }
+  expect survey.births().get("a") == if created == 0 { none } else { created }
   file_details.chmod("lab/a", each(0o000, 0o400))
-  expect survey_lab(survey).project_births == survey.project_births
+  expect survey_lab(survey).births() == survey.births()
 }
 
 test "a project is known by its birth, though it has lost its marker and left a locked folder" {
@@ -29,8 +33,8 @@ test "a project is known by its birth, though it has lost its marker and left a 
   birth = each(7, 8)
   answer_birth(birth)
   after = survey_lab(before)
-  expect after.project_births.keys() == [if birth == 7 { "b" } else { "data/a" }]
-  expect after.markers.has("data/a") == (birth != 7)
+  expect after.births().keys() == [if birth == 7 { "b" } else { "data/a" }]
+  expect after.projects.has("data/a") == (birth != 7)
 }
 
 test "a folder that can't be listed or searched is a gap, and a link into it still counts" {
@@ -124,7 +128,7 @@ test "a file that's linked to and grows takes nothing from the locked files besi
 test "a locked project isn't taken to have moved just because another has its inode" {
   io.save("lab/data/.grant", "B 2026-01-01 2026-12-31")
   var before = survey_lab()
-  before.project_inodes["a"] = before.project_inodes["data"]
+  before.projects["a"].identity = before.projects["data"].identity
   file_details.chmod("lab/a", 0)
   expect Survey { ..survey_lab(before), gaps: Map() } == before
 }

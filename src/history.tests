@@ -24,8 +24,13 @@ test "whatever fails, a survey is saved whole or not at all" with scenarios {
   })
 }
 
-test "a survey reads back as it was saved" (survey: Survey)
+test "a survey reads back as it was saved" (drawn: Survey)
     with Fs, Disk, FileInfo, FileControl = FakeDisk.new() {
+  // A former project has a time of birth and no marker. No scan or saved file gives another kind.
+  var survey = drawn
+  survey.former_projects.retain(
+    (place, found) => found.birth is not none and not drawn.projects.has(place)
+  )
   history = History { folder: "." }
   io.save("notes.json", "")
   history.save(survey)

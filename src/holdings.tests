@@ -1,6 +1,5 @@
-import ./markers { Marker }
 import ./support/dataset_lab { lab, listing }
-import ./support/helpers { locked_branch, set_size }
+import ./support/helpers { locked_branch, set_marker, set_size }
 
 test "data that nobody links to has no users" { expect listing(lab([])) == "data/set 120 []" }
 
@@ -27,8 +26,8 @@ test "a shortcut to a folder above claims nothing" {
 
 test "the nearest marker decides whose branch it is, and others may link to it" {
   var survey = lab([("b/x", "a")])
-  survey.markers["."] = Marker {}
-  survey.markers["a/inner"] = Marker {}
+  set_marker(edit survey, ".", "")
+  set_marker(edit survey, "a/inner", "")
   set_size(edit survey, "a", 1)
   set_size(edit survey, "a/inner/raw", 2)
   expect listing(survey) == "data/set 120 [.], a 1 [a b], a/inner/raw 2 [a/inner]"

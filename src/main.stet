@@ -140,7 +140,7 @@ fn take_survey(root: Path, options: SurveyOptions) -> u8 {
 
 fn report_scan(found: Scan, options: SurveyOptions) -> u8 {
   survey = found.survey
-  projects = survey.markers.size.with_noun("project", "projects")
+  projects = survey.projects.size.with_noun("project", "projects")
   size = survey.total_bytes().text().with_commas()
   Console.print("Saved the survey for {survey.date}: {size} bytes, {projects}.")
 
@@ -161,9 +161,9 @@ fn report_scan(found: Scan, options: SurveyOptions) -> u8 {
     exit_code = exit_needs_attention
   }
 
-  for project, marker in survey.markers {
-    fault = marker.fault else continue
-    file = "{project}/{markers.file_name}"
+  for place, project in survey.projects {
+    fault = project.marker.fault else continue
+    file = "{place}/{markers.file_name}"
     Log.line("grantbill: {file} is faulty: {system.unquoted_line(fault)}")
     exit_code = exit_needs_attention
   }

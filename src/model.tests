@@ -3,9 +3,8 @@
 import system { FakeDisk }
 import ./bills { Bill }
 import ./daily
-import ./support/helpers { january }
+import ./support/helpers { january, remove_marker, set_marker }
 import ./support/labs { Folder, Funder, Lab, Project, Step, date_of, parts_of_block }
-import ./markers
 import ./money { Money }
 import ./support/disks { survey_on }
 import ./surveys { Survey }
@@ -65,7 +64,7 @@ test "a grant pays for the same days and data, however late its marker was writt
   project = late.folder.path.trim_prefix("/here/lab/")
   (first, second) = (survey_on("{date_of(first_day)}"), survey_on("2026-02-15"))
   var unmarked = copy first
-  _ = unmarked.markers.swap_remove(project)
+  remove_marker(edit unmarked, project)
   expect paid_by(project, [unmarked, second]) == paid_by(project, [first, second])
 }
 
@@ -80,9 +79,9 @@ test "a grant pays for the same days and data, whether its marker or its line is
   for step in steps { lab.apply(step) }
   project = finished.folder.path.trim_prefix("/here/lab/")
   var emptied = survey_on("{date_of(second_day)}")
-  emptied.markers[project].terms.clear()
+  emptied.projects[project].marker.terms.clear()
   var unmarked = copy emptied
-  _ = unmarked.markers.swap_remove(project)
+  remove_marker(edit unmarked, project)
   expect paid_by(project, [first, unmarked]) == paid_by(project, [first, emptied])
 }
 
@@ -184,7 +183,7 @@ test "a new project changes no earlier day, whichever link or file had its name"
   for name in lab.links.map(link => link.name) + lab.files.flat_map(file => file.names) {
     place = name.trim_prefix("/here/lab/")
     replaced = replaced.without(Set.of([copy place]))
-    replaced.markers[place] = markers.parse("{funder.name} 2026-01-01 2026-12-31")
+    set_marker(edit replaced, place, "{funder.name} 2026-01-01 2026-12-31")
   }
 
   expect daily.text(january([first, replaced])) == expected

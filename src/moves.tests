@@ -1,8 +1,7 @@
 // Tells a lab's history twice, with and without its moves, and expects the same payers.
-import ./support/helpers { january, set_size, survey_of }
+import ./support/helpers { add_project, january, remove_marker, set_marker, set_size, survey_of }
 import ./support/labs { Line, date_of }
-import ./markers { Marker }
-import ./surveys { Survey }
+import ./surveys { Identity, Survey }
 
 type Spot = Int where 0 <= it <= 3
 type LastDay = Int where -5 <= it <= 45
@@ -33,7 +32,7 @@ fn surveys_of(rounds: [Round], has_births: Bool, has_moves: Bool) -> List<Survey
       survey.add_folder(place, 10 + project, state.last_day)
       survey.add_folder("{place}/inner", 20 + project, state.inner_last_day)
       if not has_births { continue }
-      survey.project_births[place] = 30 + project
+      survey.projects[place].identity = Identity { inode: 10 + project, birth: 30 + project }
       if state.rewrite is some(rewrite) { survey.rewrite_marker(place, rewrite) }
     }
 
@@ -48,15 +47,14 @@ fn Survey.add_folder(edit self, place: Str, inode: Int, last_day: LastDay?) {
   set_size(edit self, place, inode)
   @links["{place}/data"] = "data"
   last = last_day else return
-  @markers[place] = markers.parse("nih 2025-07-01 {date_of(last)}")
-  @project_inodes[place] = inode
+  add_project(edit self, place, "nih 2025-07-01 {date_of(last)}", inode)
 }
 
 fn Survey.rewrite_marker(edit self, place: Str, rewrite: Rewrite) {
   match rewrite {
-    :other_line(line) => @markers[place] = marker_of([line])
-    :faulty => @markers[place] = markers.parse("nih")
-    :deleted => _ = @markers.swap_remove(place)
+    :other_line(line) => set_marker(edit self, place, marker_of([line]))
+    :faulty => set_marker(edit self, place, "nih")
+    :deleted => remove_marker(edit self, place)
   }
 }
 
@@ -98,14 +96,10 @@ table Neighbor | place: Str {
 type Lines = List<Line> where 1 <= it.size <= 3
 type Stops = List<(Pause, Level)> where 2 <= it.size <= 5
 
-fn marker_of(lines: [Line]) -> Marker {
-  markers.parse(
-    lines
-      .map(line => {
-        "{line.funder.name} {date_of(line.start)} {date_of(line.start + line.length)}"
-      })
-      .join("\n")
-  )
+fn marker_of(lines: [Line]) -> Text {
+  lines
+    .map(line => "{line.funder.name} {date_of(line.start)} {date_of(line.start + line.length)}")
+    .join("\n")
 }
 
 // Returns who pays for each part of a dataset that every folder links to, day by day.
@@ -119,15 +113,12 @@ fn dataset_payers(
     day += pause
     var survey = survey_of("{date_of(day)}", [])
     set_size(edit survey, "data", 1000)
-    survey.markers[level.place] = marker_of(lines)
+    set_marker(edit survey, level.place, marker_of(lines))
     for folder in Level.all { survey.links["{folder.place}/data"] = "data" }
     for (neighbor, own_line) in neighbors {
       survey.links["{neighbor.place}/data"] = "data"
-      survey.markers[neighbor.place] = if own_line is some(line) {
-        marker_of([line])
-      } else {
-        marker_of(lines)
-      }
+      marker = if own_line is some(line) { marker_of([line]) } else { marker_of(lines) }
+      set_marker(edit survey, neighbor.place, marker)
     }
 
     surveys.push(survey)

@@ -49,10 +49,10 @@ fn identify_by_folder(surveys: [Survey]) -> List<Roster> {
   var rosters = List<Roster>(), by_inode = Map<Int, List<Visit>>(), count = 0
   for at, survey in surveys {
     rosters.push(Roster {})
-    for place in Set.of(survey.markers.keys() + survey.project_births.keys()) {
+    for place in survey.projects.keys() + survey.former_projects.keys() {
       count += 1
       var project = ProjectId { number: count }
-      if survey.project_inodes.get(place) is some(inode) {
+      if survey.identity_of(place)?.inode is some(inode) {
         visit = Visit { at, place }
         edit earlier = by_inode.get_or_insert(inode, [])
         if same_folder(surveys, earlier, visit) is some(same) {
@@ -84,12 +84,12 @@ fn same_folder(surveys: [Survey], earlier: [Visit], visit: Visit) -> Visit? {
     }
 
     if not may_go_by_marker { continue }
-    marker = other.markers.get(known.place) else continue
-    if survey.markers.get(visit.place) is some(now) and now.shares_line_with(marker) {
+    was = other.projects.get(known.place) else continue
+    if survey.projects.get(visit.place) is some(now) and now.marker.shares_line_with(was.marker) {
       return known
     }
 
-    is_sound = marker.fault is none and other.has_read(known.place)
+    is_sound = was.marker.fault is none and other.has_read(known.place)
     if is_sound and other.date <= survey.marker_date(visit.place) { may_go_by_marker = false }
   }
 

@@ -1,6 +1,6 @@
 import ./bills { Bill }
 import ./support/example_lab { charges, lab_on, nih_until }
-import ./support/helpers { add_marker, january, set_size, survey_of }
+import ./support/helpers { add_project, january, set_size, survey_of }
 
 const nih = "NIH 2025-07-01 2026-12-31"
 const doe = "DOE 2027-01-01 2027-12-31"
@@ -8,7 +8,7 @@ const doe = "DOE 2027-01-01 2027-12-31"
 // Each folder is given as its place, its marker and its inode.
 fn seen(day: Int, folders: [(Str, Str, Int)]) -> Survey {
   var survey = survey_of("2026-01-{day.zero_pad(2)}", folders)
-  for (place, _, inode) in folders { survey.project_inodes[place] = inode }
+  for (place, _, inode) in folders { survey.projects[place].identity = surveys.Identity { inode } }
   survey
 }
 
@@ -69,7 +69,10 @@ test "a path that a move frees or takes doesn't make two projects one" {
 }
 
 fn born(take survey: Survey, birth: Int) -> Survey {
-  for place in survey.markers.keys() { survey.project_births[place] = birth }
+  for _, edit project in survey.projects {
+    if edit project.identity is some(identity) { identity.birth = birth }
+  }
+
   survey
 }
 
@@ -119,10 +122,10 @@ test "a project is followed when it's moved to a link's place, or into a new pro
   set_size(edit before, "mice/pilot", 10_000_000)
   var after = lab_on("2026-06-30", nih_until("12-31"), mice)
   if mice != "rats" {
-    add_marker(edit after, "rats", "NEW 2026-01-01 2026-12-31", 50)
+    add_project(edit after, "rats", "NEW 2026-01-01 2026-12-31", 50)
   }
 
-  add_marker(edit after, "{mice}/pilot", "DOE 2026-01-01 2026-12-31", 60)
+  add_project(edit after, "{mice}/pilot", "DOE 2026-01-01 2026-12-31", 60)
   expect charges([before, after])
     == "Grant DOE: 1,550.00; Grant NIH: 775.00; Grant NSF: 775.00; Unclaimed: 0.00"
 }

@@ -3,7 +3,7 @@
 import json { Json }
 import time { Date }
 import ./markers { Marker }
-import ./surveys { ByteCount, Folder, Gap, LinkedFile, PlainFile, Survey }
+import ./surveys { ByteCount, Folder, Gap, Identity, LinkedFile, PlainFile, Project, Survey }
 
 data SavedSurvey {
   date: Date,
@@ -29,19 +29,17 @@ pub fn encode(survey: Survey) -> Text {
   var saved = SavedSurvey {
     date: survey.date,
     root: survey.root,
-    markers: survey.markers,
-    read_on: survey.read_on,
     links: survey.links,
     linked_files: survey.linked_files,
     gaps: survey.gaps,
     devices: survey.devices,
-    project_inodes: survey.project_inodes,
-    project_births: survey.project_births,
     outside_links: survey.outside_links,
     old_targets: survey.old_targets,
   }
 
   for place, folder in survey.folders { saved.add_folder(place, folder) }
+  for place, project in survey.projects { saved.add_project(place, project) }
+  for place, identity in survey.former_projects { saved.add_identity(place, identity) }
   json.encode(saved)
 }
 
@@ -49,16 +47,14 @@ pub fn decode(contents: [u8]) -> Survey {
   saved = json.decode_saved<SavedSurvey>(contents)
   Survey {
     folders: saved.join_folders(),
+    projects: saved.join_projects(),
+    former_projects: saved.former_projects(),
     date: saved.date,
     root: saved.root,
-    markers: saved.markers,
-    read_on: saved.read_on,
     links: saved.links,
     linked_files: saved.linked_files,
     gaps: saved.gaps,
     devices: saved.devices,
-    project_inodes: saved.project_inodes,
-    project_births: saved.project_births,
     outside_links: saved.outside_links,
     old_targets: saved.old_targets,
   }
@@ -68,6 +64,17 @@ fn SavedSurvey.add_folder(edit self, place: Str, folder: Folder) {
   @folders[place] = folder.bytes
   @inodes[place] = folder.files.map(file => file.inode)
   @sizes[place] = folder.files.map(file => file.bytes)
+}
+
+fn SavedSurvey.add_project(edit self, place: Str, project: Project) {
+  @markers[place] = project.marker
+  if project.read_on is some(date) { @read_on[place] = date }
+  if project.identity is some(identity) { @add_identity(place, identity) }
+}
+
+fn SavedSurvey.add_identity(edit self, place: Str, identity: Identity) {
+  @project_inodes[place] = identity.inode
+  if identity.birth is some(birth) { @project_births[place] = birth }
 }
 
 fn SavedSurvey.join_folders(self) -> Map<Text, Folder> {
@@ -80,4 +87,27 @@ fn SavedSurvey.files_in(self, place: Str) -> List<PlainFile> {
   inodes = @inodes.get(place) else return []
   sizes = @sizes.get(place) else []
   List.filled_by(inodes.size, at => PlainFile { inode: inodes[at], bytes: sizes.get(at) else none })
+}
+
+fn SavedSurvey.join_projects(self) -> Map<Text, Project> {
+  var projects = Map<Text, Project>()
+  for place, marker in @markers {
+    projects[place] = Project {
+      marker,
+      read_on: @read_on.get(place),
+      identity: @identity_of(place),
+    }
+  }
+
+  projects
+}
+
+fn SavedSurvey.former_projects(self) -> Map<Text, Identity> {
+  Map.of_pairs(@project_births.filter_map((place, _) => {
+    if @markers.has(place) { none } else { (place, try @identity_of(place)) }
+  }))
+}
+
+fn SavedSurvey.identity_of(self, place: Str) -> Identity? {
+  Identity { inode: try @project_inodes.get(place), birth: @project_births.get(place) }
 }

@@ -9,7 +9,7 @@ import unix { FileInfo, Metadata }
 import ./estimates
 import ./markers { Marker }
 import ./places
-import ./surveys { ByteCount, FileId, Gap, LinkedFile, Survey }
+import ./surveys { ByteCount, FileId, Gap, Identity, LinkedFile, Project, Survey }
 import ./symlinks { Found }
 
 const block_bytes = 512
@@ -106,30 +106,33 @@ fn Scan.explore(edit self, entry: WalkEntry, place: Str, source: Survey?) -> Wal
   action
 }
 
-// A bill has to know where a project went, even if its marker was deleted too.
+// A bill has to know where a project went, even if its marker was deleted too. If it wasn't,
+// `add_marker` then makes it a project again.
 fn Scan.recognize_project(edit self, entry: WalkEntry, place: Str, inode: Int) {
   births = @known_births.get(inode) else return
   folder = file_trees.open_entry(entry) else return
   if birth_of(folder.handle) is some(birth) and births.has(birth) {
-    @survey.project_inodes[place] = inode
-    @survey.project_births[place] = birth
+    @survey.former_projects[place] = Identity { inode, birth }
   }
 }
 
 // Both walks call this, since a project may be made or renamed between them.
 fn Scan.add_marker(edit self, entry: WalkEntry, place: Str) {
   if entry.name != markers.file_name.bytes { return }
-  project = places.parent(place)
-  if @survey.markers.has(project) { return }
+  folder = places.parent(place)
+  if @survey.projects.has(folder) { return }
   marker = read_marker(entry) else return
-  @survey.project_inodes[project] = match FileInfo.stat_of(entry.folder) {
-    :ok(folder) => folder.inode
+  inode = match FileInfo.stat_of(entry.folder) {
+    :ok(found) => found.inode
     :failed(reason) => fail file_trees.error_at(entry, reason)
   }
 
-  if birth_of(entry.folder) is some(birth) { @survey.project_births[project] = birth }
-  if marker.was_read() { @survey.read_on[project] = @survey.date }
-  @survey.markers[project] = marker
+  birth = birth_of(entry.folder) else @survey.identity_of(folder)?.birth
+  @survey.set_project(folder, Project {
+    read_on: if marker.was_read() { @survey.date } else { none },
+    marker,
+    identity: Identity { inode, birth },
+  })
 }
 
 // Not every file system keeps this, and some give 0 for a folder that came from a disk image.

@@ -1,14 +1,15 @@
 import ./support/disks { lab_disk, survey_lab }
 import ./support/helpers { date }
-import ./support/labs { Change, Lab, Project }
+import ./support/labs { Change, Lab }
 
 with Fs, Disk, FileInfo, FileControl = lab_disk()
 
 test "a survey has each marker, and the space in each folder" {
   survey = survey_lab()
   expect survey.root == "/here/lab"
-  expect survey.markers == Map.of_pairs([("a", markers.parse("A 2026-01-01 2026-12-31"))])
-  expect survey.read_on == Map.of_pairs([("a", survey.date)])
+  expect survey.projects.keys() == ["a"]
+  expect survey.projects["a"].marker == markers.parse("A 2026-01-01 2026-12-31")
+  expect survey.projects["a"].read_on == survey.date
   expect survey.folders.get("data/set")?.bytes == 12288
   expect survey.gaps.is_empty()
 }
@@ -77,7 +78,8 @@ test "a marker that can't be read, is too large or isn't a file is faulty" {
   file_details.make_symlink("../a/.grant", "lab/data/.grant")
   io.save("lab/.grant", "\n".repeat(max_marker_bytes + 1))
   survey = survey_lab()
-  expect survey.markers.size == 3 and survey.markers.all((_, marker) => marker.fault is not none)
+  expect survey.projects.size == 3
+    and survey.projects.all((_, project) => project.marker.fault is not none)
 }
 
 test "another file system is only entered on request" {
@@ -158,17 +160,17 @@ fn survey_during(change: fn()) -> Survey {
 
 test "a project that's renamed during a survey keeps its data" {
   survey = survey_during(() => io.rename("lab/a", "lab/b"))
-  expect survey.folders.has("b") and survey.markers.has("b")
-  expect survey.project_inodes["b"] == survey.project_inodes["a"]
+  expect survey.folders.has("b") and survey.projects.has("b")
+  expect survey.identities()["b"] == survey.identities()["a"]
 }
 
 test "whatever changes during a survey, it has the marker of each project that it measures" (
-  projects: List<Project>,
+  projects: List<labs.Project>,
   changes: List<Change>,
 ) {
   var lab = Lab(projects)
   survey = survey_during(() => for change in changes { lab.change(change) })
-  expect lab.markers.all((folder, _) => survey.markers.has(folder.trim_prefix("/here/lab/")))
+  expect lab.markers.all((folder, _) => survey.projects.has(folder.trim_prefix("/here/lab/")))
 }
 
 test "whatever a failing disk hides is in a gap" {

@@ -12,11 +12,11 @@ pub type Reading {
   pub readonly roster: Roster,
 }
   // A marker that the survey read itself is never hidden or changed, and no project is added.
-  claim every place, saved in @survey.markers {
-    if @survey.has_read(place) { @markers.get(place) == saved }
+  claim every place, saved in @survey.projects {
+    if @survey.has_read(place) { @markers.get(place) == saved.marker }
   }
 
-  claim every place, _ in @markers { @survey.markers.has(place) }
+  claim every place, _ in @markers { @survey.projects.has(place) }
 
 // The roster may also have projects whose markers are gone.
 pub fn Reading.has_marker_of(self, project: ProjectId) -> Bool {
@@ -45,7 +45,7 @@ pub fn load_readings<E>(
 
     if date < oldest { break }
     outline = load(date).outline()
-    for project, _ in outline.markers { oldest = min(oldest, outline.marker_date(project)) }
+    for project, _ in outline.projects { oldest = min(oldest, outline.marker_date(project)) }
     outlines.push(outline)
   }
 
@@ -74,9 +74,9 @@ fn read_in_turn(take outlines: List<Survey>) -> List<Reading> {
 
 fn Reading.new(take survey: Survey, roster: Roster, newest: Map<ProjectId, Sighting>) -> Reading {
   var markers = Map<Text, Marker>()
-  for place, saved in survey.markers {
+  for place, saved in survey.projects {
     if survey.has_read(place) {
-      markers[place] = saved
+      markers[place] = saved.marker
     } else if newest[roster.ids[place]].marker is some(marker) {
       markers[place] = marker
     }
@@ -86,18 +86,18 @@ fn Reading.new(take survey: Survey, roster: Roster, newest: Map<ProjectId, Sight
 }
 
 fn add_sightings(edit newest: Map<ProjectId, Sighting>, survey: Survey, roster: Roster) {
-  marked = Set.of(survey.markers.map((project, _) => roster.ids[project]))
+  marked = Set.of(survey.projects.map((project, _) => roster.ids[project]))
   for id, edit sighting in newest {
     if not marked.has(id) and survey.gap_over(sighting.place) is none {
       sighting = Sighting { ..sighting, date: survey.date, marker: none }
     }
   }
 
-  for project, marker in survey.markers {
+  for project, saved in survey.projects {
     // A copy from a later survey mustn't hide the readings in between.
     date = min(survey.marker_date(project), survey.date)
     id = roster.ids[project]
     if newest.get(id) is some(known) and known.date >= date { continue }
-    newest[id] = Sighting { date, place: project, marker }
+    newest[id] = Sighting { date, place: project, marker: saved.marker }
   }
 }

@@ -3,7 +3,7 @@ import ./estimates { fill_gaps }
 import ./statements
 import ./support/example_lab { charges, lab_on, nih_until }
 import ./support/helpers { date, january, locked_branch, survey_of }
-import ./surveys { Gap }
+import ./surveys { Gap, Identity }
 
 fn reading(day: Str, grant: Str) -> Survey {
   survey_of("2026-01-{day}", [("p", "{grant} 2026-01-01 2026-12-31", 1)])
@@ -38,10 +38,10 @@ test "a copy, even of a copy, gives way to a newer reading" {
 
 test "a copy gives way to a newer reading of its project at another path" {
   var first = reading("01", "A")
-  first.project_inodes["p"] = 1
+  first.projects["p"].identity = Identity { inode: 1 }
   var moved =
     survey_of("2026-01-02", [("q", "A 2026-01-01 2026-01-02\nB 2026-01-03 2026-12-31", 1)])
-  moved.project_inodes["q"] = 1
+  moved.projects["q"].identity = Identity { inode: 1 }
   expect last_grant([first, moved, estimate("03", first)]) == "B"
 }
 
@@ -62,7 +62,7 @@ test "in a survey that doesn't date its markers, only those in locked folders ar
   undated.gaps["p"] = Gap { is_whole_branch: false, reason }
   expect last_grant([reading("01", "A"), undated]) == grant
 
-  undated.read_on["p"] = undated.date
+  undated.projects["p"].read_on = undated.date
   expect last_grant([reading("01", "A"), undated]) == "B"
 }
 
@@ -81,7 +81,7 @@ test "a survey that's older than every copy isn't loaded" {
 test "a marker that's copied from a later survey doesn't hide one that was read in between" {
   last = lab_on("2026-01-31", "DOE 2026-01-26 2026-12-31")
   var first = Survey { ..last, date: date("2025-12-31") }
-  first.read_on["flies"] = first.date
+  first.projects["flies"].read_on = first.date
   first.gaps["mice"] = locked_branch
   surveys = [first, lab_on("2026-01-10", nih_until("01-25")), last]
   expect charges(surveys)

@@ -23,6 +23,16 @@ pub data LinkedFile {
   link_count: Int = 1,  // how many names it has, including any that weren't seen
 } where names.size > 0
 
+// What a folder is known by after it's moved. `birth` is when it was made, in ns, if the disk says.
+pub data Identity { inode: Int, birth: Int? = none }
+
+// A folder with a marker. Early versions only saved the marker.
+pub data Project {
+  marker: Marker,
+  read_on: Date? = none,  // when this survey or another read the marker, if any could
+  identity: Identity? = none,
+}
+
 // A folder that couldn't be read: either its whole branch, or just some of the files directly in
 // it.
 pub data Gap { is_whole_branch: Bool, reason: Text }
@@ -30,16 +40,14 @@ pub data Gap { is_whole_branch: Bool, reason: Text }
 // The names of files, the keys of the maps and the targets of links are places.
 pub data Survey {
   date: Date,
-  root: Text,                          // the full path of the folder that was surveyed
-  markers: Map<Text, Marker> = Map(),  // by the folder that each is in
-  read_on: Map<Text, Date> = Map(),    // when this survey or another read each marker
-  links: Map<Text, Text> = Map(),      // where each symbolic link ends up
+  root: Text,  // the full path of the folder that was surveyed
+  projects: Map<Text, Project> = Map(),
+  former_projects: Map<Text, Identity> = Map(),  // found by their births, with no marker
+  links: Map<Text, Text> = Map(),                // where each symbolic link ends up
   folders: Map<Text, Folder> = Map(),
   linked_files: List<LinkedFile> = [],
   gaps: Map<Text, Gap> = Map(),
-  devices: Map<Text, Int> = Map(),         // by the folder where each file system starts
-  project_inodes: Map<Text, Int> = Map(),  // of the folders that have markers, or once had
-  project_births: Map<Text, Int> = Map(),  // when those were made, in ns, if the disk says
+  devices: Map<Text, Int> = Map(),  // by the folder where each file system starts
   // The text of each link outside the storage that one inside has led to, by full path.
   outside_links: Map<Text, Text> = Map(),
   // Where an estimated link ended when it was last read, if that now leads somewhere else.
@@ -175,10 +183,31 @@ pub fn Survey.is_same_file_system(self, folder: Str, other: Survey, other_folder
   is_moved and @device_of(folder) == other.device_of(other_folder)
 }
 
+// If `project` has no identity, its folder keeps the one that it had.
+pub fn Survey.set_project(edit self, place: Str, take project: Project) {
+  if project.identity is none { project.identity = @identity_of(place) }
+  _ = @former_projects.swap_remove(place)
+  @projects[place] = project
+}
+
+pub fn Survey.identity_of(self, place: Str) -> Identity? {
+  @projects.get(place)?.identity else @former_projects.get(place)
+}
+
+// Returns the identities of the folders that have markers, or once had.
+pub fn Survey.identities(self) -> Map<Text, Identity> {
+  var all = @former_projects
+  for place, project in @projects {
+    if project.identity is some(identity) { all[place] = identity }
+  }
+
+  all
+}
+
 pub fn Survey.births_by_inode(self) -> Map<Int, List<Int>> {
   var births = Map<Int, List<Int>>()
-  for folder, inode in @project_inodes {
-    if @project_births.get(folder) is some(birth) { births.get_or_insert(inode, []).push(birth) }
+  for _, identity in @identities() {
+    if identity.birth is some(birth) { births.get_or_insert(identity.inode, []).push(birth) }
   }
 
   births
@@ -186,20 +215,20 @@ pub fn Survey.births_by_inode(self) -> Map<Int, List<Int>> {
 
 // This tells a moved folder from a new one with the same inode. It's none if a survey doesn't know.
 pub fn Survey.has_same_birth(self, folder: Str, other: Survey, other_folder: Str) -> Bool? {
-  (try @project_births.get(folder)) == (try other.project_births.get(other_folder))
+  (try @identity_of(folder)?.birth) == (try other.identity_of(other_folder)?.birth)
 }
 
 // Returns the day on which a marker was read. Early versions didn't save that, and their markers in
 // locked folders are copies of unknown age.
 pub fn Survey.marker_date(self, project: Str) -> Date {
-  if @read_on.get(project) is some(date) { return date }
+  if @projects.get(project)?.read_on is some(date) { return date }
   is_locked = @gap_over(project) is some(place) and @gaps[place].reason == "{FsError.denied}"
   if is_locked { Date { year: 0, month: 1, day: 1 } } else { @date }
 }
 
 // Whether a project's marker is this survey's own reading, and not a copy from another.
 pub fn Survey.has_read(self, project: Str) -> Bool {
-  claim if @read_on.get(project) is some(date) {
+  claim if @projects.get(project)?.read_on is some(date) {
     result == (date == @date)
   } else {
     result or @is_in_gap(project)
@@ -212,7 +241,8 @@ pub fn Survey.has_read(self, project: Str) -> Bool {
 // describe the disk and not what's on it.
 pub fn Survey.without(take self, branches: Set<Text>) -> Survey {
   if branches.is_empty() { return self }
-  @markers.retain((folder, _) => is_outside(folder, branches))
+  @projects.retain((folder, _) => is_outside(folder, branches))
+  @former_projects.retain((folder, _) => is_outside(folder, branches))
   @links.retain((link, _) => is_outside(link, branches))
   @old_targets.retain((link, _) => is_outside(link, branches))
   @folders.retain((folder, _) => is_outside(folder, branches))
@@ -230,8 +260,8 @@ fn is_outside(place: Str, branches: Set<Text>) -> Bool {
 
 // Leaves out the files and links, so that a bill can hold many surveys at once.
 pub fn Survey.outline(take self) -> Survey {
-  claim result.date == old @date and identical(result.markers, old @markers)
-  claim identical(result.read_on, old @read_on) and identical(result.gaps, old @gaps)
+  claim result.date == old @date and identical(result.projects, old @projects)
+  claim identical(result.gaps, old @gaps)
 
   Survey {
     ..self,

@@ -60,14 +60,14 @@ test "a finished grant pays for its last days, though the nearest survey no long
 test "a new marker takes its branch in an earlier survey only if its dates go back that far" {
   (start, grant) = each(("2026-01-01", "B"), ("2026-03-01", "A"))
   var before = survey_of("2026-01-15", [("p/new", "", 1)])
-  before.markers = survey_of("2026-01-15", [("p", all_year, 0)]).markers
+  before.projects = survey_of("2026-01-15", [("p", all_year, 0)]).projects
   after = survey_of("2026-03-01", [("p/new", "B {start} 2026-12-31", 1)])
   expect january([before, after]).only_usage("2026-01-02").share.payer == :grant(grant)
 }
 
 test "a grant that starts between two surveys pays from its first day" {
   after = survey_of("2026-01-31", [("p", all_year, 1)])
-  before = Survey { ..after, date: date("2025-12-31"), markers: Map() }
+  before = Survey { ..after, date: date("2025-12-31"), projects: Map() }
   expect january([before, after]).only_usage("2026-01-01").share.payer == :grant("A")
 }
 

@@ -1,7 +1,7 @@
 // A small survey that tests change by hand, and a short way to write what it holds.
 import ../holdings
 import ../markers { Marker }
-import ../surveys { Survey }
+import ../surveys { Project, Survey }
 import ./helpers { date, folders_of }
 
 // Two projects, and a dataset with a folder inside it.
@@ -9,7 +9,7 @@ pub fn lab(links: [(Text, Text)]) -> Survey {
   Survey {
     date: date("2026-01-01"),
     root: "/lab",
-    markers: Map.of_pairs([("a", Marker {}), ("b", Marker {})]),
+    projects: Map.of(["a", "b"], place => (copy place, Project { marker: Marker {} })),
     links: Map.of_pairs(links),
     folders: folders_of([("data/set", 100), ("data/set/part", 20)]),
   }
@@ -17,7 +17,7 @@ pub fn lab(links: [(Text, Text)]) -> Survey {
 
 // A ~ marks a size that's estimated.
 pub fn listing(survey: Survey) -> Text {
-  holdings.of(survey, Set.of(survey.markers.keys()))
+  holdings.of(survey, Set.of(survey.projects.keys()))
     .map(held => {
       mark = if held.is_unreadable { "~" } else { "" }
       "{held.place} {mark}{held.bytes} [{held.users.keys().sorted().join(" ")}]"

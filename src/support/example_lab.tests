@@ -4,7 +4,7 @@ import ../bills { Bill }
 import ../money { Amount }
 import ../statements
 import ../surveys { Survey }
-import ./helpers { add_marker, january, set_size, survey_of }
+import ./helpers { add_project, january, set_size, survey_of }
 
 pub fn nih_until(last: Str) -> Text { "NIH 2025-07-01 2026-{last}" }
 
@@ -14,7 +14,7 @@ pub fn lab_on(day: Str, marker: Str, mice: Str = "mice") -> Survey {
   set_size(edit survey, "data/genome", 8_000_000)
   survey.devices["."] = 1
   for (project, text, inode) in [("flies", "NSF 2025-07-01 2026-12-31", 20), (mice, marker, 10)] {
-    add_marker(edit survey, project, text, inode)
+    add_project(edit survey, project, text, inode)
     set_size(edit survey, project, 1_000_000)
     survey.links["{project}/genome"] = "data/genome"
   }

@@ -1,6 +1,6 @@
 import time { Date }
-import ../markers { Grant }
-import ../surveys { Folder, Gap, Survey }
+import ../markers { Grant, Marker }
+import ../surveys { Folder, Gap, Identity, Project, Survey }
 import ../timeline { Timeline }
 
 pub const locked_branch = Gap { is_whole_branch: true, reason: "access is denied" }
@@ -12,7 +12,7 @@ pub fn date(text: Str) -> Date { Date.parse(text) else panic("a test's date is v
 pub fn survey_of(day: Str, projects: [(Str, Str, Int)]) -> Survey {
   var survey = Survey { date: date(day), root: "/lab" }
   for (folder, marker, bytes) in projects {
-    survey.markers[folder] = markers.parse(marker)
+    set_marker(edit survey, folder, marker)
     set_size(edit survey, folder, bytes)
   }
 
@@ -30,22 +30,33 @@ pub fn squeezed_lines(text: Str) -> List<Text> {
   text.lines().map(line => line.words().list().join(" "))
 }
 
-pub fn add_marker(edit survey: Survey, project: Str, marker: Str, inode: Int) {
-  survey.markers[project] = markers.parse(marker)
-  survey.read_on[project] = survey.date
-  survey.project_inodes[project] = inode
-}
-
-pub fn remove_marker(edit survey: Survey, project: Str) {
-  _ = survey.markers.swap_remove(project)
-  _ = survey.read_on.swap_remove(project)
-  _ = survey.project_inodes.swap_remove(project)
-}
-
 pub fn set_size(edit survey: Survey, place: Str, bytes: Int) {
   survey.folders[place] = Folder { bytes }
 }
 
 pub fn folders_of(sizes: [(Str, Int)]) -> Map<Text, Folder> {
   Map.of(sizes, ((place, bytes)) => (copy place, Folder { bytes }))
+}
+
+// Writes a marker as early versions saved it, with no date or inode. A folder keeps any that it
+// has.
+pub fn set_marker(edit survey: Survey, place: Str, marker: Str) {
+  survey.projects.get_or_insert(place, Project { marker: Marker {} }).marker = markers.parse(marker)
+}
+
+pub fn add_project(edit survey: Survey, place: Str, marker: Str, inode: Int, birth: Int? = none) {
+  identity = Identity { inode, birth }
+  survey.set_project(place, Project {
+    marker: markers.parse(marker),
+    read_on: survey.date,
+    identity,
+  })
+}
+
+// As in a scan, the folder is still found if its time of birth is known.
+pub fn remove_marker(edit survey: Survey, place: Str) {
+  project = survey.projects.swap_remove(place) else panic("that folder has a marker")
+  if project.identity is some(identity) and identity.birth is not none {
+    survey.former_projects[place] = identity
+  }
 }
