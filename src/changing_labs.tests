@@ -348,7 +348,7 @@ test "closing a month changes nothing that's printed but the bill's first line" 
 }
 
 // Whether any project's marker gives this grant the day.
-fn is_within_dates(grant: Str, day: Int, history: [Seen]) -> Bool {
+fn any_marker_gives(grant: Str, day: Int, history: [Seen]) -> Bool {
   since = history.find_last_where(seen => seen.day <= day) else 0
   history[since..].any(
     seen => seen.names.any((project, _) => grant_for(project, day, history[since..]) == grant)
@@ -373,7 +373,7 @@ test "a fallback takes what no project uses, within its dates, and moves no othe
 
       days = List
         .filled_by(31, at => at + 1)
-        .filter(day => is_within_dates(grant, day, history))
+        .filter(day => any_marker_gives(grant, day, history))
         .map(day => "{date_of(day)}")
       rows = audit.read_daily(run_command("daily 2026-01 -s saved --fallback {grant}").stdout)
       expect rows == plain_rows.map(row => {

@@ -37,14 +37,7 @@ pub fn divide(amount: Amount, weights: [Nat]) -> List<Money>? {
     every i in 0..parts.size { parts[i] >= 0 and (weights[i].value() > 0 or parts[i] == 0) }
   }
 
-  // Each part is less than a cent from exact.
-  claim if result is some(parts) {
-    every i in 0..parts.size {
-      -exact_whole < parts[i].units * exact_whole - amount.units * weights[i].value() < exact_whole
-    }
-  }
-
-  // So is each run of parts.
+  // Each run of parts, even of just one, is less than a cent from exact.
   claim if result is some(parts) { are_runs_fair(amount, weights, parts) }
 
   var whole = Nat.zero()

@@ -157,7 +157,7 @@ fn usage_of(
   day: Date,
   fallback: Grant?,
 ) -> List<Usage> {
-  claim every held in result { is_within_dates(held.share, markers, day, fallback) }
+  claim every held in result { markers_allow(held.share, markers, day, fallback) }
 
   all.flat_map(holding => {
     usage.shares(holding, surveyed, markers, day, fallback)
@@ -165,7 +165,7 @@ fn usage_of(
   })
 }
 
-spec fn is_within_dates(
+spec fn markers_allow(
   share: Share,
   markers: Map<Text, Marker>,
   day: Date,

@@ -3,16 +3,16 @@ import time { Date }
 import ./holdings { Holding }
 import ./markers { Grant, Marker }
 
-pub type Payer = grant(Grant) | unclaimed(Reason)
+pub type Payer = grant(Grant) | unclaimed(WhyUnclaimed)
 
 pub fn Payer.grant_name(self) -> Grant? {
   if self is :grant(name) { name } else { none }
 }
 
-pub table Reason | label: Str {
-  no_project     | "no project uses it"
-  outside_dates  | "no grant for these days"
-  faulty_marker  | "the marker is faulty"
+pub table WhyUnclaimed | label: Str {
+  no_project           | "no project uses it"
+  outside_dates        | "no grant for these days"
+  faulty_marker        | "the marker is faulty"
 }
 
 pub table Basis | label: Str {
