@@ -28,7 +28,7 @@ fn Draft.survey_dates(self, history: History) -> List<Date> {
 }
 
 fn Draft.timeline_from(self, history: History, dates: [Date]) -> Timeline {
-  timeline = Timeline(@month, dates, @fallback, date => history.load(date))
+  timeline = Timeline(@month, dates, @fallback, date => history.load(date, with_plain_files: false))
   if @fallback is some(grant) and not timeline.has_project_of(grant) {
     fail Refusal.grant_not_billed
   }

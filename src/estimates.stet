@@ -2,7 +2,7 @@
 // there. `fill_gaps` has all the steps.
 import ./matching { Matches }
 import ./places
-import ./surveys { Folder, LinkedFile, PlainFile, Project, Survey }
+import ./surveys { FileId, Folder, LinkedFile, PlainFile, Project, Survey }
 
 // `new_ends` says where the source's hidden links end now, for those that have changed. Finding
 // that takes the disk, so it's the scan's job.
@@ -91,9 +91,10 @@ fn restore_folders(edit survey: Survey, source: Survey, matches: Matches) {
 
   for place, known in source.folders {
     if survey.gap_over(place) is none { continue }
+    device = survey.device_of(place)
     var bytes: Int = known.bytes, files = List<PlainFile>()
     for position, file in known.files {
-      id = survey.file_id(place, file.inode)
+      id = FileId { device, inode: file.inode }
       match matches.status_of(:plain(place, position), id, file.bytes) {
         :paired(at) => {
           // It has been linked to since. Its name here wasn't saved, but only the folder matters.
@@ -109,7 +110,7 @@ fn restore_folders(edit survey: Survey, source: Survey, matches: Matches) {
     // otherwise lose.
     measured = survey.folders.get(place) else Folder { bytes: 0 }
     for file in measured.files {
-      size = matches.read_despite_errors.get(survey.file_id(place, file.inode)) else continue
+      size = matches.read_despite_errors.get(FileId { device, inode: file.inode }) else continue
       bytes += size
       files.push(PlainFile { ..file, bytes: size })
     }

@@ -22,10 +22,11 @@ pub fn History.dates(self) -> List<Date> {
   io.list_names(@folder).filter_map(name => Date.parse(try name.strip_suffix(".json")))
 }
 
-pub fn History.load(self, date: Date) -> Survey {
+// Only an estimate needs a folder's plain files. A bill goes by their total.
+pub fn History.load(self, date: Date, with_plain_files: Bool = true) -> Survey {
   path = @file(date)
   contents = io.read(path)
-  survey = saved_surveys.decode(contents) catch e {
+  survey = saved_surveys.decode(contents, with_plain_files) catch e {
     fail DamagedSurvey { file: path.display(), detail: "{e}" }
   }
 

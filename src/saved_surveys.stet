@@ -43,12 +43,18 @@ pub fn encode(survey: Survey) -> Text {
   json.encode(saved)
 }
 
-pub fn decode(contents: [u8]) -> Survey {
-  saved = json.decode_saved<SavedSurvey>(contents)
+pub fn decode(contents: [u8], with_plain_files: Bool = true) -> Survey {
+  var saved = json.decode_saved<SavedSurvey>(contents)
+  if not with_plain_files {
+    saved.inodes = Map()
+    saved.sizes = Map()
+  }
+
+  former_projects = saved.former_projects()
   Survey {
-    folders: saved.join_folders(),
-    projects: saved.join_projects(),
-    former_projects: saved.former_projects(),
+    folders: saved.take_folders(),
+    projects: saved.take_projects(),
+    former_projects,
     date: saved.date,
     root: saved.root,
     links: saved.links,
@@ -77,9 +83,14 @@ fn SavedSurvey.add_identity(edit self, place: Str, identity: Identity) {
   if identity.birth is some(birth) { @project_births[place] = birth }
 }
 
-fn SavedSurvey.join_folders(self) -> Map<Text, Folder> {
+fn SavedSurvey.take_folders(edit self) -> Map<Text, Folder> {
   var folders = Map<Text, Folder>()
-  for place, bytes in @folders { folders[place] = Folder { bytes, files: @files_in(place) } }
+  folders.reserve(@folders.size)
+  for (place, bytes) in take replace(edit @folders, Map()).into_list() {
+    files = @files_in(place)
+    folders.put(place, Folder { bytes, files })
+  }
+
   folders
 }
 
@@ -89,14 +100,12 @@ fn SavedSurvey.files_in(self, place: Str) -> List<PlainFile> {
   List.filled_by(inodes.size, at => PlainFile { inode: inodes[at], bytes: sizes.get(at) else none })
 }
 
-fn SavedSurvey.join_projects(self) -> Map<Text, Project> {
+fn SavedSurvey.take_projects(edit self) -> Map<Text, Project> {
   var projects = Map<Text, Project>()
-  for place, marker in @markers {
-    projects[place] = Project {
-      marker,
-      read_on: @read_on.get(place),
-      identity: @identity_of(place),
-    }
+  projects.reserve(@markers.size)
+  for (place, marker) in take replace(edit @markers, Map()).into_list() {
+    project = Project { marker, read_on: @read_on.get(place), identity: @identity_of(place) }
+    projects.put(place, project)
   }
 
   projects
