@@ -32,8 +32,11 @@ pub fn Census.new(survey: Survey, corrections: Corrections) -> Census {
 }
 
 pub fn Census.projects_on(self, day: Date) -> Set<Text> {
-  claimed = Set.of(@roster.ids.keys().filter(place => @is_claimed(place, day)))
-  claimed.filter(place => not @gives_way(place, claimed, day))
+  var claimed = Set.of(@roster.ids.keys())
+  claimed.retain(place => @is_claimed(place, day))
+  repeats = claimed.filter(place => @gives_way(place, claimed, day))
+  for place in repeats { _ = claimed.swap_remove(place) }
+  claimed
 }
 
 // A marker that was written after the survey still claims its branch there: on the days that it has
@@ -52,8 +55,10 @@ fn Census.gives_way(self, place: Str, claimed: Set<Text>, day: Date) -> Bool {
   (inner, outer) = (@roster.ids[place], @roster.ids[around])
   were_seen_together = @corrections.readings_on(day)
     .any(reading => reading.has_marker_of(inner) and reading.has_marker_of(outer))
+  if were_seen_together { return false }
+
   markers = @corrections.markers_on(day)
-  not were_seen_together and markers[inner].agrees_with(markers[outer], day)
+  markers[inner].agrees_with(markers[outer], day)
 }
 
 fn Census.has_grant(self, place: Str, day: Date) -> Bool {
