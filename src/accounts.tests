@@ -1,6 +1,6 @@
 import ./bills { Bill }
-import ./support/helpers { january, survey_of }
 import ./money { Amount }
+import ./support/helpers { january, survey_of }
 
 // In each revision, one grant pays the whole amount.
 fn closed_month(month: Str, revisions: [(Str, Amount)]) -> ClosedMonth {

@@ -4,10 +4,10 @@ import file_details
 import io
 import system
 import server/scenarios { CommandResult, main_host, run_command }
+import ./main
 import ./support/audit { DailyRow }
 import ./support/labs { Change, Folder, Lab, Line, Project, date_of, parts_of_block }
 import ./support/lineage { Names }
-import ./main
 
 // The lab changes and is surveyed. With `then_locked`, it's also surveyed on the next day, while
 // that folder can't be read.

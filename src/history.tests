@@ -2,8 +2,8 @@ import file_details
 import system { FakeDisk }
 import server/scenarios { check_all_or_nothing, write_file }
 import ./bills { Bill }
-import ./support/helpers { date, january, survey_of }
 import ./money
+import ./support/helpers { date, january, survey_of }
 
 fn save_a_survey() -> u8 {
   history = History { folder: "saved" }

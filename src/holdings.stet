@@ -50,10 +50,8 @@ pub spec fn Kind.bytes_in_folders(
   layout: Layout,
   folders: [MapEntry<Text, Folder>],
 ) -> Int {
-  folders.sum(folder => if @fits_folder(survey, layout, folder.key) {
-    folder.value.bytes
-  } else {
-    0
+  folders.sum(folder => {
+    if @fits_folder(survey, layout, folder.key) { folder.value.bytes } else { 0 }
   })
 }
 
@@ -61,8 +59,7 @@ pub spec fn Kind.bytes_in_files(self, survey: Survey, layout: Layout, files: [Li
   files.sum(file => if @fits_file(survey, layout, file) { file.bytes } else { 0 })
 }
 
-// `projects` needn't be the folders with markers in this survey, since other surveys can add to
-// those.
+// `projects` are those of one day, which needn't be the folders that the survey found markers in.
 pub fn of(survey: Survey, projects: Set<Text>) -> List<Holding> {
   spec given = Layout { projects, links: survey.links }
 

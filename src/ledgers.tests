@@ -2,11 +2,11 @@
 // remembers what the drafts printed. The model calls none of the program's code.
 import io
 import server/scenarios { main_host }
+import ./main
 import ./support/audit
 import ./support/commands { run, save }
 import ./support/helpers { set_size, squeezed_lines, survey_of }
 import ./support/labs { Funder, Line, date_of }
-import ./main
 
 table Month | label: Str | last_day: Int {
   december  | "2025-12"  | 0

@@ -3,10 +3,10 @@
 import system { FakeDisk }
 import ./bills { Bill }
 import ./daily
-import ./support/helpers { january, remove_marker, set_marker }
-import ./support/labs { Folder, Funder, Lab, Project, Step, date_of, parts_of_block }
 import ./money { Money }
 import ./support/disks { survey_on }
+import ./support/helpers { january, remove_marker, set_marker }
+import ./support/labs { Folder, Funder, Lab, Project, Step, date_of, parts_of_block }
 import ./surveys { Survey }
 
 with Fs, Disk, FileInfo, FileControl = FakeDisk.new()

@@ -1,7 +1,7 @@
 // Finds the projects that use each place. A project uses its own branch, whatever its links lead
 // to, and whatever the links in there lead to in turn.
 //
-// Markers and the targets of links cut the tree into regions, in each of which everything has the
+// Projects and the targets of links cut the tree into regions, in each of which everything has the
 // same users. A region is named by the place where it starts.
 part proofs/reach
 
