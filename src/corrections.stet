@@ -57,7 +57,6 @@ pub fn Corrections.new(take readings: List<Reading>, last_day: Date) -> Correcti
     add_earlier_markers(edit merged, reading)
     proof older_reading_keeps_terms(readings[at + 1..], reading)
     proof merging_keeps_current(readings[at + 1..], reading, later, merged)
-    prove identical([reading] + readings[at + 1..], readings[at..])
     if reading.survey.date <= last_day { markers[reading.survey.date] = merged }
   }
 

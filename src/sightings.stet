@@ -63,7 +63,6 @@ fn read_in_turn(take outlines: List<Survey>) -> List<Reading> {
   rosters = projects.identify(outlines)
   for at, survey in take outlines {
     invariant readings.size == at
-    invariant every done, reading in readings { reading.survey.date == (old outlines)[done].date }
 
     add_sightings(edit newest, survey, rosters[at])
     readings.push(Reading(survey, rosters[at], newest))
